@@ -1,0 +1,104 @@
+// One display's fruit, and the rule that keeps it standing.
+import ./place { Place, Width, places }
+
+// An orange's number in the day's ledger.
+pub type OrangeId = Size
+
+// A brace does an orange's job in its place. A wedge stays until it's taken out, and fingers only
+// until their owner lets go.
+pub type Brace = wedge | fingers
+
+pub type Pile {
+  pub readonly width: Width,
+  pub readonly fruit: Map<Place, OrangeId> = Map(),
+  pub readonly braces: Map<Place, Brace> = Map(),
+}
+  // Nothing hangs in the air: every orange and brace has all of its supports filled or braced.
+  claim every place: Place {
+    if @is_firm(place) { place.fits(@width) and @is_supported(place) }
+  }
+
+pub fn Pile.new(width: Width) -> Pile { Pile { width } }
+
+pub fn Pile.is_firm(self, place: Place) -> Bool { @fruit.has(place) or @braces.has(place) }
+
+pub fn Pile.is_supported(self, place: Place) -> Bool {
+  if place.layer == 0 { return true }
+  [a, b, c, d] = place.supports()
+  @is_firm(a) and @is_firm(b) and @is_firm(c) and @is_firm(d)
+}
+
+// Whether an orange could be put here. A braced hole is a hollow too.
+pub fn Pile.is_hollow(self, place: Place) -> Bool {
+  place.fits(@width) and @is_supported(place) and not @fruit.has(place)
+}
+
+pub fn Pile.hollows(self) -> List<Place> { places(@width).filter(place => @is_hollow(place)) }
+
+// How many oranges would fall if this place gave way.
+pub fn Pile.load_on(self, place: Place) -> Size {
+  @fruit.count((upper, _) => upper.rests_on(place))
+}
+
+// The number of layers up to the highest orange.
+pub fn Pile.height(self) -> Int { @fruit.keys().map(place => place.layer + 1).max() else 0 }
+
+// Puts an orange in a hollow, where it takes over from any brace.
+pub fn Pile.stack(edit self, place: Place, orange: OrangeId) {
+  proved require @is_hollow(place)
+
+  @fruit[place] = orange
+  _ = @braces.swap_remove(place)
+}
+
+// Braces a place that's already filled or braced.
+pub fn Pile.brace(edit self, place: Place, brace: Brace) {
+  proved require @is_firm(place)
+
+  @braces[place] = brace
+}
+
+// Slides an orange out. Unless its place has a brace already, fingers hold the gap open.
+pub fn Pile.pull(edit self, place: Place) -> OrangeId {
+  proved require @fruit.has(place)
+
+  if not @braces.has(place) { @braces[place] = :fingers }
+  @fruit.swap_remove(place) else panic("there's no orange to pull")
+}
+
+// Takes a place's brace away, and returns the oranges that fall, by where they were.
+pub fn Pile.release(edit self, gap: Place) -> Map<Place, OrangeId> {
+  // A collapse follows the supports exactly. An orange stays if all of its supports stay, and
+  // otherwise it falls. The same goes for the other braces.
+  claim every place: Place {
+    @fruit.get(place) == if @is_supported(place) { (old @fruit).get(place) } else { none }
+  }
+
+  claim every place: Place {
+    result.get(place) == if @is_supported(place) { none } else { (old @fruit).get(place) }
+  }
+
+  claim every place: Place {
+    stays = place != gap and @is_supported(place)
+    @braces.get(place) == if stays { (old @braces).get(place) } else { none }
+  }
+
+  // A hole never harms the fruit beside it or below it, and one that was plugged harms nothing.
+  claim every place: Place {
+    if result.has(place) { place.layer > gap.layer }
+  }
+
+  claim every place: Place {
+    if (old @fruit).has(gap) { not result.has(place) }
+  }
+
+  claim @width == old @width
+
+  _ = @braces.swap_remove(gap)
+  if @fruit.has(gap) { return Map() }
+
+  fallen = @fruit.filter((place, _) => place.rests_on(gap))
+  @fruit.retain((place, _) => not place.rests_on(gap))
+  @braces.retain((place, _) => not place.rests_on(gap))
+  fallen
+}

@@ -1,0 +1,59 @@
+// The places in a square pyramid, and how they rest on one another.
+
+// The widest display has this many oranges along its edge.
+pub const max_width = 6
+
+pub type Width = Int where 1 <= it <= max_width
+pub type Index = Int where 0 <= it < max_width
+
+// Layer 0 lies on the table. Each layer sits in the hollows of the one below, and so it has one
+// row and one column fewer.
+pub data Place { layer: Index, row: Index, column: Index }
+  where layer + row < max_width and layer + column < max_width
+
+// Every place on a display of this width, from the table up.
+pub fn places(width: Width) -> List<Place> {
+  var found = List<Place>()
+  for layer in 0..width {
+    for row in 0..width - layer {
+      for column in 0..width - layer { found.push(Place { layer, row, column }) }
+    }
+  }
+
+  found
+}
+
+pub fn Place.fits(self, width: Width) -> Bool { @layer + @row < width and @layer + @column < width }
+
+// The four places that make the hollow which this one sits in.
+pub fn Place.supports(self) -> [Place; 4] {
+  require @layer > 0
+
+  layer = @layer - 1
+  [
+    Place { layer, row: @row, column: @column },
+    Place { layer, row: @row, column: @column + 1 },
+    Place { layer, row: @row + 1, column: @column },
+    Place { layer, row: @row + 1, column: @column + 1 },
+  ]
+}
+
+// Whether a chain of supports leads down from this place to `lower`.
+pub fn Place.rests_on(self, lower: Place) -> Bool {
+  rise = @layer - lower.layer
+  rise > 0 and @row <= lower.row <= @row + rise and @column <= lower.column <= @column + rise
+}
+
+// A place's center, in orange radii from the corner of the display.
+pub fn Place.x(self) -> Int { 2 * @column + @layer }
+pub fn Place.z(self) -> Int { 2 * @row + @layer }
+
+pub fn Place.touches(self, other: Place) -> Bool {
+  across = (@x() - other.x()).abs()
+  along = (@z() - other.z()).abs()
+  match (@layer - other.layer).abs() {
+    0 => across + along == 2
+    1 => across == 1 and along == 1
+    else => false
+  }
+}
