@@ -1,0 +1,20 @@
+// How fresh an orange is, and what that makes it worth.
+
+pub const ticks_a_second = 10
+
+// The ticks that an orange would last on a mild day, away from mold. At 0 it's moldy.
+pub type Freshness = Int where 0 <= it <= 3000
+
+pub table Grade | label: Str | cents: Int {
+  moldy         | "Moldy"    | 0
+  tired         | "Tired"    | 25
+  good          | "Good"     | 40
+  prime         | "Prime"    | 60
+}
+
+pub table grade_of(freshness: Freshness) -> Grade {
+  0          => :moldy
+  1..=499    => :tired
+  500..=1199 => :good
+  else       => :prime
+}

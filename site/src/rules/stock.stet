@@ -1,0 +1,130 @@
+// The ledger of where every orange is, and the piles that have to agree with it.
+import ./fruit { Freshness, Grade, grade_of }
+import ./pile { OrangeId, Pile }
+import ./place { Place, Width }
+
+// A place on one of the shop's displays.
+pub data Spot { display: Size, place: Place }
+
+pub type Holder = grocer | shopper
+pub type Waste = fell | moldy | no_room
+
+pub type Whereabouts = crated | stacked(Spot) | held(Holder) | sold | discarded(Waste)
+
+pub data Orange { freshness: Freshness, whereabouts: Whereabouts }
+
+pub fn Orange.grade(self) -> Grade { grade_of(@freshness) }
+pub fn Orange.is_moldy(self) -> Bool { @freshness == 0 }
+pub fn Orange.is_loose(self) -> Bool { @whereabouts is :crated | :held(_) }
+
+// An orange is never struck from the ledger, so its position there is its id.
+pub type Stock { pub readonly oranges: List<Orange> = [], pub readonly piles: List<Pile> }
+  // An orange that the ledger calls stacked is in the pile, just where the ledger says.
+  claim every id, orange in @oranges {
+    if orange.whereabouts is :stacked(spot) {
+      spot.display < @piles.size and @piles[spot.display].fruit.get(spot.place) == id
+    }
+  }
+  // An orange in a pile is nowhere else: not in another place, a crate, a hand, a bag or the bin.
+  claim every display, pile in @piles {
+    every place, id in pile.fruit {
+      id < @oranges.size and @oranges[id].whereabouts == :stacked(Spot { display, place })
+    }
+  }
+  // Nobody is ever sold a moldy orange.
+  claim every orange in @oranges {
+    if orange.whereabouts == :sold { not orange.is_moldy() }
+  }
+
+pub fn Stock.new(widths: [Width]) -> Stock { Stock { piles: widths.map(width => Pile(width)) } }
+
+pub fn Stock.id_at(self, spot: Spot) -> OrangeId? { @piles[spot.display].fruit.get(spot.place) }
+
+pub fn Stock.orange_at(self, spot: Spot) -> Orange? { @oranges[try @id_at(spot)] }
+
+pub fn Stock.count(self, whereabouts: Whereabouts) -> Size {
+  @oranges.count(orange => orange.whereabouts == whereabouts)
+}
+
+// Of the oranges with these whereabouts, the one that was delivered first.
+pub fn Stock.first(self, whereabouts: Whereabouts) -> OrangeId? {
+  @oranges.find_where(orange => orange.whereabouts == whereabouts)
+}
+
+// Whether `after` is the same ledger as `before`, but for one orange that has gone somewhere else.
+spec fn is_moved(before: [Orange], after: [Orange], id: Int, to: Whereabouts) -> Bool {
+  after.size == before.size and every other, orange in before {
+    after[other].freshness == orange.freshness
+      and after[other].whereabouts == if other == id { to } else { orange.whereabouts }
+  }
+}
+
+pub fn Stock.deliver(edit self, freshness: Freshness) -> OrangeId {
+  claim @oranges == old @oranges + [Orange { freshness, whereabouts: :crated }]
+
+  @oranges.push(Orange { freshness, whereabouts: :crated })
+  @oranges.size - 1
+}
+
+pub fn Stock.stack(edit self, id: OrangeId, spot: Spot) {
+  require @oranges[id].is_loose() and @piles[spot.display].is_hollow(spot.place)
+  claim is_moved(old @oranges, @oranges, id, :stacked(spot))
+
+  @piles[spot.display].stack(spot.place, id)
+  @oranges[id].whereabouts = :stacked(spot)
+}
+
+pub fn Stock.wedge(edit self, spot: Spot) {
+  require @piles[spot.display].is_firm(spot.place)
+  claim @oranges == old @oranges
+
+  @piles[spot.display].brace(spot.place, :wedge)
+}
+
+// Takes an orange from its pile, and leaves its place braced.
+pub fn Stock.pull(edit self, spot: Spot, holder: Holder) -> OrangeId {
+  require @id_at(spot) is not none
+  claim old @id_at(spot) == result and is_moved(old @oranges, @oranges, result, :held(holder))
+
+  id = @piles[spot.display].pull(spot.place)
+  @oranges[id].whereabouts = :held(holder)
+  id
+}
+
+// Takes a brace away. Whatever falls is bruised, and goes in the bin.
+pub fn Stock.release(edit self, gap: Spot) -> Map<Place, OrangeId> {
+  claim @oranges.size == old @oranges.size
+  claim every id, before in old @oranges {
+    has_fallen = before.whereabouts is :stacked(spot)
+      and spot.display == gap.display
+      and result.has(spot.place)
+    @oranges[id].freshness == before.freshness
+      and @oranges[id].whereabouts
+        == if has_fallen { :discarded(:fell) } else { before.whereabouts }
+  }
+
+  fallen = @piles[gap.display].release(gap.place)
+  for edit orange in @oranges {
+    if orange.whereabouts is :stacked(spot)
+        and spot.display == gap.display
+        and fallen.has(spot.place) {
+      orange.whereabouts = :discarded(:fell)
+    }
+  }
+
+  fallen
+}
+
+pub fn Stock.sell(edit self, id: OrangeId) {
+  require @oranges[id].whereabouts == :held(:shopper) and not @oranges[id].is_moldy()
+  claim is_moved(old @oranges, @oranges, id, :sold)
+
+  @oranges[id].whereabouts = :sold
+}
+
+pub fn Stock.discard(edit self, id: OrangeId, why: Waste) {
+  require @oranges[id].is_loose()
+  claim is_moved(old @oranges, @oranges, id, :discarded(why))
+
+  @oranges[id].whereabouts = :discarded(why)
+}
