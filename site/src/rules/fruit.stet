@@ -5,6 +5,9 @@ pub const ticks_a_second = 10
 // The ticks that an orange would last on a mild day, away from mold. At 0 it's moldy.
 pub type Freshness = Int where 0 <= it <= 3000
 
+// From here down, an orange shows a spot of the mold that's coming.
+pub const spotted = 60
+
 pub table Grade | label: Str | cents: Int {
   moldy         | "Moldy"    | 0
   tired         | "Tired"    | 25

@@ -1,5 +1,5 @@
 // The ledger of where every orange is, and the piles that have to agree with it.
-import ./fruit { Freshness, Grade, grade_of }
+import ./fruit { Freshness, Grade, grade_of, spotted }
 import ./pile { OrangeId, Pile }
 import ./place { Place, Width }
 
@@ -127,4 +127,32 @@ pub fn Stock.discard(edit self, id: OrangeId, why: Waste) {
   claim is_moved(old @oranges, @oranges, id, :discarded(why))
 
   @oranges[id].whereabouts = :discarded(why)
+}
+
+pub fn Stock.touches_mold(self, spot: Spot) -> Bool {
+  @piles[spot.display].fruit.any(
+    (place, id) => place.touches(spot.place) and @oranges[id].is_moldy()
+  )
+}
+
+// Fruit ages only while it's on display. The crates are kept cold.
+pub fn Stock.ripen(edit self, ticks: u8) {
+  claim @oranges.size == old @oranges.size
+  claim every id, before in old @oranges {
+    loss = if before.whereabouts is :stacked(_) { min(Int(ticks), before.freshness) } else { 0 }
+    @oranges[id].whereabouts == before.whereabouts
+      and @oranges[id].freshness == before.freshness - loss
+  }
+
+  for edit orange in @oranges {
+    if orange.whereabouts is :stacked(_) { orange.freshness = max(0, orange.freshness - ticks) }
+  }
+}
+
+// Leaves an orange just a few seconds from mold. It can only catch that from one that it touches.
+pub fn Stock.infect(edit self, spot: Spot) {
+  proved require @touches_mold(spot)
+
+  id = @id_at(spot) else return
+  @oranges[id].freshness = min(@oranges[id].freshness, spotted)
 }

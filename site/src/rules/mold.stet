@@ -1,0 +1,22 @@
+// How mold creeps through a pile.
+import random { Rng }
+import ./stock { Spot, Stock }
+
+// The chance, in one tick of a mild day, that a moldy orange tries one of its neighbors.
+const spore_chance = 0.005
+
+pub fn spread_mold(edit stock: Stock, heat: u8, edit rng: Rng) {
+  sources = stock.oranges.filter(orange => orange.is_moldy()).map(orange => orange.whereabouts)
+  for source in sources {
+    :stacked(from) = source else continue
+    if not rng.chance(spore_chance * F64(heat)) { continue }
+
+    neighbors = stock.piles[from.display].fruit.keys().filter(place => place.touches(from.place))
+    victim = Spot { ..from, place: rng.choice(neighbors) else continue }
+    if stock.touches_mold(victim) { stock.infect(victim) }
+  }
+}
+
+pub fn mold_on(stock: Stock, display: Size) -> Size {
+  stock.piles[display].fruit.count((_, id) => stock.oranges[id].is_moldy())
+}
