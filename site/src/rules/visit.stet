@@ -1,0 +1,126 @@
+// One shopper's visit to a display: the hovering, the theft, and the moment of letting go.
+import ./choice { Gaze }
+import ./fruit { Grade }
+import ./pile { OrangeId }
+import ./place { Place }
+import ./sight { Side, face_toward }
+import ./stock { Spot, Stock }
+
+// A shopper's hand hovers for `warning` ticks, and their fingers brace the hole for `grip` more.
+pub table Shopper | title: Str          | warning: Int | grip: Int | wants: Int | eye_level: Int {
+  regular         | "a regular"         | 18           | 24        | 2          | 6
+  granny          | "somebody's granny" | 26           | 32        | 3          | 6
+  commuter        | "a commuter"        | 11           | 15        | 1          | 6
+  child           | "a small child"     | 15           | 20        | 1          | 1
+}
+
+pub const walking_ticks = 9
+pub const bagging_ticks = 6
+
+pub data Pick { place: Place, orange: OrangeId }
+pub type Mood = pleased | let_down | disgusted
+
+pub type Stage =
+  | arriving
+  | browsing
+  | hovering(Pick)
+  | gripping(Pick)
+  | bagging(Pick)
+  | leaving(Mood)
+  | gone
+
+// `elapsed` counts the ticks since the stage began.
+pub data Visit {
+  shopper: Shopper,
+  display: Size,
+  side: Side,
+  whim: u16,
+  stage: Stage = :arriving,
+  elapsed: Int = 0,
+  bought: Int = 0,
+}
+
+// What came of one tick of a visit.
+pub type Deed = snatched | let_go(Pick) | paid(Grade) | recoiled
+
+pub fn Visit.gaze(self, quarter_turns: Int) -> Gaze {
+  face = face_toward(@side, quarter_turns)
+  Gaze { display: @display, face, eye_level: @shopper.eye_level, whim: @whim +% u16.wrap(@bought) }
+}
+
+pub fn Visit.spot(self, pick: Pick) -> Spot { Spot { display: @display, place: pick.place } }
+
+fn Visit.begin(edit self, stage: Stage) {
+  @stage = stage
+  @elapsed = 0
+}
+
+// Moves the visit on by one tick. A shopper who lets go leaves their fingers' brace for the caller
+// to release, since the shop keeps a record of what falls.
+pub fn Visit.advance(edit self, edit stock: Stock, quarter_turns: Int, is_open: Bool) -> Deed? {
+  require @display < stock.piles.size
+
+  // The orange that's taken is the shopper's choice at that very moment, and their hand has hovered
+  // over it for the whole warning.
+  claim before Stock.pull(_, spot, _) {
+    (old self).gaze(quarter_turns).choose(old stock) == spot.place
+      and spot.display == old @display
+      and old @stage is :hovering(pick)
+      and pick.place == spot.place
+      and old @elapsed + 1 >= old @shopper.warning
+  }
+
+  @elapsed += 1
+  match @stage {
+    :arriving if @elapsed >= walking_ticks => @look(edit stock, quarter_turns, is_open)
+    :browsing | :hovering(_) => @look(edit stock, quarter_turns, is_open)
+    :gripping(pick) => @grip(stock, pick)
+    :bagging(pick) if @elapsed >= bagging_ticks => @pay(edit stock, pick)
+    :leaving(_) if @elapsed >= walking_ticks => {
+      @begin(:gone)
+      none
+    }
+    else => none
+  }
+}
+
+// A shopper looks again at every tick, and their warning starts over if they change their mind.
+fn Visit.look(edit self, edit stock: Stock, quarter_turns: Int, is_open: Bool) -> Deed? {
+  gaze = @gaze(quarter_turns)
+  if is_open and gaze.sees_mold(stock) {
+    @begin(:leaving(:disgusted))
+    return :recoiled
+  }
+
+  choice = if is_open { gaze.choose(stock) } else { none }
+  place = choice else {
+    @begin(:leaving(if @bought > 0 { :pleased } else { :let_down }))
+    return none
+  }
+
+  spot = Spot { display: @display, place }
+  pick = Pick { place, orange: stock.id_at(spot) else panic("a shopper chose an empty place") }
+  if @stage != :hovering(pick) { @begin(:hovering(pick)) }
+  if @elapsed < @shopper.warning { return none }
+
+  _ = stock.pull(spot, :shopper)
+  @begin(:gripping(pick))
+  :snatched
+}
+
+// The fingers come out when their time is up, or as soon as they aren't needed.
+fn Visit.grip(edit self, stock: Stock, pick: Pick) -> Deed? {
+  pile = stock.piles[@display]
+  is_bracing = pile.braces.get(pick.place) == some(:fingers)
+  if is_bracing and pile.load_on(pick.place) > 0 and @elapsed < @shopper.grip { return none }
+
+  @begin(:bagging(pick))
+  if is_bracing { :let_go(pick) } else { none }
+}
+
+fn Visit.pay(edit self, edit stock: Stock, pick: Pick) -> Deed? {
+  stock.sell(pick.orange)
+  @bought += 1
+  @begin(if @bought < @shopper.wants { :browsing } else { :leaving(:pleased) })
+  :paid(stock.oranges[pick.orange].grade())
+}

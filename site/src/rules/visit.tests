@@ -1,0 +1,70 @@
+import ./helpers { at, full_stock }
+
+// The south face, which looks left before any turn, has one prime orange, and the east face
+// another.
+fn stall() -> Stock {
+  full_stock([4], spot => if spot == at(0, 3, 1) or spot == at(1, 1, 2) { 2000 } else { 800 })
+}
+
+fn commuter() -> Visit {
+  Visit { shopper: :commuter, display: 0, side: :left, whim: 0 }
+}
+
+fn run(edit visit: Visit, edit stock: Stock, ticks: Int, turns: Int = 0) -> List<Deed> {
+  var deeds = List<Deed>()
+  for _ in 0..ticks {
+    if visit.advance(edit stock, turns, true) is some(deed) { deeds.push(deed) }
+  }
+
+  deeds
+}
+
+test "a commuter walks up, hovers, snatches, lets go, pays and leaves" {
+  var stock = stall(), visit = commuter()
+  pick = Pick { place: at(0, 3, 1).place, orange: 13 }
+  expect run(edit visit, edit stock, 9 + 10).is_empty() and visit.stage == :hovering(pick)
+  expect run(edit visit, edit stock, 1) == [:snatched] and stock.count(:held(:shopper)) == 1
+  expect run(edit visit, edit stock, 14).is_empty()
+  expect run(edit visit, edit stock, 1) == [:let_go(pick)]
+  expect run(edit visit, edit stock, 6) == [:paid(:prime)] and stock.count(:sold) == 1
+  expect run(edit visit, edit stock, 9).is_empty() and visit.stage == :gone
+}
+
+test "turning the display moves the hand, and starts the warning over" {
+  var stock = stall(), visit = commuter()
+  _ = run(edit visit, edit stock, 19)
+  expect run(edit visit, edit stock, 11, turns: 1).is_empty()
+  expect run(edit visit, edit stock, 1, turns: 1) == [:snatched]
+  expect stock.id_at(at(1, 1, 2)) is none and stock.id_at(at(0, 3, 1)) == 13
+}
+
+test "a plugged hole frees the shopper at once" {
+  var stock = stall(), visit = commuter()
+  _ = run(edit visit, edit stock, 20)
+  id = stock.deliver(900)
+  stock.stack(id, at(0, 3, 1))
+  expect run(edit visit, edit stock, 7) == [:paid(:prime)]
+}
+
+test "of two hands over one orange, the slower looks elsewhere" {
+  var stock = full_stock([4], spot => if spot == at(0, 3, 3) { 2000 } else { 800 })
+  var first = commuter(), second = Visit { ..commuter(), side: :right }
+  for _ in 0..20 {
+    _ = run(edit first, edit stock, 1)
+    _ = run(edit second, edit stock, 1)
+  }
+
+  expect first.stage is :gripping(_) and second.stage is :hovering(_) and second.elapsed == 0
+  expect stock.count(:held(:shopper)) == 1
+}
+
+test "a shopper who sees mold leaves without buying" {
+  var stock = full_stock([4], spot => if spot == at(1, 2, 0) { 0 } else { 800 }), visit = commuter()
+  expect run(edit visit, edit stock, 9) == [:recoiled] and visit.stage == :leaving(:disgusted)
+}
+
+test "a hovering hand is withdrawn at closing time" {
+  var stock = stall(), visit = commuter()
+  _ = run(edit visit, edit stock, 19)
+  expect visit.advance(edit stock, 0, false) is none and visit.stage == :leaving(:let_down)
+}
