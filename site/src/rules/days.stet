@@ -1,0 +1,91 @@
+// The six days of the week's trade.
+import ./place { Width }
+import ./visit { Shopper }
+
+pub table Day | title: Str  | forecast: Str {
+  monday      | "Monday"    | "One pyramid, and patient regulars."
+  tuesday     | "Tuesday"   | "A taller pile, with something old at its heart."
+  wednesday   | "Wednesday" | "Two displays, and school is out."
+  thursday    | "Thursday"  | "A heat wave. Everything spoils twice as fast."
+  friday      | "Friday"    | "Commuters, who barely hover at all."
+  saturday    | "Saturday"  | "Market day. Three displays, and the whole town."
+}
+
+pub data Plan {
+  widths: List<Width>,
+  seconds: Int,
+  // Who comes in. Each entry is as likely as any other.
+  crowd: List<Shopper>,
+  // How much interest a display has to gather to draw one shopper.
+  reluctance: Int,
+  seconds_between_crates: Int,
+  // How many oranges on each display start out nearly moldy, deep inside.
+  old_oranges: Int,
+  heat: u8 = 1,
+  // The takings, in cents, that earn one, two and three stars.
+  goals: [Int; 3],
+}
+
+pub fn Day.plan(self) -> Plan {
+  match self {
+    :monday => Plan {
+      widths: [5],
+      seconds: 75,
+      crowd: [:regular, :regular, :granny],
+      reluctance: 800,
+      seconds_between_crates: 22,
+      old_oranges: 0,
+      goals: [600, 900, 1200],
+    }
+    :tuesday => Plan {
+      widths: [6],
+      seconds: 90,
+      crowd: [:regular, :regular, :granny, :commuter],
+      reluctance: 800,
+      seconds_between_crates: 18,
+      old_oranges: 1,
+      goals: [600, 900, 1200],
+    }
+    :wednesday => Plan {
+      widths: [4, 5],
+      seconds: 90,
+      crowd: [:regular, :granny, :child, :child],
+      reluctance: 700,
+      seconds_between_crates: 16,
+      old_oranges: 0,
+      goals: [600, 900, 1200],
+    }
+    :thursday => Plan {
+      widths: [5, 5],
+      seconds: 90,
+      crowd: [:regular, :regular, :granny, :child],
+      reluctance: 1000,
+      seconds_between_crates: 13,
+      old_oranges: 1,
+      heat: 2,
+      goals: [600, 900, 1200],
+    }
+    :friday => Plan {
+      widths: [6, 5],
+      seconds: 100,
+      crowd: [:commuter, :commuter, :commuter, :regular],
+      reluctance: 700,
+      seconds_between_crates: 13,
+      old_oranges: 1,
+      goals: [600, 900, 1200],
+    }
+    :saturday => Plan {
+      widths: [4, 6, 5],
+      seconds: 120,
+      crowd: [:regular, :granny, :commuter, :child],
+      reluctance: 850,
+      seconds_between_crates: 11,
+      old_oranges: 1,
+      goals: [600, 900, 1200],
+    }
+  }
+}
+
+pub fn Day.stars_for(self, cents: Int) -> Size { @plan().goals.count(goal => cents >= goal) }
+
+pub fn Day.next(self) -> Day? { Day.all.get(Int(self) + 1) }

@@ -1,0 +1,138 @@
+// A day in the shop, one tick at a time.
+import random { Rng }
+import ./days { Day, Plan }
+import ./fruit { Grade, ticks_a_second }
+import ./mold { spread_mold }
+import ./pile { OrangeId, Pile }
+import ./place { Place }
+import ./sight { Side }
+import ./stock { Orange, Spot, Stock }
+import ./supply { deliver_crate, opening_stock }
+import ./visit { Deed, Pick, Visit }
+
+// All that it takes to show a collapse again.
+pub data Avalanche {
+  tick: Int,
+  culprit: Visit,
+  pick: Pick,
+  quarter_turns: Int,
+  standing: Pile,
+  fallen: Map<Place, OrangeId>,
+  oranges: List<Orange>,
+}
+
+// What the page may want to show or sound.
+pub type Event =
+  | delivery(thrown_out: Int)
+  | theft
+  | sale(Visit, Grade)
+  | disgust
+  | collapse(Avalanche)
+  | closing_bell
+
+pub data Display { quarter_turns: Int = 0, interest: Int = 0 }
+
+pub data Shop {
+  plan: Plan,
+  stock: Stock,
+  displays: List<Display>,
+  rng: Rng,
+  visits: List<Visit> = [],
+  tick: Int = 0,
+  put_off: Int = 0,
+  best_avalanche: Avalanche? = none,
+}
+
+pub fn Shop.new(day: Day, seed: Int) -> Shop {
+  plan = day.plan()
+  var rng = random.new(seed)
+  stock = opening_stock(plan, edit rng)
+  Shop { plan, stock, displays: plan.widths.map(_ => Display {}), rng }
+}
+
+pub fn Shop.closing_tick(self) -> Int { @plan.seconds * ticks_a_second }
+pub fn Shop.is_open(self) -> Bool { @tick < @closing_tick() }
+
+// After the bell, those who already have a hand in a pile still finish and pay.
+pub fn Shop.is_over(self) -> Bool { not @is_open() and @visits.is_empty() }
+
+pub fn Shop.ticks_until_crate(self) -> Int? {
+  between = @plan.seconds_between_crates * ticks_a_second
+  wait = between - @tick % between
+  if @tick + wait < @closing_tick() { wait } else { none }
+}
+
+// The interest that a pile gathers in a tick. Each layer adds more than the one below it.
+pub fn pull_of(height: Int) -> Int { height * (height + 1) / 2 }
+
+pub fn Shop.advance(edit self) -> List<Event> {
+  var events = List<Event>()
+  if @ticks_until_crate() == 1 {
+    events.push(:delivery(deliver_crate(edit @stock, edit @rng)))
+  }
+
+  @tick += 1
+  if @tick == @closing_tick() { events.push(:closing_bell) }
+
+  @stock.ripen(@plan.heat)
+  spread_mold(edit @stock, @plan.heat, edit @rng)
+  for index in 0..@visits.size {
+    if @advance_visit(index) is some(event) { events.push(event) }
+  }
+
+  @visits.retain(visit => visit.stage != :gone)
+  if @is_open() {
+    for display in 0..@displays.size { @attract_shopper(display) }
+  }
+
+  events
+}
+
+fn Shop.advance_visit(edit self, index: Size) -> Event? {
+  quarter_turns = @displays[@visits[index].display].quarter_turns
+  is_open = @is_open()
+  deed = try @visits[index].advance(edit @stock, quarter_turns, is_open)
+  match deed {
+    :snatched => :theft
+    :paid(grade) => :sale(@visits[index], grade)
+    :let_go(pick) => :collapse(try @let_go(copy @visits[index], pick))
+    :recoiled => {
+      @put_off += 1
+      :disgust
+    }
+  }
+}
+
+// The best avalanche is the one that drops the most fruit, and the earlier one of a tie.
+fn Shop.let_go(edit self, culprit: Visit, pick: Pick) -> Avalanche? {
+  fallen = @stock.release(culprit.spot(pick))
+  if fallen.is_empty() { return none }
+
+  avalanche = Avalanche {
+    tick: @tick,
+    culprit,
+    pick,
+    quarter_turns: @displays[culprit.display].quarter_turns,
+    standing: @stock.piles[culprit.display],
+    fallen,
+    oranges: @stock.oranges,
+  }
+
+  if fallen.size > (@best_avalanche?.fallen.size else 0) { @best_avalanche = avalanche }
+  avalanche
+}
+
+// A display has room for one shopper on each side. Another waits, but no queue forms behind them.
+fn Shop.attract_shopper(edit self, display: Size) {
+  gathered = @displays[display].interest + pull_of(@stock.piles[display].height())
+  @displays[display].interest = min(gathered, @plan.reluctance)
+  if gathered < @plan.reluctance { return }
+
+  free = Side.all.filter(
+    side => not @visits.any(visit => visit.display == display and visit.side == side)
+  )
+  side = @rng.choice(free) else return
+  shopper = @rng.choice(@plan.crowd) else return
+  @visits.push(Visit { shopper, display, side, whim: u16.wrap(@rng.next()) })
+  @displays[display].interest = 0
+}
