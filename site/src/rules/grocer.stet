@@ -1,0 +1,113 @@
+// What the player can do: turn a display, or put a hand to one spot on it.
+import ./fruit { spotted }
+import ./pile { OrangeId, Pile }
+import ./place { Place }
+import ./shop { Shop }
+import ./sight { Side, face_toward, is_in_view }
+import ./stock { Spot, Stock }
+
+pub const wedge_count = 3
+
+pub type Move = stack | plug | wedge | unwedge | lift | bin
+
+pub table Refusal | reason: Str {
+  out_of_reach    | "You can't reach that from here. Turn the display."
+  no_fruit        | "The crates are empty. Borrow an orange from the top of a pile."
+  no_wedges       | "You're out of wedges. Plug a wedged hole to get one back."
+  hands_full      | "You're already holding an orange. Put it in a hollow."
+  hand_in_pile    | "It won't turn with a shopper's hand in it."
+}
+
+pub fn wedges_left(stock: Stock) -> Int {
+  wedge_count - stock.piles.sum(pile => pile.braces.count((_, brace) => brace == :wedge))
+}
+
+// The orange that would be stacked next: the one in hand, or else the oldest in the crates.
+fn next_orange(stock: Stock) -> OrangeId? { stock.first(:held(:grocer)) else stock.first(:crated) }
+
+// The grocer can reach an orange or a hollow that shows on either of the two front faces.
+pub fn can_reach(shop: Shop, spot: Spot) -> Bool {
+  pile = shop.stock.piles[spot.display]
+  quarter_turns = shop.displays[spot.display].quarter_turns
+  (pile.fruit.has(spot.place) or pile.is_hollow(spot.place))
+    and Side.all.any(side => is_in_view(pile, face_toward(side, quarter_turns), spot.place))
+}
+
+// Each spot has one thing that's worth doing to it, so that a single click is enough.
+pub fn move_at(stock: Stock, spot: Spot) -> Move {
+  pile = stock.piles[spot.display]
+  brace = pile.braces.get(spot.place)
+  has_wedge = wedges_left(stock) > 0
+  orange = stock.orange_at(spot) else {
+    if next_orange(stock) is not none {
+      return if brace is none { :stack } else { :plug }
+    }
+
+    if brace == some(:fingers) and has_wedge { return :wedge }
+    fail Refusal.no_fruit
+  }
+
+  is_free = pile.load_on(spot.place) == 0
+  if orange.freshness <= spotted {
+    if is_free or brace is not none or has_wedge { return :bin }
+    fail Refusal.no_wedges
+  }
+
+  if brace is not none { return :unwedge }
+  if not is_free {
+    return if has_wedge { :wedge } else { fail Refusal.no_wedges }
+  }
+
+  if stock.first(:held(:grocer)) is not none { fail Refusal.hands_full }
+  :lift
+}
+
+pub fn act(edit shop: Shop, spot: Spot) -> Move {
+  claim if fails { identical(shop, old shop) }
+
+  // No move of the grocer's own ever brings fruit down, or loses an orange from the ledger.
+  claim shop.stock.oranges.size == old shop.stock.oranges.size
+  claim every id, orange in shop.stock.oranges {
+    if orange.whereabouts == :discarded(:fell) { orange == (old shop).stock.oranges[id] }
+  }
+
+  if not can_reach(shop, spot) { fail Refusal.out_of_reach }
+  move = move_at(shop.stock, spot)
+  edit stock = shop.stock
+  match move {
+    :stack | :plug => {
+      id = next_orange(stock) else panic("there's no orange to stack")
+      stock.stack(id, spot)
+    }
+    :wedge => stock.wedge(spot)
+    :unwedge => _ = stock.release(spot)
+    :lift => _ = take_out(edit stock, spot)
+    :bin => {
+      id = take_out(edit stock, spot)
+      stock.discard(id, :moldy)
+    }
+  }
+
+  move
+}
+
+// Takes an orange in hand, and leaves a wedge in its place if it was holding up others.
+fn take_out(edit stock: Stock, spot: Spot) -> OrangeId {
+  if stock.piles[spot.display].load_on(spot.place) > 0 {
+    stock.wedge(spot)
+    return stock.pull(spot, :grocer)
+  }
+
+  id = stock.pull(spot, :grocer)
+  _ = stock.release(spot)
+  id
+}
+
+// Turns a display a quarter of the way round, so that its front moves toward this side.
+pub fn turn(edit shop: Shop, display: Size, toward: Side) {
+  if shop.stock.piles[display].braces.any((_, brace) => brace == :fingers) {
+    fail Refusal.hand_in_pile
+  }
+
+  shop.displays[display].quarter_turns += if toward == :left { 1 } else { -1 }
+}
