@@ -3,7 +3,7 @@ import ./fruit { spotted }
 import ./pile { OrangeId, Pile }
 import ./place { Place }
 import ./shop { Shop }
-import ./sight { Side, face_toward, is_in_view }
+import ./sight { Side, face_toward, is_exposed, is_in_view }
 import ./stock { Spot, Stock }
 
 pub const wedge_count = 3
@@ -15,6 +15,7 @@ pub table Refusal | reason: Str {
   no_fruit        | "The crates are empty. Borrow an orange from the top of a pile."
   no_wedges       | "You're out of wedges. Plug a wedged hole to get one back."
   hands_full      | "You're already holding an orange. Put it in a hollow."
+  walls_in        | "That would wall in a wedge. Plug the hole behind it first."
   hand_in_pile    | "It won't turn with a shopper's hand in it."
 }
 
@@ -33,12 +34,20 @@ pub fn can_reach(shop: Shop, spot: Spot) -> Bool {
     and Side.all.any(side => is_in_view(pile, face_toward(side, quarter_turns), spot.place))
 }
 
+fn would_wall_in_wedge(pile: Pile, hole: Place) -> Bool {
+  if not pile.is_hollow(hole) { return false }
+  var plugged = copy pile
+  plugged.stack(hole, 0)
+  plugged.braces.any((place, _) => is_exposed(pile, place) and not is_exposed(plugged, place))
+}
+
 // Each spot has one thing that's worth doing to it, so that a single click is enough.
 pub fn move_at(stock: Stock, spot: Spot) -> Move {
   pile = stock.piles[spot.display]
   brace = pile.braces.get(spot.place)
   has_wedge = wedges_left(stock) > 0
   orange = stock.orange_at(spot) else {
+    if brace == some(:wedge) and would_wall_in_wedge(pile, spot.place) { fail Refusal.walls_in }
     if next_orange(stock) is not none {
       return if brace is none { :stack } else { :plug }
     }

@@ -41,6 +41,7 @@ test "mold is dug out from the outside in, and the holes are plugged from the in
   expect act(edit shop, at(0, 2, 1)) fails Refusal.out_of_reach
   expect act(edit shop, at(0, 3, 1)) == :bin and act(edit shop, at(0, 2, 1)) == :bin
   expect wedges_left(shop.stock) == 1
+  expect act(edit shop, at(0, 3, 1)) fails Refusal.walls_in
   expect act(edit shop, at(0, 2, 1)) == :plug and act(edit shop, at(0, 3, 1)) == :plug
   expect wedges_left(shop.stock) == 3 and shop.stock.piles[0].fruit.size == 30
   expect shop.stock.count(:discarded(:moldy)) == 2

@@ -40,3 +40,8 @@ pub fn is_in_view(pile: Pile, face: Face, place: Place) -> Bool {
       (other, _) => other.layer > place.layer and face.is_in_front(other, place)
     )
 }
+
+// Whether a place can be seen from any face.
+pub fn is_exposed(pile: Pile, place: Place) -> Bool {
+  Face.all.any(face => is_in_view(pile, face, place))
+}
