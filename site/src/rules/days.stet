@@ -6,7 +6,7 @@ pub table Day | title: Str  | forecast: Str {
   monday      | "Monday"    | "One pyramid, and patient regulars."
   tuesday     | "Tuesday"   | "A taller pile, with something old at its heart."
   wednesday   | "Wednesday" | "Two displays, and school is out."
-  thursday    | "Thursday"  | "A heat wave. Everything spoils twice as fast."
+  thursday    | "Thursday"  | "A heat wave. Mold spreads twice as fast."
   friday      | "Friday"    | "Commuters, who barely hover at all."
   saturday    | "Saturday"  | "Market day. Three displays, and the whole town."
 }
@@ -21,6 +21,7 @@ pub data Plan {
   seconds_between_crates: Int,
   // How many oranges on each display start out nearly moldy, deep inside.
   old_oranges: Int,
+  // How many times faster than usual mold spreads.
   heat: u8 = 1,
   // The takings, in cents, that earn one, two and three stars.
   goals: [Int; 3],
@@ -35,7 +36,7 @@ pub fn Day.plan(self) -> Plan {
       reluctance: 800,
       seconds_between_crates: 22,
       old_oranges: 0,
-      goals: [600, 900, 1200],
+      goals: [600, 1000, 1300],
     }
     :tuesday => Plan {
       widths: [6],
@@ -44,7 +45,7 @@ pub fn Day.plan(self) -> Plan {
       reluctance: 800,
       seconds_between_crates: 18,
       old_oranges: 1,
-      goals: [600, 900, 1200],
+      goals: [800, 1400, 1800],
     }
     :wednesday => Plan {
       widths: [4, 5],
@@ -53,7 +54,7 @@ pub fn Day.plan(self) -> Plan {
       reluctance: 700,
       seconds_between_crates: 16,
       old_oranges: 0,
-      goals: [600, 900, 1200],
+      goals: [1000, 1800, 2500],
     }
     :thursday => Plan {
       widths: [5, 5],
@@ -63,7 +64,7 @@ pub fn Day.plan(self) -> Plan {
       seconds_between_crates: 13,
       old_oranges: 1,
       heat: 2,
-      goals: [600, 900, 1200],
+      goals: [700, 1400, 2100],
     }
     :friday => Plan {
       widths: [6, 5],
@@ -72,7 +73,7 @@ pub fn Day.plan(self) -> Plan {
       reluctance: 700,
       seconds_between_crates: 13,
       old_oranges: 1,
-      goals: [600, 900, 1200],
+      goals: [1000, 2000, 2800],
     }
     :saturday => Plan {
       widths: [4, 6, 5],
@@ -81,7 +82,7 @@ pub fn Day.plan(self) -> Plan {
       reluctance: 850,
       seconds_between_crates: 11,
       old_oranges: 1,
-      goals: [600, 900, 1200],
+      goals: [1500, 2800, 4000],
     }
   }
 }

@@ -2,7 +2,7 @@
 
 pub const ticks_a_second = 10
 
-// The ticks that an orange would last on a mild day, away from mold. At 0 it's moldy.
+// The ticks that an orange would last on display, away from mold. At 0 it's moldy.
 pub type Freshness = Int where 0 <= it <= 3000
 
 // From here down, an orange shows a spot of the mold that's coming.

@@ -74,7 +74,7 @@ pub fn Shop.advance(edit self) -> List<Event> {
   @tick += 1
   if @tick == @closing_tick() { events.push(:closing_bell) }
 
-  @stock.ripen(@plan.heat)
+  @stock.ripen(1)
   spread_mold(edit @stock, @plan.heat, edit @rng)
   for index in 0..@visits.size {
     if @advance_visit(index) is some(event) { events.push(event) }

@@ -1,0 +1,70 @@
+// These tests play whole days, to keep each day's goals honest.
+import ./fruit { spotted }
+import ./grocer { act, can_reach, move_at, turn }
+import ./shop { Shop }
+import ./sight { is_exposed }
+import ./stock { Spot }
+import ./tally { takings }
+
+// What a sensible player would see to, most pressing first, whether or not it's in reach.
+fn chores(shop: Shop) -> List<Spot> {
+  var ranked = List<(Int, Spot)>()
+  for display, pile in shop.stock.piles {
+    for place, id in pile.fruit {
+      if shop.stock.oranges[id].freshness <= spotted { ranked.push((1, Spot { display, place })) }
+    }
+
+    for place in pile.hollows() {
+      rank = match pile.braces.get(place) {
+        some(:fingers) => 0
+        some(:wedge) => 2
+        none if shop.stock.count(:crated) > 2 => 3 + place.layer
+        none => continue
+      }
+
+      ranked.push((rank, Spot { display, place }))
+    }
+  }
+
+  ranked.sorted_by(((rank, _)) => rank).map(((_, spot)) => spot)
+}
+
+fn is_round_the_back(shop: Shop, spot: Spot) -> Bool {
+  not can_reach(shop, spot) and is_exposed(shop.stock.piles[spot.display], spot.place)
+}
+
+fn make_a_move(edit shop: Shop) {
+  spots = chores(shop)
+  for spot in spots {
+    _ = act(edit shop, spot) catch _ { continue }
+    return
+  }
+
+  spot = shop.rng.choice(spots.filter(spot => is_round_the_back(shop, spot))) else return
+  turn(edit shop, spot.display, :left) catch _ { return }
+}
+
+// The takings of a player who makes one move in every `pace` ticks.
+fn play(day: Day, seed: Int, pace: Int) -> Int {
+  var shop = Shop(day, seed)
+  while not shop.is_over() {
+    _ = shop.advance()
+    if shop.tick % pace == 0 { make_a_move(edit shop) }
+  }
+
+  takings(shop.stock.oranges)
+}
+
+fn stars(day: Day, pace: Int) -> List<Size> {
+  List.filled_by(5, seed => day.stars_for(play(day, seed, pace))).sorted()
+}
+
+test "standing idle earns no star, an easy pace earns one, and a quick one usually earns three" {
+  day = each(Day.all)
+  expect stars(day, 9999) == [0, 0, 0, 0, 0]
+  expect stars(day, 16)[0] >= 1
+  expect stars(day, 5)[2] == 3
+}
+
+expect [599, 600, 1299, 1300].map(cents => Day.monday.stars_for(cents)) == [0, 1, 2, 3]
+expect Day.friday.next() == some(:saturday) and Day.saturday.next() is none
