@@ -1,0 +1,56 @@
+// From a display's own space to the screen. Lengths in that space are in orange radii.
+import math { pi }
+import ../rules/place { Place, Width }
+
+// A point on the screen, with y pointing down.
+pub data Point { x: F64 = 0.0, y: F64 = 0.0 }
+pub Point is vector
+
+pub fn Point.length(self) -> F64 { @x.hypot(@y) }
+
+// A point that turns with the display, measured from the middle of its top, with y pointing up.
+pub data Position { x: F64 = 0.0, y: F64 = 0.0, z: F64 = 0.0 }
+pub Position is vector
+
+pub fn Position.dot(self, other: Position) -> F64 { @x * other.x + @y * other.y + @z * other.z }
+pub fn Position.length(self) -> F64 { @dot(self).sqrt() }
+
+// The sine and cosine of the angle at which the camera looks down.
+pub const tilt = 0.44
+pub const upright = 0.898
+
+// Real layers would be 1.41 apart. A little more makes the lower ones easier to see.
+const layer_height = 1.55
+
+pub const table_height = 5.2
+
+pub fn table_radius(width: Width) -> F64 { F64(width - 1) * 1.414 + 1.8 }
+
+pub fn position_of(place: Place, width: Width) -> Position {
+  Position {
+    x: F64(place.x() - width + 1),
+    y: 1.0 + F64(place.layer) * layer_height,
+    z: F64(place.z() - width + 1),
+  }
+}
+
+// `origin` is the middle of the table's top on the screen, and `scale` is an orange's radius there.
+pub data Camera { origin: Point, scale: F64, quarter_turns: F64 = 0.0 }
+
+pub fn Camera.angle(self) -> F64 { (@quarter_turns + 0.5) * pi / 2.0 }
+
+// How far toward the viewer a position is, along the floor.
+pub fn Camera.forward(self, at: Position) -> F64 { at.x * @angle().sin() + at.z * @angle().cos() }
+
+// Things are painted in this order, so that the nearer hide the farther.
+pub fn Camera.depth(self, at: Position) -> F64 { @forward(at) * upright + at.y * tilt }
+
+// Where a position appears, in orange radii from the origin.
+pub fn Camera.flatten(self, at: Position) -> Point {
+  Point {
+    x: at.x * @angle().cos() - at.z * @angle().sin(),
+    y: @forward(at) * tilt - at.y * upright,
+  }
+}
+
+pub fn Camera.on_screen(self, flat: Point) -> Point { @origin + flat * @scale }
