@@ -1,9 +1,59 @@
 @import "stet/look";
 
-@palette { color: #e2600c; gray: warm }
+@palette { color: #f07c12; gray: warm }
 
-body { margin: 0 }
-main { height: 100dvh; display: grid }
+:root {
+  --font-heading: Georgia, "Liberation Serif", serif;
+  --night: #102b28;
+  --leaf: #2b5c55;
+  --cream: #fff6e0;
+  --faint: #a9c4b9;
+  --peel: #ff9a1f;
+  --gold: #ffd24d;
+}
 
-.stage { position: relative; min-width: 0; min-height: 0; overflow: hidden }
+body { margin: 0; background: var(--night) }
+
+main {
+  height: 100dvh;
+  display: flex;
+  flex-direction: column;
+  color: var(--cream);
+  background: var(--night);
+  outline: none;
+}
+
+/* The picture */
+
+.stage { position: relative; flex: 1; min-width: 0; min-height: 0; overflow: hidden; user-select: none }
 .stage canvas { position: absolute; inset: 0; width: 100%; height: 100%; touch-action: none }
+
+/* The bars above and below it */
+
+.bar {
+  display: flex;
+  align-items: center;
+  justify-content: space-between;
+  gap: 0.25rem 2rem;
+  margin: 0;
+  padding: 0.5rem 1.25rem;
+  font-variant-numeric: tabular-nums;
+}
+
+.clock { display: flex; align-items: baseline; gap: 0.75rem }
+.clock h1 { margin: 0; font-size: 1.5rem; color: inherit }
+.clock span { font-size: 1.35rem; font-weight: 700; color: var(--faint) }
+.clock.late span { color: #ff8f75 }
+
+.till { display: flex; flex: 0 1 30rem; align-items: center; gap: 1rem }
+.till strong { min-width: 3.3em; text-align: right; font-size: 1.5rem; color: var(--gold) }
+.goals { position: relative; flex: 1; height: 0.5rem; margin: 0 0.75rem 0.75rem 0; border-radius: 1rem; background: var(--leaf) }
+.progress { height: 100%; border-radius: inherit; background: var(--peel); transition: width 0.3s }
+.goal { position: absolute; top: -0.45rem; display: grid; justify-items: center; translate: -50%; line-height: 1.1 }
+.goal svg { width: 1.35rem; height: 1.35rem; color: var(--faint); fill: var(--night) }
+.goal.met svg { color: var(--gold); fill: var(--gold) }
+.goal small { font-size: 0.75rem; color: var(--faint) }
+
+.figures { display: flex; gap: 1.1rem; margin: 0; text-align: center; white-space: nowrap }
+.figures dt { font-size: 0.72rem; font-weight: 400; color: var(--faint) }
+.figures dd { margin: 0; font-size: 1.1rem; font-weight: 700; line-height: 1.2 }

@@ -1,5 +1,10 @@
+import ./counters { Clock, Ledger, Supplies, Till }
 import ./stage { Stage }
 
 view Page() {
-  <main><Stage/></main>
+  <main class="dark">
+    <header class="bar"><Clock/><Till/></header>
+    <Stage/>
+    <footer class="bar"><Ledger/><Supplies/></footer>
+  </main>
 }

@@ -1,8 +1,14 @@
-import test_tabs { css, open_tab, wait }
+import test_tabs { css, wait }
+import ./helpers { ledger, open_shop, text_of }
 
-test "the canvas fills the window" with test_tabs {
-  tab = open_tab("/")
-  tab.resize(900, 600)
-  wait(100ms)
+with test_tabs
+
+test "the day opens with its stock counted, and the clock runs down" {
+  tab = open_shop()
+  expect ledger(tab) == "12 41 0 0 0" and text_of(tab, "#takings") == "$0.00"
+  expect text_of(tab, ".goal small") == "$6 $10 $13"
+  expect text_of(tab, "[role=timer]") == "1:15" and text_of(tab, "#supplies dd") == "3 0:22"
+  wait(5500ms)
+  expect text_of(tab, "[role=timer]") == "1:10" and text_of(tab, "#supplies dd") == "3 0:17"
   expect tab.attribute(css("canvas"), "width") == "900"
 }

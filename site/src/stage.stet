@@ -1,12 +1,13 @@
 // The canvas, and the loop that keeps it painted.
 import browser
+import ./game
 import ./paint/picture { paint_shop }
 import ./paint/shapes { Pen }
-import ./rules/shop { Shop }
 import ./scene/camera { Point }
 import ./scene/layout { lay_out }
 
-var shop = Shop(:wednesday, 1)
+// A hidden tab gets no frames, so a longer gap than this many milliseconds counts as this long.
+const longest_frame = 250.0
 
 // Gives the canvas one pixel for each of the screen's, and returns its size in CSS pixels.
 fn fit(canvas: HTMLCanvasElement, pen: Pen) -> Point {
@@ -22,10 +23,13 @@ fn fit(canvas: HTMLCanvasElement, pen: Pen) -> Point {
 
 fn animate(canvas: HTMLCanvasElement) {
   pen = canvas.get_context("2d") else return
+  var last_frame = await Window.next_frame()
   loop {
-    _ = await Window.next_frame()
+    now = await Window.next_frame()
+    game.pass_time(min(now - last_frame, longest_frame) / 1000.0)
+    last_frame = now
     size = fit(canvas, pen)
-    paint_shop(pen, lay_out(size, @shop.plan.widths), @shop)
+    paint_shop(pen, lay_out(size, game.shop.plan.widths), game.shop)
   }
 }
 

@@ -2,6 +2,7 @@
 import browser
 import ../rules/shop { Shop }
 import ../scene/layout { Layout }
+import ./crates { paint_crates }
 import ./room { paint_room }
 import ./shapes { Pen, placed }
 import ./stand { paint_pile, paint_table }
@@ -15,4 +16,6 @@ pub fn paint_shop(pen: Pen, layout: Layout, shop: Shop) {
       paint_pile(pen, camera, pile, shop.stock.oranges)
     })
   }
+
+  paint_crates(pen, layout, shop.stock)
 }

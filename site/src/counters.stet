@@ -1,0 +1,56 @@
+// The figures above and below the picture.
+import icons { Icon }
+import ./game
+import ./rules/grocer { wedges_left }
+import ./rules/tally { takings, tally }
+import ./wording { countdown, dollars }
+
+pub view Clock() {
+  live ticks_left = game.shop.closing_tick() - game.shop.tick
+
+  <div class="clock" class.late={@ticks_left <= 100}>
+    <h1>{game.day.title}</h1>
+    <span role="timer" aria-label="Time until closing">{countdown(@ticks_left)}</span>
+  </div>
+}
+
+pub view Till() {
+  live cents = takings(game.shop.stock.oranges)
+  live goals = game.shop.plan.goals
+
+  <div class="till">
+    <strong id="takings">{dollars(@cents)}</strong>
+    <div class="goals">
+      <div class="progress" style.width="{min(100, @cents * 100 / @goals[2])}%"></div>
+      for goal in @goals {
+        <span class="goal" class.met={@cents >= goal} style.left="{goal * 100 / @goals[2]}%">
+          <Icon name={icons.star}/>
+          <small>"${goal / 100}"</small>
+        </span>
+      }
+    </div>
+  </div>
+}
+
+pub view Figure(label: Str, amount: Str) {
+  <div><dt>{label}</dt><dd>{amount}</dd></div>
+}
+
+pub view Ledger() {
+  live counts = tally(game.shop.stock.oranges)
+
+  <dl class="figures" id="ledger">
+    <Figure label="Crated" amount="{@counts.crated}"/>
+    <Figure label="Stacked" amount="{@counts.stacked}"/>
+    <Figure label="Held" amount="{@counts.held}"/>
+    <Figure label="Sold" amount="{@counts.sold}"/>
+    <Figure label="Discarded" amount="{@counts.discarded}"/>
+  </dl>
+}
+
+pub view Supplies() {
+  <dl class="figures" id="supplies">
+    <Figure label="Wedges" amount="{wedges_left(game.shop.stock)}"/>
+    <Figure label="Next crate" amount={game.shop.ticks_until_crate().map(countdown) else "none"}/>
+  </dl>
+}

@@ -1,0 +1,51 @@
+// The crates and the spare wedges, on the floor at the front of the shop.
+import browser
+import ../rules/grocer { wedges_left }
+import ../rules/stock { Orange, Stock }
+import ../rules/supply { crate_size }
+import ../scene/camera { Point }
+import ../scene/layout { Layout, crates_height }
+import ./oranges { paint_orange, paint_wedge }
+import ./shapes { Pen, oval, placed, slab, words }
+
+// From one crate to the next, in orange radii.
+const spacing = 14.5
+
+pub fn paint_crates(pen: Pen, layout: Layout, stock: Stock) {
+  scale = min(crates_height(layout.size) / 7.0, layout.size.x / 54.0)
+  corner = Point { x: layout.size.x / 2.0 - 25.5 * scale, y: layout.size.y - 0.8 * scale }
+  crated = stock.oranges.filter(orange => orange.whereabouts == :crated).reversed()
+  placed(pen, corner, scale, () => {
+    for crate in 0..3 {
+      contents =
+        crated[min(crate * crate_size, crated.size)..min((crate + 1) * crate_size, crated.size)]
+      placed(pen, Point { x: F64(crate) * spacing }, 1.0, () => paint_crate(pen, contents))
+    }
+
+    for wedge in 0..wedges_left(stock) {
+      placed(
+        pen,
+        Point { x: 45.0 + F64(wedge) * 2.6, y: -1.4 },
+        1.5,
+        () => paint_wedge(pen, Point {}, true),
+      )
+    }
+  })
+}
+
+fn paint_crate(pen: Pen, oranges: [Orange]) {
+  oval(pen, 6.5, 0.0, 7.3, 0.6, "rgb(40 30 20 / 0.25)")
+  slab(pen, 0.2, -4.4, 12.6, 4.2, "#6b4523", rounding: 0.3)
+
+  // The back row is painted first, and is the first to be used.
+  for index, orange in reverse oranges {
+    at = Point { x: 1.5 + F64(index % 6) * 2.0, y: if index < 6 { -3.2 } else { -4.5 } }
+    paint_orange(pen, at, index, orange.freshness)
+  }
+
+  slab(pen, 0.0, -2.7, 13.0, 1.25, "#ddb277", rounding: 0.15)
+  slab(pen, 0.0, -1.3, 13.0, 1.25, "#d3a568", rounding: 0.15)
+  for x in [0.0, 12.1] { slab(pen, x, -4.5, 0.9, 4.5, "#b98848", rounding: 0.15) }
+  slab(pen, 3.1, -2.3, 6.8, 1.8, "#1b4742", rounding: 0.3)
+  words(pen, "ORANGES", Point { x: 6.5, y: -1.35 }, 1.1, "#ffd27d")
+}
