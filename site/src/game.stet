@@ -3,12 +3,11 @@ import router
 import ./rules/days { Day }
 import ./rules/fruit { ticks_a_second }
 import ./rules/shop { Shop }
+import ./scene/motion { Motion }
 
 pub var day = Day.monday
 pub var shop = Shop(:monday, new_seed())
-
-// How much of the next tick has passed, from 0 to 1.
-pub var part_tick = 0.0
+pub var motion = Motion(@shop)
 
 // An address that ends in "?seed=7" brings the same fruit every time.
 fn new_seed() -> Int {
@@ -16,9 +15,11 @@ fn new_seed() -> Int {
 }
 
 pub fn pass_time(seconds: F64) {
-  @part_tick += seconds * F64(ticks_a_second)
-  while @part_tick >= 1.0 {
-    @part_tick -= 1.0
+  @motion.part_tick += seconds * F64(ticks_a_second)
+  while @motion.part_tick >= 1.0 {
+    @motion.part_tick -= 1.0
     _ = @shop.advance()
   }
+
+  @motion.follow(@shop, seconds)
 }

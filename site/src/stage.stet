@@ -29,7 +29,7 @@ fn animate(canvas: HTMLCanvasElement) {
     game.pass_time(min(now - last_frame, longest_frame) / 1000.0)
     last_frame = now
     size = fit(canvas, pen)
-    paint_shop(pen, lay_out(size, game.shop.plan.widths), game.shop)
+    paint_shop(pen, lay_out(size, game.shop.plan.widths), game.shop, game.motion)
   }
 }
 

@@ -2,18 +2,24 @@
 import browser
 import ../rules/shop { Shop }
 import ../scene/layout { Layout }
+import ../scene/motion { Motion }
+import ./shoppers { paint_shopper }
 import ./crates { paint_crates }
 import ./room { paint_room }
 import ./shapes { Pen, placed }
 import ./stand { paint_pile, paint_table }
 
-pub fn paint_shop(pen: Pen, layout: Layout, shop: Shop) {
+pub fn paint_shop(pen: Pen, layout: Layout, shop: Shop, motion: Motion) {
   paint_room(pen, layout)
-  for display, camera in layout.cameras {
-    pile = shop.stock.piles[display]
+  for display, pile in shop.stock.piles {
+    camera = motion.camera(layout, display)
     placed(pen, camera.origin, camera.scale, () => {
       paint_table(pen, camera, pile.width)
       paint_pile(pen, camera, pile, shop.stock.oranges)
+      for visit in shop.visits.filter(visit => visit.display == display) {
+        pose = motion.pose(shop, visit)
+        paint_shopper(pen, pose, motion.hand(pose), shop.stock.oranges)
+      }
     })
   }
 
