@@ -28,6 +28,21 @@ main {
 .stage { position: relative; flex: 1; min-width: 0; min-height: 0; overflow: hidden; user-select: none }
 .stage canvas { position: absolute; inset: 0; width: 100%; height: 100%; touch-action: none }
 
+.turner {
+  position: absolute;
+  display: flex;
+  align-items: center;
+  translate: -50%;
+  border: 2px solid #d6a566;
+  border-radius: 2rem;
+  background: var(--night);
+  font: 700 0.95rem var(--font-heading);
+  white-space: nowrap;
+}
+.turner button { width: 2.5rem; height: 2.2rem; min-height: 0; padding: 0; border: 0; border-radius: 2rem; background: none; box-shadow: none; color: var(--gold) }
+.turner button:hover { background: var(--leaf) }
+.turner svg { width: 1.25rem; height: 1.25rem }
+
 /* The bars above and below it */
 
 .bar {
@@ -57,3 +72,5 @@ main {
 .figures { display: flex; gap: 1.1rem; margin: 0; text-align: center; white-space: nowrap }
 .figures dt { font-size: 0.72rem; font-weight: 400; color: var(--faint) }
 .figures dd { margin: 0; font-size: 1.1rem; font-weight: 700; line-height: 1.2 }
+
+.advice { flex: 1; margin: 0; text-align: center; font: italic 1.1rem/1.2 var(--font-heading) }

@@ -2,12 +2,18 @@
 import router
 import ./rules/days { Day }
 import ./rules/fruit { ticks_a_second }
+import ./rules/grocer { act, turn }
 import ./rules/shop { Shop }
+import ./rules/sight { Side }
+import ./rules/stock { Spot }
 import ./scene/motion { Motion }
 
 pub var day = Day.monday
 pub var shop = Shop(:monday, new_seed())
 pub var motion = Motion(@shop)
+
+// Why the player's last move was refused, for a few seconds afterward.
+pub var complaint: Text? = none
 
 // An address that ends in "?seed=7" brings the same fruit every time.
 fn new_seed() -> Int {
@@ -22,4 +28,22 @@ pub fn pass_time(seconds: F64) {
   }
 
   @motion.follow(@shop, seconds)
+}
+
+action complain(reason: Text) {
+  restart if running
+
+  @complaint = reason
+  await sleep(3s)
+  @complaint = none
+}
+
+pub fn act_on(spot: Spot) {
+  _ = act(edit @shop, spot) catch refusal { return complain(refusal.reason) }
+  @complaint = none
+}
+
+pub fn turn_display(display: Size, toward: Side) {
+  turn(edit @shop, display, toward) catch refusal { return complain(refusal.reason) }
+  @complaint = none
 }

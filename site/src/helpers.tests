@@ -1,4 +1,7 @@
-import test_tabs { BrowserTab, css, open_blank_tab }
+import test_tabs { BrowserTab, css, open_blank_tab, wait }
+import ./rules/place { Place }
+import ./scene/camera { Camera, Point, position_of }
+import ./scene/layout { lay_out }
 
 // Opens Monday's shop with known fruit. Few frames are drawn, so that long waits are quick.
 pub fn open_shop() -> BrowserTab {
@@ -6,6 +9,7 @@ pub fn open_shop() -> BrowserTab {
   tab.resize(900, 640)
   tab.set_frame_rate(5)
   tab.visit("/?seed=1")
+  wait(400ms)
   tab
 }
 
@@ -13,3 +17,20 @@ pub fn open_shop() -> BrowserTab {
 pub fn ledger(tab: BrowserTab) -> Text { tab.texts(css("#ledger dd")).join(" ") }
 
 pub fn text_of(tab: BrowserTab, selector: Str) -> Text { tab.texts(css(selector)).join(" ") }
+
+// Where a place on Monday's display is drawn.
+pub fn pixel_of(tab: BrowserTab, place: (Int, Int, Int), turns: F64 = 0.0) -> Point {
+  box = tab.bounding_box(css("canvas"))
+  layout = lay_out(Point { x: box.width, y: box.height }, [5])
+  camera = Camera { ..layout.cameras[0], quarter_turns: turns }
+  (layer, row, column) = place
+  camera.on_screen(camera.flatten(position_of(Place { layer, row, column }, 5)))
+}
+
+pub fn point_to(tab: BrowserTab, point: Point) { tab.point_at(css("canvas"), point.x, point.y) }
+
+pub fn click_place(tab: BrowserTab, place: (Int, Int, Int), turns: F64 = 0.0) {
+  point_to(tab, pixel_of(tab, place, turns: turns))
+  tab.pointer_down()
+  tab.pointer_up()
+}

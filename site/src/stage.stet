@@ -1,10 +1,12 @@
 // The canvas, and the loop that keeps it painted.
 import browser
+import icons { Icon }
+import ./controls
 import ./game
-import ./paint/picture { paint_shop }
+import ./rules/sight { Side }
+import ./paint/picture { paint_guides, paint_shop }
 import ./paint/shapes { Pen }
-import ./scene/camera { Point }
-import ./scene/layout { lay_out }
+import ./scene/camera { Point, table_radius, tilt }
 
 // A hidden tab gets no frames, so a longer gap than this many milliseconds counts as this long.
 const longest_frame = 250.0
@@ -28,13 +30,47 @@ fn animate(canvas: HTMLCanvasElement) {
     now = await Window.next_frame()
     game.pass_time(min(now - last_frame, longest_frame) / 1000.0)
     last_frame = now
-    size = fit(canvas, pen)
-    paint_shop(pen, lay_out(size, game.shop.plan.widths), game.shop, game.motion)
+    controls.resize(fit(canvas, pen))
+    paint_shop(pen, controls.layout, game.shop, game.motion)
+    targets = controls.targets()
+    paint_guides(pen, targets, controls.aimed_at(targets), game.shop, game.motion)
   }
 }
 
 pub view Stage() {
   <div class="stage">
-    <canvas role="img" aria-label="The shop" on.mount={await animate(element)}></canvas>
+    <canvas
+      role="img"
+      aria-label="The shop"
+      on.mount={await animate(element)}
+      on.pointerdown={controls.press(event)}
+      on.pointermove={controls.move(event)}
+      on.pointerup={controls.lift(event)}
+      on.pointercancel={controls.cancel(event)}
+      on.pointerleave={controls.leave()}
+    ></canvas>
+    for display in 0..game.shop.displays.size { <Turner display={display}/> }
   </div>
+}
+
+// The plate on a display's barrel, with the pile's height between the buttons that turn it.
+view Turner(display: Size) {
+  camera = controls.layout.cameras[display]
+  pile = game.shop.stock.piles[display]
+  top = camera.origin.y + (table_radius(pile.width) * tilt + 1.0) * camera.scale
+
+  <div class="turner" style.left="{camera.origin.x}px" style.top="{top}px">
+    <TurnButton display={display} toward={:left}/>
+    <span>"{pile.height()} high"</span>
+    <TurnButton display={display} toward={:right}/>
+  </div>
+}
+
+view TurnButton(display: Size, toward: Side) {
+  <button
+    aria-label="Turn display {display + 1} {toward.name}"
+    on.click={game.turn_display(display, toward)}
+  >
+    <Icon name={if toward == :left { icons.undo_2 } else { icons.redo_2 }}/>
+  </button>
 }

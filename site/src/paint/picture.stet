@@ -4,6 +4,9 @@ import ../rules/shop { Shop }
 import ../scene/layout { Layout }
 import ../scene/motion { Motion }
 import ./shoppers { paint_shopper }
+import ../rules/grocer { move_at }
+import ../scene/targets { Target }
+import ./marks { paint_aim, paint_countdown, paint_target }
 import ./crates { paint_crates }
 import ./room { paint_room }
 import ./shapes { Pen, placed }
@@ -19,9 +22,17 @@ pub fn paint_shop(pen: Pen, layout: Layout, shop: Shop, motion: Motion) {
       for visit in shop.visits.filter(visit => visit.display == display) {
         pose = motion.pose(shop, visit)
         paint_shopper(pen, pose, motion.hand(pose), shop.stock.oranges)
+        paint_countdown(pen, pose)
       }
     })
   }
 
   paint_crates(pen, layout, shop.stock)
+}
+
+pub fn paint_guides(pen: Pen, targets: [Target], aim: Target?, shop: Shop, motion: Motion) {
+  for target in targets { paint_target(pen, target, motion.seconds) }
+  if aim is some(target) {
+    paint_aim(pen, target, move_at(shop.stock, target.spot).label catch _ { "" })
+  }
 }

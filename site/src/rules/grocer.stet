@@ -8,7 +8,14 @@ import ./stock { Spot, Stock }
 
 pub const wedge_count = 3
 
-pub type Move = stack | plug | wedge | unwedge | lift | bin
+pub table Move | label: Str {
+  stack        | "Stack"
+  plug         | "Plug"
+  wedge        | "Wedge"
+  unwedge      | "Take the wedge back"
+  lift         | "Pick up"
+  bin          | "Bin it"
+}
 
 pub table Refusal | reason: Str {
   out_of_reach    | "You can't reach that from here. Turn the display."

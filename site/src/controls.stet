@@ -1,0 +1,93 @@
+// Turns the player's pointer into moves.
+import extra/gestures
+import ./game
+import ./rules/stock { Spot }
+import ./scene/camera { Point }
+import ./scene/layout { lay_out }
+import ./scene/targets { Target, locate, reachable, target_near }
+
+// A drag of this many orange radii turns a display by a quarter.
+const drag_for_a_turn = 3.0
+
+// A press on a hollow stacks in each one that the pointer goes on to cross. A press anywhere else
+// is either a tap on what was under it, or a drag that turns the nearest display.
+type Gesture = sweeping | pressing(display: Size, spot: Spot?, dragged: F64)
+
+var stage_size = Point { x: 1.0, y: 1.0 }
+pub var pointer: Point? = none
+var pointers = gestures.Pointers.new()
+var under_way = Map<Int, Gesture>()
+
+pub live layout = lay_out(@stage_size, game.shop.plan.widths)
+live spots = reachable(game.shop)
+
+pub fn resize(size: Point) {
+  if size != @stage_size { @stage_size = size }
+}
+
+pub fn targets() -> List<Target> { locate(@spots, game.shop, game.motion, @layout) }
+
+pub fn aimed_at(all: [Target]) -> Target? { target_near(all, try @pointer) }
+
+fn point_of(event: PointerEvent) -> Point { Point { x: event.x, y: event.y } }
+
+fn nearest_display(point: Point) -> Size {
+  distances = @layout.cameras.map(camera => (camera.origin - point).length())
+  distances.find_where(distance => distances.all(other => distance <= other)) else 0
+}
+
+pub fn press(event: PointerEvent) {
+  if event.button != 0 { return }
+  @pointers.press(event)
+  @pointer = point_of(event)
+  target = aimed_at(targets())
+  if target is some(gap) and gap.kind is :hole | :wedged_hole | :hollow {
+    game.act_on(gap.spot)
+    @under_way[event.id] = :sweeping
+  } else {
+    @under_way[event.id] = :pressing(nearest_display(point_of(event)), target?.spot, 0.0)
+  }
+}
+
+pub fn move(event: PointerEvent) {
+  @pointer = point_of(event)
+  motion = @pointers.move(event) else return
+  match @under_way.get(event.id) {
+    some(:sweeping) => sweep(point_of(event))
+    some(:pressing(display, _, dragged)) => {
+      @under_way[event.id] = :pressing(display, none, drag(display, dragged + motion.dx))
+    }
+    none => {}
+  }
+}
+
+// A sweep has to pass close to a hollow's middle, so that a shaky click stacks only one orange.
+fn sweep(point: Point) {
+  target = aimed_at(targets()) else return
+  if target.kind == :hollow and (target.at - point).length() < 0.55 * target.scale {
+    game.act_on(target.spot)
+  }
+}
+
+// Returns the part of the drag that hasn't yet been used for a turn.
+fn drag(display: Size, pixels: F64) -> F64 {
+  camera = @layout.cameras.get(display) else return 0.0
+  if pixels.abs() < drag_for_a_turn * camera.scale { return pixels }
+  game.turn_display(display, if pixels < 0.0 { :left } else { :right })
+  0.0
+}
+
+pub fn lift(event: PointerEvent) {
+  is_tap = @pointers.lift(event)
+  gesture = @under_way.swap_remove(event.id)
+  if is_tap and gesture is some(:pressing(_, some(spot), _)) { game.act_on(spot) }
+  if event.touch { @pointer = none }
+}
+
+pub fn cancel(event: PointerEvent) {
+  @pointers.cancel(event)
+  _ = @under_way.swap_remove(event.id)
+  @pointer = none
+}
+
+pub fn leave() { @pointer = none }

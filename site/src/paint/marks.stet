@@ -1,0 +1,52 @@
+// The marks that tell the player where to act, and how long they have.
+import browser
+import ../scene/camera { Point }
+import ../scene/pose { Pose }
+import ../scene/targets { Target }
+import ./shapes { Pen, arc, cream, disc, ink, line, placed, words }
+
+const alarm = "#ff3b30"
+const caution = "#ffe14d"
+
+pub fn paint_target(pen: Pen, target: Target, seconds: F64) {
+  if target.kind is :fruit | :wanted { return }
+  placed(pen, target.at, target.scale * (1.0 + 0.05 * (seconds * 5.0).sin()), () => {
+    match target.kind {
+      :hole => paint_badge(pen, 0.55, alarm, "white")
+      :mold => {
+        pen.rotate(0.785)
+        paint_badge(pen, 0.4, "#1d4a40", "#c9f5d9")
+      }
+      else => paint_badge(pen, 0.42, cream, "#1b4742")
+    }
+  })
+}
+
+// A disc with a plus sign on it.
+fn paint_badge(pen: Pen, radius: F64, color: Str, sign: Str) {
+  disc(pen, 0.0, 0.04, radius + 0.08, "rgb(40 15 0 / 0.55)")
+  disc(pen, 0.0, 0.0, radius, color)
+  arm = radius * 0.52
+  line(pen, [(-arm, 0.0), (arm, 0.0)], radius * 0.28, sign)
+  line(pen, [(0.0, -arm), (0.0, arm)], radius * 0.28, sign)
+}
+
+// A ring that runs out: yellow until the theft, and then red until the fingers let go.
+pub fn paint_countdown(pen: Pen, pose: Pose) {
+  at = pose.target() else return
+  shopper = pose.visit.shopper
+  (length, color) = if pose.visit.stage is :hovering(_) {
+    (shopper.warning, caution)
+  } else {
+    (shopper.grip, alarm)
+  }
+
+  arc(pen, at, 1.08, 0.36, "rgb(40 15 0 / 0.7)")
+  arc(pen, at, 1.08, 0.22, color, from: min(pose.ticks / F64(length), 0.999))
+}
+
+// Rings the target that's being aimed at, and says what a click would do there.
+pub fn paint_aim(pen: Pen, target: Target, label: Str) {
+  arc(pen, target.at, target.scale * 1.02, 3.0, "white")
+  words(pen, label, target.at - Point { y: target.scale + 15.0 }, 18.0, "white", outline: ink)
+}

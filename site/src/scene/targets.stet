@@ -1,0 +1,66 @@
+// The spots that the player can reach, and which of them a pointer is aiming at.
+import ../rules/fruit { spotted }
+import ../rules/grocer { can_reach }
+import ../rules/place { places }
+import ../rules/shop { Shop }
+import ../rules/stock { Spot }
+import ./camera { Point, position_of }
+import ./layout { Layout }
+import ./motion { Motion }
+
+// The most pressing kinds come first. Each draws the pointer from as far off as its `pull`, in
+// orange radii, so that a hurried click near a hole plugs it.
+pub table Kind | pull: F64 {
+  hole         | 2.2
+  wanted       | 1.4
+  mold         | 1.3
+  wedged_hole  | 1.4
+  hollow       | 1.5
+  fruit        | 1.05
+}
+
+// `at` is in pixels, and `scale` is the size of an orange's radius there.
+pub data Target { spot: Spot, kind: Kind, at: Point, scale: F64 }
+
+// This part changes only when the shop does, and so needn't be worked out for each frame.
+pub fn reachable(shop: Shop) -> List<(Spot, Kind)> {
+  var found = List<(Spot, Kind)>()
+  for display, width in shop.plan.widths {
+    for place in places(width) {
+      spot = Spot { display, place }
+      if can_reach(shop, spot) { found.push((spot, kind_of(shop, spot))) }
+    }
+  }
+
+  found
+}
+
+fn kind_of(shop: Shop, spot: Spot) -> Kind {
+  orange = shop.stock.orange_at(spot) else {
+    return match shop.stock.piles[spot.display].braces.get(spot.place) {
+      some(:fingers) => :hole
+      some(:wedge) => :wedged_hole
+      none => :hollow
+    }
+  }
+
+  if orange.freshness <= spotted { return :mold }
+  is_wanted = shop.visits.any(visit => visit.stage is :hovering(pick) and visit.spot(pick) == spot)
+  if is_wanted { :wanted } else { :fruit }
+}
+
+pub fn locate(spots: [(Spot, Kind)], shop: Shop, motion: Motion, layout: Layout) -> List<Target> {
+  spots.map(((spot, kind)) => {
+    camera = motion.camera(layout, spot.display)
+    flat = camera.flatten(position_of(spot.place, shop.plan.widths[spot.display]))
+    Target { spot, kind, at: camera.on_screen(flat), scale: camera.scale }
+  })
+}
+
+// Within 1, the point is near enough to count.
+fn Target.miss(self, point: Point) -> F64 { (point - @at).length() / (@scale * @kind.pull) }
+
+pub fn target_near(targets: [Target], point: Point) -> Target? {
+  near = targets.filter(target => target.miss(point) <= 1.0)
+  near.min_by(target => (target.miss(point).ordered_bits(), Int(target.kind)))
+}

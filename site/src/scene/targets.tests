@@ -1,0 +1,35 @@
+import ../rules/helpers { at, full_stock }
+import ./layout { lay_out }
+
+fn targets_of(shop: Shop) -> List<Target> {
+  locate(
+    reachable(shop),
+    shop,
+    Motion(shop),
+    lay_out(Point { x: 900.0, y: 500.0 }, shop.plan.widths),
+  )
+}
+
+test "a click on the middle of any target picks that one, all through a day" {
+  var shop = Shop(:saturday, each(1..=3))
+  while shop.is_open() {
+    for _ in 0..100 { _ = shop.advance() }
+    targets = targets_of(shop)
+    for target in targets { expect target_near(targets, target.at)?.spot == target.spot }
+    expect target_near(targets, Point { x: 450.0, y: 5.0 }) is none
+  }
+}
+
+test "Monday opens with nine hollows" {
+  expect targets_of(Shop(:monday, 1)).count(target => target.kind == :hollow) == 9
+}
+
+test "a click just outside a hole still goes to it" {
+  var shop = Shop { ..Shop(:monday, 1), stock: full_stock([5], _ => 900) }
+  _ = shop.stock.pull(at(1, 3, 1), :shopper)
+  targets = targets_of(shop)
+  hole = targets.first_where(target => target.kind == :hole) else panic("there's no hole")
+  for (x, y) in [(1.0, 0.0), (-1.0, 0.0), (0.0, 1.0), (0.0, -1.0)] {
+    expect target_near(targets, hole.at + Point { x, y } * hole.scale)?.spot == at(1, 3, 1)
+  }
+}
