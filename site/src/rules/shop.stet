@@ -47,7 +47,13 @@ pub fn Shop.new(day: Day, seed: Int) -> Shop {
   plan = day.plan()
   var rng = random.new(seed)
   stock = opening_stock(plan, edit rng)
-  Shop { plan, stock, displays: plan.widths.map(_ => Display {}), rng }
+
+  // Somebody is already on their way to each display, one a little behind another.
+  displays = List.filled_by(plan.widths.size, index => Display {
+    interest: plan.reluctance - 240 - 150 * index,
+  })
+
+  Shop { plan, stock, displays, rng }
 }
 
 pub fn Shop.closing_tick(self) -> Int { @plan.seconds * ticks_a_second }

@@ -23,7 +23,12 @@ test "crates come on time, and the oldest fruit goes when a fourth won't fit" {
 
 test "the taller a pile is, the sooner a shopper comes" {
   waits = [1, 3, 5].map(height => {
-    var shop = Shop { ..Shop(:tuesday, 1), stock: full_stock([height], _ => 2000) }
+    var shop = Shop {
+      ..Shop(:tuesday, 1),
+      stock: full_stock([height], _ => 2000),
+      displays: [Display {}],
+    }
+
     while shop.visits.is_empty() { _ = shop.advance() }
     shop.tick
   })
