@@ -1,3 +1,5 @@
+import ./advice { advice }
+import ./controls
 import ./counters { Clock, Ledger, Supplies, Till }
 import ./game
 import ./stage { Stage }
@@ -8,7 +10,7 @@ view Page() {
     <Stage/>
     <footer class="bar">
       <Ledger/>
-      <p class="advice" role="status">{game.complaint else ""}</p>
+      <p class="advice" role="status">{game.complaint else advice(game.shop, controls.spots)}</p>
       <Supplies/>
     </footer>
   </main>

@@ -19,7 +19,7 @@ var pointers = gestures.Pointers.new()
 var under_way = Map<Int, Gesture>()
 
 pub live layout = lay_out(@stage_size, game.shop.plan.widths)
-live spots = reachable(game.shop)
+pub live spots = reachable(game.shop)
 
 pub fn resize(size: Point) {
   if size != @stage_size { @stage_size = size }

@@ -4,7 +4,7 @@ import icons { Icon }
 import ./controls
 import ./game
 import ./rules/sight { Side }
-import ./paint/picture { paint_guides, paint_shop }
+import ./paint/picture { paint_guides, paint_held, paint_shop }
 import ./paint/shapes { Pen }
 import ./scene/camera { Point, table_radius, tilt }
 
@@ -34,6 +34,7 @@ fn animate(canvas: HTMLCanvasElement) {
     paint_shop(pen, controls.layout, game.shop, game.motion)
     targets = controls.targets()
     paint_guides(pen, targets, controls.aimed_at(targets), game.shop, game.motion)
+    paint_held(pen, controls.layout, game.shop, controls.pointer)
   }
 }
 

@@ -1,29 +1,33 @@
 // Puts the whole picture together.
 import browser
+import ../rules/grocer { move_at }
 import ../rules/shop { Shop }
+import ../scene/camera { Point }
 import ../scene/layout { Layout }
 import ../scene/motion { Motion }
-import ./shoppers { paint_shopper }
-import ../rules/grocer { move_at }
 import ../scene/targets { Target }
-import ./marks { paint_aim, paint_countdown, paint_target }
 import ./crates { paint_crates }
+import ./display { Tableau, paint_display }
+import ./marks { paint_aim, paint_countdown, paint_target }
+import ./oranges { paint_orange }
 import ./room { paint_room }
 import ./shapes { Pen, placed }
-import ./stand { paint_pile, paint_table }
 
 pub fn paint_shop(pen: Pen, layout: Layout, shop: Shop, motion: Motion) {
   paint_room(pen, layout)
   for display, pile in shop.stock.piles {
-    camera = motion.camera(layout, display)
-    placed(pen, camera.origin, camera.scale, () => {
-      paint_table(pen, camera, pile.width)
-      paint_pile(pen, camera, pile, shop.stock.oranges)
-      for visit in shop.visits.filter(visit => visit.display == display) {
-        pose = motion.pose(shop, visit)
-        paint_shopper(pen, pose, motion.hand(pose), shop.stock.oranges)
-        paint_countdown(pen, pose)
-      }
+    poses =
+      shop.visits.filter(visit => visit.display == display).map(visit => motion.pose(shop, visit))
+    tableau = Tableau {
+      camera: motion.camera(layout, display),
+      pile,
+      shoppers: poses.map(pose => (pose, motion.hand(pose))),
+      seconds: motion.seconds,
+    }
+
+    paint_display(pen, tableau, shop.stock.oranges)
+    placed(pen, tableau.camera.origin, tableau.camera.scale, () => {
+      for pose in poses { paint_countdown(pen, pose) }
     })
   }
 
@@ -35,4 +39,13 @@ pub fn paint_guides(pen: Pen, targets: [Target], aim: Target?, shop: Shop, motio
   if aim is some(target) {
     paint_aim(pen, target, move_at(shop.stock, target.spot).label catch _ { "" })
   }
+}
+
+// An orange in the grocer's hand goes with the pointer, or waits in a corner if there's none.
+pub fn paint_held(pen: Pen, layout: Layout, shop: Shop, pointer: Point?) {
+  id = shop.stock.first(:held(:grocer)) else return
+  scale = layout.cameras[0].scale
+  resting = Point { x: layout.size.x - scale * 3.0, y: layout.size.y - scale * 3.0 }
+  at = (pointer else resting) + Point { x: scale, y: scale }
+  paint_orange(pen, at, id, shop.stock.oranges[id].freshness, radius: scale * 0.8)
 }

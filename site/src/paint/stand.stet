@@ -1,11 +1,8 @@
-// A display: the barrel, its turntable and the pile on top. Lengths are in orange radii.
+// What a pile stands on: a barrel and a turntable. Lengths are in orange radii.
 import browser
 import math { pi, tau }
-import ../rules/pile { Pile }
 import ../rules/place { Width }
-import ../rules/stock { Orange }
 import ../scene/camera { Camera, Position, position_of, table_height, table_radius, tilt, upright }
-import ./oranges { paint_orange, paint_wedge }
 import ./shapes { Pen, disc, line, oval, slab, stroke }
 
 pub fn paint_table(pen: Pen, camera: Camera, width: Width) {
@@ -39,20 +36,4 @@ fn paint_barrel(pen: Pen, radius: F64) {
   pen.ellipse(0, floor - 0.7, radius - 0.16, radius * tilt, 0, 0, pi)
   stroke(pen, 0.35, "#453931")
   oval(pen, 0.0, 1.2, radius, radius * 1.45 * tilt, "rgb(40 20 5 / 0.3)")
-}
-
-pub fn paint_pile(pen: Pen, camera: Camera, pile: Pile, oranges: [Orange]) {
-  firm = pile.fruit.keys() + pile.braces.keys().filter(place => not pile.fruit.has(place))
-  for place in firm.filter(place => place.layer == 0) {
-    at = camera.flatten(Position { ..position_of(place, pile.width), y: 0.0 })
-    oval(pen, at.x, at.y, 1.15, 1.15 * tilt, "#1c4426")
-  }
-
-  for place in firm.sorted_by(
-    place => camera.depth(position_of(place, pile.width)).ordered_bits()
-  ) {
-    at = camera.flatten(position_of(place, pile.width))
-    if pile.fruit.get(place) is some(id) { paint_orange(pen, at, id, oranges[id].freshness) }
-    if pile.braces.get(place) == some(:wedge) { paint_wedge(pen, at, not pile.fruit.has(place)) }
-  }
 }

@@ -1,0 +1,59 @@
+// The line under the picture, which says what most needs doing.
+import ./rules/mold { mold_on }
+import ./rules/shop { Shop }
+import ./rules/stock { Spot }
+import ./scene/targets { Kind }
+
+// `spots` are those that the player can reach.
+pub fn advice(shop: Shop, spots: [(Spot, Kind)]) -> Text {
+  if first_of(spots, :hole) is some(hole) {
+    return "Plug the hole, or {load_on(shop, hole).with_noun("orange")} will fall!"
+  }
+
+  if not shop.is_open() { return "That's the closing bell." }
+  if first_of(spots, :mold) is not none {
+    return "Mold drives shoppers away. Bin it, or turn it to the back."
+  }
+
+  for (spot, kind) in spots {
+    is_wedged = shop.stock.piles[spot.display].braces.has(spot.place)
+    if kind == :wanted and load_on(shop, spot) > 0 and not is_wedged {
+      return "That one is holding up {load_on(shop, spot)}. Wedge it, or get ready to plug the hole."
+    }
+  }
+
+  housekeeping(shop, spots)
+}
+
+fn housekeeping(shop: Shop, spots: [(Spot, Kind)]) -> Str {
+  if shop.stock.count(:held(:grocer)) > 0 { return "You're holding an orange. Put it in a hollow." }
+  if shop.stock.count(:crated) == 0 {
+    return "The crates are empty. Borrow from the top if you must."
+  }
+
+  if first_of(spots, :wedged_hole) is not none {
+    return "Plug a wedged hole to get its wedge back."
+  }
+
+  if first_of(spots, :hollow) is not none {
+    return "Stack in the hollows marked +. Tall piles draw more shoppers."
+  }
+
+  if shop.stock.piles.any(pile => not pile.hollows().is_empty()) {
+    return "There's a hollow round the back. Turn the display."
+  }
+
+  for display in 0..shop.displays.size {
+    if mold_on(shop.stock, display) > 0 {
+      return "Flies. There's mold round the back, or deep inside."
+    }
+  }
+
+  "Not an orange out of place. For now."
+}
+
+fn first_of(spots: [(Spot, Kind)], wanted: Kind) -> Spot? {
+  spots.first_where(((_, kind)) => kind == wanted)?.0
+}
+
+fn load_on(shop: Shop, spot: Spot) -> Size { shop.stock.piles[spot.display].load_on(spot.place) }
