@@ -7,7 +7,7 @@ test "a click on a hollow stacks an orange there, and the pile is a layer higher
   tab = open_shop()
   expect text_of(tab, ".turner") == "2 high"
   click_place(tab, (2, 2, 2))
-  expect ledger(tab) == "11 42 0 0 0" and text_of(tab, ".turner") == "3 high"
+  expect ledger(tab) == "23 42 0 0 0" and text_of(tab, ".turner") == "3 high"
 }
 
 test "a sweep stacks in each hollow that it crosses, until the button is let go" {
@@ -17,17 +17,17 @@ test "a sweep stacks in each hollow that it crosses, until the button is let go"
   for place in [(2, 2, 1), (2, 2, 0), (2, 2, 2)] { point_to(tab, pixel_of(tab, place)) }
   tab.pointer_up()
   point_to(tab, pixel_of(tab, (2, 1, 2)))
-  expect ledger(tab) == "9 44 0 0 0"
+  expect ledger(tab) == "21 44 0 0 0"
 }
 
 test "a free orange is picked up, a second is refused, and the first goes in the next hollow" {
   tab = open_shop()
   click_place(tab, (1, 3, 0))
-  expect ledger(tab) == "12 40 1 0 0"
+  expect ledger(tab) == "24 40 1 0 0"
   click_place(tab, (1, 0, 3))
   expect text_of(tab, ".advice") == "You're already holding an orange. Put it in a hollow."
   click_place(tab, (2, 2, 2))
-  expect ledger(tab) == "12 41 0 0 0" and not tab.has_text(css(".advice"), "already holding")
+  expect ledger(tab) == "24 41 0 0 0" and not tab.has_text(css(".advice"), "already holding")
 }
 
 test "a click on an orange that holds up others wedges it, and another takes the wedge back" {
@@ -51,12 +51,12 @@ test "dragging left turns the display as its left button does, and wedges nothin
 
   // If the one high orange is where a turn to the left should have put it, a click picks it up.
   click_place(tab, (2, 2, 2), turns: 1.0)
-  expect ledger(tab) == "11 41 1 0 0"
+  expect ledger(tab) == "23 41 1 0 0"
   click_place(tab, (2, 2, 2), turns: 1.0)
   tab.click("Turn display 1 left")
   wait(600ms)
   click_place(tab, (2, 2, 2), turns: 2.0)
-  expect ledger(tab) == "11 41 1 0 0"
+  expect ledger(tab) == "23 41 1 0 0"
 }
 
 test "a touch that the browser cancels does nothing, and the next one works" {

@@ -7,17 +7,17 @@ fn run(edit shop: Shop, ticks: Int) -> List<Event> {
   events
 }
 
-test "Monday opens with two layers stacked, and one crate" {
-  expect tally(Shop(:monday, 1).stock.oranges) == Tally { stacked: 25 + 16, crated: 12 }
+test "Monday opens with two layers stacked, and two crates" {
+  expect tally(Shop(:monday, 1).stock.oranges) == Tally { stacked: 25 + 16, crated: 24 }
 }
 
 test "crates come on time, and the oldest fruit goes when a fourth won't fit" {
   var shop = Shop(:monday, 1)
   _ = run(edit shop, 219)
-  expect shop.stock.count(:crated) == 12 and shop.ticks_until_crate() == 1
+  expect shop.stock.count(:crated) == 24 and shop.ticks_until_crate() == 1
   expect run(edit shop, 1).any(event => event is :delivery(0))
   expect run(edit shop, 440).any(event => event is :delivery(12))
-  expect shop.stock.count(:crated) == 36 and shop.stock.first(:crated) == 41 + 12
+  expect shop.stock.count(:crated) == 36 and shop.stock.first(:crated) == 41 + 24
   expect shop.ticks_until_crate() is none
 }
 

@@ -22,7 +22,8 @@ pub fn opening_stock(plan: Plan, edit rng: Rng) -> Stock {
     }
   }
 
-  for _ in plan.widths { _ = deliver_crate(edit stock, edit rng) }
+  // It takes about a crate to finish a display, and there should be one more for plugging holes.
+  for _ in 0..min(plan.widths.size + 1, 3) { _ = deliver_crate(edit stock, edit rng) }
   stock
 }
 
