@@ -24,7 +24,7 @@ pub fn pass_time(seconds: F64) {
   @motion.part_tick += seconds * F64(ticks_a_second)
   while @motion.part_tick >= 1.0 {
     @motion.part_tick -= 1.0
-    _ = @shop.advance()
+    for event in @shop.advance() { @motion.show(event, @shop) }
   }
 
   @motion.follow(@shop, seconds)
@@ -39,7 +39,8 @@ action complain(reason: Text) {
 }
 
 pub fn act_on(spot: Spot) {
-  _ = act(edit @shop, spot) catch refusal { return complain(refusal.reason) }
+  move = act(edit @shop, spot) catch refusal { return complain(refusal.reason) }
+  if move is :stack | :plug { @motion.landings[spot] = @motion.seconds }
   @complaint = none
 }
 

@@ -1,5 +1,5 @@
 import test_tabs { BrowserTab, css, open_blank_tab, wait }
-import ./rules/place { Place }
+import ./rules/place { Place, places }
 import ./scene/camera { Camera, Point, position_of }
 import ./scene/layout { lay_out }
 
@@ -33,4 +33,11 @@ pub fn click_place(tab: BrowserTab, place: (Int, Int, Int), turns: F64 = 0.0) {
   point_to(tab, pixel_of(tab, place, turns: turns))
   tab.pointer_down()
   tab.pointer_up()
+}
+
+// Finishes Monday's pyramid, which takes 14 of the 24 crated oranges.
+pub fn build_pyramid(tab: BrowserTab) {
+  for place in places(5).filter(place => place.layer >= 2) {
+    click_place(tab, (place.layer, place.row, place.column))
+  }
 }

@@ -3,41 +3,87 @@ import browser
 import ../rules/pile { Pile }
 import ../rules/place { Place }
 import ../rules/stock { Orange }
-import ../scene/camera { Camera, Point, Position, position_of, tilt }
+import ../scene/camera { Camera, Point, Position, position_of, table_height, tilt }
 import ../scene/peril { Peril, peril_of }
 import ../scene/pose { Pose }
+import ../scene/tumble { Ball, Tumble }
 import ./oranges { paint_orange, paint_wedge }
 import ./shapes { Pen, arc, disc, oval, placed }
 import ./shoppers { paint_shopper }
 import ./stand { paint_table }
 
-// All that's needed to paint a display. Each shopper comes with the place of their reaching hand.
-pub data Tableau { camera: Camera, pile: Pile, shoppers: List<(Pose, Point)>, seconds: F64 }
+// All that's needed to paint a display.
+pub data Tableau {
+  camera: Camera,
+  pile: Pile,
+  seconds: F64,
+  // Each shopper comes with the point that their reaching hand has got to.
+  shoppers: List<(Pose, Point)> = [],
+  tumbles: List<Tumble> = [],
+  // How far above its place each orange is, while it's being put down.
+  drops: Map<Place, F64> = Map(),
+}
+
+// Standing and tumbling fruit are sorted together, since either may hide the other.
+type Piece = standing(Place) | tumbling(Ball, opacity: F64)
 
 pub fn paint_display(pen: Pen, tableau: Tableau, oranges: [Orange]) {
+  pieces = pieces_of(tableau)
   placed(pen, tableau.camera.origin, tableau.camera.scale, () => {
+    paint_pieces(pen, tableau, oranges, pieces.filter(((at, _)) => at.y < 0.0 and at.z < 2.0))
     paint_table(pen, tableau.camera, tableau.pile.width)
-    paint_pile(pen, tableau, oranges)
+    paint_shadows(pen, pieces)
+    paint_pieces(pen, tableau, oranges, pieces.filter(((at, _)) => at.y >= 0.0))
     paint_flies(pen, tableau, oranges)
     for (pose, hand) in tableau.shoppers { paint_shopper(pen, pose, hand, oranges) }
+    paint_pieces(pen, tableau, oranges, pieces.filter(((at, _)) => at.y < 0.0 and at.z >= 2.0))
   })
 }
 
-fn paint_pile(pen: Pen, tableau: Tableau, oranges: [Orange]) {
-  camera = tableau.camera
+// Everything that's to be painted, with its position in the room, from the back to the front.
+fn pieces_of(tableau: Tableau) -> List<(Position, Piece)> {
   pile = tableau.pile
-  firm = pile.fruit.keys() + pile.braces.keys().filter(place => not pile.fruit.has(place))
-  for place in firm.filter(place => place.layer == 0) {
-    at = camera.flatten(Position { ..position_of(place, pile.width), y: 0.0 })
-    oval(pen, at.x, at.y, 1.15, 1.15 * tilt, "#1c4426")
+  var pieces = List<(Position, Piece)>()
+  for place in pile.fruit.keys() + pile.braces.keys().filter(place => not pile.fruit.has(place)) {
+    pieces.push((tableau.camera.in_room(position_of(place, pile.width)), :standing(place)))
   }
 
-  visits = tableau.shoppers.map(((pose, _)) => pose.visit)
-  for place in firm.sorted_by(
-    place => camera.depth(position_of(place, pile.width)).ordered_bits()
-  ) {
-    paint_place(pen, tableau, oranges, place, peril_of(place, pile, visits))
+  for tumble in tableau.tumbles {
+    for ball in tumble.balls { pieces.push((ball.at, :tumbling(ball, tumble.opacity()))) }
   }
+
+  pieces.sort_by(((at, _)) => at.depth())
+  pieces
+}
+
+fn paint_shadows(pen: Pen, pieces: [(Position, Piece)]) {
+  for (at, piece) in pieces {
+    if piece is :standing(place) and place.layer == 0 {
+      oval(pen, at.x, at.z * tilt, 1.15, 1.15 * tilt, "#1c4426")
+    }
+  }
+}
+
+fn paint_pieces(pen: Pen, tableau: Tableau, oranges: [Orange], pieces: [(Position, Piece)]) {
+  visits = tableau.shoppers.map(((pose, _)) => pose.visit)
+  for (at, piece) in pieces {
+    match piece {
+      :standing(place) =>
+        paint_place(pen, tableau, oranges, place, peril_of(place, tableau.pile, visits))
+      :tumbling(ball, opacity) => paint_ball(pen, ball, opacity)
+    }
+  }
+}
+
+fn paint_ball(pen: Pen, ball: Ball, opacity: F64) {
+  pen.global_alpha = opacity
+  if ball.at.y < 0.0 {
+    shadow = Position { ..ball.at, y: -table_height }.flat()
+    oval(pen, shadow.x, shadow.y, 1.0, tilt, "rgb(40 30 20 / 0.25)")
+  }
+
+  paint_orange(pen, ball.at.flat(), ball.id, ball.freshness, roll: ball.roll)
+  pen.global_alpha = 1
 }
 
 // How far an orange trembles, and the color that it's washed with.
@@ -53,6 +99,7 @@ fn paint_place(pen: Pen, tableau: Tableau, oranges: [Orange], place: Place, peri
   phase = tableau.seconds * 34.0 + F64(place.x() * 3 + place.z() * 5)
   at = tableau.camera.flatten(position_of(place, pile.width))
     + Point { x: phase.sin(), y: (phase * 0.7).cos() * 0.5 } * tremble
+    - Point { y: 1.2 * (tableau.drops.get(place) else 0.0) }
 
   if pile.fruit.get(place) is some(id) {
     paint_orange(pen, at, id, oranges[id].freshness)

@@ -1,6 +1,7 @@
 // The marks that tell the player where to act, and how long they have.
 import browser
-import ../scene/camera { Point }
+import ../scene/camera { Camera, Point }
+import ../scene/motion { Remark, Tone, remark_seconds }
 import ../scene/pose { Pose }
 import ../scene/targets { Target }
 import ./shapes { Pen, arc, cream, disc, ink, line, placed, words }
@@ -49,4 +50,20 @@ pub fn paint_countdown(pen: Pen, pose: Pose) {
 pub fn paint_aim(pen: Pen, target: Target, label: Str) {
   arc(pen, target.at, target.scale * 1.02, 3.0, "white")
   words(pen, label, target.at - Point { y: target.scale + 15.0 }, 18.0, "white", outline: ink)
+}
+
+// A remark's color, and its size in orange radii.
+table style_of(tone: Tone) -> (Str, F64) {
+  :cheerful => ("#ffd24d", 1.2)
+  :gloomy   => ("#b9e39a", 1.0)
+  :loud     => ("#fff6e0", 1.9)
+}
+
+pub fn paint_remark(pen: Pen, remark: Remark, camera: Camera) {
+  (color, size) = style_of(remark.tone)
+  age = remark.seconds / remark_seconds
+  pen.global_alpha = min(1.0, (1.0 - age) * 3.0)
+  at = camera.on_screen(remark.at - Point { y: age.sqrt() * 1.4 })
+  words(pen, remark.text, at, size * max(camera.scale, 16.0), color, outline: ink)
+  pen.global_alpha = 1
 }

@@ -2,13 +2,14 @@
 import browser
 import ../rules/grocer { move_at }
 import ../rules/shop { Shop }
+import ../rules/stock { Spot }
 import ../scene/camera { Point }
 import ../scene/layout { Layout }
 import ../scene/motion { Motion }
 import ../scene/targets { Target }
 import ./crates { paint_crates }
 import ./display { Tableau, paint_display }
-import ./marks { paint_aim, paint_countdown, paint_target }
+import ./marks { paint_aim, paint_countdown, paint_remark, paint_target }
 import ./oranges { paint_orange }
 import ./room { paint_room }
 import ./shapes { Pen, placed }
@@ -23,6 +24,8 @@ pub fn paint_shop(pen: Pen, layout: Layout, shop: Shop, motion: Motion) {
       pile,
       shoppers: poses.map(pose => (pose, motion.hand(pose))),
       seconds: motion.seconds,
+      tumbles: motion.tumbles.filter(tumble => tumble.display == display),
+      drops: Map.of(pile.fruit.keys(), place => (place, motion.drop_at(Spot { display, place }))),
     }
 
     paint_display(pen, tableau, shop.stock.oranges)
@@ -32,6 +35,7 @@ pub fn paint_shop(pen: Pen, layout: Layout, shop: Shop, motion: Motion) {
   }
 
   paint_crates(pen, layout, shop.stock)
+  for remark in motion.remarks { paint_remark(pen, remark, layout.cameras[remark.display]) }
 }
 
 pub fn paint_guides(pen: Pen, targets: [Target], aim: Target?, shop: Shop, motion: Motion) {

@@ -26,7 +26,7 @@ pub type Event =
   | delivery(thrown_out: Int)
   | theft
   | sale(Visit, Grade)
-  | disgust
+  | disgust(Visit)
   | collapse(Avalanche)
   | closing_bell
 
@@ -104,7 +104,7 @@ fn Shop.advance_visit(edit self, index: Size) -> Event? {
     :let_go(pick) => :collapse(try @let_go(copy @visits[index], pick))
     :recoiled => {
       @put_off += 1
-      :disgust
+      :disgust(@visits[index])
     }
   }
 }

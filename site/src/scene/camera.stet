@@ -8,7 +8,7 @@ pub Point is vector
 
 pub fn Point.length(self) -> F64 { @x.hypot(@y) }
 
-// A point that turns with the display, measured from the middle of its top, with y pointing up.
+// A point in space, measured from the middle of a table's top, with y pointing up.
 pub data Position { x: F64 = 0.0, y: F64 = 0.0, z: F64 = 0.0 }
 pub Position is vector
 
@@ -39,18 +39,18 @@ pub data Camera { origin: Point, scale: F64, quarter_turns: F64 = 0.0 }
 
 pub fn Camera.angle(self) -> F64 { (@quarter_turns + 0.5) * pi / 2.0 }
 
-// How far toward the viewer a position is, along the floor.
-pub fn Camera.forward(self, at: Position) -> F64 { at.x * @angle().sin() + at.z * @angle().cos() }
-
-// Things are painted in this order, so that the nearer hide the farther.
-pub fn Camera.depth(self, at: Position) -> F64 { @forward(at) * upright + at.y * tilt }
-
-// Where a position appears, in orange radii from the origin.
-pub fn Camera.flatten(self, at: Position) -> Point {
-  Point {
-    x: at.x * @angle().cos() - at.z * @angle().sin(),
-    y: @forward(at) * tilt - at.y * upright,
-  }
+// Where a position on the turning display is in the room, whose z points at the viewer.
+pub fn Camera.in_room(self, at: Position) -> Position {
+  (sine, cosine) = (@angle().sin(), @angle().cos())
+  Position { x: at.x * cosine - at.z * sine, y: at.y, z: at.x * sine + at.z * cosine }
 }
+
+// Things in the room are painted in this order, so that the nearer hide the farther.
+pub fn Position.depth(self) -> F64 { @z * upright + @y * tilt }
+
+// Where a position in the room appears, in orange radii from the display's origin.
+pub fn Position.flat(self) -> Point { Point { x: @x, y: @z * tilt - @y * upright } }
+
+pub fn Camera.flatten(self, at: Position) -> Point { @in_room(at).flat() }
 
 pub fn Camera.on_screen(self, flat: Point) -> Point { @origin + flat * @scale }

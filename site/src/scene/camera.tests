@@ -9,7 +9,7 @@ test "the face that a shopper sees is drawn on their side, and in front" {
     at = position_of(place, 5)
     outward = camera.flatten(at).x * if side == :left { -1.0 } else { 1.0 }
     if is_in_view(pile, face_toward(side, turns), place) {
-      expect outward > -0.001 and camera.forward(at) > -0.001
+      expect outward > -0.001 and camera.in_room(at).z > -0.001
     }
   }
 }

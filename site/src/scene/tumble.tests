@@ -1,0 +1,35 @@
+import ../rules/helpers { full_stock }
+import ../rules/place { Place, places }
+import ../rules/stock { Spot }
+import ../rules/visit { Pick, Visit }
+
+fn avalanche_at(place: Place) -> Avalanche {
+  var stock = full_stock([6], _ => 900)
+  spot = Spot { display: 0, place }
+  orange = stock.pull(spot, :shopper)
+  fallen = stock.release(spot)
+  Avalanche {
+    tick: 0,
+    culprit: Visit { shopper: :regular, display: 0, side: :left, whim: 0 },
+    pick: Pick { place, orange },
+    quarter_turns: 1,
+    standing: stock.piles[0],
+    fallen,
+    oranges: stock.oranges,
+  }
+}
+
+test "every fallen orange, and no other, is off the table before it's swept away" {
+  avalanche = avalanche_at(each(places(6)))
+  var tumble = Tumble(avalanche)
+  expect tumble.balls.map(ball => ball.id) == avalanche.fallen.values()
+  tumble.advance(lifetime - 0.5)
+  expect tumble.balls.all(ball => floor <= ball.at.y < 0.0)
+}
+
+test "slow motion shows the same bounces" {
+  var quick = Tumble(avalanche_at(Place { layer: 0, row: 0, column: 2 })), slow = copy quick
+  quick.advance(1.03125)
+  for _ in 0..132 { slow.advance(1.0 / 128.0) }
+  expect slow.balls == quick.balls
+}
