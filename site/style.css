@@ -12,6 +12,9 @@
   --gold: #ffd24d;
 }
 
+/* The shop looks the same by day and by night. */
+:root { color-scheme: light }
+
 body { margin: 0; background: var(--night) }
 
 main {
@@ -74,3 +77,57 @@ main {
 .figures dd { margin: 0; font-size: 1.1rem; font-weight: 700; line-height: 1.2 }
 
 .advice { flex: 1; margin: 0; text-align: center; font: italic 1.1rem/1.2 var(--font-heading) }
+
+/* The paper panel beside the picture, before opening and after closing */
+
+main.with-panel { flex-direction: row }
+
+.panel {
+  display: flex;
+  flex: 0 0 25rem;
+  flex-direction: column;
+  justify-content: safe center;
+  gap: 0.8rem;
+  margin: 0;
+  padding: 1.25rem 2rem;
+  overflow-y: auto;
+  color: #2b1d16;
+  background: var(--cream);
+}
+.panel > * { flex: none; margin: 0 }
+.panel h1 { outline: none }
+
+.stars { display: flex; justify-content: center; gap: 0.1em }
+.stars span { display: flex }
+.stars svg { width: 1em; height: 1em; color: #b9a98a }
+.stars .met svg { color: #c96a00; fill: var(--gold) }
+
+.choices { display: flex; flex-wrap: wrap; gap: 0.5rem }
+.choices button { flex: 1; min-height: 2.75rem; font-size: 1rem; white-space: nowrap }
+
+.receipt { text-align: center }
+.receipt h1 { font-size: 1.6rem }
+.receipt > .stars { font-size: 2.6rem }
+.verdict { font: italic 1.05rem var(--font-heading) }
+
+.lines { display: block; font: 0.92rem/1.5 ui-monospace, "Liberation Mono", monospace }
+.lines div { display: flex; justify-content: space-between }
+.lines dt, .lines dd { margin: 0; font: inherit; color: inherit }
+.lines div:last-child { margin-top: 0.2rem; padding-top: 0.2rem; border-top: 2px dashed #cdbb97; font-weight: 700 }
+#sales div:last-child { font-size: 1.25rem }
+
+.caption {
+  position: absolute;
+  bottom: 1rem;
+  left: 50%;
+  display: grid;
+  width: max-content;
+  max-width: 94%;
+  margin: 0;
+  padding: 0.5rem 1.5rem;
+  translate: -50%;
+  border-radius: 0.75rem;
+  text-align: center;
+  background: var(--night);
+}
+.caption strong { font: 700 1.35rem var(--font-heading); color: var(--gold) }

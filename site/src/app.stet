@@ -2,16 +2,20 @@ import ./advice { advice }
 import ./controls
 import ./counters { Clock, Ledger, Supplies, Till }
 import ./game
+import ./receipt { Receipt }
 import ./stage { Stage }
 
 view Page() {
-  <main class="dark">
-    <header class="bar"><Clock/><Till/></header>
+  <main class.with-panel={not game.is_trading}>
+    if game.is_trading { <header class="bar"><Clock/><Till/></header> }
+    if game.phase == :closed { <Receipt/> }
     <Stage/>
-    <footer class="bar">
-      <Ledger/>
-      <p class="advice" role="status">{game.complaint else advice(game.shop, controls.spots)}</p>
-      <Supplies/>
-    </footer>
+    if game.is_trading {
+      <footer class="bar">
+        <Ledger/>
+        <p class="advice" role="status">{game.complaint else advice(game.shop, controls.spots)}</p>
+        <Supplies/>
+      </footer>
+    }
   </main>
 }

@@ -7,10 +7,17 @@ import ./rules/shop { Shop }
 import ./rules/sight { Side }
 import ./rules/stock { Spot }
 import ./scene/motion { Motion }
+import ./scene/replay { Replay }
+
+pub type Phase = playing | closed
+
+pub var phase = Phase.playing
+pub live is_trading = @phase == :playing
 
 pub var day = Day.monday
 pub var shop = Shop(:monday, new_seed())
 pub var motion = Motion(@shop)
+pub var replay: Replay? = none
 
 // Why the player's last move was refused, for a few seconds afterward.
 pub var complaint: Text? = none
@@ -20,7 +27,38 @@ fn new_seed() -> Int {
   router.query("seed")?.to_int() else Random.below(1_000_000_000)
 }
 
+pub fn open_shop(chosen: Day) {
+  @day = chosen
+  @shop = Shop(chosen, new_seed())
+  @motion = Motion(@shop)
+  @replay = none
+  @complaint = none
+  @phase = :playing
+}
+
+fn close_shop() {
+  @replay = @shop.best_avalanche.map(avalanche => Replay(avalanche))
+  @phase = :closed
+}
+
 pub fn pass_time(seconds: F64) {
+  match @phase {
+    :playing => trade(seconds)
+    :closed => {
+      @motion.follow(@shop, seconds)
+      run_replay(seconds)
+    }
+  }
+}
+
+fn run_replay(seconds: F64) {
+  if edit @replay is some(replay) {
+    replay.advance(seconds)
+    if replay.is_over() { replay = Replay(copy replay.avalanche) }
+  }
+}
+
+fn trade(seconds: F64) {
   @motion.part_tick += seconds * F64(ticks_a_second)
   while @motion.part_tick >= 1.0 {
     @motion.part_tick -= 1.0
@@ -28,6 +66,7 @@ pub fn pass_time(seconds: F64) {
   }
 
   @motion.follow(@shop, seconds)
+  if @shop.is_over() { close_shop() }
 }
 
 action complain(reason: Text) {
@@ -39,12 +78,14 @@ action complain(reason: Text) {
 }
 
 pub fn act_on(spot: Spot) {
+  if @phase != :playing { return }
   move = act(edit @shop, spot) catch refusal { return complain(refusal.reason) }
   if move is :stack | :plug { @motion.landings[spot] = @motion.seconds }
   @complaint = none
 }
 
 pub fn turn_display(display: Size, toward: Side) {
+  if @phase != :playing { return }
   turn(edit @shop, display, toward) catch refusal { return complain(refusal.reason) }
   @complaint = none
 }

@@ -41,3 +41,10 @@ pub fn build_pyramid(tab: BrowserTab) {
     click_place(tab, (place.layer, place.row, place.column))
   }
 }
+
+// Whether the canvas shows orange peel, in a place, near its top.
+pub fn shows_fruit(tab: BrowserTab, place: (Int, Int, Int)) -> Bool {
+  at = pixel_of(tab, place)
+  color = tab.color_at(css("canvas"), at.x, at.y - 8.0)
+  color.r > 200 and color.b < 110
+}

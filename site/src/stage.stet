@@ -3,8 +3,9 @@ import browser
 import icons { Icon }
 import ./controls
 import ./game
+import ./receipt { ReplayCaption }
 import ./rules/sight { Side }
-import ./paint/picture { paint_guides, paint_held, paint_shop }
+import ./paint/picture { paint_guides, paint_held, paint_replay, paint_shop }
 import ./paint/shapes { Pen }
 import ./scene/camera { Point, table_radius, tilt }
 
@@ -31,11 +32,18 @@ fn animate(canvas: HTMLCanvasElement) {
     game.pass_time(min(now - last_frame, longest_frame) / 1000.0)
     last_frame = now
     controls.resize(fit(canvas, pen))
-    paint_shop(pen, controls.layout, game.shop, game.motion)
-    targets = controls.targets()
-    paint_guides(pen, targets, controls.aimed_at(targets), game.shop, game.motion)
-    paint_held(pen, controls.layout, game.shop, controls.pointer)
+    paint(pen)
   }
+}
+
+fn paint(pen: Pen) {
+  if game.replay is some(replay) { return paint_replay(pen, controls.layout.size, replay) }
+  paint_shop(pen, controls.layout, game.shop, game.motion)
+  if game.phase != :playing { return }
+
+  targets = controls.targets()
+  paint_guides(pen, targets, controls.aimed_at(targets), game.shop, game.motion)
+  paint_held(pen, controls.layout, game.shop, controls.pointer)
 }
 
 pub view Stage() {
@@ -50,7 +58,10 @@ pub view Stage() {
       on.pointercancel={controls.cancel(event)}
       on.pointerleave={controls.leave()}
     ></canvas>
-    for display in 0..game.shop.displays.size { <Turner display={display}/> }
+    if game.is_trading {
+      for display in 0..game.shop.displays.size { <Turner display={display}/> }
+    }
+    if game.phase == :closed { <ReplayCaption/> }
   </div>
 }
 

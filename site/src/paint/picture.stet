@@ -4,7 +4,8 @@ import ../rules/grocer { move_at }
 import ../rules/shop { Shop }
 import ../rules/stock { Spot }
 import ../scene/camera { Point }
-import ../scene/layout { Layout }
+import ../scene/layout { Layout, lay_out }
+import ../scene/replay { Replay }
 import ../scene/motion { Motion }
 import ../scene/targets { Target }
 import ./crates { paint_crates }
@@ -36,6 +37,20 @@ pub fn paint_shop(pen: Pen, layout: Layout, shop: Shop, motion: Motion) {
 
   paint_crates(pen, layout, shop.stock)
   for remark in motion.remarks { paint_remark(pen, remark, layout.cameras[remark.display]) }
+}
+
+pub fn paint_replay(pen: Pen, size: Point, replay: Replay) {
+  layout = lay_out(size, [replay.avalanche.standing.width])
+  tableau = Tableau {
+    camera: replay.camera(layout.cameras[0]),
+    pile: replay.pile(),
+    seconds: replay.seconds,
+    shoppers: [replay.culprit()],
+    tumbles: if replay.has_fallen() { [replay.tumble] } else { [] },
+  }
+
+  paint_room(pen, layout)
+  paint_display(pen, tableau, replay.avalanche.oranges)
 }
 
 pub fn paint_guides(pen: Pen, targets: [Target], aim: Target?, shop: Shop, motion: Motion) {

@@ -8,11 +8,11 @@ pub type Freshness = Int where 0 <= it <= 3000
 // From here down, an orange shows a spot of the mold that's coming.
 pub const spotted = 60
 
-pub table Grade | label: Str | cents: Int {
-  moldy         | "Moldy"    | 0
-  tired         | "Tired"    | 25
-  good          | "Good"     | 40
-  prime         | "Prime"    | 60
+pub table Grade | cents: Int {
+  moldy         | 0
+  tired         | 25
+  good          | 40
+  prime         | 60
 }
 
 pub table grade_of(freshness: Freshness) -> Grade {

@@ -16,6 +16,8 @@ pub data Avalanche {
   culprit: Visit,
   pick: Pick,
   quarter_turns: Int,
+  // The pile just before the fingers came out, and just after.
+  teetering: Pile,
   standing: Pile,
   fallen: Map<Place, OrangeId>,
   oranges: List<Orange>,
@@ -111,6 +113,7 @@ fn Shop.advance_visit(edit self, index: Size) -> Event? {
 
 // The best avalanche is the one that drops the most fruit, and the earlier one of a tie.
 fn Shop.let_go(edit self, culprit: Visit, pick: Pick) -> Avalanche? {
+  teetering = @stock.piles[culprit.display]
   fallen = @stock.release(culprit.spot(pick))
   if fallen.is_empty() { return none }
 
@@ -119,6 +122,7 @@ fn Shop.let_go(edit self, culprit: Visit, pick: Pick) -> Avalanche? {
     culprit,
     pick,
     quarter_turns: @displays[culprit.display].quarter_turns,
+    teetering,
     standing: @stock.piles[culprit.display],
     fallen,
     oranges: @stock.oranges,

@@ -111,13 +111,13 @@ fn Ball.meet_table(edit self, radius: F64, seconds: F64) {
   }
 }
 
+// Below the table a ball soon slows, which keeps it in the picture.
 fn Ball.meet_floor(edit self) {
-  if @at.z < back_wall and @at.y < 0.0 { @velocity.z = @velocity.z.abs() }
-  if @at.y >= floor { return }
-  @at.y = floor
-  @velocity = Position {
-    x: @velocity.x * 0.985,
-    y: @velocity.y.abs() * springiness,
-    z: @velocity.z * 0.985,
+  if @at.y >= 0.0 { return }
+  @velocity -= Position { x: @velocity.x, z: @velocity.z } * (2.4 * step)
+  if @at.z < back_wall { @velocity.z = @velocity.z.abs() }
+  if @at.y < floor {
+    @at.y = floor
+    @velocity.y = @velocity.y.abs() * springiness
   }
 }

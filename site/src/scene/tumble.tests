@@ -7,12 +7,14 @@ fn avalanche_at(place: Place) -> Avalanche {
   var stock = full_stock([6], _ => 900)
   spot = Spot { display: 0, place }
   orange = stock.pull(spot, :shopper)
+  teetering = stock.piles[0]
   fallen = stock.release(spot)
   Avalanche {
     tick: 0,
     culprit: Visit { shopper: :regular, display: 0, side: :left, whim: 0 },
     pick: Pick { place, orange },
     quarter_turns: 1,
+    teetering,
     standing: stock.piles[0],
     fallen,
     oranges: stock.oranges,

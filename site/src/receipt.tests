@@ -1,0 +1,30 @@
+import test_tabs { becomes_true, css, role, wait }
+import ./helpers { build_pyramid, ledger, open_shop, shows_fruit, text_of }
+
+with test_tabs
+
+test "closing time adds up the day, replays its best avalanche, and lets it be played again" {
+  set_time_limit(120s)
+  tab = open_shop()
+  build_pyramid(tab)
+  expect becomes_true(80s, () => tab.is_visible("Monday, closing time"))
+  expect tab.texts(css("#sales dt"))
+    == ["8 prime at 60¢", "3 good at 40¢", "0 tired at 25¢", "Takings"]
+  expect text_of(tab, "#sales dd") == "$4.80 $1.20 $0.00 $6.00"
+  expect tab.is_visible(role(:img, "1 of 3 stars")) and tab.is_visible("That pays the rent.")
+
+  // There were 41 on display and five crates of 12. Ten were left when the last three came.
+  expect text_of(tab, "#stocktake dd") == "11 20 36 24 0 10 101"
+  expect text_of(tab, ".caption strong") == "Best avalanche: 8 oranges"
+
+  // An orange on the skyline of the face that fell is there, and then gone, and then back.
+  wait(600ms)
+  expect shows_fruit(tab, (2, 0, 2))
+  wait(6s)
+  expect not shows_fruit(tab, (2, 0, 2)) and shows_fruit(tab, (2, 2, 0))
+  wait(3s)
+  expect shows_fruit(tab, (2, 0, 2))
+
+  tab.click("Play again")
+  expect ledger(tab) == "24 41 0 0 0" and text_of(tab, "[role=timer]") == "1:15"
+}
