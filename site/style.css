@@ -105,6 +105,32 @@ main.with-panel { flex-direction: row }
 .choices { display: flex; flex-wrap: wrap; gap: 0.5rem }
 .choices button { flex: 1; min-height: 2.75rem; font-size: 1rem; white-space: nowrap }
 
+.welcome h1 { font-size: 2.9rem; line-height: 0.98; color: #1b4742 }
+.welcome h1 em { color: #d95a08 }
+.forecast { text-align: center; font-size: 0.92rem }
+
+.week { display: grid; grid-template-columns: repeat(3, 1fr); gap: 0.4rem }
+.week button {
+  display: grid;
+  justify-content: center;
+  gap: 0.1rem;
+  height: auto;
+  padding: 0.4rem 0;
+  border: 2px solid #e6d6b0;
+  box-shadow: none;
+  color: inherit;
+  background: none;
+  line-height: 1.2;
+}
+.week button:hover { border-color: #1b4742 }
+.week button[aria-pressed="true"] { border-color: #1b4742; color: var(--cream); background: #1b4742 }
+.week b { font: 700 1rem var(--font-heading) }
+.week small { color: inherit; opacity: 0.8 }
+
+.guide { display: grid; gap: 0.45rem; margin: 0; padding: 0; font-size: 0.9rem; line-height: 1.3; list-style: none }
+.guide li { display: flex; align-items: center; gap: 0.7rem; margin: 0 }
+.guide svg { flex: none; width: 1.4rem; height: 1.4rem; color: #d95a08 }
+
 .receipt { text-align: center }
 .receipt h1 { font-size: 1.6rem }
 .receipt > .stars { font-size: 2.6rem }
@@ -131,3 +157,26 @@ main.with-panel { flex-direction: row }
   background: var(--night);
 }
 .caption strong { font: 700 1.35rem var(--font-heading); color: var(--gold) }
+
+/* Narrow and low screens */
+
+@media (max-width: 760px) {
+  .bar { flex-wrap: wrap; gap: 0.2rem 0.5rem; padding: 0.4rem 0.7rem }
+  .till { order: 1; flex-basis: 100% }
+  .till strong { text-align: left }
+  .figures { gap: 0.6rem }
+  .figures dt { font-size: 0.66rem }
+  .advice { display: grid; order: -1; flex-basis: 100%; place-items: center; height: 2.4em; font-size: 1rem }
+
+  main.with-panel { flex-direction: column-reverse }
+  .with-panel .stage { flex: 0 0 36% }
+  .panel { flex: 1; gap: 0.6rem; padding: 1rem 1.25rem }
+  .welcome h1 { font-size: 1.9rem }
+  .caption { bottom: 0.3rem; padding: 0.2rem 0.8rem; font-size: 0.8rem }
+  .caption strong { font-size: 1rem }
+}
+
+@media (max-height: 480px) {
+  .bar { padding-block: 0.15rem }
+  .advice { font-size: 0.95rem }
+}

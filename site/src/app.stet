@@ -4,10 +4,12 @@ import ./counters { Clock, Ledger, Supplies, Till }
 import ./game
 import ./receipt { Receipt }
 import ./stage { Stage }
+import ./welcome { Welcome }
 
 view Page() {
   <main class.with-panel={not game.is_trading}>
     if game.is_trading { <header class="bar"><Clock/><Till/></header> }
+    if game.phase == :welcome { <Welcome/> }
     if game.phase == :closed { <Receipt/> }
     <Stage/>
     if game.is_trading {

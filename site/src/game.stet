@@ -1,23 +1,30 @@
 // The day that's being played.
 import router
+import ./records
 import ./rules/days { Day }
 import ./rules/fruit { ticks_a_second }
 import ./rules/grocer { act, turn }
 import ./rules/shop { Shop }
 import ./rules/sight { Side }
 import ./rules/stock { Spot }
+import ./rules/tally { takings }
+import ./scene/staged { showpiece }
 import ./scene/motion { Motion }
 import ./scene/replay { Replay }
 
-pub type Phase = playing | closed
+pub type Phase = welcome | playing | closed
 
-pub var phase = Phase.playing
+pub var phase = Phase.welcome
 pub live is_trading = @phase == :playing
 
 pub var day = Day.monday
 pub var shop = Shop(:monday, new_seed())
 pub var motion = Motion(@shop)
-pub var replay: Replay? = none
+pub var is_new_record = false
+
+// The welcome screen plays one showpiece after another, and closing time repeats the day's best.
+pub var replay: Replay? = Replay(showpiece(0))
+var showpieces_shown = 0
 
 // Why the player's last move was refused, for a few seconds afterward.
 pub var complaint: Text? = none
@@ -36,13 +43,20 @@ pub fn open_shop(chosen: Day) {
   @phase = :playing
 }
 
+pub fn show_week() {
+  @replay = Replay(showpiece(@showpieces_shown))
+  @phase = :welcome
+}
+
 fn close_shop() {
+  @is_new_record = records.enter(@day, takings(@shop.stock.oranges))
   @replay = @shop.best_avalanche.map(avalanche => Replay(avalanche))
   @phase = :closed
 }
 
 pub fn pass_time(seconds: F64) {
   match @phase {
+    :welcome => run_replay(seconds)
     :playing => trade(seconds)
     :closed => {
       @motion.follow(@shop, seconds)
@@ -54,8 +68,12 @@ pub fn pass_time(seconds: F64) {
 fn run_replay(seconds: F64) {
   if edit @replay is some(replay) {
     replay.advance(seconds)
-    if replay.is_over() { replay = Replay(copy replay.avalanche) }
+    if not replay.is_over() { return }
   }
+
+  if @phase == :welcome { @showpieces_shown += 1 }
+  next = if @phase == :welcome { some(showpiece(@showpieces_shown)) } else { @shop.best_avalanche }
+  @replay = next.map(avalanche => Replay(avalanche))
 }
 
 fn trade(seconds: F64) {

@@ -3,12 +3,18 @@ import ./rules/place { Place, places }
 import ./scene/camera { Camera, Point, position_of }
 import ./scene/layout { lay_out }
 
-// Opens Monday's shop with known fruit. Few frames are drawn, so that long waits are quick.
-pub fn open_shop() -> BrowserTab {
+// Opens the page with known fruit. Few frames are drawn, so that long waits are quick.
+pub fn open_page() -> BrowserTab {
   tab = open_blank_tab()
   tab.resize(900, 640)
   tab.set_frame_rate(5)
   tab.visit("/?seed=1")
+  tab
+}
+
+pub fn open_shop() -> BrowserTab {
+  tab = open_page()
+  tab.click("Open the shop")
   wait(400ms)
   tab
 }

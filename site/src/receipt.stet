@@ -28,7 +28,9 @@ pub view Receipt() {
   <section class="panel receipt">
     <h1 tabindex="-1" autofocus>"{game.day.title}, closing time"</h1>
     <Stars count={@stars}/>
-    <p class="verdict">{verdict(@stars)}</p>
+    <p class="verdict">
+      {verdict(@stars)} if game.is_new_record { <b>" A new record!"</b> }
+    </p>
     <dl class="lines" id="sales">
       for grade in [Grade.prime, :good, :tired] {
         sold = sold_as(game.shop.stock.oranges, grade)
@@ -38,7 +40,11 @@ pub view Receipt() {
     </dl>
     <Stocktake/>
     <div class="choices">
-      <button class="primary" on.click={game.open_shop(game.day)}>"Play again"</button>
+      <button on.click={game.show_week()}>"The week"</button>
+      <button on.click={game.open_shop(game.day)}>"Play again"</button>
+      if game.day.next() is some(next) {
+        <button class="primary" on.click={game.open_shop(next)}>"On to {next.title}"</button>
+      }
     </div>
   </section>
 }

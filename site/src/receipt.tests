@@ -25,6 +25,9 @@ test "closing time adds up the day, replays its best avalanche, and lets it be p
   wait(3s)
   expect shows_fruit(tab, (2, 0, 2))
 
+  expect tab.stored(:local, "never-the-top-orange.records") == `{"best":{"monday":600}}`
+  expect not tab.has_text(css(".verdict"), "record")
+
   tab.click("Play again")
   expect ledger(tab) == "24 41 0 0 0" and text_of(tab, "[role=timer]") == "1:15"
 }

@@ -1,24 +1,9 @@
-import ../rules/helpers { full_stock }
 import ../rules/place { Place, places }
-import ../rules/stock { Spot }
-import ../rules/visit { Pick, Visit }
+import ../rules/visit { Visit }
+import ./staged { staged }
 
 fn avalanche_at(place: Place) -> Avalanche {
-  var stock = full_stock([6], _ => 900)
-  spot = Spot { display: 0, place }
-  orange = stock.pull(spot, :shopper)
-  teetering = stock.piles[0]
-  fallen = stock.release(spot)
-  Avalanche {
-    tick: 0,
-    culprit: Visit { shopper: :regular, display: 0, side: :left, whim: 0 },
-    pick: Pick { place, orange },
-    quarter_turns: 1,
-    teetering,
-    standing: stock.piles[0],
-    fallen,
-    oranges: stock.oranges,
-  }
+  staged(place, Visit { shopper: :regular, display: 0, side: :left, whim: 0 })
 }
 
 test "every fallen orange, and no other, is off the table before it's swept away" {

@@ -1,0 +1,30 @@
+// The first screen: the title, and the week to choose a day from.
+import ./game
+import ./guide { Guide }
+import ./receipt { Stars }
+import ./records
+import ./rules/days { Day }
+import ./wording { dollars }
+
+pub view Welcome() {
+  var chosen = Day.all.first_where(day => records.stars_on(day) == 0) else :saturday
+
+  <section class="panel welcome">
+    <h1>"Never the " <em>"Top"</em> " Orange"</h1>
+    <p class="verdict">"Shoppers always want the one that's holding up the others."</p>
+    <div class="week" role="group" aria-label="Day">
+      for day in Day.all {
+        <button aria-pressed={day == @chosen} on.click={@chosen = day}>
+          <b>{day.title}</b>
+          <Stars count={records.stars_on(day)}/>
+          <small>{records.best_on(day).map(dollars) else "not played"}</small>
+        </button>
+      }
+    </div>
+    <p class="forecast">{@chosen.forecast}</p>
+    <div class="choices">
+      <button class="primary" autofocus on.click={game.open_shop(@chosen)}>"Open the shop"</button>
+    </div>
+    <Guide/>
+  </section>
+}

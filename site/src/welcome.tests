@@ -1,0 +1,61 @@
+import test_tabs { BrowserTab, becomes_true, css, role, wait }
+import ./helpers { ledger, open_page, text_of }
+
+with test_tabs
+
+const key = "never-the-top-orange.records"
+
+fn open_with_records(saved: Str) -> BrowserTab {
+  tab = open_page()
+  tab.store(:local, key, saved)
+  tab.reload()
+  tab
+}
+
+fn idle_until_closing(tab: BrowserTab) {
+  tab.click("Open the shop")
+  expect becomes_true(85s, () => tab.is_visible("Monday, closing time"))
+}
+
+test "the chosen day opens with its own displays, and not until it's asked to" {
+  tab = open_page()
+  wait(3s)
+  tab.click(css(".week b", text: "Saturday"))
+  expect text_of(tab, ".forecast") == "Market day. Three displays, and the whole town."
+  tab.click("Open the shop")
+  expect text_of(tab, "[role=timer]") == "2:00"
+    and text_of(tab, ".turner") == "2 high 3 high 2 high"
+  expect ledger(tab) == "36 {(16 + 9) + (36 + 25 + 16) + (25 + 16)} 0 0 0"
+}
+
+test "the week shows each day's best, and offers the first that has no star" {
+  tab = open_with_records(`{"best":{"monday":1300,"tuesday":1425,"wednesday":999}}`)
+  expect tab.texts(css(".week small"))[..4] == ["$13.00", "$14.25", "$9.99", "not played"]
+  expect [3, 2, 1, 0].map(stars => tab.count(role(:img, "{stars} of 3 stars"))) == [1, 1, 0, 4]
+  expect text_of(tab, "[aria-pressed=true] b") == "Wednesday"
+}
+
+test "records that can't be read are as good as none" {
+  tab = open_with_records(`{"best":{"monday":-5`)
+  expect tab.texts(css(".week small")).all(text => text == "not played")
+}
+
+test "a worse day leaves the record alone, and the next day follows on" {
+  set_time_limit(120s)
+  tab = open_with_records(`{"best":{"monday":599}}`)
+  idle_until_closing(tab)
+  expect not tab.has_text(css(".verdict"), "record")
+  expect tab.stored(:local, key) == `{"best":{"monday":599}}`
+  tab.click("On to Tuesday")
+  expect text_of(tab, ".clock") == "Tuesday 1:30"
+}
+
+test "a better day is a new record, which the week then shows" {
+  set_time_limit(120s)
+  tab = open_with_records(`{"best":{"monday":5}}`)
+  idle_until_closing(tab)
+  expect tab.has_text(css(".verdict"), "A new record!")
+  cents = tab.texts(css("#sales dd"))[3]
+  tab.click("The week")
+  expect tab.texts(css(".week small"))[0] == cents
+}
