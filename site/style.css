@@ -72,6 +72,10 @@ main {
 .goal.met svg { color: var(--gold); fill: var(--gold) }
 .goal small { font-size: 0.75rem; color: var(--faint) }
 
+.tools { display: flex; gap: 0.25rem }
+.tool { width: 2.4rem; height: 2.2rem; min-height: 0; padding: 0; border: 0; box-shadow: none; color: var(--cream); background: var(--leaf) }
+.tool:hover { background: #3c7a70 }
+
 .figures { display: flex; gap: 1.1rem; margin: 0; text-align: center; white-space: nowrap }
 .figures dt { font-size: 0.72rem; font-weight: 400; color: var(--faint) }
 .figures dd { margin: 0; font-size: 1.1rem; font-weight: 700; line-height: 1.2 }
@@ -157,6 +161,14 @@ main.with-panel { flex-direction: row }
   background: var(--night);
 }
 .caption strong { font: 700 1.35rem var(--font-heading); color: var(--gold) }
+
+/* The pause dialog */
+
+.paused { width: min(36rem, 94vw); color: #2b1d16; background: var(--cream) }
+.paused h2 { font: 700 1.6rem var(--font-heading) }
+.paused .shortcuts { display: grid; grid-template-columns: 1fr 1fr; gap: 0 1.5rem; margin-block: 1rem; font-size: 0.85rem }
+.paused .choices { margin-top: 1rem }
+@media (hover: none) and (pointer: coarse), (max-width: 520px) { .paused .shortcuts { display: none } }
 
 /* Narrow and low screens */
 

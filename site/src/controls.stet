@@ -1,10 +1,11 @@
-// Turns the player's pointer into moves.
+// Turns the player's pointer and keys into moves.
 import extra/gestures
 import ./game
+import ./rules/sight { Side }
 import ./rules/stock { Spot }
 import ./scene/camera { Point }
 import ./scene/layout { lay_out }
-import ./scene/targets { Target, locate, reachable, target_near }
+import ./scene/targets { Target, locate, most_pressing, reachable, target_near, target_toward }
 
 // A drag of this many orange radii turns a display by a quarter.
 const drag_for_a_turn = 3.0
@@ -14,12 +15,23 @@ const drag_for_a_turn = 3.0
 type Gesture = sweeping | pressing(display: Size, spot: Spot?, dragged: F64)
 
 var stage_size = Point { x: 1.0, y: 1.0 }
-pub var pointer: Point? = none
 var pointers = gestures.Pointers.new()
 var under_way = Map<Int, Gesture>()
 
+// The player aims with the mouse or with the keys, whichever moved last.
+var hover: Point? = none
+var cursor: Point? = none
+pub live pointer = @cursor else @hover
+
 pub live layout = lay_out(@stage_size, game.shop.plan.widths)
 pub live spots = reachable(game.shop)
+
+// A press doesn't carry over a pause, or into another day, where its display may not exist.
+task drop_gestures {
+  restart on game.phase
+
+  @under_way = Map()
+}
 
 pub fn resize(size: Point) {
   if size != @stage_size { @stage_size = size }
@@ -31,15 +43,20 @@ pub fn aimed_at(all: [Target]) -> Target? { target_near(all, try @pointer) }
 
 fn point_of(event: PointerEvent) -> Point { Point { x: event.x, y: event.y } }
 
+fn point_with(event: PointerEvent) {
+  @hover = point_of(event)
+  @cursor = none
+}
+
 fn nearest_display(point: Point) -> Size {
   distances = @layout.cameras.map(camera => (camera.origin - point).length())
   distances.find_where(distance => distances.all(other => distance <= other)) else 0
 }
 
 pub fn press(event: PointerEvent) {
-  if event.button != 0 { return }
+  if event.button != 0 or game.phase != :playing { return }
   @pointers.press(event)
-  @pointer = point_of(event)
+  point_with(event)
   target = aimed_at(targets())
   if target is some(gap) and gap.kind is :hole | :wedged_hole | :hollow {
     game.act_on(gap.spot)
@@ -50,7 +67,7 @@ pub fn press(event: PointerEvent) {
 }
 
 pub fn move(event: PointerEvent) {
-  @pointer = point_of(event)
+  point_with(event)
   motion = @pointers.move(event) else return
   match @under_way.get(event.id) {
     some(:sweeping) => sweep(point_of(event))
@@ -81,13 +98,34 @@ pub fn lift(event: PointerEvent) {
   is_tap = @pointers.lift(event)
   gesture = @under_way.swap_remove(event.id)
   if is_tap and gesture is some(:pressing(_, some(spot), _)) { game.act_on(spot) }
-  if event.touch { @pointer = none }
+  if event.touch { @hover = none }
 }
 
 pub fn cancel(event: PointerEvent) {
   @pointers.cancel(event)
   _ = @under_way.swap_remove(event.id)
-  @pointer = none
+  @hover = none
 }
 
-pub fn leave() { @pointer = none }
+pub fn leave() { @hover = none }
+
+// The rest of these are for the keyboard.
+
+pub fn step(direction: Point) {
+  from = @pointer else return jump()
+  if target_toward(targets(), from, direction) is some(next) { @cursor = next.at }
+}
+
+pub fn jump() {
+  all = targets()
+  if most_pressing(all, aimed_at(all)?.spot) is some(next) { @cursor = next.at }
+}
+
+pub fn act() {
+  if aimed_at(targets()) is some(target) { game.act_on(target.spot) } else { jump() }
+}
+
+pub fn turn(toward: Side) {
+  display = aimed_at(targets())?.spot.display else nearest_display(@pointer else @stage_size / 2.0)
+  game.turn_display(display, toward)
+}

@@ -12,10 +12,10 @@ import ./scene/staged { showpiece }
 import ./scene/motion { Motion }
 import ./scene/replay { Replay }
 
-pub type Phase = welcome | playing | closed
+pub type Phase = welcome | playing | paused | closed
 
 pub var phase = Phase.welcome
-pub live is_trading = @phase == :playing
+pub live is_trading = @phase is :playing | :paused
 
 pub var day = Day.monday
 pub var shop = Shop(:monday, new_seed())
@@ -43,6 +43,22 @@ pub fn open_shop(chosen: Day) {
   @phase = :playing
 }
 
+pub fn pause() {
+  if @phase == :playing { @phase = :paused }
+}
+
+pub fn resume() {
+  if @phase == :paused { @phase = :playing }
+}
+
+// Nobody wants to come back from another window to a floor full of oranges.
+task pause_when_away {
+  loop {
+    await Window.wait_for(["blur"])
+    pause()
+  }
+}
+
 pub fn show_week() {
   @replay = Replay(showpiece(@showpieces_shown))
   @phase = :welcome
@@ -58,6 +74,7 @@ pub fn pass_time(seconds: F64) {
   match @phase {
     :welcome => run_replay(seconds)
     :playing => trade(seconds)
+    :paused => {}
     :closed => {
       @motion.follow(@shop, seconds)
       run_replay(seconds)

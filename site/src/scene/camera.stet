@@ -6,6 +6,7 @@ import ../rules/place { Place, Width }
 pub data Point { x: F64 = 0.0, y: F64 = 0.0 }
 pub Point is vector
 
+pub fn Point.dot(self, other: Point) -> F64 { @x * other.x + @y * other.y }
 pub fn Point.length(self) -> F64 { @x.hypot(@y) }
 
 // A point in space, measured from the middle of a table's top, with y pointing up.

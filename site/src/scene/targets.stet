@@ -62,5 +62,22 @@ fn Target.miss(self, point: Point) -> F64 { (point - @at).length() / (@scale * @
 
 pub fn target_near(targets: [Target], point: Point) -> Target? {
   near = targets.filter(target => target.miss(point) <= 1.0)
-  near.min_by(target => (target.miss(point).ordered_bits(), Int(target.kind)))
+  near.min_by(target => (target.miss(point), Int(target.kind)))
+}
+
+// The next target from `from` in a direction of length 1. One that's straight ahead is preferred.
+pub fn target_toward(targets: [Target], from: Point, direction: Point) -> Target? {
+  ahead = targets.filter(target => (target.at - from).dot(direction) > 0.3 * target.scale)
+  aside = Point { x: direction.y, y: direction.x }
+  ahead.min_by(
+    target => (target.at - from).dot(direction) + 2.0 * (target.at - from).dot(aside).abs()
+  )
+}
+
+// The most pressing target, or if `current` is already one of those, the one after it.
+pub fn most_pressing(targets: [Target], current: Spot?) -> Target? {
+  kind = (try targets.min_by(target => Int(target.kind))).kind
+  pressing = targets.filter(target => target.kind == kind)
+  next = pressing.find_where(target => target.spot == current).map(index => index + 1) else 0
+  pressing[next % pressing.size]
 }

@@ -1,3 +1,4 @@
+import ../rules/days { Day }
 import ../rules/helpers { at, full_stock }
 import ./layout { lay_out }
 
@@ -32,4 +33,18 @@ test "a click just outside a hole still goes to it" {
   for (x, y) in [(1.0, 0.0), (-1.0, 0.0), (0.0, 1.0), (0.0, -1.0)] {
     expect target_near(targets, hole.at + Point { x, y } * hole.scale)?.spot == at(1, 3, 1)
   }
+}
+
+test "the arrow keys can get to every target" {
+  targets = targets_of(Shop(each(Day.all), 1))
+  directions = [Point { x: 1.0 }, Point { x: -1.0 }, Point { y: 1.0 }, Point { y: -1.0 }]
+  var found = Set.of([targets[0].spot]), waiting: List<Point> = [targets[0].at]
+  while waiting.pop() is some(from) {
+    for next in directions.filter_map(direction => target_toward(targets, from, direction)) {
+      if not found.has(next.spot) { waiting.push(next.at) }
+      found.add(next.spot)
+    }
+  }
+
+  expect found.size == targets.size
 }

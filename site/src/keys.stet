@@ -1,0 +1,40 @@
+// The keyboard's commands.
+import widgets/shortcuts { Command }
+import ./controls
+import ./game
+import ./scene/camera { Point }
+
+type Key = act | jump | up | down | left | right | turn_left | turn_right | pause
+
+pub const commands: List<Command<Key>> = [
+  Command { id: :act, label: "Stack, plug, wedge or bin", keys: "space" },
+  Command { id: :jump, label: "Aim at what's most pressing", keys: "s" },
+  Command { id: :up, label: "Aim higher", keys: "up" },
+  Command { id: :down, label: "Aim lower", keys: "down" },
+  Command { id: :left, label: "Aim left", keys: "left" },
+  Command { id: :right, label: "Aim right", keys: "right" },
+  Command { id: :turn_left, label: "Turn the display left", keys: "a" },
+  Command { id: :turn_right, label: "Turn the display right", keys: "d" },
+  Command { id: :pause, label: "Pause", keys: "p" },
+]
+
+var listener = shortcuts.Listener()
+
+pub fn press(event: KeyEvent) {
+  if game.phase != :playing { return }
+  key = @listener.press(event, commands) else return
+  match key {
+    :up => controls.step(Point { y: -1.0 })
+    :down => controls.step(Point { y: 1.0 })
+    :left => controls.step(Point { x: -1.0 })
+    :right => controls.step(Point { x: 1.0 })
+
+    // Holding any other key would only undo what it had just done.
+    _ if event.repeat => {}
+    :act => controls.act()
+    :jump => controls.jump()
+    :turn_left => controls.turn(:left)
+    :turn_right => controls.turn(:right)
+    :pause => game.pause()
+  }
+}

@@ -1,0 +1,39 @@
+import test_tabs { becomes_true, css, wait }
+import ./helpers { click_place, ledger, open_shop, text_of }
+
+with test_tabs
+
+test "the keys alone can finish the pyramid and plug a hole" {
+  tab = open_shop()
+  for _ in 0..14 {
+    tab.press("s")
+    tab.press("space")
+  }
+
+  expect ledger(tab) == "10 55 0 0 0" and text_of(tab, ".turner") == "5 high"
+  expect becomes_true(8s, () => tab.has_text(css(".advice"), "Plug the hole"))
+  tab.press("s")
+  tab.press("space")
+  wait(1s)
+  expect ledger(tab) == "9 55 0 1 0"
+}
+
+test "the arrows move the aim, and a held Space acts only once" {
+  tab = open_shop()
+  for _ in 0..12 { tab.press("down") }
+  tab.key_down("space")
+  tab.key_repeat("space")
+  tab.key_up("space")
+  expect ledger(tab) == "24 41 0 0 0" and tab.texts(css("#supplies dd"))[0] == "2"
+}
+
+test "A and D turn the display opposite ways" {
+  tab = open_shop()
+  tab.press("d")
+  wait(600ms)
+  click_place(tab, (2, 2, 2), turns: -1.0)
+  for _ in 0..2 { tab.press("a") }
+  wait(600ms)
+  click_place(tab, (2, 2, 2), turns: 1.0)
+  expect ledger(tab) == "23 41 1 0 0"
+}

@@ -1,0 +1,32 @@
+// The pause button, and the dialog that it opens.
+import icons { Icon }
+import widgets/dialog
+import widgets/shortcuts
+import ./game
+import ./guide { Guide }
+import ./keys
+
+pub view PauseButton() {
+  <button
+    class="tool"
+    aria-label="Pause"
+    data-tip="Pause, and help"
+    data-tip-keys="P"
+    on.click={game.pause()}
+  >
+    <Icon name={icons.pause}/>
+  </button>
+}
+
+pub view Paused() {
+  <dialog.Dialog class="paused" aria-label="Paused" on.close={game.resume()}>
+    <h2>"Back in a minute"</h2>
+    <Guide/>
+    <shortcuts.Sheet commands={keys.commands}/>
+    <div class="choices">
+      <button on.click={game.show_week()}>"Give up"</button>
+      <button on.click={game.open_shop(game.day)}>"Start over"</button>
+      <button class="primary" autofocus on.click={game.resume()}>"Carry on"</button>
+    </div>
+  </dialog.Dialog>
+}

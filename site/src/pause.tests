@@ -1,0 +1,58 @@
+import test_tabs { css, wait }
+import ./helpers { click_place, ledger, open_shop, pixel_of, point_to, text_of }
+
+with test_tabs
+
+test "a pause stops the clock and the keys, and the day then goes on from there" {
+  tab = open_shop()
+  tab.press("s")
+  tab.press("p")
+  wait(10s)
+  tab.press("a")
+  expect tab.is_visible("Back in a minute") and text_of(tab, "[role=timer]") == "1:15"
+  tab.press("escape")
+  wait(2s)
+  expect not tab.is_visible("Back in a minute") and text_of(tab, "[role=timer]") == "1:13"
+  tab.press("space")
+  expect ledger(tab) == "23 42 0 0 0"
+}
+
+test "the game pauses when the player goes to another tab" {
+  tab = open_shop()
+  tab.hide()
+  wait(30s)
+  tab.show()
+  expect tab.is_visible("Carry on") and text_of(tab, "[role=timer]") == "1:15"
+}
+
+test "starting over restocks the shop, and giving up records nothing" {
+  tab = open_shop()
+  click_place(tab, (2, 2, 2))
+  tab.click("Pause")
+  tab.click("Start over")
+  expect ledger(tab) == "24 41 0 0 0" and not tab.is_visible("Carry on")
+  tab.click("Pause")
+  tab.click("Give up")
+  expect tab.texts(css(".week small"))[0] == "not played"
+}
+
+test "a sweep that's interrupted by a pause doesn't go on afterward" {
+  tab = open_shop()
+  point_to(tab, pixel_of(tab, (2, 2, 0)))
+  tab.pointer_down()
+  tab.press("p")
+  tab.pointer_up()
+  tab.press("escape")
+  for place in [(2, 2, 1), (2, 2, 2)] { point_to(tab, pixel_of(tab, place)) }
+  expect ledger(tab) == "23 42 0 0 0"
+}
+
+test "a press that began before starting over does nothing to the new day" {
+  tab = open_shop()
+  point_to(tab, pixel_of(tab, (0, 4, 1)))
+  tab.pointer_down()
+  tab.press("p")
+  tab.press_in("Start over", "enter")
+  tab.pointer_up()
+  expect not tab.is_visible("Carry on") and tab.texts(css("#supplies dd"))[0] == "3"
+}
