@@ -1,3 +1,4 @@
+import icons { Icon }
 import widgets/tooltips
 import ./advice { advice }
 import ./controls
@@ -6,6 +7,7 @@ import ./game
 import ./keys
 import ./pause { PauseButton, Paused }
 import ./receipt { Receipt }
+import ./sound
 import ./stage { Stage }
 import ./welcome { Welcome }
 
@@ -15,7 +17,7 @@ view Page() {
       <header class="bar">
         <Clock/>
         <Till/>
-        <div class="tools"><PauseButton/></div>
+        <div class="tools"><MuteButton/><PauseButton/></div>
       </header>
     }
     if game.phase == :welcome { <Welcome/> }
@@ -31,4 +33,17 @@ view Page() {
     if game.phase == :paused { <Paused/> }
     <tooltips.Tooltips/>
   </main>
+}
+
+view MuteButton() {
+  <button
+    class="tool"
+    aria-label="Mute"
+    aria-pressed={sound.is_muted}
+    data-tip="Sound on or off"
+    data-tip-keys="M"
+    on.click={sound.toggle()}
+  >
+    <Icon name={if sound.is_muted { icons.volume_x } else { icons.volume_2 }}/>
+  </button>
 }

@@ -46,3 +46,13 @@ test "a wedge that's put under the hovering hand holds the pile up" {
   click_place(tab, (0, 2, 4))
   expect ledger(tab) == "9 55 0 1 0" and tab.texts(css("#supplies dd"))[0] == "3"
 }
+
+test "muting lasts through a reload, and M undoes it" {
+  tab = open_shop()
+  tab.click("Mute")
+  tab.reload()
+  tab.click("Open the shop")
+  expect tab.attribute("Mute", "aria-pressed") == "true"
+  tab.press("m")
+  expect tab.attribute("Mute", "aria-pressed") == "false"
+}

@@ -11,6 +11,7 @@ import ./rules/tally { takings }
 import ./scene/staged { showpiece }
 import ./scene/motion { Motion }
 import ./scene/replay { Replay }
+import ./sound
 
 pub type Phase = welcome | playing | paused | closed
 
@@ -41,6 +42,7 @@ pub fn open_shop(chosen: Day) {
   @replay = none
   @complaint = none
   @phase = :playing
+  sound.opening()
 }
 
 pub fn pause() {
@@ -97,7 +99,10 @@ fn trade(seconds: F64) {
   @motion.part_tick += seconds * F64(ticks_a_second)
   while @motion.part_tick >= 1.0 {
     @motion.part_tick -= 1.0
-    for event in @shop.advance() { @motion.show(event, @shop) }
+    for event in @shop.advance() {
+      @motion.show(event, @shop)
+      sound.of_event(event)
+    }
   }
 
   @motion.follow(@shop, seconds)
@@ -107,6 +112,7 @@ fn trade(seconds: F64) {
 action complain(reason: Text) {
   restart if running
 
+  sound.refusal()
   @complaint = reason
   await sleep(3s)
   @complaint = none
@@ -115,6 +121,7 @@ action complain(reason: Text) {
 pub fn act_on(spot: Spot) {
   if @phase != :playing { return }
   move = act(edit @shop, spot) catch refusal { return complain(refusal.reason) }
+  sound.of_move(move, spot.place.layer)
   if move is :stack | :plug { @motion.landings[spot] = @motion.seconds }
   @complaint = none
 }

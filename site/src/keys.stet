@@ -3,8 +3,9 @@ import widgets/shortcuts { Command }
 import ./controls
 import ./game
 import ./scene/camera { Point }
+import ./sound
 
-type Key = act | jump | up | down | left | right | turn_left | turn_right | pause
+type Key = act | jump | up | down | left | right | turn_left | turn_right | pause | mute
 
 pub const commands: List<Command<Key>> = [
   Command { id: :act, label: "Stack, plug, wedge or bin", keys: "space" },
@@ -16,6 +17,7 @@ pub const commands: List<Command<Key>> = [
   Command { id: :turn_left, label: "Turn the display left", keys: "a" },
   Command { id: :turn_right, label: "Turn the display right", keys: "d" },
   Command { id: :pause, label: "Pause", keys: "p" },
+  Command { id: :mute, label: "Sound on or off", keys: "m" },
 ]
 
 var listener = shortcuts.Listener()
@@ -36,5 +38,6 @@ pub fn press(event: KeyEvent) {
     :turn_left => controls.turn(:left)
     :turn_right => controls.turn(:right)
     :pause => game.pause()
+    :mute => sound.toggle()
   }
 }
