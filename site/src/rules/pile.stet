@@ -92,6 +92,8 @@ pub fn Pile.release(edit self, gap: Place) -> Map<Place, OrangeId> {
     if (old @fruit).has(gap) { not result.has(place) }
   }
 
+  // The load that the page warns of is just what falls.
+  claim if not (old @fruit).has(gap) { result.size == (old self).load_on(gap) }
   claim @width == old @width
 
   _ = @braces.swap_remove(gap)

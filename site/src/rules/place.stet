@@ -28,6 +28,9 @@ pub fn Place.fits(self, width: Width) -> Bool { @layer + @row < width and @layer
 // The four places that make the hollow which this one sits in.
 pub fn Place.supports(self) -> [Place; 4] {
   require @layer > 0
+  claim every other: Place {
+    result.has(other) == (other.layer < @layer and @touches(other))
+  }
 
   layer = @layer - 1
   [

@@ -70,6 +70,9 @@ pub fn Visit.advance(edit self, edit stock: Stock, quarter_turns: Int, is_open: 
       and old @elapsed + 1 >= old @shopper.warning
   }
 
+  // The count starts over whenever the stage does, as when the hand moves to another orange.
+  claim @elapsed == if @stage == old @stage { old @elapsed + 1 } else { 0 }
+
   @elapsed += 1
   match @stage {
     :arriving if @elapsed >= walking_ticks => @look(edit stock, quarter_turns, is_open)
