@@ -32,3 +32,9 @@ test "the advice tells what's in view from what's hidden" {
   _ = shop.stock.pull(at(0, 0, 1), :shopper)
   expect said(shop).starts_with("There's a hollow round the back")
 }
+
+test "there's no alarm over a hole that nothing rests on" {
+  var shop = shop_with([])
+  _ = shop.stock.pull(at(4, 0, 0), :shopper)
+  expect said(shop).starts_with("Stack in the hollows")
+}

@@ -66,7 +66,7 @@ fn paint_shadows(pen: Pen, pieces: [(Position, Piece)]) {
 
 fn paint_pieces(pen: Pen, tableau: Tableau, oranges: [Orange], pieces: [(Position, Piece)]) {
   visits = tableau.shoppers.map(((pose, _)) => pose.visit)
-  for (at, piece) in pieces {
+  for (_, piece) in pieces {
     match piece {
       :standing(place) =>
         paint_place(pen, tableau, oranges, place, peril_of(place, tableau.pile, visits))

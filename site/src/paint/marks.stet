@@ -1,5 +1,6 @@
 // The marks that tell the player where to act, and how long they have.
 import browser
+import ../rules/pile { Pile }
 import ../scene/camera { Camera, Point }
 import ../scene/motion { Remark, Tone, remark_seconds }
 import ../scene/pose { Pose }
@@ -33,8 +34,9 @@ fn paint_badge(pen: Pen, radius: F64, color: Str, sign: Str) {
 }
 
 // A ring that runs out: yellow until the theft, and then red until the fingers let go.
-pub fn paint_countdown(pen: Pen, pose: Pose) {
+pub fn paint_countdown(pen: Pen, pose: Pose, pile: Pile) {
   at = pose.target() else return
+  if pose.visit.stage is :gripping(pick) and not pile.is_teetering_on(pick.place) { return }
   shopper = pose.visit.shopper
   (length, color) = if pose.visit.stage is :hovering(_) {
     (shopper.warning, caution)

@@ -31,7 +31,7 @@ pub fn paint_shop(pen: Pen, layout: Layout, shop: Shop, motion: Motion) {
 
     paint_display(pen, tableau, shop.stock.oranges)
     placed(pen, tableau.camera.origin, tableau.camera.scale, () => {
-      for pose in poses { paint_countdown(pen, pose) }
+      for pose in poses { paint_countdown(pen, pose, pile) }
     })
   }
 

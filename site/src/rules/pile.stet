@@ -40,6 +40,11 @@ pub fn Pile.load_on(self, place: Place) -> Size {
   @fruit.count((upper, _) => upper.rests_on(place))
 }
 
+// Whether fingers in this place are all that's keeping some fruit up.
+pub fn Pile.is_teetering_on(self, place: Place) -> Bool {
+  @braces.get(place) == some(:fingers) and @load_on(place) > 0
+}
+
 // The number of layers up to the highest orange.
 pub fn Pile.height(self) -> Int { @fruit.keys().map(place => place.layer + 1).max() else 0 }
 

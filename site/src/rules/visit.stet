@@ -15,6 +15,7 @@ pub table Shopper | title: Str          | warning: Int | grip: Int | wants: Int 
 }
 
 pub const walking_ticks = 9
+pub const snatching_ticks = 3
 pub const bagging_ticks = 6
 
 pub data Pick { place: Place, orange: OrangeId }
@@ -111,14 +112,15 @@ fn Visit.look(edit self, edit stock: Stock, quarter_turns: Int, is_open: Bool) -
   :snatched
 }
 
-// The fingers come out when their time is up, or as soon as they aren't needed.
+// The fingers come out when their time is up, or as soon as the orange is clear and they aren't
+// needed.
 fn Visit.grip(edit self, stock: Stock, pick: Pick) -> Deed? {
+  if @elapsed < snatching_ticks { return none }
   pile = stock.piles[@display]
-  is_bracing = pile.braces.get(pick.place) == some(:fingers)
-  if is_bracing and pile.load_on(pick.place) > 0 and @elapsed < @shopper.grip { return none }
+  if pile.is_teetering_on(pick.place) and @elapsed < @shopper.grip { return none }
 
   @begin(:bagging(pick))
-  if is_bracing { :let_go(pick) } else { none }
+  if pile.braces.get(pick.place) == some(:fingers) { :let_go(pick) } else { none }
 }
 
 fn Visit.pay(edit self, edit stock: Stock, pick: Pick) -> Deed? {

@@ -38,12 +38,12 @@ test "turning the display moves the hand, and starts the warning over" {
   expect stock.id_at(at(1, 1, 2)) is none and stock.id_at(at(0, 3, 1)) == 13
 }
 
-test "a plugged hole frees the shopper at once" {
+test "a plugged hole frees the shopper as soon as the orange is clear" {
   var stock = stall(), visit = commuter()
   _ = run(edit visit, edit stock, 20)
   id = stock.deliver(900)
   stock.stack(id, at(0, 3, 1))
-  expect run(edit visit, edit stock, 7) == [:paid(:prime)]
+  expect run(edit visit, edit stock, 3 + 6) == [:paid(:prime)]
 }
 
 test "of two hands over one orange, the slower looks elsewhere" {

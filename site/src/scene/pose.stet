@@ -1,6 +1,6 @@
 // Where a shopper's body and hands are. Points are in orange radii from their display's origin.
 import ../rules/place { Width }
-import ../rules/visit { Shopper, Visit, bagging_ticks, walking_ticks }
+import ../rules/visit { Shopper, Visit, bagging_ticks, snatching_ticks, walking_ticks }
 import ./camera { Camera, Point, position_of, table_height, table_radius, upright }
 
 // From the floor to the middle of the head.
@@ -67,7 +67,7 @@ pub fn Pose.reach(self) -> Point {
 pub fn Pose.prize(self) -> Point? {
   admired = @on_body(2.9, 1.6)
   match @visit.stage {
-    :gripping(_) => between(try @target(), admired, @progress(3))
+    :gripping(_) => between(try @target(), admired, @progress(snatching_ticks))
     :bagging(_) => between(admired, @basket() - Point { y: 0.9 }, @progress(bagging_ticks))
     else => none
   }

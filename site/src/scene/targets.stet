@@ -36,12 +36,10 @@ pub fn reachable(shop: Shop) -> List<(Spot, Kind)> {
 }
 
 fn kind_of(shop: Shop, spot: Spot) -> Kind {
+  pile = shop.stock.piles[spot.display]
   orange = shop.stock.orange_at(spot) else {
-    return match shop.stock.piles[spot.display].braces.get(spot.place) {
-      some(:fingers) => :hole
-      some(:wedge) => :wedged_hole
-      none => :hollow
-    }
+    if pile.is_teetering_on(spot.place) { return :hole }
+    return if pile.braces.get(spot.place) == some(:wedge) { :wedged_hole } else { :hollow }
   }
 
   if orange.freshness <= spotted { return :mold }
