@@ -39,12 +39,13 @@ main {
   border: 2px solid #d6a566;
   border-radius: 2rem;
   background: var(--night);
-  font: 700 0.95rem var(--font-heading);
+  font-family: var(--font-heading);
+  font-weight: 700;
   white-space: nowrap;
 }
-.turner button { width: 2.5rem; height: 2.2rem; min-height: 0; padding: 0; border: 0; border-radius: 2rem; background: none; box-shadow: none; color: var(--gold) }
+.turner button { width: 2.5rem; height: 2.1em; min-height: 0; padding: 0; border: 0; border-radius: 2rem; font-size: inherit; background: none; box-shadow: none; color: var(--gold) }
 .turner button:hover { background: var(--leaf) }
-.turner svg { width: 1.25rem; height: 1.25rem }
+.turner svg { width: 1.4em; height: 1.4em }
 
 /* The bars above and below it */
 

@@ -1,5 +1,8 @@
 import test_tabs { becomes_true, css, wait }
-import ./helpers { build_pyramid, click_place, ledger, open_shop, shows_fruit, text_of }
+import ./helpers { build_pyramid, click_place, ledger, open_page, open_shop, shows_fruit, text_of }
+import ./rules/place { Place }
+import ./scene/camera { Point, position_of }
+import ./scene/layout { lay_out }
 
 with test_tabs
 
@@ -55,4 +58,39 @@ test "muting lasts through a reload, and M undoes it" {
   expect tab.attribute("Mute", "aria-pressed") == "true"
   tab.press("m")
   expect tab.attribute("Mute", "aria-pressed") == "false"
+}
+
+test "on a phone, nothing sticks out, and no turn button covers the top of the next pile" {
+  tab = open_page()
+  tab.resize(390, 780)
+  expect not tab.overflows_horizontally(css("html"))
+  tab.click(css(".week b", text: "Saturday"))
+  tab.click("Open the shop")
+  wait(400ms)
+  expect not tab.overflows_horizontally(css("html"))
+
+  canvas = tab.bounding_box(css("canvas"))
+  middle = lay_out(Point { x: canvas.width, y: canvas.height }, [4, 6, 5]).cameras[1]
+  top = middle.on_screen(middle.flatten(position_of(Place { layer: 5, row: 0, column: 0 }, 6)))
+  plate = tab.bounding_boxes(css(".turner"))[0]
+  expect plate.y + plate.height <= canvas.y + top.y - middle.scale
+}
+
+test "mold that comes to light can be binned" {
+  set_time_limit(120s)
+  tab = open_page()
+  tab.click(css(".week b", text: "Thursday"))
+  tab.click("Open the shop")
+  expect becomes_true(60s, () => tab.has_text(css(".advice"), "Mold drives shoppers away"))
+  discarded = tab.texts(css("#ledger dd"))[4].to_int() else panic("the ledger has no number")
+  tab.press("s")
+  tab.press("space")
+  expect tab.texts(css("#ledger dd"))[4] == "{discarded + 1}"
+}
+
+test "random clicks and reloads break nothing" {
+  set_time_limit(120s)
+  tab = open_shop()
+  tab.run_random_steps(60)
+  expect tab.is_visible(css("canvas"))
 }

@@ -10,7 +10,7 @@ pub view Guide() {
       "the hole before a shopper lets go, or wedge the orange that their hand is over."
     </Tip>
     <Tip icon={icons.rotate_cw} title="Turn">
-      "a display by dragging it. Shoppers pick from the face that they can see."
+      "a display by dragging it. Shoppers take the best that they can see, and pay most for a leaf."
     </Tip>
     <Tip icon={icons.trash_2} title="Bin">
       "mold before it spreads. Flies mean that some is hidden."

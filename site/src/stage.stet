@@ -69,9 +69,14 @@ pub view Stage() {
 view Turner(display: Size) {
   camera = controls.layout.cameras[display]
   pile = game.shop.stock.piles[display]
-  top = camera.origin.y + (table_radius(pile.width) * tilt + 1.0) * camera.scale
+  top = camera.origin.y + (table_radius(pile.width) * tilt + 0.8) * camera.scale
 
-  <div class="turner" style.left="{camera.origin.x}px" style.top="{top}px">
+  <div
+    class="turner"
+    style.left="{camera.origin.x}px"
+    style.top="{top}px"
+    style.font-size="{(camera.scale * 0.7).clamp(11.0, 17.0)}px"
+  >
     <TurnButton display={display} toward={:left}/>
     <span>"{pile.height()} high"</span>
     <TurnButton display={display} toward={:right}/>

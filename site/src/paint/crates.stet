@@ -5,13 +5,14 @@ import ../rules/stock { Orange, Stock }
 import ../rules/supply { crate_size }
 import ../scene/camera { Point }
 import ../scene/layout { Layout, crates_height }
+import ../scene/motion { Motion }
 import ./oranges { paint_orange, paint_wedge }
-import ./shapes { Pen, oval, placed, slab, words }
+import ./shapes { Pen, cream, ink, oval, placed, slab, words }
 
 // From one crate to the next, in orange radii.
 const spacing = 14.5
 
-pub fn paint_crates(pen: Pen, layout: Layout, stock: Stock) {
+pub fn paint_crates(pen: Pen, layout: Layout, stock: Stock, motion: Motion) {
   scale = min(crates_height(layout.size) / 7.0, layout.size.x / 54.0)
   corner = Point { x: layout.size.x / 2.0 - 25.5 * scale, y: layout.size.y - 0.8 * scale }
   crated = stock.oranges.filter(orange => orange.whereabouts == :crated).reversed()
@@ -20,6 +21,10 @@ pub fn paint_crates(pen: Pen, layout: Layout, stock: Stock) {
       contents =
         crated[min(crate * crate_size, crated.size)..min((crate + 1) * crate_size, crated.size)]
       placed(pen, Point { x: F64(crate) * spacing }, 1.0, () => paint_crate(pen, contents))
+    }
+
+    if motion.delivery is some((at, thrown_out)) {
+      paint_delivery(pen, motion.seconds - at, thrown_out)
     }
 
     for wedge in 0..wedges_left(stock) {
@@ -31,6 +36,14 @@ pub fn paint_crates(pen: Pen, layout: Layout, stock: Stock) {
       )
     }
   })
+}
+
+fn paint_delivery(pen: Pen, seconds: F64, thrown_out: Int) {
+  if seconds >= 2.0 { return }
+  text = if thrown_out > 0 { "No room! {thrown_out} thrown out" } else { "A fresh crate!" }
+  pen.global_alpha = min(1.0, (2.0 - seconds) * 2.0)
+  words(pen, text, Point { x: 21.0, y: -3.0 - seconds.sqrt() * 2.5 }, 2.4, cream, outline: ink)
+  pen.global_alpha = 1
 }
 
 fn paint_crate(pen: Pen, oranges: [Orange]) {

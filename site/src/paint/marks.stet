@@ -50,6 +50,10 @@ pub fn paint_countdown(pen: Pen, pose: Pose, pile: Pile) {
 
 // Rings the target that's being aimed at, and says what a click would do there.
 pub fn paint_aim(pen: Pen, target: Target, label: Str) {
+  if target.kind is :hollow | :wedged_hole | :hole {
+    disc(pen, target.at.x, target.at.y, target.scale, "rgb(255 225 170 / 0.45)")
+  }
+
   arc(pen, target.at, target.scale * 1.02, 3.0, "white")
   words(pen, label, target.at - Point { y: target.scale + 15.0 }, 18.0, "white", outline: ink)
 }

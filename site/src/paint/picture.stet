@@ -35,7 +35,7 @@ pub fn paint_shop(pen: Pen, layout: Layout, shop: Shop, motion: Motion) {
     })
   }
 
-  paint_crates(pen, layout, shop.stock)
+  paint_crates(pen, layout, shop.stock, motion)
   for remark in motion.remarks { paint_remark(pen, remark, layout.cameras[remark.display]) }
 }
 

@@ -24,6 +24,8 @@ pub data Motion {
   hands: Map<(Size, Side), Point> = Map(),
   tumbles: List<Tumble> = [],
   remarks: List<Remark> = [],
+  // When the last crate came, and how many oranges were thrown out to make room for it.
+  delivery: (F64, Int)? = none,
   // When an orange was last put in each spot.
   landings: Map<Spot, F64> = Map(),
 }
@@ -56,6 +58,7 @@ pub fn Motion.drop_at(self, spot: Spot) -> F64 {
 
 pub fn Motion.show(edit self, event: Event, shop: Shop) {
   match event {
+    :delivery(thrown_out) => @delivery = (@seconds, thrown_out)
     :sale(visit, grade) => @remark_on(@pose(shop, visit), "+{grade.cents}¢", :cheerful)
     :disgust(visit) => @remark_on(@pose(shop, visit), "Ugh, mold!", :gloomy)
     :collapse(avalanche) => {
