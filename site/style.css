@@ -137,6 +137,7 @@ main.with-panel { flex-direction: row }
 .guide svg { flex: none; width: 1.4rem; height: 1.4rem; color: #d95a08 }
 
 .receipt { text-align: center }
+.receipt .primary { flex-basis: 100% }
 .receipt h1 { font-size: 1.6rem }
 .receipt > .stars { font-size: 2.6rem }
 .verdict { font: italic 1.05rem var(--font-heading) }
@@ -185,6 +186,8 @@ main.with-panel { flex-direction: row }
   .with-panel .stage { flex: 0 0 36% }
   .panel { flex: 1; gap: 0.6rem; padding: 1rem 1.25rem }
   .welcome h1 { font-size: 1.9rem }
+  .receipt > .stars { font-size: 1.9rem }
+  .lines { line-height: 1.3 }
   .caption { bottom: 0.3rem; padding: 0.2rem 0.8rem; font-size: 0.8rem }
   .caption strong { font-size: 1rem }
 }

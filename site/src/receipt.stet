@@ -40,11 +40,11 @@ pub view Receipt() {
     </dl>
     <Stocktake/>
     <div class="choices">
-      <button on.click={game.show_week()}>"The week"</button>
-      <button on.click={game.open_shop(game.day)}>"Play again"</button>
       if game.day.next() is some(next) {
         <button class="primary" on.click={game.open_shop(next)}>"On to {next.title}"</button>
       }
+      <button on.click={game.open_shop(game.day)}>"Play again"</button>
+      <button on.click={game.show_week()}>"The week"</button>
     </div>
   </section>
 }

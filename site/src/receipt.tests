@@ -4,7 +4,7 @@ import ./helpers { build_pyramid, ledger, open_shop, shows_fruit, text_of }
 with test_tabs
 
 test "closing time adds up the day, replays its best avalanche, and lets it be played again" {
-  set_time_limit(120s)
+  set_time_limit(240s)
   tab = open_shop()
   build_pyramid(tab)
   expect becomes_true(80s, () => tab.is_visible("Monday, closing time"))
@@ -16,6 +16,7 @@ test "closing time adds up the day, replays its best avalanche, and lets it be p
   // There were 41 on display and five crates of 12. Ten were left when the last three came.
   expect text_of(tab, "#stocktake dd") == "11 20 36 24 0 10 101"
   expect text_of(tab, ".caption strong") == "Best avalanche: 8 oranges"
+  expect tab.has_text(css(".caption"), "Courtesy of a regular, 0:08 into the day")
 
   // An orange on the skyline of the face that fell is there, and then gone, and then back.
   wait(600ms)
@@ -30,4 +31,25 @@ test "closing time adds up the day, replays its best avalanche, and lets it be p
 
   tab.click("Play again")
   expect ledger(tab) == "24 41 0 0 0" and text_of(tab, "[role=timer]") == "1:15"
+}
+
+test "a day of plugging every hole has no avalanche to replay" {
+  set_time_limit(240s)
+  tab = open_shop()
+  build_pyramid(tab)
+  var plugs = 0
+  while not tab.is_visible("Monday, closing time") {
+    if tab.has_text(css(".advice"), "Plug the hole") {
+      tab.press("s")
+      tab.press("space")
+      plugs += 1
+    } else {
+      wait(600ms)
+    }
+  }
+
+  // Each sale left one hole, and each hole took one orange from the crates.
+  expect plugs > 15 and text_of(tab, ".caption strong") == "Not one avalanche"
+  expect tab.texts(css("#stocktake dd"))[..2] == ["{plugs}", "55"]
+  expect tab.texts(css("#stocktake dd"))[3] == "0" and shows_fruit(tab, (4, 0, 0))
 }

@@ -50,7 +50,7 @@ pub fn paint_countdown(pen: Pen, pose: Pose, pile: Pile) {
 
 // Rings the target that's being aimed at, and says what a click would do there.
 pub fn paint_aim(pen: Pen, target: Target, label: Str) {
-  if target.kind is :hollow | :wedged_hole | :hole {
+  if target.kind is :hollow | :wedged_hole {
     disc(pen, target.at.x, target.at.y, target.scale, "rgb(255 225 170 / 0.45)")
   }
 

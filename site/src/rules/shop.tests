@@ -58,3 +58,9 @@ test "soon after the bell the shop is empty, and nobody is left holding fruit" {
   expect shop.is_over() and tally(shop.stock.oranges).held == 0
   expect shop.stock.piles.all(pile => pile.braces.is_empty())
 }
+
+test "each shopper who's driven away by mold is counted" {
+  var shop = Shop { ..Shop(:monday, 1), stock: full_stock([5], _ => 0) }
+  disgusted = run(edit shop, 300).count(event => event is :disgust(_))
+  expect disgusted >= 5 and shop.put_off == disgusted and shop.stock.count(:sold) == 0
+}
