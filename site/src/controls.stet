@@ -71,9 +71,8 @@ pub fn move(event: PointerEvent) {
   motion = @pointers.move(event) else return
   match @under_way.get(event.id) {
     some(:sweeping) => sweep(point_of(event))
-    some(:pressing(display, _, dragged)) => {
-      @under_way[event.id] = :pressing(display, none, drag(display, dragged + motion.dx))
-    }
+    some(:pressing(display, spot, dragged)) =>
+      @under_way[event.id] = drag(display, spot, dragged + motion.dx)
     none => {}
   }
 }
@@ -86,18 +85,23 @@ fn sweep(point: Point) {
   }
 }
 
-// Returns the part of the drag that hasn't yet been used for a turn.
-fn drag(display: Size, pixels: F64) -> F64 {
-  camera = @layout.cameras.get(display) else return 0.0
-  if pixels.abs() < drag_for_a_turn * camera.scale { return pixels }
+// Once a press has turned its display, it's no longer a click on anything.
+fn drag(display: Size, spot: Spot?, pixels: F64) -> Gesture {
+  if pixels.abs() < drag_for_a_turn * @layout.cameras[display].scale {
+    return :pressing(display, spot, pixels)
+  }
+
   game.turn_display(display, if pixels < 0.0 { :left } else { :right })
-  0.0
+  :pressing(display, none, 0.0)
 }
 
+// A hurried click often slides a little, so it counts as long as it ends on the same orange.
 pub fn lift(event: PointerEvent) {
   is_tap = @pointers.lift(event)
-  gesture = @under_way.swap_remove(event.id)
-  if is_tap and gesture is some(:pressing(_, some(spot), _)) { game.act_on(spot) }
+  if @under_way.swap_remove(event.id) is some(:pressing(_, some(spot), _)) {
+    if is_tap or target_near(targets(), point_of(event))?.spot == spot { game.act_on(spot) }
+  }
+
   if event.touch { @hover = none }
 }
 

@@ -69,3 +69,15 @@ test "a touch that the browser cancels does nothing, and the next one works" {
   tab.finger_up()
   expect tab.texts(css("#supplies dd"))[0] == "2"
 }
+
+test "a click that slides a little still counts, but one that leaves its orange doesn't" {
+  tab = open_shop()
+  start = pixel_of(tab, (0, 4, 4))
+  for (slide, wedges) in [(50.0, "3"), (14.0, "2")] {
+    point_to(tab, start)
+    tab.pointer_down()
+    point_to(tab, start + Point { y: slide })
+    tab.pointer_up()
+    expect tab.texts(css("#supplies dd"))[0] == wedges
+  }
+}
