@@ -8,9 +8,9 @@ import ./rules/shop { Shop }
 import ./rules/sight { Side }
 import ./rules/stock { Spot }
 import ./rules/tally { takings }
-import ./scene/staged { showpiece }
 import ./scene/motion { Motion }
 import ./scene/replay { Replay }
+import ./scene/staged { showpiece }
 import ./sound
 
 pub type Phase = welcome | playing | paused | closed

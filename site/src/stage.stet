@@ -3,10 +3,10 @@ import browser
 import icons { Icon }
 import ./controls
 import ./game
-import ./receipt { ReplayCaption }
-import ./rules/sight { Side }
 import ./paint/picture { paint_guides, paint_held, paint_replay, paint_shop }
 import ./paint/shapes { Pen }
+import ./receipt { ReplayCaption }
+import ./rules/sight { Side }
 import ./scene/camera { Point, table_radius, tilt }
 
 // A hidden tab gets no frames, so a longer gap than this many milliseconds counts as this long.

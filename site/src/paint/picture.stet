@@ -5,8 +5,8 @@ import ../rules/shop { Shop }
 import ../rules/stock { Spot }
 import ../scene/camera { Point }
 import ../scene/layout { Layout, lay_out }
-import ../scene/replay { Replay }
 import ../scene/motion { Motion }
+import ../scene/replay { Replay }
 import ../scene/targets { Target }
 import ./crates { paint_crates }
 import ./display { Tableau, paint_display }

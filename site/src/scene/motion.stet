@@ -1,12 +1,12 @@
 // The rules move in jumps. This is what the picture keeps in order to move smoothly between them.
 import ../rules/shop { Event, Shop }
 import ../rules/sight { Side }
+import ../rules/stock { Spot }
 import ../rules/visit { Visit }
 import ./camera { Camera, Point }
 import ./layout { Layout }
 import ./pose { Pose }
 import ./tumble { Tumble, lifetime }
-import ../rules/stock { Spot }
 
 pub type Tone = cheerful | gloomy | loud
 
