@@ -1,6 +1,10 @@
-import test_tabs { becomes_true, css, wait }
-import ./helpers { build_pyramid, click_place, ledger, open_page, open_shop, shows_fruit, text_of }
+import test_tabs { BrowserTab, becomes_true, css, wait }
+import ./helpers {
+  build_pyramid, click_place, ledger, open_page, open_shop, pixel_of, shows_fruit, text_of,
+}
+import ./rules/helpers as rule_helpers
 import ./rules/place { Place }
+import ./rules/shop { Shop }
 import ./scene/camera { Point, position_of }
 import ./scene/layout { lay_out }
 
@@ -93,4 +97,31 @@ test "random clicks and reloads break nothing" {
   tab = open_shop()
   tab.run_random_steps(60)
   expect tab.is_visible(css("canvas"))
+}
+
+// Whether each of the three crates shows fruit above its rim.
+fn crates_shown(tab: BrowserTab) -> List<Bool> {
+  height = tab.bounding_box(css("canvas")).height
+  [268.0, 400.0, 532.0].map(x => {
+    color = tab.color_at(css("canvas"), x, height - 49.0)
+    color.r > 200 and color.b < 110
+  })
+}
+
+test "the painted crates empty as the pyramid is built" {
+  tab = open_shop()
+  expect crates_shown(tab) == [true, true, false]
+  build_pyramid(tab)
+  wait(400ms)
+  expect crates_shown(tab) == [true, false, false]
+}
+
+test "a good orange is painted paler than a prime one" {
+  tab = open_shop()
+  stock = Shop(:monday, 1).stock
+  expect stock.orange_at(rule_helpers.at(0, 4, 4))?.grade() == some(:prime)
+  expect stock.orange_at(rule_helpers.at(1, 3, 3))?.grade() == some(:good)
+  (prime, good) = (pixel_of(tab, (0, 4, 4)), pixel_of(tab, (1, 3, 3)))
+  green_of_prime = tab.color_at(css("canvas"), prime.x, prime.y).g
+  expect tab.color_at(css("canvas"), good.x, good.y).g > green_of_prime + 15
 }

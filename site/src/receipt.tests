@@ -37,16 +37,20 @@ test "a day of plugging every hole has no avalanche to replay" {
   set_time_limit(240s)
   tab = open_shop()
   build_pyramid(tab)
-  var plugs = 0
+  var plugs = 0, lit_stars = 0
+  expect tab.count(css(".goal.met")) == 0
   while not tab.is_visible("Monday, closing time") {
     if tab.has_text(css(".advice"), "Plug the hole") {
       tab.press("s")
       tab.press("space")
       plugs += 1
+      lit_stars = tab.count(css(".goal.met"))
     } else {
       wait(600ms)
     }
   }
+
+  expect lit_stars == 3 and tab.is_visible(role(:img, "3 of 3 stars"))
 
   // Each sale left one hole, and each hole took one orange from the crates.
   expect plugs > 15 and text_of(tab, ".caption strong") == "Not one avalanche"

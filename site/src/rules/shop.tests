@@ -1,4 +1,4 @@
-import ./helpers { full_stock }
+import ./helpers { at, full_stock }
 import ./tally { Tally, tally }
 
 fn run(edit shop: Shop, ticks: Int) -> List<Event> {
@@ -37,7 +37,7 @@ test "the taller a pile is, the sooner a shopper comes" {
 }
 
 test "the avalanche that's kept is the first of the largest" {
-  seed = each(1..=4)
+  seed = each(1..=30)
   var shop = Shop { ..Shop(:monday, seed), stock: full_stock([5], _ => 2000) }
   var all = List<Avalanche>()
   for event in run(edit shop, 800) {
@@ -63,4 +63,13 @@ test "each shopper who's driven away by mold is counted" {
   var shop = Shop { ..Shop(:monday, 1), stock: full_stock([5], _ => 0) }
   disgusted = run(edit shop, 300).count(event => event is :disgust(_))
   expect disgusted >= 5 and shop.put_off == disgusted and shop.stock.count(:sold) == 0
+}
+
+test "as the day goes on, fruit ages, and mold spreads from the heart of a pile" {
+  stock = full_stock([5], spot => if spot == at(1, 1, 1) { 0 } else { 2000 })
+  var shop = Shop { ..Shop(:monday, 1), stock }
+  shop.plan.reluctance = 1_000_000
+  _ = run(edit shop, 700)
+  expect shop.stock.oranges[..55].map(orange => orange.freshness).max() == 1300
+  expect shop.stock.oranges.count(orange => orange.is_moldy()) > 1
 }
