@@ -109,6 +109,11 @@ pub fn act(edit shop: Shop, spot: Spot) -> Move {
 
 // Takes an orange in hand, and leaves a wedge in its place if it was holding up others.
 fn take_out(edit stock: Stock, spot: Spot) -> OrangeId {
+  claim stock.oranges.size == old stock.oranges.size
+  claim every id, orange in stock.oranges {
+    if orange.whereabouts == :discarded(:fell) { orange == (old stock).oranges[id] }
+  }
+
   if stock.piles[spot.display].load_on(spot.place) > 0 {
     stock.wedge(spot)
     return stock.pull(spot, :grocer)

@@ -104,6 +104,13 @@ pub fn Pile.release(edit self, gap: Place) -> Map<Place, OrangeId> {
   _ = @braces.swap_remove(gap)
   if @fruit.has(gap) { return Map() }
 
+  // One pass is enough, since a place rests on the gap just when one of its supports is the gap or
+  // rests on it.
+  prove every place: Place {
+    place.rests_on(gap)
+      == (place.layer > 0 and place.supports().any(below => below == gap or below.rests_on(gap)))
+  }
+
   fallen = @fruit.filter((place, _) => place.rests_on(gap))
   @fruit.retain((place, _) => not place.rests_on(gap))
   @braces.retain((place, _) => not place.rests_on(gap))
