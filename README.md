@@ -53,7 +53,7 @@ These hold for every input, by the claims in site/src/rules.
 
 - No orange or brace is ever in a pile unless its four supports are filled or braced.
 - When a brace is taken away, an orange falls if one of its supports is gone, and stays if none is.
-  The number that falls is that place's load, and just those oranges are entered as fallen.
+  An empty place brings down exactly its load, and just those oranges are entered as fallen.
 - Every orange is in exactly one of five states: crated, stacked, held, sold or discarded. A stacked
   one is in just the place that the ledger says, a pile has no others, and the five counts add up to
   the whole ledger.
