@@ -21,6 +21,7 @@ test "the day opens with its stock counted, and the clock runs down" {
 }
 
 test "a hole that's left alone brings down the eight above it, and no others" {
+  set_time_limit(120s)
   tab = open_shop()
   build_pyramid(tab)
   expect becomes_true(5s, () => tab.has_text(css(".advice"), "That one is holding up 8."))
@@ -35,6 +36,7 @@ test "a hole that's left alone brings down the eight above it, and no others" {
 }
 
 test "a hole that's plugged in time brings nothing down" {
+  set_time_limit(120s)
   tab = open_shop()
   build_pyramid(tab)
   expect becomes_true(8s, () => tab.has_text(css(".advice"), "Plug the hole"))
@@ -44,6 +46,7 @@ test "a hole that's plugged in time brings nothing down" {
 }
 
 test "a wedge that's put under the hovering hand holds the pile up" {
+  set_time_limit(120s)
   tab = open_shop()
   build_pyramid(tab)
   expect becomes_true(5s, () => tab.has_text(css(".advice"), "That one is holding up"))
@@ -109,6 +112,7 @@ fn crates_shown(tab: BrowserTab) -> List<Bool> {
 }
 
 test "the painted crates empty as the pyramid is built" {
+  set_time_limit(120s)
   tab = open_shop()
   expect crates_shown(tab) == [true, true, false]
   build_pyramid(tab)

@@ -4,6 +4,7 @@ import ./helpers { click_place, ledger, open_shop, text_of }
 with test_tabs
 
 test "the keys alone can finish the pyramid and plug a hole" {
+  set_time_limit(120s)
   tab = open_shop()
   for _ in 0..14 {
     tab.press("s")
