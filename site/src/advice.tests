@@ -1,11 +1,19 @@
-import ./rules/helpers { at, full_stock }
-import ./rules/visit { Pick, Stage, Visit }
+import ./rules/helpers { at, await_theft, full_stock, hover_over, quiet_shop, rob }
 import ./scene/targets { reachable }
 
-fn shop_with(moldy: [Spot]) -> Shop {
-  var stock = full_stock([5], spot => if moldy.has(spot) { 0 } else { 900 })
+const prime = at(0, 4, 1)
+
+fn shop_with(moldy: [Spot], width: Int = 5) -> Shop {
+  var stock = full_stock([width], spot => if moldy.has(spot) {
+    0
+  } else if spot == prime {
+    2000
+  } else {
+    900
+  })
+
   _ = stock.deliver(1500)
-  Shop { ..Shop(:monday, 1), stock }
+  quiet_shop(stock)
 }
 
 fn said(shop: Shop) -> Text { advice(shop, reachable(shop)) }
@@ -13,12 +21,16 @@ fn said(shop: Shop) -> Text { advice(shop, reachable(shop)) }
 test "the advice follows a theft, and counts what's at stake" {
   var shop = shop_with([])
   expect said(shop).starts_with("Not an orange out of place")
-  stage = Stage.hovering(Pick { place: at(0, 4, 1).place, orange: 21 })
-  shop.visits.push(Visit { shopper: :regular, display: 0, side: :left, whim: 0, stage })
+  hover_over(edit shop, prime)
   expect said(shop).starts_with("That one is holding up 7.")
-  _ = shop.stock.pull(at(0, 4, 1), :shopper)
+  await_theft(edit shop, prime)
   expect said(shop) == "Plug the hole, or 7 oranges will fall!"
-  shop.stock.wedge(at(0, 4, 1))
+}
+
+test "the advice is to plug a hole that a wedge is holding" {
+  var shop = shop_with([])
+  expect shop.act(prime) == :wedge
+  rob(edit shop, prime)
   expect said(shop).starts_with("Plug a wedged hole")
 }
 
@@ -28,13 +40,14 @@ test "the advice tells what's in view from what's hidden" {
   expect said(Shop(:monday, 1)).starts_with("Stack in the hollows")
 
   var shop = shop_with([])
-  shop.stock.wedge(at(0, 0, 1))
-  _ = shop.stock.pull(at(0, 0, 1), :shopper)
+  expect shop.act(prime) == :wedge
+  rob(edit shop, prime)
+  for _ in 0..2 { shop.turn(0, :left) }
   expect said(shop).starts_with("There's a hollow round the back")
 }
 
 test "there's no alarm over a hole that nothing rests on" {
-  var shop = shop_with([])
-  _ = shop.stock.pull(at(4, 0, 0), :shopper)
+  var shop = shop_with([], width: 1)
+  rob(edit shop, at(0, 0, 0))
   expect said(shop).starts_with("Stack in the hollows")
 }

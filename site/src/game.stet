@@ -3,7 +3,6 @@ import router
 import ./records
 import ./rules/days { Day }
 import ./rules/fruit { ticks_a_second }
-import ./rules/grocer { act, turn }
 import ./rules/shop { Shop }
 import ./rules/sight { Side }
 import ./rules/stock { Spot }
@@ -120,7 +119,7 @@ action complain(reason: Text) {
 
 pub fn act_on(spot: Spot) {
   if @phase != :playing { return }
-  move = act(edit @shop, spot) catch refusal { return complain(refusal.reason) }
+  move = @shop.act(spot) catch refusal { return complain(refusal.reason) }
   sound.of_move(move, spot.place.layer)
   if move is :stack | :plug { @motion.landings[spot] = @motion.seconds }
   @complaint = none
@@ -128,6 +127,6 @@ pub fn act_on(spot: Spot) {
 
 pub fn turn_display(display: Size, toward: Side) {
   if @phase != :playing { return }
-  turn(edit @shop, display, toward) catch refusal { return complain(refusal.reason) }
+  @shop.turn(display, toward) catch refusal { return complain(refusal.reason) }
   @complaint = none
 }

@@ -1,6 +1,5 @@
 // These tests play whole days, to keep each day's goals honest.
 import ./fruit { spotted }
-import ./grocer { act, can_reach, move_at, turn }
 import ./shop { Shop }
 import ./sight { is_exposed }
 import ./stock { Spot }
@@ -30,18 +29,18 @@ fn chores(shop: Shop) -> List<Spot> {
 }
 
 fn is_round_the_back(shop: Shop, spot: Spot) -> Bool {
-  not can_reach(shop, spot) and is_exposed(shop.stock.piles[spot.display], spot.place)
+  not shop.can_reach(spot) and is_exposed(shop.stock.piles[spot.display], spot.place)
 }
 
 fn make_a_move(edit shop: Shop) {
   spots = chores(shop)
   for spot in spots {
-    _ = act(edit shop, spot) catch _ { continue }
+    _ = shop.act(spot) catch _ { continue }
     return
   }
 
   spot = shop.rng.choice(spots.filter(spot => is_round_the_back(shop, spot))) else return
-  turn(edit shop, spot.display, :left) catch _ { return }
+  shop.turn(spot.display, :left) catch _ { return }
 }
 
 // The takings of a player who makes one move in every `pace` ticks.

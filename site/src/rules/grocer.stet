@@ -1,8 +1,7 @@
-// What the player can do: turn a display, or put a hand to one spot on it.
+// What the player can do by putting a hand to one spot on a display.
 import ./fruit { spotted }
 import ./pile { OrangeId, Pile }
 import ./place { Place }
-import ./shop { Shop }
 import ./sight { Side, face_toward, is_exposed, is_in_view }
 import ./stock { Spot, Stock }
 
@@ -34,11 +33,9 @@ pub fn wedges_left(stock: Stock) -> Int {
 fn next_orange(stock: Stock) -> OrangeId? { stock.first(:held(:grocer)) else stock.first(:crated) }
 
 // The grocer can reach an orange or a hollow that shows on either of the two front faces.
-pub fn can_reach(shop: Shop, spot: Spot) -> Bool {
-  pile = shop.stock.piles[spot.display]
-  quarter_turns = shop.displays[spot.display].quarter_turns
-  (pile.fruit.has(spot.place) or pile.is_hollow(spot.place))
-    and Side.all.any(side => is_in_view(pile, face_toward(side, quarter_turns), spot.place))
+pub fn is_in_reach(pile: Pile, quarter_turns: Int, place: Place) -> Bool {
+  (pile.fruit.has(place) or pile.is_hollow(place))
+    and Side.all.any(side => is_in_view(pile, face_toward(side, quarter_turns), place))
 }
 
 fn would_wall_in_wedge(pile: Pile, hole: Place) -> Bool {
@@ -78,18 +75,20 @@ pub fn move_at(stock: Stock, spot: Spot) -> Move {
   :lift
 }
 
-pub fn act(edit shop: Shop, spot: Spot) -> Move {
-  claim if fails { identical(shop, old shop) }
+pub fn make_move(edit stock: Stock, quarter_turns: Int, spot: Spot) -> Move {
+  claim if fails { identical(stock, old stock) }
 
   // No move of the grocer's own ever brings fruit down, or loses an orange from the ledger.
-  claim shop.stock.oranges.size == old shop.stock.oranges.size
-  claim every id, orange in shop.stock.oranges {
-    if orange.whereabouts == :discarded(:fell) { orange == (old shop).stock.oranges[id] }
+  claim stock.oranges.size == old stock.oranges.size
+  claim every id, orange in stock.oranges {
+    if orange.whereabouts == :discarded(:fell) { orange == (old stock).oranges[id] }
   }
 
-  if not can_reach(shop, spot) { fail Refusal.out_of_reach }
-  move = move_at(shop.stock, spot)
-  edit stock = shop.stock
+  if not is_in_reach(stock.piles[spot.display], quarter_turns, spot.place) {
+    fail Refusal.out_of_reach
+  }
+
+  move = move_at(stock, spot)
   match move {
     :stack | :plug => {
       id = next_orange(stock) else panic("there's no orange to stack")
@@ -122,13 +121,4 @@ fn take_out(edit stock: Stock, spot: Spot) -> OrangeId {
   id = stock.pull(spot, :grocer)
   _ = stock.release(spot)
   id
-}
-
-// Turns a display a quarter of the way round, so that its front moves toward this side.
-pub fn turn(edit shop: Shop, display: Size, toward: Side) {
-  if shop.stock.piles[display].braces.any((_, brace) => brace == :fingers) {
-    fail Refusal.hand_in_pile
-  }
-
-  shop.displays[display].quarter_turns += if toward == :left { 1 } else { -1 }
 }

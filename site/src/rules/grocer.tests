@@ -1,59 +1,63 @@
 import ./days { Day }
-import ./helpers { at, full_stock }
+import ./helpers { at, full_stock, quiet_shop, rob }
 import ./place { places }
+import ./shop { Shop }
 import ./tally { tally }
+
+const prime = at(0, 3, 1)
 
 // One full pyramid with mold at these spots, and this many oranges in the crate.
 fn shop_with(moldy: [Spot], crated: Int) -> Shop {
-  var stock = full_stock([4], spot => if moldy.has(spot) { 0 } else { 900 })
+  var stock =
+    full_stock([4], spot => if moldy.has(spot) { 0 } else if spot == prime { 2000 } else { 900 })
   for _ in 0..crated { _ = stock.deliver(1500) }
-  Shop { ..Shop(:monday, 1), stock }
+  quiet_shop(stock)
 }
 
 test "with empty crates, the top orange can be borrowed to plug a hole" {
   var shop = shop_with([], 0)
-  _ = shop.stock.pull(at(0, 3, 1), :shopper)
-  expect act(edit shop, at(3, 0, 0)) == :lift
-  expect act(edit shop, at(2, 1, 1)) fails Refusal.hands_full
-  expect act(edit shop, at(0, 3, 1)) == :plug and shop.stock.id_at(at(0, 3, 1)) == 29
-  expect act(edit shop, at(3, 0, 0)) fails Refusal.no_fruit
+  rob(edit shop, at(0, 3, 1))
+  expect shop.act(at(3, 0, 0)) == :lift
+  expect shop.act(at(2, 1, 1)) fails Refusal.hands_full
+  expect shop.act(at(0, 3, 1)) == :plug and shop.stock.id_at(at(0, 3, 1)) == 29
+  expect shop.act(at(3, 0, 0)) fails Refusal.no_fruit
 }
 
 test "with no fruit at all, a hole is wedged" {
   var shop = shop_with([], 0)
-  _ = shop.stock.pull(at(0, 3, 1), :shopper)
-  expect turn(edit shop, 0, :left) fails Refusal.hand_in_pile
-  expect act(edit shop, at(0, 3, 1)) == :wedge and wedges_left(shop.stock) == 2
-  turn(edit shop, 0, :left)
+  rob(edit shop, at(0, 3, 1))
+  expect shop.turn(0, :left) fails Refusal.hand_in_pile
+  expect shop.act(at(0, 3, 1)) == :wedge and wedges_left(shop.stock) == 2
+  shop.turn(0, :left)
   expect shop.displays[0].quarter_turns == 1
 }
 
 test "there are three wedges, and one can be taken back" {
   var shop = shop_with([at(1, 2, 0)], 0)
-  for column in 0..3 { expect act(edit shop, at(0, 3, column)) == :wedge }
-  expect act(edit shop, at(0, 3, 3)) fails Refusal.no_wedges
-  expect act(edit shop, at(1, 2, 0)) fails Refusal.no_wedges
-  expect act(edit shop, at(0, 3, 0)) == :unwedge and wedges_left(shop.stock) == 1
+  for column in 0..3 { expect shop.act(at(0, 3, column)) == :wedge }
+  expect shop.act(at(0, 3, 3)) fails Refusal.no_wedges
+  expect shop.act(at(1, 2, 0)) fails Refusal.no_wedges
+  expect shop.act(at(0, 3, 0)) == :unwedge and wedges_left(shop.stock) == 1
 }
 
 test "mold is dug out from the outside in, and the holes are plugged from the inside out" {
   var shop = shop_with([at(0, 3, 1), at(0, 2, 1)], 2)
-  expect act(edit shop, at(0, 2, 1)) fails Refusal.out_of_reach
-  expect act(edit shop, at(0, 3, 1)) == :bin and act(edit shop, at(0, 2, 1)) == :bin
+  expect shop.act(at(0, 2, 1)) fails Refusal.out_of_reach
+  expect shop.act(at(0, 3, 1)) == :bin and shop.act(at(0, 2, 1)) == :bin
   expect wedges_left(shop.stock) == 1
-  expect act(edit shop, at(0, 3, 1)) fails Refusal.walls_in
-  expect act(edit shop, at(0, 2, 1)) == :plug and act(edit shop, at(0, 3, 1)) == :plug
+  expect shop.act(at(0, 3, 1)) fails Refusal.walls_in
+  expect shop.act(at(0, 2, 1)) == :plug and shop.act(at(0, 3, 1)) == :plug
   expect wedges_left(shop.stock) == 3 and shop.stock.piles[0].fruit.size == 30
   expect shop.stock.count(:discarded(:moldy)) == 2
 }
 
 test "the back of a display is out of reach until it's turned" {
   var shop = shop_with([at(0, 0, 1)], 0)
-  expect act(edit shop, at(0, 0, 1)) fails Refusal.out_of_reach
-  turn(edit shop, 0, :right)
-  expect act(edit shop, at(0, 0, 1)) fails Refusal.out_of_reach
-  turn(edit shop, 0, :right)
-  expect act(edit shop, at(0, 0, 1)) == :bin
+  expect shop.act(at(0, 0, 1)) fails Refusal.out_of_reach
+  shop.turn(0, :right)
+  expect shop.act(at(0, 0, 1)) fails Refusal.out_of_reach
+  shop.turn(0, :right)
+  expect shop.act(at(0, 0, 1)) == :bin
 }
 
 test "a grocer who pokes at random never has a wedge too many, or an orange astray" {
@@ -63,9 +67,9 @@ test "a grocer who pokes at random never has a wedge too many, or an orange astr
     _ = shop.advance()
     display = shop.rng.below(shop.displays.size)
     place = shop.rng.choice(places(shop.plan.widths[display])) else panic("a display has no places")
-    _ = act(edit shop, Spot { display, place }) catch _ { continue }
+    _ = shop.act(Spot { display, place }) catch _ { continue }
     if shop.rng.chance(0.1) {
-      turn(edit shop, display, :left) catch _ { continue }
+      shop.turn(display, :left) catch _ { continue }
     }
 
     in_grocers_hand = shop.stock.count(:held(:grocer))

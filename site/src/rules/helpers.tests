@@ -1,5 +1,8 @@
+import random
+import ./days { Day, Plan }
 import ./fruit { Freshness }
 import ./place { Place, Width, places }
+import ./shop { Shop }
 import ./stock { Spot, Stock }
 
 pub fn at(layer: Int, row: Int, column: Int, display: Size = 0) -> Spot {
@@ -18,4 +21,28 @@ pub fn full_stock(widths: [Width], freshness: fn(Spot) -> Freshness) -> Stock {
   }
 
   stock
+}
+
+// A Monday with this stock, on which the only shoppers are those that the test admits.
+pub fn quiet_shop(stock: Stock) -> Shop {
+  widths = stock.piles.map(pile => pile.width)
+  Shop.stocked(Plan { ..Day.monday.plan(), widths, reluctance: 1_000_000 }, stock, random.new(1))
+}
+
+// Brings a regular to the left of a display, whose hand has to end up over this spot.
+pub fn hover_over(edit shop: Shop, spot: Spot) {
+  shop.admit(:regular, spot.display, :left, 0)
+  while shop.visits.last()?.stage == some(:arriving) { _ = shop.advance() }
+  expect shop.visits.any(visit => visit.stage is :hovering(pick) and visit.spot(pick) == spot)
+}
+
+// Runs until the orange has just been pulled from this spot.
+pub fn await_theft(edit shop: Shop, spot: Spot) {
+  while shop.stock.id_at(spot) is not none and shop.is_open() { _ = shop.advance() }
+  expect shop.visits.any(visit => visit.stage is :gripping(pick) and visit.spot(pick) == spot)
+}
+
+pub fn rob(edit shop: Shop, spot: Spot) {
+  hover_over(edit shop, spot)
+  await_theft(edit shop, spot)
 }

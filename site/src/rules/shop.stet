@@ -2,13 +2,14 @@
 import random { Rng }
 import ./days { Day, Plan }
 import ./fruit { Grade, ticks_a_second }
+import ./grocer { Move, Refusal, is_in_reach, make_move }
 import ./mold { spread_mold }
 import ./pile { OrangeId, Pile }
 import ./place { Place }
 import ./sight { Side }
 import ./stock { Orange, Spot, Stock }
 import ./supply { deliver_crate, opening_stock }
-import ./visit { Deed, Pick, Visit }
+import ./visit { Deed, Pick, Shopper, Visit }
 
 // All that it takes to show a collapse again.
 pub data Avalanche {
@@ -34,27 +35,34 @@ pub type Event =
 
 pub data Display { quarter_turns: Int = 0, interest: Int = 0 }
 
-pub data Shop {
-  plan: Plan,
-  stock: Stock,
-  displays: List<Display>,
-  rng: Rng,
-  visits: List<Visit> = [],
-  tick: Int = 0,
-  put_off: Int = 0,
-  best_avalanche: Avalanche? = none,
+pub type Shop {
+  pub readonly plan: Plan,
+  pub readonly stock: Stock,
+  pub readonly displays: List<Display>,
+  pub rng: Rng,
+  pub readonly visits: List<Visit> = [],
+  pub readonly tick: Int = 0,
+  pub readonly put_off: Int = 0,
+  pub readonly best_avalanche: Avalanche? = none,
 }
 
 pub fn Shop.new(day: Day, seed: Int) -> Shop {
   plan = day.plan()
   var rng = random.new(seed)
   stock = opening_stock(plan, edit rng)
+  var shop = Shop.stocked(plan, stock, rng)
 
   // Somebody is already on their way to each display, one a little behind another.
-  displays = List.filled_by(plan.widths.size, index => Display {
+  shop.displays = List.filled_by(shop.displays.size, index => Display {
     interest: plan.reluctance - 240 - 150 * index,
   })
 
+  shop
+}
+
+// A shop that nobody has noticed yet.
+pub fn Shop.stocked(take plan: Plan, take stock: Stock, take rng: Rng) -> Shop {
+  displays = List.filled(stock.piles.size, Display {})
   Shop { plan, stock, displays, rng }
 }
 
@@ -68,6 +76,24 @@ pub fn Shop.ticks_until_crate(self) -> Int? {
   between = @plan.seconds_between_crates * ticks_a_second
   wait = between - @tick % between
   if @tick + wait < @closing_tick() { wait } else { none }
+}
+
+pub fn Shop.can_reach(self, spot: Spot) -> Bool {
+  is_in_reach(@stock.piles[spot.display], @displays[spot.display].quarter_turns, spot.place)
+}
+
+// The player's click on a spot.
+pub fn Shop.act(edit self, spot: Spot) -> Move {
+  claim if fails { identical(self, old self) }
+
+  make_move(edit @stock, @displays[spot.display].quarter_turns, spot)
+}
+
+// Turns a display a quarter of the way round, so that its front moves toward this side.
+pub fn Shop.turn(edit self, display: Size, toward: Side) {
+  if @stock.piles[display].braces.any((_, brace) => brace == :fingers) { fail Refusal.hand_in_pile }
+
+  @displays[display].quarter_turns += if toward == :left { 1 } else { -1 }
 }
 
 // The interest that a pile gathers in a tick. Each layer adds more than the one below it.
@@ -143,6 +169,11 @@ fn Shop.attract_shopper(edit self, display: Size) {
   )
   side = @rng.choice(free) else return
   shopper = @rng.choice(@plan.crowd) else return
-  @visits.push(Visit { shopper, display, side, whim: u16.wrap(@rng.next()) })
+  whim = u16.wrap(@rng.next())
+  @admit(shopper, display, side, whim)
+}
+
+pub fn Shop.admit(edit self, shopper: Shopper, display: Size, side: Side, whim: u16) {
+  @visits.push(Visit { shopper, display, side, whim })
   @displays[display].interest = 0
 }

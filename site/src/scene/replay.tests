@@ -1,8 +1,8 @@
-import ../rules/helpers { full_stock }
-import ../rules/shop { Shop }
+import ../rules/helpers { full_stock, quiet_shop }
 
 test "a replay shows the pile before the theft, then with its hole, then as it was left" {
-  var shop = Shop { ..Shop(:monday, 1), stock: full_stock([5], _ => 2000) }
+  var shop = quiet_shop(full_stock([5], _ => 2000))
+  shop.admit(:regular, 0, :left, 0)
   while shop.best_avalanche is none { _ = shop.advance() }
   var replay = Replay(shop.best_avalanche else panic("nothing fell"))
 

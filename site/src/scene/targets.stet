@@ -1,6 +1,5 @@
 // The spots that the player can reach, and which of them a pointer is aiming at.
 import ../rules/fruit { spotted }
-import ../rules/grocer { can_reach }
 import ../rules/place { places }
 import ../rules/shop { Shop }
 import ../rules/stock { Spot }
@@ -28,7 +27,7 @@ pub fn reachable(shop: Shop) -> List<(Spot, Kind)> {
   for display, width in shop.plan.widths {
     for place in places(width) {
       spot = Spot { display, place }
-      if can_reach(shop, spot) { found.push((spot, kind_of(shop, spot))) }
+      if shop.can_reach(spot) { found.push((spot, kind_of(shop, spot))) }
     }
   }
 

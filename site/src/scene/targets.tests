@@ -1,5 +1,5 @@
 import ../rules/days { Day }
-import ../rules/helpers { at, full_stock }
+import ../rules/helpers { at, full_stock, quiet_shop, rob }
 import ./layout { lay_out }
 
 fn targets_of(shop: Shop) -> List<Target> {
@@ -26,8 +26,8 @@ test "Monday opens with nine hollows" {
 }
 
 test "a click just outside a hole still goes to it" {
-  var shop = Shop { ..Shop(:monday, 1), stock: full_stock([5], _ => 900) }
-  _ = shop.stock.pull(at(1, 3, 1), :shopper)
+  var shop = quiet_shop(full_stock([5], spot => if spot == at(1, 3, 1) { 2000 } else { 900 }))
+  rob(edit shop, at(1, 3, 1))
   targets = targets_of(shop)
   hole = targets.first_where(target => target.kind == :hole) else panic("there's no hole")
   for (x, y) in [(1.0, 0.0), (-1.0, 0.0), (0.0, 1.0), (0.0, -1.0)] {
