@@ -1,4 +1,4 @@
-import ./helpers { at, full_stock }
+import ./helpers { at, full_stock, quiet_shop, rob }
 import ./tally { Tally, tally }
 
 fn run(edit shop: Shop, ticks: Int) -> List<Event> {
@@ -72,4 +72,109 @@ test "as the day goes on, fruit ages, and mold spreads from the heart of a pile"
   _ = run(edit shop, 700)
   expect shop.stock.oranges[..55].map(orange => orange.freshness).max() == 1300
   expect shop.stock.oranges.count(orange => orange.is_moldy()) > 1
+}
+
+// Three full pyramids, with prime fruit at just these spots.
+fn market(prime: [Spot]) -> Shop {
+  quiet_shop(full_stock([4, 4, 4], spot => if prime.has(spot) { 2000 } else { 900 }))
+}
+
+// The spot that's second along the bottom of the face which looks left after this many turns.
+fn facing_left(turns: Int, display: Size) -> Spot {
+  (row, column) = [(3, 1), (1, 3), (0, 1), (1, 0)][turns]
+  at(0, row, column, display: display)
+}
+
+test "a shopper chooses from the face that their own display shows them, as does the replay" {
+  (display, turns) = (each(0..3), each(0..4))
+  var shop = market(List.filled_by(4, face => facing_left(face, display)))
+  for _ in 0..turns { shop.turn(display, :left) }
+  shop.turn((display + 1) % 3, :right)
+  rob(edit shop, facing_left(turns, display))
+  _ = run(edit shop, Shopper.regular.grip)
+
+  best = shop.best_avalanche else panic("nothing fell")
+  expect best.quarter_turns == turns and best.culprit.spot(best.pick) == facing_left(turns, display)
+  expect best.teetering.fruit.size == 29 and best.standing == shop.stock.piles[display]
+  expect shop.stock.piles.map(pile => pile.fruit.size).sorted() == [24, 30, 30]
+}
+
+test "fingers stop their own display from turning, and no other" {
+  (robbed, turned) = (each(0..3), each(0..3))
+  var shop = market([facing_left(0, robbed)])
+  rob(edit shop, facing_left(0, robbed))
+  if turned == robbed {
+    expect shop.turn(turned, :left) fails Refusal.hand_in_pile
+  } else {
+    shop.turn(turned, :left)
+  }
+
+  expect shop.displays.map(display => display.quarter_turns)
+    == List.filled_by(3, display => Int(display == turned and turned != robbed))
+}
+
+test "the displays share three wedges" {
+  var shop = market([])
+  for display in 0..3 { expect shop.act(at(0, 3, 0, display: display)) == :wedge }
+  for display in 0..3 {
+    expect shop.act(at(0, 3, 1, display: display)) fails Refusal.no_wedges
+  }
+
+  expect shop.act(at(0, 3, 0, display: 2)) == :unwedge
+  expect shop.act(at(0, 3, 1, display: 1)) == :wedge
+}
+
+test "a turn brings the back of just that display within reach" {
+  (turned, tried) = (each(0..3), each(0..3))
+  var shop = market([])
+  for _ in 0..2 { shop.turn(turned, :left) }
+  back = at(0, 0, 1, display: tried)
+  expect shop.can_reach(back) == (tried == turned)
+  if tried == turned {
+    expect shop.act(back) == :wedge
+  } else {
+    expect shop.act(back) fails Refusal.out_of_reach
+  }
+}
+
+test "each display draws its own shoppers, by its own height" {
+  var shop = Shop.stocked(Day.tuesday.plan(), full_stock([1, 5, 3], _ => 2000), random.new(1))
+  var first_visit = Map<Size, Int>()
+  while first_visit.size < 3 {
+    _ = shop.advance()
+    for visit in shop.visits { _ = first_visit.get_or_insert(visit.display, shop.tick) }
+  }
+
+  expect [0, 1, 2].map(display => first_visit[display]) == [800, 54, 134]
+}
+
+test "a busy shop has a shopper on each side of each display, and no more" {
+  var shop = market([])
+  shop.plan.reluctance = 1
+  _ = run(edit shop, 5)
+  expect shop.visits.size == 6
+  expect Set.of(shop.visits.map(visit => (visit.display, visit.side))).size == 6
+}
+
+test "six shoppers who pull at once each take their own orange" (seed: u8) {
+  var shop = market([])
+  for display in 0..3 {
+    for side in Side.all {
+      shop.admit(:commuter, display, side, u16(seed) + u16(display))
+    }
+  }
+
+  events = run(edit shop, 90)
+  expect shop.visits.is_empty() and events.count(event => event is :sale(_, _)) == 6
+  expect shop.stock.count(:sold) == 6 and tally(shop.stock.oranges).held == 0
+  expect shop.stock.piles.all(pile => pile.braces.is_empty() and pile.fruit.size <= 28)
+}
+
+test "mold turns away the shoppers of its own display only" {
+  (moldy, visited) = (each(0..2), each(0..2))
+  var shop =
+    quiet_shop(full_stock([4, 4], spot => if spot == facing_left(0, moldy) { 0 } else { 900 }))
+  shop.admit(:regular, visited, :left, 0)
+  _ = run(edit shop, 9)
+  expect shop.put_off == Int(moldy == visited)
 }
