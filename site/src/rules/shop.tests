@@ -178,3 +178,23 @@ test "mold turns away the shoppers of its own display only" {
   _ = run(edit shop, 9)
   expect shop.put_off == Int(moldy == visited)
 }
+
+// In how many of 400 shops a moldy corner has infected a neighbor after five seconds.
+fn outbreaks_on(day: Day) -> Size {
+  stock = full_stock([2], spot => if spot == at(0, 0, 0) { 0 } else { 2000 })
+  var outbreaks = 0
+  for seed in 0..400 {
+    var shop = Shop.stocked(day.plan(), stock, random.new(seed))
+    _ = run(edit shop, 50)
+    if shop.stock.oranges.count(orange => orange.freshness < 1950) > 1 { outbreaks += 1 }
+  }
+
+  outbreaks
+}
+
+// At one chance in 200 a tick, 89 are to be expected, and at twice that, 158.
+test "mold spreads twice as fast on Thursday as on any other day" {
+  day = each(Day.all)
+  outbreaks = outbreaks_on(day)
+  expect if day == :thursday { 138 <= outbreaks <= 178 } else { 69 <= outbreaks <= 109 }
+}
