@@ -41,7 +41,8 @@ The brief leaves these open, so this is how the game settles them.
 - **The best fruit.** An orange that holds up others beats any that doesn't. After that the better
   grade wins: prime (60¢, with a leaf), good (40¢), then tired (25¢). Load and whim settle a tie.
 - **The warning.** A yellow ring runs out under the hovering hand, and starts over if the shopper
-  changes their mind, as they will if you turn the display. It won't turn with fingers in it.
+  changes their mind. Turning the display usually makes them, but if the same orange is still the
+  best in their view, as a corner can be, the warning runs on. It won't turn with fingers in it.
 - **Trade** comes sooner to a taller pile. A shopper who sees mold leaves at once.
 - **Mold.** Fruit ages only on display, and at last goes moldy. A moldy orange may infect any that
   it touches. Flies give away mold that you can't see.
@@ -74,7 +75,7 @@ a loose orange is stacked, in a real hollow, and that only a sound one in a shop
 Lines of sight, prices and takings, the timing of visits, trade and deliveries, the limit on wedges,
 the choice of the best avalanche, and everything that the page shows. Collapses are also compared
 with a slow model. A simple player plays each day at three paces, to check that its goals can be
-reached and that idling earns nothing. Page tests use the mouse, touch and keys, play whole days,
+reached and that idling earns no star. Page tests use the mouse, touch and keys, play whole days,
 and read back the figures and a few pixels. The look of the picture was checked by eye, and nobody
 has listened to the sound.
 

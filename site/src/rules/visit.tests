@@ -38,6 +38,15 @@ test "turning the display moves the hand, and starts the warning over" {
   expect stock.id_at(at(1, 1, 2)) is none and stock.id_at(at(0, 3, 1)) == 13
 }
 
+test "the warning runs on through a turn that leaves the same orange the best in view" {
+  // A corner shows on both the south face and the east.
+  var stock = full_stock([4], spot => if spot == at(0, 3, 3) { 2000 } else { 800 })
+  var visit = commuter()
+  expect run(edit visit, edit stock, 19).is_empty()
+  expect run(edit visit, edit stock, 1, turns: 1) == [:snatched]
+  expect stock.id_at(at(0, 3, 3)) is none
+}
+
 test "a plugged hole frees the shopper as soon as the orange is clear" {
   var stock = stall(), visit = commuter()
   _ = run(edit visit, edit stock, 20)
