@@ -1,13 +1,17 @@
 // How mold creeps through a pile.
 import random { Rng }
-import ./stock { Spot, Stock }
+import ./stock { Spot, Stock, is_only_infected }
 
 // The chance, in one tick of a mild day, that a moldy orange tries one of its neighbors.
 const spore_chance = 0.005
 
 pub fn spread_mold(edit stock: Stock, heat: u8, edit rng: Rng) {
+  claim is_only_infected(old stock, stock)
+
   sources = stock.oranges.filter(orange => orange.is_moldy()).map(orange => orange.whereabouts)
   for source in sources {
+    invariant is_only_infected(old stock, stock)
+
     :stacked(from) = source else continue
     if not rng.chance(spore_chance * F64(heat)) { continue }
 

@@ -60,3 +60,19 @@ pub fn Place.touches(self, other: Place) -> Bool {
     else => false
   }
 }
+
+// Oranges touch just when their centers are two radii apart. Layers are the square root of 2 apart.
+pub proof fn touching_is_by_distance(one: Place, other: Place) {
+  spec up = one.layer - other.layer
+  spec right = 2 * (one.column - other.column) + up
+  spec back = 2 * (one.row - other.row) + up
+  claim one.touches(other) == (right * right + back * back + 2 * up * up == 4)
+
+  squares_grow(up)
+  squares_grow(right)
+  squares_grow(back)
+}
+
+proof fn squares_grow(n: Int) {
+  claim if n.abs() <= 2 { n * n == [0, 1, 4][n.abs()] } else { n * n >= 9 }
+}

@@ -17,6 +17,14 @@ pub fn Orange.grade(self) -> Grade { grade_of(@freshness) }
 pub fn Orange.is_moldy(self) -> Bool { @freshness == 0 }
 pub fn Orange.is_loose(self) -> Bool { @whereabouts is :crated | :held(_) }
 
+// Whether two oranges lie against each other on the same display.
+pub spec fn are_touching(one: Orange, other: Orange) -> Bool {
+  one.whereabouts is :stacked(here)
+    and other.whereabouts is :stacked(there)
+    and here.display == there.display
+    and here.place.touches(there.place)
+}
+
 // An orange is never struck from the ledger, so its position there is its id.
 pub type Stock { pub readonly oranges: List<Orange> = [], pub readonly piles: List<Pile> }
   // An orange that the ledger calls stacked is in the pile, just where the ledger says.
@@ -130,6 +138,10 @@ pub fn Stock.discard(edit self, id: OrangeId, why: Waste) {
 }
 
 pub fn Stock.touches_mold(self, spot: Spot) -> Bool {
+  claim if @orange_at(spot) is some(orange) {
+    result == any source in @oranges { source.is_moldy() and are_touching(source, orange) }
+  }
+
   @piles[spot.display].fruit.any(
     (place, id) => place.touches(spot.place) and @oranges[id].is_moldy()
   )
@@ -149,9 +161,24 @@ pub fn Stock.ripen(edit self, ticks: u8) {
   }
 }
 
+// Whether nothing has changed, except that some oranges which touch a moldy one are now spotted.
+pub spec fn is_only_infected(before: Stock, after: Stock) -> Bool {
+  identical(after.piles, before.piles)
+    and after.oranges.size == before.oranges.size
+    and every id, orange in before.oranges {
+      after.oranges[id] == orange
+        or (orange.freshness > spotted
+          and after.oranges[id] == Orange { ..orange, freshness: spotted }
+          and any source in before.oranges {
+            source.freshness == 0 and are_touching(source, orange)
+          })
+    }
+}
+
 // Leaves an orange just a few seconds from mold. It can only catch that from one that it touches.
 pub fn Stock.infect(edit self, spot: Spot) {
   proved require @touches_mold(spot)
+  claim is_only_infected(old self, self)
 
   id = @id_at(spot) else return
   @oranges[id].freshness = min(@oranges[id].freshness, spotted)
