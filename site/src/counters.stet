@@ -1,7 +1,6 @@
 // The figures above and below the picture.
 import icons { Icon }
 import ./game
-import ./rules/grocer { wedges_left }
 import ./rules/tally { takings, tally }
 import ./wording { countdown, dollars }
 
@@ -50,7 +49,7 @@ pub view Ledger() {
 
 pub view Supplies() {
   <dl class="figures" id="supplies">
-    <Figure label="Wedges" amount="{wedges_left(game.shop.stock)}"/>
+    <Figure label="Wedges" amount="{game.shop.stock.wedges_left()}"/>
     <Figure label="Next crate" amount={game.shop.ticks_until_crate().map(countdown) else "none"}/>
   </dl>
 }

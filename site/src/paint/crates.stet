@@ -1,6 +1,5 @@
 // The crates and the spare wedges, on the floor at the front of the shop.
 import browser
-import ../rules/grocer { wedges_left }
 import ../rules/stock { Orange, Stock }
 import ../rules/supply { crate_size }
 import ../scene/camera { Point }
@@ -27,7 +26,7 @@ pub fn paint_crates(pen: Pen, layout: Layout, stock: Stock, motion: Motion) {
       paint_delivery(pen, motion.seconds - at, thrown_out)
     }
 
-    for wedge in 0..wedges_left(stock) {
+    for wedge in 0..stock.wedges_left() {
       placed(
         pen,
         Point { x: 45.0 + F64(wedge) * 2.6, y: -1.4 },

@@ -5,8 +5,6 @@ import ./place { Place }
 import ./sight { Side, face_toward, is_exposed, is_in_view }
 import ./stock { Spot, Stock }
 
-pub const wedge_count = 3
-
 pub table Move | label: Str {
   stack        | "Stack"
   plug         | "Plug"
@@ -23,10 +21,6 @@ pub table Refusal | reason: Str {
   hands_full      | "You're already holding an orange. Put it in a hollow."
   walls_in        | "That would wall in a wedge. Plug the hole behind it first."
   hand_in_pile    | "It won't turn with a shopper's hand in it."
-}
-
-pub fn wedges_left(stock: Stock) -> Int {
-  wedge_count - stock.piles.sum(pile => pile.braces.count((_, brace) => brace == :wedge))
 }
 
 // The orange that would be stacked next: the one in hand, or else the oldest in the crates.
@@ -49,7 +43,7 @@ fn would_wall_in_wedge(pile: Pile, hole: Place) -> Bool {
 pub fn move_at(stock: Stock, spot: Spot) -> Move {
   pile = stock.piles[spot.display]
   brace = pile.braces.get(spot.place)
-  has_wedge = wedges_left(stock) > 0
+  has_wedge = stock.wedges_left() > 0
   orange = stock.orange_at(spot) else {
     if brace == some(:wedge) and would_wall_in_wedge(pile, spot.place) { fail Refusal.walls_in }
     if next_orange(stock) is not none {
@@ -108,6 +102,7 @@ pub fn make_move(edit stock: Stock, quarter_turns: Int, spot: Spot) -> Move {
 
 // Takes an orange in hand, and leaves a wedge in its place if it was holding up others.
 fn take_out(edit stock: Stock, spot: Spot) -> OrangeId {
+  proved require stock.piles[spot.display].load_on(spot.place) == 0 or stock.can_wedge(spot)
   claim stock.oranges.size == old stock.oranges.size
   claim every id, orange in stock.oranges {
     if orange.whereabouts == :discarded(:fell) { orange == (old stock).oranges[id] }

@@ -27,7 +27,7 @@ test "with no fruit at all, a hole is wedged" {
   var shop = shop_with([], 0)
   rob(edit shop, at(0, 3, 1))
   expect shop.turn(0, :left) fails Refusal.hand_in_pile
-  expect shop.act(at(0, 3, 1)) == :wedge and wedges_left(shop.stock) == 2
+  expect shop.act(at(0, 3, 1)) == :wedge and shop.stock.wedges_left() == 2
   shop.turn(0, :left)
   expect shop.displays[0].quarter_turns == 1
 }
@@ -37,17 +37,17 @@ test "there are three wedges, and one can be taken back" {
   for column in 0..3 { expect shop.act(at(0, 3, column)) == :wedge }
   expect shop.act(at(0, 3, 3)) fails Refusal.no_wedges
   expect shop.act(at(1, 2, 0)) fails Refusal.no_wedges
-  expect shop.act(at(0, 3, 0)) == :unwedge and wedges_left(shop.stock) == 1
+  expect shop.act(at(0, 3, 0)) == :unwedge and shop.stock.wedges_left() == 1
 }
 
 test "mold is dug out from the outside in, and the holes are plugged from the inside out" {
   var shop = shop_with([at(0, 3, 1), at(0, 2, 1)], 2)
   expect shop.act(at(0, 2, 1)) fails Refusal.out_of_reach
   expect shop.act(at(0, 3, 1)) == :bin and shop.act(at(0, 2, 1)) == :bin
-  expect wedges_left(shop.stock) == 1
+  expect shop.stock.wedges_left() == 1
   expect shop.act(at(0, 3, 1)) fails Refusal.walls_in
   expect shop.act(at(0, 2, 1)) == :plug and shop.act(at(0, 3, 1)) == :plug
-  expect wedges_left(shop.stock) == 3 and shop.stock.piles[0].fruit.size == 30
+  expect shop.stock.wedges_left() == 3 and shop.stock.piles[0].fruit.size == 30
   expect shop.stock.count(:discarded(:moldy)) == 2
 }
 
@@ -74,7 +74,7 @@ test "a grocer who pokes at random never has a wedge too many, or an orange astr
 
     in_grocers_hand = shop.stock.count(:held(:grocer))
     carrying = shop.visits.count(visit => visit.stage is :gripping(_) | :bagging(_))
-    expect 0 <= wedges_left(shop.stock) <= 3 and in_grocers_hand <= 1
+    expect 0 <= shop.stock.wedges_left() <= 3 and in_grocers_hand <= 1
     expect tally(shop.stock.oranges).held == carrying + in_grocers_hand
     expect tally(shop.stock.oranges).stacked == shop.stock.piles.sum(pile => pile.fruit.size)
 

@@ -17,6 +17,8 @@ pub type Pile {
   claim every place: Place {
     if @is_firm(place) { place.fits(@width) and @is_supported(place) }
   }
+  // Fingers are only ever in a hole.
+  claim every place, brace in @braces { brace == :wedge or not @fruit.has(place) }
 
 pub fn Pile.new(width: Width) -> Pile { Pile { width } }
 
@@ -45,6 +47,8 @@ pub fn Pile.is_teetering_on(self, place: Place) -> Bool {
   @braces.get(place) == some(:fingers) and @load_on(place) > 0
 }
 
+pub fn Pile.wedges(self) -> Size { @braces.count((_, brace) => brace == :wedge) }
+
 // The number of layers up to the highest orange.
 pub fn Pile.height(self) -> Int { @fruit.keys().map(place => place.layer + 1).max() else 0 }
 
@@ -56,11 +60,11 @@ pub fn Pile.stack(edit self, place: Place, orange: OrangeId) {
   _ = @braces.swap_remove(place)
 }
 
-// Braces a place that's already filled or braced.
-pub fn Pile.brace(edit self, place: Place, brace: Brace) {
+// Wedges a place that's already filled or braced.
+pub fn Pile.wedge(edit self, place: Place) {
   proved require @is_firm(place)
 
-  @braces[place] = brace
+  @braces[place] = :wedge
 }
 
 // Slides an orange out. Unless its place has a brace already, fingers hold the gap open.
@@ -100,6 +104,7 @@ pub fn Pile.release(edit self, gap: Place) -> Map<Place, OrangeId> {
   // The load that the page warns of is just what falls.
   claim if not (old @fruit).has(gap) { result.size == (old self).load_on(gap) }
   claim @width == old @width
+  claim @wedges() <= old @wedges()
 
   _ = @braces.swap_remove(gap)
   if @fruit.has(gap) { return Map() }

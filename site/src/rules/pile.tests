@@ -31,7 +31,7 @@ test "a hole that's plugged in time brings nothing down" {
 
 test "a wedge outlasts its orange, but not the fruit that it stands on" {
   var pile = full_pile(3)
-  pile.brace(at(1, 0, 0), :wedge)
+  pile.wedge(at(1, 0, 0))
   _ = pile.pull(at(1, 0, 0))
   expect pile.braces.get(at(1, 0, 0)) == some(:wedge) and pile.height() == 3
   expect steal(edit pile, at(0, 0, 0)) == [at(2, 0, 0)] and pile.braces.is_empty()
@@ -63,7 +63,7 @@ test "a pile falls as the model does" (steps: List<(Step, u8)>) {
         pile.stack(place, 0)
         if not firm.has(place) { firm.push(place) }
       }
-      :wedge if pile.is_firm(place) => pile.brace(place, :wedge)
+      :wedge if pile.is_firm(place) => pile.wedge(place)
       :pull if pile.fruit.has(place) => _ = pile.pull(place)
       :release => {
         if pile.fruit.has(place) and number >= 128 { _ = pile.pull(place) }

@@ -3,6 +3,8 @@ import ./fruit { Freshness, Grade, grade_of, spotted }
 import ./pile { OrangeId, Pile }
 import ./place { Place, Width }
 
+const wedge_count = 3
+
 // A place on one of the shop's displays.
 pub data Spot { display: Size, place: Place }
 
@@ -43,6 +45,8 @@ pub type Stock { pub readonly oranges: List<Orange> = [], pub readonly piles: Li
   claim every orange in @oranges {
     if orange.whereabouts == :sold { not orange.is_moldy() }
   }
+  // The displays never have more than three wedges between them.
+  claim @piles.sum(pile => pile.braces.count((_, brace) => brace == :wedge)) <= 3
 
 pub fn Stock.new(widths: [Width]) -> Stock { Stock { piles: widths.map(width => Pile(width)) } }
 
@@ -52,6 +56,16 @@ pub fn Stock.orange_at(self, spot: Spot) -> Orange? { @oranges[try @id_at(spot)]
 
 pub fn Stock.count(self, whereabouts: Whereabouts) -> Size {
   @oranges.count(orange => orange.whereabouts == whereabouts)
+}
+
+pub fn Stock.wedges_left(self) -> Int {
+  claim result == 3 - @piles.sum(pile => pile.braces.count((_, brace) => brace == :wedge))
+
+  wedge_count - @piles.sum(pile => pile.wedges())
+}
+
+pub fn Stock.can_wedge(self, spot: Spot) -> Bool {
+  @wedges_left() > 0 or @piles[spot.display].braces.get(spot.place) == some(:wedge)
 }
 
 // Of the oranges with these whereabouts, the one that was delivered first.
@@ -84,9 +98,10 @@ pub fn Stock.stack(edit self, id: OrangeId, spot: Spot) {
 
 pub fn Stock.wedge(edit self, spot: Spot) {
   require @piles[spot.display].is_firm(spot.place)
+  proved require @can_wedge(spot)
   claim @oranges == old @oranges
 
-  @piles[spot.display].brace(spot.place, :wedge)
+  @piles[spot.display].wedge(spot.place)
 }
 
 // Takes an orange from its pile, and leaves its place braced.

@@ -14,7 +14,7 @@ test "the oranges that tremble are just those that then fall" {
   threatened = in_peril(pile, visits, :threatened)
 
   var wedged = copy pile
-  wedged.brace(place, :wedge)
+  wedged.wedge(place)
   expect in_peril(wedged, visits, :threatened).is_empty()
 
   _ = pile.pull(place)
