@@ -7,7 +7,7 @@ import ./mold { spread_mold }
 import ./pile { OrangeId, Pile }
 import ./place { Place }
 import ./sight { Side }
-import ./stock { Orange, Spot, Stock }
+import ./stock { Orange, Spot, Stock, keeps_the_past }
 import ./supply { deliver_crate, opening_stock }
 import ./visit { Deed, Pick, Shopper, Visit }
 
@@ -45,6 +45,7 @@ pub type Shop {
   pub readonly put_off: Int = 0,
   pub readonly best_avalanche: Avalanche? = none,
 }
+  claim every method { keeps_the_past(old @stock.oranges, @stock.oranges) }
 
 pub fn Shop.new(day: Day, seed: Int) -> Shop {
   plan = day.plan()

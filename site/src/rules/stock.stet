@@ -27,6 +27,13 @@ pub spec fn are_touching(one: Orange, other: Orange) -> Bool {
     and here.place.touches(there.place)
 }
 
+// No orange is lost from the ledger, and one that was sold or discarded stays just as it was.
+pub spec fn keeps_the_past(before: [Orange], after: [Orange]) -> Bool {
+  after.size >= before.size and every id, orange in before {
+    if orange.whereabouts is :sold | :discarded(_) { after[id] == orange }
+  }
+}
+
 // An orange is never struck from the ledger, so its position there is its id.
 pub type Stock { pub readonly oranges: List<Orange> = [], pub readonly piles: List<Pile> }
   // An orange that the ledger calls stacked is in the pile, just where the ledger says.
@@ -47,6 +54,7 @@ pub type Stock { pub readonly oranges: List<Orange> = [], pub readonly piles: Li
   }
   // The displays never have more than three wedges between them.
   claim @piles.sum(pile => pile.braces.count((_, brace) => brace == :wedge)) <= 3
+  claim every method { keeps_the_past(old @oranges, @oranges) }
 
 pub fn Stock.new(widths: [Width]) -> Stock { Stock { piles: widths.map(width => Pile(width)) } }
 
