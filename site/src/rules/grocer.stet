@@ -78,6 +78,10 @@ pub fn make_move(edit stock: Stock, quarter_turns: Int, spot: Spot) -> Move {
     if orange.whereabouts == :discarded(:fell) { orange == (old stock).oranges[id] }
   }
 
+  claim every other: Spot {
+    if stock.has_fingers_in(other) { (old stock).has_fingers_in(other) }
+  }
+
   if not is_in_reach(stock.piles[spot.display], quarter_turns, spot.place) {
     fail Refusal.out_of_reach
   }
@@ -106,6 +110,10 @@ fn take_out(edit stock: Stock, spot: Spot) -> OrangeId {
   claim stock.oranges.size == old stock.oranges.size
   claim every id, orange in stock.oranges {
     if orange.whereabouts == :discarded(:fell) { orange == (old stock).oranges[id] }
+  }
+
+  claim every other: Spot {
+    if stock.has_fingers_in(other) { (old stock).has_fingers_in(other) }
   }
 
   if stock.piles[spot.display].load_on(spot.place) > 0 {

@@ -45,6 +45,31 @@ pub type Shop {
   pub readonly put_off: Int = 0,
   pub readonly best_avalanche: Avalanche? = none,
 }
+  claim @displays.size == @stock.piles.size
+  claim every visit in @visits { visit.display < @displays.size }
+  // Each orange in a shopper's hand is sound, and belongs to just one visit.
+  claim every visit in @visits {
+    if visit.in_hand() is some(id) { @stock.is_ready_to_sell(id) }
+  }
+  claim every id, orange in @stock.oranges {
+    if orange.whereabouts == :held(:shopper) {
+      any visit in @visits { visit.in_hand() == id }
+    }
+  }
+  claim every i, one in @visits {
+    every j, other in @visits {
+      i == j or one.in_hand() is none or one.in_hand() != other.in_hand()
+    }
+  }
+  // Fingers never outlast their owner's grip, and that never outlasts its time.
+  claim every spot: Spot {
+    if @stock.has_fingers_in(spot) {
+      any visit in @visits { visit.is_gripping(spot) }
+    }
+  }
+  claim every visit in @visits {
+    if visit.stage is :gripping(_) { visit.elapsed < visit.shopper.grip }
+  }
   claim every method { keeps_the_past(old @stock.oranges, @stock.oranges) }
 
 pub fn Shop.new(day: Day, seed: Int) -> Shop {
@@ -63,6 +88,8 @@ pub fn Shop.new(day: Day, seed: Int) -> Shop {
 
 // A shop that nobody has noticed yet.
 pub fn Shop.stocked(take plan: Plan, take stock: Stock, take rng: Rng) -> Shop {
+  proved require stock.is_untouched()
+
   displays = List.filled(stock.piles.size, Display {})
   Shop { plan, stock, displays, rng }
 }
@@ -130,7 +157,16 @@ fn Shop.advance_visit(edit self, index: Size) -> Event? {
   match deed {
     :snatched => :theft
     :paid(grade) => :sale(@visits[index], grade)
-    :let_go(pick) => :collapse(try @let_go(copy @visits[index], pick))
+    :let_go(pick) => {
+      avalanche = try let_go(edit @stock, @visits[index], pick, quarter_turns, @tick)
+
+      // The best avalanche is the one that drops the most fruit, and the earlier one of a tie.
+      if avalanche.fallen.size > (@best_avalanche?.fallen.size else 0) {
+        @best_avalanche = avalanche
+      }
+
+      :collapse(avalanche)
+    }
     :recoiled => {
       @put_off += 1
       :disgust(@visits[index])
@@ -138,25 +174,29 @@ fn Shop.advance_visit(edit self, index: Size) -> Event? {
   }
 }
 
-// The best avalanche is the one that drops the most fruit, and the earlier one of a tie.
-fn Shop.let_go(edit self, culprit: Visit, pick: Pick) -> Avalanche? {
-  teetering = @stock.piles[culprit.display]
-  fallen = @stock.release(culprit.spot(pick))
+// Takes the culprit's fingers out, and returns the avalanche if anything falls.
+fn let_go(
+  edit stock: Stock,
+  culprit: Visit,
+  pick: Pick,
+  quarter_turns: Int,
+  tick: Int,
+) -> Avalanche? {
+  teetering = stock.piles[culprit.display]
+  fallen = stock.release(culprit.spot(pick))
   if fallen.is_empty() { return none }
 
-  avalanche = Avalanche {
-    tick: @tick,
+  standing = stock.piles[culprit.display]
+  Avalanche {
+    tick,
     culprit,
     pick,
-    quarter_turns: @displays[culprit.display].quarter_turns,
+    quarter_turns,
     teetering,
-    standing: @stock.piles[culprit.display],
+    standing,
     fallen,
-    oranges: @stock.oranges,
+    oranges: stock.oranges,
   }
-
-  if fallen.size > (@best_avalanche?.fallen.size else 0) { @best_avalanche = avalanche }
-  avalanche
 }
 
 // A display has room for one shopper on each side. Another waits, but no queue forms behind them.
@@ -175,6 +215,8 @@ fn Shop.attract_shopper(edit self, display: Size) {
 }
 
 pub fn Shop.admit(edit self, shopper: Shopper, display: Size, side: Side, whim: u16) {
+  require display < @displays.size
+
   @visits.push(Visit { shopper, display, side, whim })
   @displays[display].interest = 0
 }

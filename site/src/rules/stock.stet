@@ -76,6 +76,16 @@ pub fn Stock.can_wedge(self, spot: Spot) -> Bool {
   @wedges_left() > 0 or @piles[spot.display].braces.get(spot.place) == some(:wedge)
 }
 
+pub spec fn Stock.has_fingers_in(self, spot: Spot) -> Bool {
+  spot.display < @piles.size and @piles[spot.display].braces.get(spot.place) == some(:fingers)
+}
+
+// Whether no shopper has an orange in their hand, or their fingers in a pile.
+pub spec fn Stock.is_untouched(self) -> Bool {
+  (every orange in @oranges { orange.whereabouts != :held(:shopper) })
+    and every spot: Spot { not @has_fingers_in(spot) }
+}
+
 // Of the oranges with these whereabouts, the one that was delivered first.
 pub fn Stock.first(self, whereabouts: Whereabouts) -> OrangeId? {
   @oranges.find_where(orange => orange.whereabouts == whereabouts)
@@ -146,8 +156,13 @@ pub fn Stock.release(edit self, gap: Spot) -> Map<Place, OrangeId> {
   fallen
 }
 
+pub fn Stock.is_ready_to_sell(self, id: OrangeId) -> Bool {
+  id < @oranges.size and @oranges[id].whereabouts == :held(:shopper) and not @oranges[id].is_moldy()
+}
+
 pub fn Stock.sell(edit self, id: OrangeId) {
-  require @oranges[id].whereabouts == :held(:shopper) and not @oranges[id].is_moldy()
+  proved require @is_ready_to_sell(id)
+  require @is_ready_to_sell(id)
   claim is_moved(old @oranges, @oranges, id, :sold)
 
   @oranges[id].whereabouts = :sold

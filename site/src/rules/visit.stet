@@ -51,6 +51,18 @@ pub fn Visit.gaze(self, quarter_turns: Int) -> Gaze {
 
 pub fn Visit.spot(self, pick: Pick) -> Spot { Spot { display: @display, place: pick.place } }
 
+// The orange that the shopper has pulled out, and hasn't yet paid for.
+pub spec fn Visit.in_hand(self) -> OrangeId? {
+  match @stage {
+    :gripping(pick) | :bagging(pick) => pick.orange
+    else => none
+  }
+}
+
+pub spec fn Visit.is_gripping(self, spot: Spot) -> Bool {
+  @stage is :gripping(pick) and @spot(pick) == spot
+}
+
 fn Visit.begin(edit self, stage: Stage) {
   @stage = stage
   @elapsed = 0
@@ -60,6 +72,7 @@ fn Visit.begin(edit self, stage: Stage) {
 // to release, since the shop keeps a record of what falls.
 pub fn Visit.advance(edit self, edit stock: Stock, quarter_turns: Int, is_open: Bool) -> Deed? {
   require @display < stock.piles.size
+  proved require if @in_hand() is some(id) { stock.is_ready_to_sell(id) }
 
   // The orange that's taken is the shopper's choice at that very moment, and their hand has hovered
   // over it for the whole warning.
@@ -73,6 +86,16 @@ pub fn Visit.advance(edit self, edit stock: Stock, quarter_turns: Int, is_open: 
 
   // The count starts over whenever the stage does, as when the hand moves to another orange.
   claim @elapsed == if @stage == old @stage { old @elapsed + 1 } else { 0 }
+
+  // New fingers are this shopper's. Those that they no longer hold there are left to be released.
+  claim every spot: Spot {
+    if stock.has_fingers_in(spot) and not @is_gripping(spot) {
+      (old stock).has_fingers_in(spot)
+        and if (old self).is_gripping(spot) {
+          result is some(:let_go(pick)) and @spot(pick) == spot
+        }
+    }
+  }
 
   @elapsed += 1
   match @stage {
@@ -124,6 +147,8 @@ fn Visit.grip(edit self, stock: Stock, pick: Pick) -> Deed? {
 }
 
 fn Visit.pay(edit self, edit stock: Stock, pick: Pick) -> Deed? {
+  proved require stock.is_ready_to_sell(pick.orange)
+
   stock.sell(pick.orange)
   @bought += 1
   @begin(if @bought < @shopper.wants { :browsing } else { :leaving(:pleased) })
