@@ -13,14 +13,42 @@ pub data Place { layer: Index, row: Index, column: Index }
 
 // Every place on a display of this width, from the table up.
 pub fn places(width: Width) -> List<Place> {
+  claim every place: Place { result.has(place) == place.fits(width) }
+  claim is_in_building_order(result)
+
   var found = List<Place>()
   for layer in 0..width {
+    invariant is_in_building_order(found) and is_listed_up_to(found, width, layer, 0, 0)
+
     for row in 0..width - layer {
-      for column in 0..width - layer { found.push(Place { layer, row, column }) }
+      invariant is_in_building_order(found) and is_listed_up_to(found, width, layer, row, 0)
+
+      for column in 0..width - layer {
+        invariant is_in_building_order(found) and is_listed_up_to(found, width, layer, row, column)
+
+        found.push(Place { layer, row, column })
+      }
     }
   }
 
   found
+}
+
+// No place comes twice, or before one of its supports.
+pub spec fn is_in_building_order(order: [Place]) -> Bool {
+  every index, place in order {
+    not order[..index].has(place)
+      and (place.layer == 0 or every below in place.supports() { order[..index].has(below) })
+  }
+}
+
+spec fn is_listed_up_to(found: [Place], width: Width, layer: Int, row: Int, column: Int) -> Bool {
+  every place: Place {
+    is_earlier = place.layer < layer
+      or (place.layer == layer
+        and (place.row < row or (place.row == row and place.column < column)))
+    found.has(place) == (place.fits(width) and is_earlier)
+  }
 }
 
 pub fn Place.fits(self, width: Width) -> Bool { @layer + @row < width and @layer + @column < width }

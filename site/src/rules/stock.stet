@@ -106,8 +106,16 @@ pub fn Stock.deliver(edit self, freshness: Freshness) -> OrangeId {
   @oranges.size - 1
 }
 
+pub fn Stock.can_stack(self, id: OrangeId, spot: Spot) -> Bool {
+  id < @oranges.size
+    and spot.display < @piles.size
+    and @oranges[id].is_loose()
+    and @piles[spot.display].is_hollow(spot.place)
+}
+
 pub fn Stock.stack(edit self, id: OrangeId, spot: Spot) {
-  require @oranges[id].is_loose() and @piles[spot.display].is_hollow(spot.place)
+  proved require @can_stack(id, spot)
+  require @can_stack(id, spot)
   claim is_moved(old @oranges, @oranges, id, :stacked(spot))
 
   @piles[spot.display].stack(spot.place, id)

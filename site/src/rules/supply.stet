@@ -1,6 +1,7 @@
 // Where the oranges come from: yesterday's leftovers, and today's crates.
 import random { Rng }
 import ./days { Plan }
+import ./fruit { Freshness }
 import ./place { Place, Width, places }
 import ./stock { Spot, Stock }
 
@@ -15,22 +16,44 @@ pub fn opening_stock(plan: Plan, edit rng: Rng) -> Stock {
 
   var stock = Stock(plan.widths)
   for display, width in plan.widths {
-    invariant stock.is_untouched()
+    invariant stock.is_untouched() and stock.piles.size == plan.widths.size
+    invariant every later in display..stock.piles.size { stock.piles[later].fruit.is_empty() }
 
     leftovers = places(width).filter(place => place.layer < max(width - 3, 2))
     oldest = rng.sample(leftovers.filter(place => is_inside(place, width)), plan.old_oranges)
-    for place in leftovers {
-      invariant stock.is_untouched()
+    freshness: List<Freshness> = leftovers.map(place => if oldest.has(place) {
+      rng.between(250, 350)
+    } else {
+      rng.between(1050, 1700)
+    })
 
-      freshness = if oldest.has(place) { rng.between(250, 350) } else { rng.between(1050, 1700) }
-      id = stock.deliver(freshness)
-      stock.stack(id, Spot { display, place })
-    }
+    fill_display(edit stock, display, freshness)
   }
 
   // It takes about a crate to finish a display, and there should be one more for plugging holes.
   for _ in 0..min(plan.widths.size + 1, 3) { _ = deliver_crate(edit stock, edit rng) }
   stock
+}
+
+// Fills a bare display from the table up, with one new orange for each freshness.
+pub fn fill_display(edit stock: Stock, display: Size, freshness: [Freshness]) {
+  proved require display < stock.piles.size and stock.piles[display].fruit.is_empty()
+  claim if (old stock).is_untouched() { stock.is_untouched() }
+  claim stock.piles.size == old stock.piles.size
+  claim every other, pile in old stock.piles {
+    other == display or identical(stock.piles[other], pile)
+  }
+
+  order = places(stock.piles[display].width)
+  for index in 0..freshness.size {
+    invariant index <= order.size
+    invariant every place: Place {
+      stock.piles[display].fruit.has(place) == order[..index].has(place)
+    }
+
+    id = stock.deliver(freshness[index])
+    stock.stack(id, Spot { display, place: order[index] })
+  }
 }
 
 // Whether a place is under the surface of a full pyramid.

@@ -1,8 +1,10 @@
 // Avalanches that are set up for show, to play beside the title.
+import ../rules/fruit { Freshness }
 import ../rules/place { Place, places }
 import ../rules/shop { Avalanche }
 import ../rules/sight { Side }
 import ../rules/stock { Spot, Stock }
+import ../rules/supply { fill_display }
 import ../rules/visit { Pick, Shopper, Visit }
 
 const width = 6
@@ -10,10 +12,9 @@ const width = 6
 // What happens when this shopper takes this orange from a full pyramid.
 pub fn staged(place: Place, culprit: Visit) -> Avalanche {
   var stock = Stock([width])
-  for index, filled in places(width) {
-    id = stock.deliver(if index % 4 == 1 { 900 } else { 1500 })
-    stock.stack(id, Spot { display: 0, place: filled })
-  }
+  freshness: List<Freshness> =
+    List.filled_by(places(width).size, index => if index % 4 == 1 { 900 } else { 1500 })
+  fill_display(edit stock, 0, freshness)
 
   gap = Spot { display: 0, place }
   pick = Pick { place, orange: stock.pull(gap, :shopper) }
