@@ -7,7 +7,7 @@ import ./mold { spread_mold }
 import ./pile { OrangeId, Pile }
 import ./place { Place }
 import ./sight { Side }
-import ./stock { Orange, Spot, Stock, keeps_the_past }
+import ./stock { Orange, Spot, Stock, are_touching, keeps_the_past }
 import ./supply { deliver_crate, opening_stock }
 import ./visit { Deed, Pick, Shopper, Visit }
 
@@ -119,15 +119,55 @@ pub fn Shop.act(edit self, spot: Spot) -> Move {
 
 // Turns a display a quarter of the way round, so that its front moves toward this side.
 pub fn Shop.turn(edit self, display: Size, toward: Side) {
+  claim fails == any place: Place { (old @stock).has_fingers_in(Spot { display, place }) }
+  claim identical(self, Shop { ..old self, displays: @displays })
+  claim every other, before in old @displays {
+    step = if fails or other != display { 0 } else if toward == :left { 1 } else { -1 }
+    @displays[other].quarter_turns == before.quarter_turns + step
+  }
+
   if @stock.piles[display].braces.any((_, brace) => brace == :fingers) { fail Refusal.hand_in_pile }
 
   @displays[display].quarter_turns += if toward == :left { 1 } else { -1 }
 }
 
+fn Shop.best_fall(self) -> Size { @best_avalanche?.fallen.size else 0 }
+
 // The interest that a pile gathers in a tick. Each layer adds more than the one below it.
 pub fn pull_of(height: Int) -> Int { height * (height + 1) / 2 }
 
 pub fn Shop.advance(edit self) -> List<Event> {
+  // An orange is pulled only before the bell, by a shopper whose warning over it has run out. It's
+  // their choice at that moment, from the face that their own display has turned to them.
+  claim before Stock.pull(stock, spot, _) {
+    old @tick + 1 < old @closing_tick() and any visit in old @visits {
+      visit.stage is :hovering(pick)
+        and visit.spot(pick) == spot
+        and visit.elapsed + 1 >= visit.shopper.warning
+        and visit.gaze((old self).displays[visit.display].quarter_turns).choose(stock) == spot.place
+    }
+  }
+
+  // An orange ages by a tick at most, unless it touches one that's moldy or has just turned so.
+  claim every id, before in old @stock.oranges {
+    @stock.oranges[id].freshness >= before.freshness - 1
+      or any source in old @stock.oranges { source.freshness <= 1 and are_touching(source, before) }
+  }
+
+  // No avalanche outdoes the one that's kept for the replay, and each records its display's turn.
+  claim every event in result {
+    if event is :collapse(avalanche) {
+      avalanche.fallen.size <= @best_fall()
+        and avalanche.culprit.display < @displays.size
+        and avalanche.quarter_turns == @displays[avalanche.culprit.display].quarter_turns
+    }
+  }
+
+  claim identical(@best_avalanche, old @best_avalanche)
+    or (@best_fall() > old @best_fall() and any event in result {
+      event is :collapse(avalanche) and identical(@best_avalanche, some(avalanche))
+    })
+
   var events = List<Event>()
   if @ticks_until_crate() == 1 {
     events.push(:delivery(deliver_crate(edit @stock, edit @rng)))
@@ -161,9 +201,7 @@ fn Shop.advance_visit(edit self, index: Size) -> Event? {
       avalanche = try let_go(edit @stock, @visits[index], pick, quarter_turns, @tick)
 
       // The best avalanche is the one that drops the most fruit, and the earlier one of a tie.
-      if avalanche.fallen.size > (@best_avalanche?.fallen.size else 0) {
-        @best_avalanche = avalanche
-      }
+      if avalanche.fallen.size > @best_fall() { @best_avalanche = avalanche }
 
       :collapse(avalanche)
     }
