@@ -20,12 +20,22 @@ pub fn Gaze.sees_mold(self, stock: Stock) -> Bool {
 }
 
 fn Gaze.grade_at(self, stock: Stock, place: Place) -> Grade {
+  claim if stock.piles[@display].fruit.get(place) is some(id) {
+    result == stock.oranges[id].grade()
+  }
+
   orange = stock.orange_at(Spot { display: @display, place }) else return :moldy
   orange.grade()
 }
 
 // Whether the shopper can see an orange here that's fit to eat.
 fn Gaze.is_on_offer(self, stock: Stock, place: Place) -> Bool {
+  spec pile = stock.piles[@display]
+  claim result
+    == (pile.fruit.get(place) is some(id)
+      and stock.oranges[id].freshness > 0
+      and @sees(stock, place))
+
   @grade_at(stock, place) != :moldy and @sees(stock, place)
 }
 
@@ -58,6 +68,13 @@ pub fn Gaze.choose(self, stock: Stock) -> Place? {
       result is some(best)
         and pile.load_on(best) > 0
         and @grade_at(stock, best).cents >= @grade_at(stock, other).cents
+    }
+  }
+
+  // Of two that both hold up nothing, they never take the cheaper.
+  claim every other: Place {
+    if @is_on_offer(stock, other) and result is some(best) and pile.load_on(best) == 0 {
+      @grade_at(stock, best).cents >= @grade_at(stock, other).cents
     }
   }
 

@@ -3,7 +3,7 @@ import ./fruit { spotted }
 import ./pile { OrangeId, Pile }
 import ./place { Place }
 import ./sight { Side, face_toward, is_exposed, is_in_view }
-import ./stock { Spot, Stock }
+import ./stock { Orange, Spot, Stock, is_moved }
 
 pub table Move | label: Str {
   stack        | "Stack"
@@ -69,13 +69,50 @@ pub fn move_at(stock: Stock, spot: Spot) -> Move {
   :lift
 }
 
+spec fn is_done(move: Move, before: Stock, after: Stock, spot: Spot) -> Bool {
+  (was, now) = (before.id_at(spot), after.id_at(spot))
+  brace = after.piles[spot.display].braces.get(spot.place)
+  match move {
+    :stack | :plug => was is none and now is not none and brace is none
+    :wedge => now == was and brace == some(:wedge)
+    :unwedge => now == was and brace is none
+    :lift | :bin => was is not none and now is none
+  }
+}
+
+spec fn may_move(move: Move, before: Orange, after: Orange, spot: Spot) -> Bool {
+  (from, to) = (before.whereabouts, after.whereabouts)
+  after.freshness == before.freshness and match move {
+    :stack | :plug => from is :crated | :held(:grocer) and to == :stacked(spot)
+    :lift => from == :stacked(spot) and to == :held(:grocer)
+    :bin => from == :stacked(spot) and to == :discarded(:moldy) and before.freshness <= spotted
+    :wedge | :unwedge => false
+  }
+}
+
 pub fn make_move(edit stock: Stock, quarter_turns: Int, spot: Spot) -> Move {
+  require spot.display < stock.piles.size
   claim if fails { identical(stock, old stock) }
 
   // No move of the grocer's own ever brings fruit down, or loses an orange from the ledger.
   claim stock.oranges.size == old stock.oranges.size
   claim every id, orange in stock.oranges {
     if orange.whereabouts == :discarded(:fell) { orange == (old stock).oranges[id] }
+  }
+
+  // A move does what its label says, to that spot, and disturbs no other orange.
+  claim if succeeds { is_done(result, old stock, stock, spot) }
+  claim every id, before in old stock.oranges {
+    stock.oranges[id] == before or (succeeds and may_move(result, before, stock.oranges[id], spot))
+  }
+
+  // A hole that fingers are in can be saved whenever it's in reach, and there's fruit or a wedge.
+  spec has_means = old stock.wedges_left() > 0
+    or any orange in old stock.oranges { orange.whereabouts is :crated | :held(:grocer) }
+  spec is_reached = is_in_reach((old stock).piles[spot.display], quarter_turns, spot.place)
+  claim if succeeds { is_reached }
+  claim if is_reached and has_means and (old stock).has_fingers_in(spot) {
+    succeeds and not stock.has_fingers_in(spot)
   }
 
   claim every other: Spot {
@@ -107,11 +144,8 @@ pub fn make_move(edit stock: Stock, quarter_turns: Int, spot: Spot) -> Move {
 // Takes an orange in hand, and leaves a wedge in its place if it was holding up others.
 fn take_out(edit stock: Stock, spot: Spot) -> OrangeId {
   proved require stock.piles[spot.display].load_on(spot.place) == 0 or stock.can_wedge(spot)
-  claim stock.oranges.size == old stock.oranges.size
-  claim every id, orange in stock.oranges {
-    if orange.whereabouts == :discarded(:fell) { orange == (old stock).oranges[id] }
-  }
-
+  claim (old stock).id_at(spot) == result
+    and is_moved(old stock.oranges, stock.oranges, result, :held(:grocer))
   claim every other: Spot {
     if stock.has_fingers_in(other) { (old stock).has_fingers_in(other) }
   }

@@ -92,7 +92,7 @@ pub fn Stock.first(self, whereabouts: Whereabouts) -> OrangeId? {
 }
 
 // Whether `after` is the same ledger as `before`, but for one orange that has gone somewhere else.
-spec fn is_moved(before: [Orange], after: [Orange], id: Int, to: Whereabouts) -> Bool {
+pub spec fn is_moved(before: [Orange], after: [Orange], id: Int, to: Whereabouts) -> Bool {
   after.size == before.size and every other, orange in before {
     after[other].freshness == orange.freshness
       and after[other].whereabouts == if other == id { to } else { orange.whereabouts }

@@ -64,6 +64,10 @@ fn is_inside(place: Place, width: Width) -> Bool {
 
 // Returns how many of the oldest crated oranges had to be thrown out to make room.
 pub fn deliver_crate(edit stock: Stock, edit rng: Rng) -> Int {
+  // Twelve come, three crates' worth are kept, and only what doesn't fit is thrown out.
+  claim stock.oranges.size == old stock.oranges.size + 12
+  claim stock.count(:crated) == min(old stock.count(:crated) + 12, 36)
+  claim result == old stock.count(:crated) + 12 - stock.count(:crated)
   claim identical(stock.piles, old stock.piles)
   claim every id, orange in stock.oranges {
     if id < old stock.oranges.size and (old stock).oranges[id].whereabouts != :crated {
@@ -73,10 +77,16 @@ pub fn deliver_crate(edit stock: Stock, edit rng: Rng) -> Int {
     }
   }
 
-  for _ in 0..crate_size { _ = stock.deliver(rng.between(1100, 1900)) }
+  for delivered in 0..crate_size {
+    invariant stock.count(:crated) == old stock.count(:crated) + delivered
+
+    _ = stock.deliver(rng.between(1100, 1900))
+  }
 
   excess = max(0, stock.count(:crated) - crate_room)
-  for _ in 0..excess {
+  for thrown_out in 0..excess {
+    invariant stock.count(:crated) == old stock.count(:crated) + crate_size - thrown_out
+
     oldest = stock.first(:crated) else panic("the crates are both too full and empty")
     stock.discard(oldest, :no_room)
   }
