@@ -83,3 +83,32 @@ test "a grocer who pokes at random never has a wedge too many, or an orange astr
     expect fingers <= shop.visits.count(visit => visit.stage is :gripping(_))
   }
 }
+
+test "an orange is binned from its first spot of mold, and no sooner" {
+  for (freshness, move) in [(spotted, Move.bin), (spotted + 1, :wedge)] {
+    var shop = quiet_shop(full_stock([4], _ => freshness))
+    expect shop.act(prime) == move
+  }
+}
+
+test "binning leaves a wedge under even one orange, and none under nothing" {
+  var shop = shop_with([at(2, 1, 0), at(3, 0, 0)], 0)
+  expect shop.act(at(2, 1, 0)) == :bin and shop.stock.piles[0].fruit.size == 29
+  expect shop.stock.wedges_left() == 2
+  expect shop.act(at(3, 0, 0)) == :bin and shop.stock.wedges_left() == 2
+}
+
+test "with no wedge to spare, mold can be binned if it's wedged already or holds up nothing" {
+  var shop = quiet_shop(full_stock([4], _ => spotted + 1))
+  for column in 0..3 { expect shop.act(at(0, 3, column)) == :wedge }
+  _ = shop.advance()
+  expect shop.act(at(0, 3, 3)) fails Refusal.no_wedges
+  expect shop.act(at(0, 3, 0)) == :bin and shop.act(at(3, 0, 0)) == :bin
+}
+
+test "the orange in hand is stacked before any from the crates, and then the oldest of those" {
+  var shop = shop_with([at(1, 2, 0)], 2)
+  expect shop.act(at(1, 2, 0)) == :bin and shop.act(at(3, 0, 0)) == :lift
+  expect shop.act(at(1, 2, 0)) == :plug and shop.stock.id_at(at(1, 2, 0)) == 29
+  expect shop.act(at(3, 0, 0)) == :stack and shop.stock.id_at(at(3, 0, 0)) == 30
+}

@@ -77,3 +77,44 @@ test "a hovering hand is withdrawn at closing time" {
   _ = run(edit visit, edit stock, 19)
   expect visit.advance(edit stock, 0, false) is none and visit.stage == :leaving(:let_down)
 }
+
+// The ticks of a shopper's first warning and first grip, and how many oranges they buy.
+fn habits(shopper: Shopper) -> (Int, Int, Int) {
+  var stock = full_stock([5], _ => 800), visit = Visit { ..commuter(), shopper }
+  var warning = 0, grip = 0
+  while visit.stage != :gone {
+    if run(edit visit, edit stock, 1) is [:let_go(pick)] { _ = stock.release(visit.spot(pick)) }
+    if visit.bought > 0 { continue }
+    if visit.stage is :hovering(_) { warning += 1 }
+    if visit.stage is :gripping(_) { grip += 1 }
+  }
+
+  (warning, grip, stock.count(:sold))
+}
+
+test habits {
+  :regular  => (18, 24, 2)
+  :granny   => (26, 32, 3)
+  :commuter => (11, 15, 1)
+  :child    => (15, 20, 1)
+}
+
+test "from the right, all but a child go for the prime orange on the second layer" {
+  shopper = each(Shopper.all)
+  var stock = stall(), visit = Visit { ..commuter(), shopper, side: :right }
+  _ = run(edit visit, edit stock, 9)
+  :hovering(pick) = visit.stage else panic("the hand isn't out")
+  if shopper == :child {
+    expect pick.place.layer == 0 and pick.place.column == 3
+  } else {
+    expect pick.place == at(1, 1, 2).place
+  }
+}
+
+test "mold that's turned into view drives a hovering shopper off, unless the bell has" {
+  var stock = full_stock([4], spot => if spot == at(1, 1, 2) { 0 } else { 800 }), visit = commuter()
+  expect run(edit visit, edit stock, 19).is_empty()
+  is_open = each(true, false)
+  expect (visit.advance(edit stock, 1, is_open) == some(:recoiled)) == is_open
+  expect visit.stage == :leaving(if is_open { :disgusted } else { :let_down })
+}
