@@ -30,3 +30,11 @@ test "fruit ages on display, but not in the crate" {
   stock.ripen(3)
   expect stock.oranges.map(orange => orange.freshness) == [0, 5]
 }
+
+test "mold spreads on a wide second display, and not to the small one beside it" {
+  var stock = full_stock([1, 4], spot => if spot == at(0, 3, 3, display: 1) { 0 } else { 900 })
+  var rng = random.new(1)
+  for _ in 0..200 { spread_mold(edit stock, 50, edit rng) }
+  stock.ripen(spotted)
+  expect mold_on(stock, 0) == 0 and mold_on(stock, 1) == 4
+}

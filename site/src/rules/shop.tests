@@ -198,3 +198,20 @@ test "mold spreads twice as fast on Thursday as on any other day" {
   outbreaks = outbreaks_on(day)
   expect if day == :thursday { 138 <= outbreaks <= 178 } else { 69 <= outbreaks <= 109 }
 }
+
+test "a shopper whose hand is in at the bell still pays, and nobody else comes in" {
+  var shop = market([facing_left(0, 1)])
+  shop.plan.seconds = 3
+  rob(edit shop, facing_left(0, 1))
+  _ = run(edit shop, 30 - shop.tick - 1)
+  shop.plan.reluctance = 1
+  _ = run(edit shop, 1)
+  expect not shop.is_open() and not shop.is_over() and shop.visits.size == 1
+
+  // The theft was at tick 27. Then come 24 ticks of gripping, 6 of bagging, 1 of looking up and 9
+  // of leaving.
+  _ = run(edit shop, 36)
+  expect not shop.is_over() and shop.stock.count(:sold) == 1 and shop.best_avalanche?.tick == 51
+  _ = run(edit shop, 1)
+  expect shop.is_over()
+}
