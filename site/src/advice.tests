@@ -51,3 +51,15 @@ test "there's no alarm over a hole that nothing rests on" {
   rob(edit shop, at(0, 0, 0))
   expect said(shop).starts_with("Stack in the hollows")
 }
+
+test "the advice is about a second display as much as the first" {
+  (wanted, hidden) = (at(0, 4, 1, display: 1), at(0, 2, 2, display: 1))
+  var stock =
+    full_stock([1, 5], spot => if spot == hidden { 0 } else if spot == wanted { 2000 } else { 900 })
+  _ = stock.deliver(1500)
+  var shop = quiet_shop(stock)
+  expect said(shop).starts_with("Flies")
+  hover_over(edit shop, wanted)
+  expect said(shop).starts_with("That one is holding up 7.")
+  expect shop.act(wanted) == :wedge and said(shop).starts_with("Flies")
+}

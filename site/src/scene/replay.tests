@@ -1,4 +1,6 @@
 import ../rules/helpers { full_stock, quiet_shop }
+import ../rules/sight { Side }
+import ./camera { position_of }
 
 test "a replay shows the pile before the theft, then with its hole, then as it was left" {
   var shop = quiet_shop(full_stock([5], _ => 2000))
@@ -14,4 +16,23 @@ test "a replay shows the pile before the theft, then with its hole, then as it w
   expect replay.tumble.balls.size == shop.stock.count(:discarded(:fell))
   for _ in 0..70 { replay.advance(0.1) }
   expect replay.is_over()
+}
+
+test "however its display was turned, a replay has the theft and the fall on the culprit's side" {
+  (side, turns) = (each(Side.all), each(0..4))
+  var shop = quiet_shop(full_stock([3, 5], _ => 2000))
+  for _ in 0..turns { shop.turn(1, :left) }
+  shop.admit(:commuter, 1, side, 0)
+  while shop.best_avalanche is none { _ = shop.advance() }
+
+  // A later turn doesn't alter what was recorded.
+  shop.turn(1, :left)
+  replay = Replay(shop.best_avalanche else panic("nothing fell"))
+  camera = replay.camera(Camera { origin: Point {}, scale: 1.0 })
+  hole = camera.in_room(position_of(replay.avalanche.pick.place, 5))
+  expect hole.z > 0.1 and hole.x * (if side == :left { -1.0 } else { 1.0 }) > 0.1
+
+  // The fruit tumbles from just where it was drawn.
+  drawn = replay.avalanche.fallen.keys().map(place => camera.in_room(position_of(place, 5)))
+  expect replay.tumble.balls.map(ball => ball.at) == drawn and replay.tumble.display == 1
 }

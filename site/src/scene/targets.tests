@@ -1,5 +1,5 @@
 import ../rules/days { Day }
-import ../rules/helpers { at, full_stock, quiet_shop, rob }
+import ../rules/helpers { at, await_theft, full_stock, hover_over, quiet_shop, rob }
 import ./layout { lay_out }
 
 fn targets_of(shop: Shop) -> List<Target> {
@@ -47,4 +47,20 @@ test "the arrow keys can get to every target" {
   }
 
   expect found.size == targets.size
+}
+
+test "a theft is marked on its own display, and the top of each pile is over its table's middle" {
+  prime = at(0, 3, 1, display: each(0..2))
+  var shop = quiet_shop(full_stock([4, 4, 6], spot => if spot == prime { 2000 } else { 900 }))
+  hover_over(edit shop, prime)
+  expect reachable(shop).filter(((_, kind)) => kind != :fruit) == [(prime, Kind.wanted)]
+  await_theft(edit shop, prime)
+  expect reachable(shop).filter(((_, kind)) => kind == :hole or kind == :wanted)
+    == [(prime, Kind.hole)]
+
+  cameras = lay_out(Point { x: 900.0, y: 500.0 }, [4, 4, 6]).cameras
+  for display, top in [3, 3, 5] {
+    target = targets_of(shop).first_where(target => target.spot == at(top, 0, 0, display: display))
+    expect target?.at.x == cameras[display].origin.x
+  }
 }
