@@ -1,5 +1,7 @@
-import test_tabs { css, wait }
-import ./helpers { click_place, ledger, open_shop, pixel_of, point_to, text_of }
+import test_tabs { BrowserTab, css, wait }
+import ./helpers {
+  click_place, is_peel, ledger, open_page, open_shop, pixel_of, pixel_on, point_to, text_of,
+}
 
 with test_tabs
 
@@ -80,4 +82,48 @@ test "a click that slides a little still counts, but one that leaves its orange 
     tab.pointer_up()
     expect tab.texts(css("#supplies dd"))[0] == wedges
   }
+}
+
+// Clicks the front corner of the third layer of one of Wednesday's displays, after so many turns.
+fn click_high_corner(tab: BrowserTab, display: Size, turns: F64) {
+  corner = [(2, 1, 1), (2, 2, 2)][display]
+  point_to(tab, pixel_on(tab, [4, 5], display, corner, turns))
+  tab.pointer_down()
+  tab.pointer_up()
+}
+
+type Turner = button | drag | key
+
+test "a button, a drag and a key each turn the second display, and leave the first alone" {
+  set_time_limit(120s)
+  tab = open_page()
+  tab.click(css(".week b", text: "Wednesday"))
+  tab.click("Open the shop")
+  wait(400ms)
+  click_high_corner(tab, 1, 0.0)
+  expect text_of(tab, ".turner") == "2 high 3 high"
+  click_high_corner(tab, 0, 0.0)
+
+  on_the_left = pixel_on(tab, [4, 5], 1, (2, 2, 2), 1.0)
+  expect not is_peel(tab, on_the_left)
+  start = pixel_on(tab, [4, 5], 1, (0, 4, 4), 0.0)
+  point_to(tab, start)
+  match each(Turner.all) {
+    :button => tab.click("Turn display 2 left")
+    :key => tab.press("a")
+    :drag => {
+      tab.pointer_down()
+      for step in 1..=5 { point_to(tab, start - Point { x: 15.0 * F64(step) }) }
+      tab.pointer_up()
+    }
+  }
+
+  // Each display's one high orange can be picked up only where its own turn has put it.
+  wait(600ms)
+  expect is_peel(tab, on_the_left)
+  click_high_corner(tab, 1, 1.0)
+  expect text_of(tab, ".turner") == "3 high 2 high"
+  click_high_corner(tab, 1, 1.0)
+  click_high_corner(tab, 0, 0.0)
+  expect text_of(tab, ".turner") == "2 high 3 high"
 }

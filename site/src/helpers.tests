@@ -1,5 +1,5 @@
 import test_tabs { BrowserTab, css, open_blank_tab, wait }
-import ./rules/place { Place, places }
+import ./rules/place { Place, Width, places }
 import ./scene/camera { Camera, Point, position_of }
 import ./scene/layout { lay_out }
 
@@ -26,11 +26,15 @@ pub fn text_of(tab: BrowserTab, selector: Str) -> Text { tab.texts(css(selector)
 
 // Where a place on Monday's display is drawn.
 pub fn pixel_of(tab: BrowserTab, place: (Int, Int, Int), turns: F64 = 0.0) -> Point {
+  pixel_on(tab, [5], 0, place, turns)
+}
+
+pub fn pixel_on(tab: BrowserTab, widths: [Width], display: Size, place: (Int, Int, Int), turns: F64) -> Point {
   box = tab.bounding_box(css("canvas"))
-  layout = lay_out(Point { x: box.width, y: box.height }, [5])
-  camera = Camera { ..layout.cameras[0], quarter_turns: turns }
+  layout = lay_out(Point { x: box.width, y: box.height }, widths)
+  camera = Camera { ..layout.cameras[display], quarter_turns: turns }
   (layer, row, column) = place
-  camera.on_screen(camera.flatten(position_of(Place { layer, row, column }, 5)))
+  camera.on_screen(camera.flatten(position_of(Place { layer, row, column }, widths[display])))
 }
 
 pub fn point_to(tab: BrowserTab, point: Point) { tab.point_at(css("canvas"), point.x, point.y) }
@@ -49,8 +53,11 @@ pub fn build_pyramid(tab: BrowserTab) {
 }
 
 // Whether the canvas shows orange peel, in a place, near its top.
-pub fn shows_fruit(tab: BrowserTab, place: (Int, Int, Int)) -> Bool {
-  at = pixel_of(tab, place)
+pub fn shows_fruit(tab: BrowserTab, place: (Int, Int, Int), turns: F64 = 0.0) -> Bool {
+  is_peel(tab, pixel_of(tab, place, turns: turns))
+}
+
+pub fn is_peel(tab: BrowserTab, at: Point) -> Bool {
   color = tab.color_at(css("canvas"), at.x, at.y - 8.0)
   color.r > 200 and color.b < 110
 }

@@ -57,3 +57,20 @@ test "a day of plugging every hole has no avalanche to replay" {
   expect tab.texts(css("#stocktake dd"))[..2] == ["{plugs}", "55"]
   expect tab.texts(css("#stocktake dd"))[3] == "0" and shows_fruit(tab, (4, 0, 0))
 }
+
+test "the replay shows the display as it was turned when the fruit fell" {
+  set_time_limit(240s)
+  tab = open_shop()
+  build_pyramid(tab)
+  tab.click("Turn display 1 left")
+  wait(10s)
+  tab.click("Turn display 1 right")
+  expect becomes_true(80s, () => tab.is_visible("Monday, closing time"))
+  expect tab.has_text(css(".caption"), "0:08 into the day")
+
+  // It's the right-hand skyline that falls. Unturned, an orange that stayed would be drawn there.
+  wait(600ms)
+  expect shows_fruit(tab, (2, 0, 0), turns: 1.0)
+  wait(6s)
+  expect not shows_fruit(tab, (2, 0, 0), turns: 1.0) and shows_fruit(tab, (2, 2, 2), turns: 1.0)
+}
