@@ -1,5 +1,6 @@
 import ../rules/days { Day }
 import ../rules/helpers { at, await_theft, full_stock, hover_over, quiet_shop, rob }
+import ./camera { Position }
 import ./layout { lay_out }
 
 fn targets_of(shop: Shop) -> List<Target> {
@@ -61,6 +62,7 @@ test "a theft is marked on its own display, and the top of each pile is over its
   cameras = lay_out(Point { x: 900.0, y: 500.0 }, [4, 4, 6]).cameras
   for display, top in [3, 3, 5] {
     target = targets_of(shop).first_where(target => target.spot == at(top, 0, 0, display: display))
-    expect target?.at.x == cameras[display].origin.x
+    over_middle = Position { y: position_of(at(top, 0, 0).place, top + 1).y }
+    expect target?.at == cameras[display].on_screen(over_middle.flat())
   }
 }
