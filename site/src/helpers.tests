@@ -29,7 +29,13 @@ pub fn pixel_of(tab: BrowserTab, place: (Int, Int, Int), turns: F64 = 0.0) -> Po
   pixel_on(tab, [5], 0, place, turns)
 }
 
-pub fn pixel_on(tab: BrowserTab, widths: [Width], display: Size, place: (Int, Int, Int), turns: F64) -> Point {
+pub fn pixel_on(
+  tab: BrowserTab,
+  widths: [Width],
+  display: Size,
+  place: (Int, Int, Int),
+  turns: F64,
+) -> Point {
   box = tab.bounding_box(css("canvas"))
   layout = lay_out(Point { x: box.width, y: box.height }, widths)
   camera = Camera { ..layout.cameras[display], quarter_turns: turns }

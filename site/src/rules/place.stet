@@ -18,11 +18,7 @@ pub fn places(width: Width) -> List<Place> {
 
   var found = List<Place>()
   for layer in 0..width {
-    invariant is_in_building_order(found) and is_listed_up_to(found, width, layer, 0, 0)
-
     for row in 0..width - layer {
-      invariant is_in_building_order(found) and is_listed_up_to(found, width, layer, row, 0)
-
       for column in 0..width - layer {
         invariant is_in_building_order(found) and is_listed_up_to(found, width, layer, row, column)
 
@@ -96,6 +92,7 @@ pub proof fn touching_is_by_distance(one: Place, other: Place) {
   spec back = 2 * (one.row - other.row) + up
   claim one.touches(other) == (right * right + back * back + 2 * up * up == 4)
 
+  // Only small offsets can have squares that add up to 4.
   squares_grow(up)
   squares_grow(right)
   squares_grow(back)

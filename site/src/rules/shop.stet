@@ -141,10 +141,7 @@ pub fn Shop.advance(edit self) -> List<Event> {
   // their choice at that moment, from the face that their own display has turned to them.
   claim before Stock.pull(stock, spot, _) {
     old @tick + 1 < old @closing_tick() and any visit in old @visits {
-      visit.stage is :hovering(pick)
-        and visit.spot(pick) == spot
-        and visit.elapsed + 1 >= visit.shopper.warning
-        and visit.gaze((old self).displays[visit.display].quarter_turns).choose(stock) == spot.place
+      visit.is_due_to_pull(stock, (old self).displays[visit.display].quarter_turns, spot)
     }
   }
 
@@ -179,6 +176,11 @@ pub fn Shop.advance(edit self) -> List<Event> {
   @stock.ripen(1)
   spread_mold(edit @stock, @plan.heat, edit @rng)
   for index in 0..@visits.size {
+    // Each visit moves on once, so those that are still to come are as they were.
+    invariant @visits.size == old @visits.size
+      and every later in index..@visits.size { @visits[later] == (old @visits)[later] }
+    invariant @tick == old @tick + 1 and identical(@plan, old @plan) and @displays == old @displays
+
     if @advance_visit(index) is some(event) { events.push(event) }
   }
 
@@ -191,6 +193,16 @@ pub fn Shop.advance(edit self) -> List<Event> {
 }
 
 fn Shop.advance_visit(edit self, index: Size) -> Event? {
+  require index < @visits.size
+  spec visit = old @visits[index]
+  claim before Stock.pull(stock, spot, _) {
+    old @is_open()
+      and visit.is_due_to_pull(stock, (old self).displays[visit.display].quarter_turns, spot)
+  }
+
+  claim @tick == old @tick and identical(@plan, old @plan) and @displays == old @displays
+  claim @visits == (old @visits).with_item_at(index, @visits[index])
+
   quarter_turns = @displays[@visits[index].display].quarter_turns
   is_open = @is_open()
   deed = try @visits[index].advance(edit @stock, quarter_turns, is_open)

@@ -16,7 +16,6 @@ pub fn opening_stock(plan: Plan, edit rng: Rng) -> Stock {
 
   var stock = Stock(plan.widths)
   for display, width in plan.widths {
-    invariant stock.is_untouched() and stock.piles.size == plan.widths.size
     invariant every later in display..stock.piles.size { stock.piles[later].fruit.is_empty() }
 
     leftovers = places(width).filter(place => place.layer < max(width - 3, 2))

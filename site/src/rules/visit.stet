@@ -63,6 +63,14 @@ pub spec fn Visit.is_gripping(self, spot: Spot) -> Bool {
   @stage is :gripping(pick) and @spot(pick) == spot
 }
 
+// Whether this tick ends a full warning over the spot, which is still the shopper's choice.
+pub spec fn Visit.is_due_to_pull(self, stock: Stock, quarter_turns: Int, spot: Spot) -> Bool {
+  @stage is :hovering(pick)
+    and @spot(pick) == spot
+    and @elapsed + 1 >= @shopper.warning
+    and @gaze(quarter_turns).choose(stock) == spot.place
+}
+
 fn Visit.begin(edit self, stage: Stage) {
   @stage = stage
   @elapsed = 0
@@ -76,12 +84,8 @@ pub fn Visit.advance(edit self, edit stock: Stock, quarter_turns: Int, is_open: 
 
   // The orange that's taken is the shopper's choice at that very moment, and their hand has hovered
   // over it for the whole warning.
-  claim before Stock.pull(_, spot, _) {
-    (old self).gaze(quarter_turns).choose(old stock) == spot.place
-      and spot.display == old @display
-      and old @stage is :hovering(pick)
-      and pick.place == spot.place
-      and old @elapsed + 1 >= old @shopper.warning
+  claim before Stock.pull(now, spot, _) {
+    is_open and identical(now, old stock) and (old self).is_due_to_pull(now, quarter_turns, spot)
   }
 
   // The count starts over whenever the stage does, as when the hand moves to another orange.
