@@ -50,40 +50,60 @@ The brief leaves these open, so this is how the game settles them.
 
 ## What's proved
 
-These hold for every input, by the claims in site/src/rules.
+These hold for every input, on any number of displays, by the claims in site/src/rules. Those about
+a pile, the ledger or the shop are claims on their types, which code that's added later has to keep.
 
-- No orange or brace is ever in a pile unless its four supports are filled or braced.
-- When a brace is taken away, an orange falls if one of its supports is gone, and stays if none is.
-  An empty place brings down exactly its load, and just those oranges are entered as fallen.
-- Every orange is in exactly one of five states: crated, stacked, held, sold or discarded. A stacked
-  one is in just the place that the ledger says, a pile has no others, and the five counts add up to
-  the whole ledger.
-- A shopper chooses the best sound orange in their view, and goes without only if there's none. They
-  never take one that holds up nothing while they can see a sound one that holds up others. Working
-  out what's in view is only tested.
-- The orange that's taken is the shopper's choice at that moment, and their hand has been over it
-  for the whole warning.
-- An orange is infected only while it touches a moldy one.
-- No click of yours brings fruit down, and one that's refused changes nothing. That a click does the
-  right thing is only tested.
+- **Supports.** No orange or brace is ever in a pile unless its four supports are filled or braced.
+  Only a loose orange is ever stacked, and only in a hollow.
+- **Collapses.** When a brace is taken away, an orange falls if one of its supports is gone, and
+  stays if none is. An empty place brings down exactly its load, and just those oranges are entered
+  as fallen.
+- **The ledger.** Every orange is in exactly one of five states: crated, stacked, held, sold or
+  discarded. A stacked one is in just the place that the ledger says, a pile has no others, and the
+  five counts add up to the whole ledger. One that's sold or discarded stays so all day.
+- **Hands.** Each orange in a shopper's hand belongs to exactly one visit, and only such an orange
+  is sold, never a moldy one. Fingers are only in a hole that their owner is still gripping.
+- **The choice.** A shopper chooses a sound orange in their view, and goes without only if there's
+  none. They never take one that holds up nothing while they can see a sound one that holds up
+  others, and among those that are alike in that, never a cheaper one. Working out what's in view,
+  and which face a turn brings round, is only tested.
+- **The warning.** An orange is taken only before the bell. It's the shopper's choice at that moment,
+  as their own display is turned, and their hand has been over it for the whole warning.
+- **Mold.** In a tick, an orange loses no more than a tick's freshness unless it touches a moldy one
+  on its own display, where touching means that their centers are one orange apart. That mold does
+  spread, and how fast, is only tested.
+- **Wedges.** There are never more than three in the piles together, and you have the rest.
+- **Clicks.** A move does what its label says at that spot, and moves no other orange, so it never
+  brings fruit down. One that's refused changes nothing. A hole with fingers in it can always be
+  plugged or wedged, if it's in reach and you have fruit or a wedge. What's in reach, and which move
+  any other spot offers, is only tested.
+- **Turns.** A turn is refused just when that display has fingers in it, and moves no other display.
+- **Crates.** A delivery brings 12 oranges, and throws out only as many as would leave over 36 in
+  the crates. That those are the oldest is only tested.
+- **The best avalanche.** The one that's kept is as large as any that the shop has reported, and
+  gives way only to a larger. Each records how its own display was turned. That every collapse is
+  reported, with the right piles, and how it's replayed, is only tested.
 
-Two conditions are checked on every call, and their callers aren't proved to meet them: that only
-a loose orange is stacked, in a real hollow, and that only a sound one in a shopper's hand is sold.
+The proofs are about calls that return, and don't say that nothing panics. Three conditions are
+checked on every call, and their callers aren't proved to meet them: that a wedge goes in a filled or
+braced place, that there's an orange where one is pulled, and that one that's binned or thrown out is
+loose. No claim covers the page's own state, its input or its drawing.
 
 ## What's only tested
 
-Lines of sight, prices and takings, the timing of visits, trade and deliveries, the limit on wedges,
-the choice of the best avalanche, and everything that the page shows. Collapses are also compared
-with a slow model. A simple player plays each day at three paces, to check that its goals can be
-reached and that idling earns no star. Page tests use the mouse, touch and keys, play whole days,
-and read back the figures and a few pixels. The look of the picture was checked by eye, and nobody
-has listened to the sound.
+Lines of sight, prices and takings, the length of each shopper's warning and grip, trade, the timing
+of deliveries, the opening stock, Thursday's heat, and everything that the page shows. Collapses and
+lines of sight are also compared with slow models. Turning, wedges, trade, mold, advice and the
+replay are each tried on a display other than the first. A simple player plays each day at three
+paces, to check that its goals can be reached and that idling earns no star. Page tests use the
+mouse, touch and keys, play whole days, and read back the figures and a few pixels. The look of the
+picture was checked by eye, and nobody has listened to the sound.
 
 ## The code
 
 | In site/src | |
 |-|-|
-| rules/ | The game, with no vars or views. Start at pile.stet, stock.stet and choice.stet |
+| rules/ | The game, with no vars or views. Start at pile.stet, stock.stet, choice.stet and shop.stet |
 | scene/ | Geometry and motion: the camera, the layout, aiming, bouncing and the replay |
 | paint/ | The drawing on the canvas |
 | game.stet, controls.stet, keys.stet | The state, and the input that changes it |
