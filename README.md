@@ -50,8 +50,8 @@ The brief leaves these open, so this is how the game settles them.
 
 ## What's proved
 
-These hold for every input, on any number of displays, by the claims in site/src/rules. Those about
-a pile, the ledger or the shop are claims on their types, which code that's added later has to keep.
+These hold for every input, on any number of displays, by the claims in site/src/rules. Those on
+supports, the ledger, hands and wedges also bind any code that's added later.
 
 - **Supports.** No orange or brace is ever in a pile unless its four supports are filled or braced.
   Only a loose orange is ever stacked, and only in a hollow.
@@ -67,8 +67,8 @@ a pile, the ledger or the shop are claims on their types, which code that's adde
   none. They never take one that holds up nothing while they can see a sound one that holds up
   others, and among those that are alike in that, never a cheaper one. Working out what's in view,
   and which face a turn brings round, is only tested.
-- **The warning.** An orange is taken only before the bell. It's the shopper's choice at that moment,
-  as their own display is turned, and their hand has been over it for the whole warning.
+- **The warning.** An orange is taken only before the bell. It's the shopper's choice at that
+  moment, as their own display is turned, and their hand has been over it for the whole warning.
 - **Mold.** In a tick, an orange loses no more than a tick's freshness unless it touches a moldy one
   on its own display, where touching means that their centers are one orange apart. That mold does
   spread, and how fast, is only tested.
@@ -85,9 +85,9 @@ a pile, the ledger or the shop are claims on their types, which code that's adde
   reported, with the right piles, and how it's replayed, is only tested.
 
 The proofs are about calls that return, and don't say that nothing panics. Three conditions are
-checked on every call, and their callers aren't proved to meet them: that a wedge goes in a filled or
-braced place, that there's an orange where one is pulled, and that one that's binned or thrown out is
-loose. No claim covers the page's own state, its input or its drawing.
+checked on every call, and their callers aren't proved to meet them: that a wedge goes in a filled
+or braced place, that there's an orange where one is pulled, and that one that's binned or thrown
+out is loose. No claim covers the page's own state, its input or its drawing.
 
 ## What's only tested
 

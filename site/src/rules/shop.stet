@@ -113,6 +113,7 @@ pub fn Shop.can_reach(self, spot: Spot) -> Bool {
 // The player's click on a spot.
 pub fn Shop.act(edit self, spot: Spot) -> Move {
   claim if fails { identical(self, old self) }
+  claim identical(self, Shop { ..old self, stock: @stock })
 
   make_move(edit @stock, @displays[spot.display].quarter_turns, spot)
 }
@@ -133,6 +134,13 @@ pub fn Shop.turn(edit self, display: Size, toward: Side) {
 
 fn Shop.best_fall(self) -> Size { @best_avalanche?.fallen.size else 0 }
 
+// An avalanche doesn't outdo the one that's kept for the replay, and records its display's turn.
+spec fn Shop.accounts_for(self, avalanche: Avalanche) -> Bool {
+  avalanche.fallen.size <= @best_fall()
+    and avalanche.culprit.display < @displays.size
+    and avalanche.quarter_turns == @displays[avalanche.culprit.display].quarter_turns
+}
+
 // The interest that a pile gathers in a tick. Each layer adds more than the one below it.
 pub fn pull_of(height: Int) -> Int { height * (height + 1) / 2 }
 
@@ -151,13 +159,8 @@ pub fn Shop.advance(edit self) -> List<Event> {
       or any source in old @stock.oranges { source.freshness <= 1 and are_touching(source, before) }
   }
 
-  // No avalanche outdoes the one that's kept for the replay, and each records its display's turn.
   claim every event in result {
-    if event is :collapse(avalanche) {
-      avalanche.fallen.size <= @best_fall()
-        and avalanche.culprit.display < @displays.size
-        and avalanche.quarter_turns == @displays[avalanche.culprit.display].quarter_turns
-    }
+    if event is :collapse(avalanche) { @accounts_for(avalanche) }
   }
 
   claim identical(@best_avalanche, old @best_avalanche)
@@ -181,6 +184,11 @@ pub fn Shop.advance(edit self) -> List<Event> {
       and every later in index..@visits.size { @visits[later] == (old @visits)[later] }
     invariant @tick == old @tick + 1 and identical(@plan, old @plan) and @displays == old @displays
 
+    // The best avalanche only grows, so it keeps up with this tick's earlier ones.
+    invariant every event in events {
+      if event is :collapse(avalanche) { @accounts_for(avalanche) }
+    }
+
     if @advance_visit(index) is some(event) { events.push(event) }
   }
 
@@ -202,6 +210,8 @@ fn Shop.advance_visit(edit self, index: Size) -> Event? {
 
   claim @tick == old @tick and identical(@plan, old @plan) and @displays == old @displays
   claim @visits == (old @visits).with_item_at(index, @visits[index])
+  claim @best_fall() >= old @best_fall()
+  claim if result is some(:collapse(avalanche)) { @accounts_for(avalanche) }
 
   quarter_turns = @displays[@visits[index].display].quarter_turns
   is_open = @is_open()
