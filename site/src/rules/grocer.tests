@@ -1,5 +1,5 @@
 import ./days { Day }
-import ./helpers { at, full_stock, quiet_shop, rob }
+import ./helpers { at, full_stock, low_stock, quiet_shop, rob }
 import ./place { places }
 import ./shop { Shop }
 import ./tally { tally }
@@ -111,4 +111,14 @@ test "the orange in hand is stacked before any from the crates, and then the old
   expect shop.act(at(1, 2, 0)) == :bin and shop.act(at(3, 0, 0)) == :lift
   expect shop.act(at(1, 2, 0)) == :plug and shop.stock.id_at(at(1, 2, 0)) == 29
   expect shop.act(at(3, 0, 0)) == :stack and shop.stock.id_at(at(3, 0, 0)) == 30
+}
+
+test "a hole that fingers are in can still be plugged after fruit is stacked in front of it" {
+  hole = at(1, 1, 1)
+  var shop = quiet_shop(low_stock(5, 2, spot => if spot == hole { 2000 } else { 900 }))
+  expect shop.act(at(2, 0, 0)) == :stack and shop.act(at(2, 1, 2)) == :stack
+  rob(edit shop, hole)
+  expect shop.act(at(2, 2, 1)) == :stack
+  expect shop.turn(0, :left) fails Refusal.hand_in_pile
+  expect shop.act(hole) == :plug
 }

@@ -23,6 +23,19 @@ pub fn full_stock(widths: [Width], freshness: fn(Spot) -> Freshness) -> Stock {
   stock
 }
 
+// The lowest layers of one pyramid, and a crate of good fruit to build on with.
+pub fn low_stock(width: Width, layers: Int, freshness: fn(Spot) -> Freshness) -> Stock {
+  var stock = Stock([width])
+  for place in places(width).filter(place => place.layer < layers) {
+    spot = Spot { display: 0, place }
+    id = stock.deliver(freshness(spot))
+    stock.stack(id, spot)
+  }
+
+  for _ in 0..12 { _ = stock.deliver(900) }
+  stock
+}
+
 // A Monday with this stock, on which the only shoppers are those that the test admits.
 pub fn quiet_shop(stock: Stock) -> Shop {
   widths = stock.piles.map(pile => pile.width)
