@@ -106,12 +106,14 @@ pub fn make_move(edit stock: Stock, quarter_turns: Int, spot: Spot) -> Move {
     stock.oranges[id] == before or (succeeds and may_move(result, before, stock.oranges[id], spot))
   }
 
-  // A hole that fingers are in can be saved whenever it's in reach, and there's fruit or a wedge.
+  claim if succeeds {
+    is_in_reach((old stock).piles[spot.display], quarter_turns, spot.place)
+  }
+
+  // A hole that fingers are in can be saved whenever there's fruit or a wedge.
   spec has_means = old stock.wedges_left() > 0
     or any orange in old stock.oranges { orange.whereabouts is :crated | :held(:grocer) }
-  spec is_reached = is_in_reach((old stock).piles[spot.display], quarter_turns, spot.place)
-  claim if succeeds { is_reached }
-  claim if is_reached and has_means and (old stock).has_fingers_in(spot) {
+  claim if has_means and (old stock).has_fingers_in(spot) {
     succeeds and not stock.has_fingers_in(spot)
   }
 
