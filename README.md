@@ -37,7 +37,7 @@ The brief leaves these open, so this is how the game settles them.
   discarded.
 - **Sight.** A shopper stands at one of the two front faces. They see the first orange along each
   row of it, and any that has nothing higher in front of it. A child sees only the bottom layer. You
-  can reach whatever shows on either front face.
+  can reach whatever shows on either front face, and any hole that has fingers in it.
 - **The best fruit.** An orange that holds up others beats any that doesn't. After that the better
   grade wins: prime (60¢, with a leaf), good (40¢), then tired (25¢). Load and whim settle a tie.
 - **The warning.** A yellow ring runs out under the hovering hand, and starts over if the shopper
@@ -75,8 +75,8 @@ supports, the ledger, hands and wedges also bind any code that's added later.
 - **Wedges.** There are never more than three in the piles together, and you have the rest.
 - **Clicks.** A move does what its label says at that spot, and moves no other orange, so it never
   brings fruit down. One that's refused changes nothing. A hole with fingers in it can always be
-  plugged or wedged, if it's in reach and you have fruit or a wedge. What's in reach, and which move
-  any other spot offers, is only tested.
+  plugged or wedged, if you have fruit or a wedge. What else is in reach, and which move any other
+  spot offers, is only tested.
 - **Turns.** A turn is refused just when that display has fingers in it, and moves no other display.
 - **Crates.** A delivery brings 12 oranges, and throws out only as many as would leave over 36 in
   the crates. That those are the oldest is only tested.

@@ -26,8 +26,10 @@ pub table Refusal | reason: Str {
 // The orange that would be stacked next: the one in hand, or else the oldest in the crates.
 fn next_orange(stock: Stock) -> OrangeId? { stock.first(:held(:grocer)) else stock.first(:crated) }
 
-// The grocer can reach an orange or a hollow that shows on either of the two front faces.
+// The grocer can reach an orange or a hollow that shows on either of the two front faces. A hole
+// with fingers in it is in reach whatever is in front of it, since its display can't be turned.
 pub fn is_in_reach(pile: Pile, quarter_turns: Int, place: Place) -> Bool {
+  if pile.braces.get(place) == some(:fingers) { return true }
   (pile.fruit.has(place) or pile.is_hollow(place))
     and Side.all.any(side => is_in_view(pile, face_toward(side, quarter_turns), place))
 }
