@@ -38,3 +38,18 @@ test "A and D turn the display opposite ways" {
   click_place(tab, (2, 2, 2), turns: 1.0)
   expect ledger(tab) == "23 41 1 0 0"
 }
+
+test "Space acts on the hollow that S aimed at while the display was still swinging round" {
+  tab = open_shop()
+  tab.set_frame_rate(20)
+  wait(200ms)
+  for _ in 0..2 { tab.press("d") }
+  wait(100ms)
+  tab.press("s")
+  wait(500ms)
+  tab.press("space")
+
+  // S goes to the first hollow, so a click there should find an orange to pick up.
+  click_place(tab, (2, 0, 0), turns: -2.0)
+  expect ledger(tab) == "23 41 1 0 0"
+}
