@@ -53,3 +53,17 @@ test "Space acts on the hollow that S aimed at while the display was still swing
   click_place(tab, (2, 0, 0), turns: -2.0)
   expect ledger(tab) == "23 41 1 0 0"
 }
+
+test "the aim stays on its spot, however the picture moves before Space is pressed" {
+  (turns_before, turns_after) = each((0, 0), (1, 0), (0, 1), (2, 1))
+  (width, height) = each((900, 640), (420, 760))
+  tab = open_shop()
+  for _ in 0..turns_before { tab.press("a") }
+  tab.press("s")
+  for _ in 0..turns_after { tab.press("a") }
+  tab.resize(width, height)
+  wait(600ms)
+  tab.press("space")
+  click_place(tab, (2, 0, 0), turns: F64(turns_before + turns_after))
+  expect ledger(tab) == "23 41 1 0 0"
+}
