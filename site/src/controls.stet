@@ -5,7 +5,9 @@ import ./rules/sight { Side }
 import ./rules/stock { Spot }
 import ./scene/camera { Point }
 import ./scene/layout { lay_out }
-import ./scene/targets { Target, locate, most_pressing, reachable, target_near, target_toward }
+import ./scene/targets {
+  Target, center_of, locate, most_pressing, reachable, target_near, target_toward,
+}
 
 // A drag of this many orange radii turns a display by a quarter.
 const drag_for_a_turn = 3.0
@@ -18,10 +20,10 @@ var stage_size = Point { x: 1.0, y: 1.0 }
 var pointers = gestures.Pointers.new()
 var under_way = Map<Int, Gesture>()
 
-// The player aims with the mouse or with the keys, whichever moved last.
+// The player aims with the mouse or with the keys, whichever moved last. The keys aim at a spot and
+// not at a pixel, since the picture may move before Space is pressed.
 var hover: Point? = none
-var cursor: Point? = none
-pub live pointer = @cursor else @hover
+var cursor: Spot? = none
 
 pub live layout = lay_out(@stage_size, game.shop.plan.widths)
 pub live spots = reachable(game.shop)
@@ -33,13 +35,28 @@ task drop_gestures {
   @under_way = Map()
 }
 
+// Nor does the keys' aim carry over into another day.
+task drop_cursor {
+  restart on game.is_trading
+
+  @cursor = none
+}
+
 pub fn resize(size: Point) {
   if size != @stage_size { @stage_size = size }
 }
 
 pub fn targets() -> List<Target> { locate(@spots, game.shop, game.motion, @layout) }
 
-pub fn aimed_at(all: [Target]) -> Target? { target_near(all, try @pointer) }
+pub fn pointer() -> Point? {
+  spot = @cursor else return @hover
+  center_of(spot, game.shop, game.motion, @layout)
+}
+
+pub fn aimed_at(all: [Target]) -> Target? {
+  spot = @cursor else return target_near(all, try @hover)
+  all.first_where(target => target.spot == spot)
+}
 
 fn point_of(event: PointerEvent) -> Point { Point { x: event.x, y: event.y } }
 
@@ -116,13 +133,13 @@ pub fn leave() { @hover = none }
 // The rest of these are for the keyboard.
 
 pub fn step(direction: Point) {
-  from = @pointer else return jump()
-  if target_toward(targets(), from, direction) is some(next) { @cursor = next.at }
+  from = pointer() else return jump()
+  if target_toward(targets(), from, direction) is some(next) { @cursor = next.spot }
 }
 
 pub fn jump() {
   all = targets()
-  if most_pressing(all, aimed_at(all)?.spot) is some(next) { @cursor = next.at }
+  if most_pressing(all, aimed_at(all)?.spot) is some(next) { @cursor = next.spot }
 }
 
 pub fn act() {
@@ -130,6 +147,7 @@ pub fn act() {
 }
 
 pub fn turn(toward: Side) {
-  display = aimed_at(targets())?.spot.display else nearest_display(@pointer else @stage_size / 2.0)
+  spot = @cursor else aimed_at(targets())?.spot
+  display = spot?.display else nearest_display(@hover else @stage_size / 2.0)
   game.turn_display(display, toward)
 }

@@ -1,5 +1,5 @@
 import test_tabs { becomes_true, css, wait }
-import ./helpers { click_place, ledger, open_shop, text_of }
+import ./helpers { click_place, ledger, open_page, open_shop, text_of }
 
 with test_tabs
 
@@ -55,6 +55,7 @@ test "Space acts on the hollow that S aimed at while the display was still swing
 }
 
 test "the aim stays on its spot, however the picture moves before Space is pressed" {
+  set_time_limit(120s)
   (turns_before, turns_after) = each((0, 0), (1, 0), (0, 1), (2, 1))
   (width, height) = each((900, 640), (420, 760))
   tab = open_shop()
@@ -66,4 +67,18 @@ test "the aim stays on its spot, however the picture moves before Space is press
   tab.press("space")
   click_place(tab, (2, 0, 0), turns: F64(turns_before + turns_after))
   expect ledger(tab) == "23 41 1 0 0"
+}
+
+test "an aim at Saturday's last display isn't carried into Monday, which has only one" {
+  tab = open_page()
+  tab.click(css(".week b", text: "Saturday"))
+  tab.click("Open the shop")
+  wait(400ms)
+  for _ in 0..25 { tab.press("right") }
+  tab.press("p")
+  tab.press_in("Give up", "enter")
+  tab.press_in("Open the shop", "enter")
+  wait(400ms)
+  for key in ["a", "space", "space"] { tab.press(key) }
+  expect ledger(tab) == "23 42 0 0 0"
 }

@@ -43,7 +43,7 @@ fn paint(pen: Pen) {
 
   targets = controls.targets()
   paint_guides(pen, targets, controls.aimed_at(targets), game.shop, game.motion)
-  paint_held(pen, controls.layout, game.shop, controls.pointer)
+  paint_held(pen, controls.layout, game.shop, controls.pointer())
 }
 
 pub view Stage() {

@@ -46,11 +46,16 @@ fn kind_of(shop: Shop, spot: Spot) -> Kind {
   if is_wanted { :wanted } else { :fruit }
 }
 
+// Where a spot is drawn at this moment.
+pub fn center_of(spot: Spot, shop: Shop, motion: Motion, layout: Layout) -> Point {
+  camera = motion.camera(layout, spot.display)
+  camera.on_screen(camera.flatten(position_of(spot.place, shop.plan.widths[spot.display])))
+}
+
 pub fn locate(spots: [(Spot, Kind)], shop: Shop, motion: Motion, layout: Layout) -> List<Target> {
   spots.map(((spot, kind)) => {
-    camera = motion.camera(layout, spot.display)
-    flat = camera.flatten(position_of(spot.place, shop.plan.widths[spot.display]))
-    Target { spot, kind, at: camera.on_screen(flat), scale: camera.scale }
+    at = center_of(spot, shop, motion, layout)
+    Target { spot, kind, at, scale: layout.cameras[spot.display].scale }
   })
 }
 
