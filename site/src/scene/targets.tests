@@ -66,3 +66,19 @@ test "a theft is marked on its own display, and the top of each pile is over its
     expect target?.at == cameras[display].on_screen(over_middle.flat())
   }
 }
+
+test "once a wanted orange is wedged, mold is more pressing than taking the wedge back" {
+  (prime, moldy) = (at(0, 4, 1), at(0, 1, 4))
+  var shop = quiet_shop(full_stock([5], spot => if spot == prime {
+    2000
+  } else if spot == moldy {
+    0
+  } else {
+    900
+  }))
+
+  hover_over(edit shop, prime)
+  expect most_pressing(targets_of(shop), none)?.spot == prime
+  expect shop.act(prime) == :wedge
+  expect most_pressing(targets_of(shop), prime)?.spot == moldy
+}
