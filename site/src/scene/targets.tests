@@ -82,3 +82,14 @@ test "once a wanted orange is wedged, mold is more pressing than taking the wedg
   expect shop.act(prime) == :wedge
   expect most_pressing(targets_of(shop), prime)?.spot == moldy
 }
+
+test "while anything needs doing, what's most pressing is never to take a wedge or an orange out" {
+  var shop = Shop(each(Day.all), 1)
+  while shop.is_open() {
+    for _ in 0..7 { _ = shop.advance() }
+    target = most_pressing(targets_of(shop), none) else panic("nothing is in reach")
+    if target.kind == :fruit { continue }
+    move = shop.act(target.spot) catch _ { continue }
+    expect move is :stack | :plug | :wedge | :bin
+  }
+}
