@@ -15,11 +15,8 @@ pub fn advice(shop: Shop, spots: [(Spot, Kind)]) -> Text {
     return "Mold drives shoppers away. Bin it, or turn it to the back."
   }
 
-  for (spot, kind) in spots {
-    is_wedged = shop.stock.piles[spot.display].braces.has(spot.place)
-    if kind == :wanted and load_on(shop, spot) > 0 and not is_wedged {
-      return "That one is holding up {load_on(shop, spot)}. Wedge it, or get ready to plug the hole."
-    }
+  if first_of(spots, :wanted) is some(spot) {
+    return "That one is holding up {load_on(shop, spot)}. Wedge it, or get ready to plug the hole."
   }
 
   housekeeping(shop, spots)

@@ -42,8 +42,11 @@ fn kind_of(shop: Shop, spot: Spot) -> Kind {
   }
 
   if orange.freshness <= spotted { return :mold }
+
+  // A hovering hand is nothing pressing if its orange is wedged, or holds up nothing.
   is_wanted = shop.visits.any(visit => visit.stage is :hovering(pick) and visit.spot(pick) == spot)
-  if is_wanted { :wanted } else { :fruit }
+  is_threat = is_wanted and pile.load_on(spot.place) > 0 and not pile.braces.has(spot.place)
+  if is_threat { :wanted } else { :fruit }
 }
 
 // Where a spot is drawn at this moment.
