@@ -2,6 +2,7 @@ import test_tabs { BrowserTab, css, wait }
 import ./helpers {
   click_place, is_peel, ledger, open_page, open_shop, pixel_of, pixel_on, point_to, text_of,
 }
+import ./rules/place { places }
 
 with test_tabs
 
@@ -126,4 +127,36 @@ test "a button, a drag and a key each turn the second display, and leave the fir
   click_high_corner(tab, 1, 1.0)
   click_high_corner(tab, 0, 0.0)
   expect text_of(tab, ".turner") == "2 high 3 high"
+}
+
+fn click_on_saturday(tab: BrowserTab, display: Size, place: (Int, Int, Int)) {
+  point_to(tab, pixel_on(tab, [4, 6, 5], display, place, 0.0))
+  tab.pointer_down()
+  tab.pointer_up()
+}
+
+test "on a phone, dragging a pile by its top orange doesn't turn the display above it" {
+  set_time_limit(120s)
+  tab = open_page()
+  tab.resize(390, 780)
+  tab.click(css(".week b", text: "Saturday"))
+  tab.click("Open the shop")
+  wait(400ms)
+  for place in places(6).filter(place => place.layer >= 3) {
+    click_on_saturday(tab, 1, (place.layer, place.row, place.column))
+  }
+
+  click_on_saturday(tab, 0, (2, 1, 1))
+  expect text_of(tab, ".turner") == "3 high 6 high 2 high"
+
+  start = pixel_on(tab, [4, 6, 5], 1, (5, 0, 0), 0.0)
+  point_to(tab, start)
+  tab.pointer_down()
+  for step in 1..=4 { point_to(tab, start - Point { x: 12.0 * F64(step) }) }
+  tab.pointer_up()
+
+  // The first display's one high orange can be picked up from where it was put.
+  wait(600ms)
+  click_on_saturday(tab, 0, (2, 1, 1))
+  expect text_of(tab, ".turner") == "2 high 6 high 2 high"
 }
