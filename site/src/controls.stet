@@ -65,11 +65,6 @@ fn point_with(event: PointerEvent) {
   @cursor = none
 }
 
-fn nearest_display(point: Point) -> Size {
-  distances = @layout.cameras.map(camera => (camera.origin - point).length())
-  distances.find_where(distance => distances.all(other => distance <= other)) else 0
-}
-
 pub fn press(event: PointerEvent) {
   if event.button != 0 or game.phase != :playing { return }
   @pointers.press(event)
@@ -79,7 +74,7 @@ pub fn press(event: PointerEvent) {
     game.act_on(gap.spot)
     @under_way[event.id] = :sweeping
   } else {
-    @under_way[event.id] = :pressing(nearest_display(point_of(event)), target?.spot, 0.0)
+    @under_way[event.id] = :pressing(@layout.display_at(point_of(event)), target?.spot, 0.0)
   }
 }
 
@@ -148,6 +143,6 @@ pub fn act() {
 
 pub fn turn(toward: Side) {
   spot = @cursor else aimed_at(targets())?.spot
-  display = spot?.display else nearest_display(@hover else @stage_size / 2.0)
+  display = spot?.display else @layout.display_at(@hover else @stage_size / 2.0)
   game.turn_display(display, toward)
 }

@@ -5,6 +5,12 @@ import ./camera { Camera, Point, table_height, table_radius, tilt, upright }
 // The floor begins at `horizon`, and there's a camera for each display.
 pub data Layout { size: Point, horizon: F64, cameras: List<Camera> }
 
+// The display that a point belongs to, or is nearest to.
+pub fn Layout.display_at(self, point: Point) -> Size {
+  distances = @cameras.map(camera => (camera.origin - point).length())
+  distances.find_where(distance => distances.all(other => distance <= other)) else 0
+}
+
 // The room, in pixels, that's kept for the awning and for the crates.
 pub fn awning_height(size: Point) -> F64 { (size.y * 0.075).clamp(16.0, 52.0) }
 pub fn crates_height(size: Point) -> F64 { (size.y * 0.12).clamp(36.0, 84.0) }
