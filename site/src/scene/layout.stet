@@ -2,12 +2,18 @@
 import ../rules/place { Width }
 import ./camera { Camera, Point, table_height, table_radius, tilt, upright }
 
-// The floor begins at `horizon`, and there's a camera for each display.
-pub data Layout { size: Point, horizon: F64, cameras: List<Camera> }
+// The floor begins at `horizon`, and there's a width and a camera for each display.
+pub data Layout { size: Point, horizon: F64, widths: List<Width>, cameras: List<Camera> }
 
-// The display that a point belongs to, or is nearest to.
+// The display that a point is nearest to. Each is measured from the line that runs up its middle,
+// since in a column, a tall pile's top is nearer to the table before it than to its own.
 pub fn Layout.display_at(self, point: Point) -> Size {
-  distances = @cameras.map(camera => (camera.origin - point).length())
+  distances = List.filled_by(@cameras.size, display => {
+    (camera, width) = (@cameras[display], @widths[display])
+    flat = (point - camera.origin) / camera.scale
+    (flat - Point { y: flat.y.clamp(-summit(width), below(width) - 1.0) }).length()
+  })
+
   distances.find_where(distance => distances.all(other => distance <= other)) else 0
 }
 
@@ -15,9 +21,12 @@ pub fn Layout.display_at(self, point: Point) -> Size {
 pub fn awning_height(size: Point) -> F64 { (size.y * 0.075).clamp(16.0, 52.0) }
 pub fn crates_height(size: Point) -> F64 { (size.y * 0.12).clamp(36.0, 84.0) }
 
+// About how far a full pile rises above its origin, in orange radii.
+fn summit(width: Width) -> F64 { F64(width) * 1.4 }
+
 // The room that a display needs around its origin, with its shoppers, in orange radii.
 fn beside(width: Width) -> F64 { table_radius(width) + 3.7 }
-fn above(width: Width) -> F64 { F64(width) * 1.4 + 2.0 }
+fn above(width: Width) -> F64 { summit(width) + 2.0 }
 fn below(width: Width) -> F64 { table_height * upright + table_radius(width) * tilt * 0.7 }
 
 // Stands the displays in a row or in a column, whichever shows the fruit larger.
@@ -28,7 +37,7 @@ pub fn lay_out(size: Point, widths: [Width]) -> Layout {
   column = in_a_column(room, widths)
   var cameras = if column[0].scale > row[0].scale { column } else { row }
   for edit camera in cameras { camera.origin.y += top }
-  Layout { size, horizon: cameras[0].origin.y + cameras[0].scale * 0.5, cameras }
+  Layout { size, horizon: cameras[0].origin.y + cameras[0].scale * 0.5, widths, cameras }
 }
 
 fn in_a_row(room: Point, widths: [Width]) -> List<Camera> {
