@@ -122,3 +122,11 @@ test "a hole that fingers are in can still be plugged after fruit is stacked in 
   expect shop.turn(0, :left) fails Refusal.hand_in_pile
   expect shop.act(hole) == :plug
 }
+
+test "stacking can't wall in a wedge, any more than plugging can" {
+  var shop = quiet_shop(low_stock(5, 2, _ => 900))
+  expect shop.act(at(2, 0, 0)) == :stack and shop.act(at(1, 1, 1)) == :wedge
+  expect shop.act(at(2, 1, 2)) == :stack
+  expect shop.act(at(2, 2, 1)) fails Refusal.walls_in
+  expect shop.act(at(1, 1, 1)) == :unwedge and shop.act(at(2, 2, 1)) == :stack
+}
