@@ -130,3 +130,31 @@ test "stacking can't wall in a wedge, any more than plugging can" {
   expect shop.act(at(2, 2, 1)) fails Refusal.walls_in
   expect shop.act(at(1, 1, 1)) == :unwedge and shop.act(at(2, 2, 1)) == :stack
 }
+
+fn shows_every_wedge(pile: Pile) -> Bool { pile.braces.all((place, _) => is_exposed(pile, place)) }
+
+test "with no shoppers about, a move is refused for walling in a wedge just when it would" {
+  var refusals = 0
+  for seed in 0..30 {
+    var shop = Shop(:tuesday, seed)
+    for _ in 0..60 {
+      place = shop.rng.choice(places(6).filter(place => place.layer is 2 | 3))
+        else panic("the pile is too low")
+      spot = Spot { display: 0, place }
+      _ = shop.act(spot) catch refusal {
+        if refusal == :walls_in {
+          var forced = copy shop.stock.piles[0]
+          if forced.is_hollow(place) { forced.stack(place, 0) }
+          expect not shows_every_wedge(forced)
+          refusals += 1
+        }
+
+        continue
+      }
+
+      expect shows_every_wedge(shop.stock.piles[0])
+    }
+  }
+
+  expect refusals > 0
+}
