@@ -35,6 +35,8 @@ The brief leaves these open, so this is how the game settles them.
   brace is a wedge, or the fingers of the shopper who made the hole, which stay for two seconds or
   so. A brace needs supports too, and a wedge that falls comes back to you. Fallen fruit is
   discarded.
+- **Wedges.** You can't put an orange where it would hide a wedge from all four faces, except to
+  plug a hole that has fingers in it.
 - **Sight.** A shopper stands at one of the two front faces. They see the first orange along each
   row of it, and any that has nothing higher in front of it. A child sees only the bottom layer. You
   can reach whatever shows on either front face, and any hole that has fingers in it.

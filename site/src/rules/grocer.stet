@@ -19,7 +19,7 @@ pub table Refusal | reason: Str {
   no_fruit        | "The crates are empty. Borrow an orange from the top of a pile."
   no_wedges       | "You're out of wedges. Plug a wedged hole to get one back."
   hands_full      | "You're already holding an orange. Put it in a hollow."
-  walls_in        | "That would wall in a wedge. Plug the hole behind it first."
+  walls_in        | "That would wall in a wedge. Plug its hole or take it back first."
   hand_in_pile    | "It won't turn with a shopper's hand in it."
 }
 
@@ -38,7 +38,9 @@ fn would_wall_in_wedge(pile: Pile, hole: Place) -> Bool {
   if not pile.is_hollow(hole) { return false }
   var plugged = copy pile
   plugged.stack(hole, 0)
-  plugged.braces.any((place, _) => is_exposed(pile, place) and not is_exposed(plugged, place))
+  plugged.braces.any(
+    (place, brace) => brace == :wedge and is_exposed(pile, place) and not is_exposed(plugged, place)
+  )
 }
 
 // Each spot has one thing that's worth doing to it, so that a single click is enough.
@@ -47,7 +49,8 @@ pub fn move_at(stock: Stock, spot: Spot) -> Move {
   brace = pile.braces.get(spot.place)
   has_wedge = stock.wedges_left() > 0
   orange = stock.orange_at(spot) else {
-    if brace == some(:wedge) and would_wall_in_wedge(pile, spot.place) { fail Refusal.walls_in }
+    // Saving a shopper's hole matters more than keeping a wedge in reach.
+    if brace != some(:fingers) and would_wall_in_wedge(pile, spot.place) { fail Refusal.walls_in }
     if next_orange(stock) is not none {
       return if brace is none { :stack } else { :plug }
     }
