@@ -3,7 +3,7 @@ import ./scene/targets { reachable }
 
 const prime = at(0, 4, 1)
 
-fn shop_with(moldy: [Spot], width: Int = 5) -> Shop {
+fn shop_with(moldy: [Spot], width: Int = 5, crated: Int = 1) -> Shop {
   var stock = full_stock([width], spot => if moldy.has(spot) {
     0
   } else if spot == prime {
@@ -12,7 +12,7 @@ fn shop_with(moldy: [Spot], width: Int = 5) -> Shop {
     900
   })
 
-  _ = stock.deliver(1500)
+  for _ in 0..crated { _ = stock.deliver(1500) }
   quiet_shop(stock)
 }
 
@@ -62,4 +62,13 @@ test "the advice is about a second display as much as the first" {
   hover_over(edit shop, wanted)
   expect said(shop).starts_with("That one is holding up 7.")
   expect shop.act(wanted) == :wedge and said(shop).starts_with("Flies")
+}
+
+test "the advice isn't to turn a display for a hollow that no turn would show" {
+  behind = at(0, 3, 1)
+  has_more_mold = each(false, true)
+  var shop = shop_with(if has_more_mold { [behind, at(1, 1, 1)] } else { [behind] }, crated: 2)
+  rob(edit shop, prime)
+  expect shop.act(behind) == :bin and shop.act(prime) == :plug
+  expect said(shop).starts_with(if has_more_mold { "Flies" } else { "There's a hollow walled in" })
 }
