@@ -1,4 +1,5 @@
 import ./rules/helpers { at, await_theft, full_stock, hover_over, quiet_shop, rob }
+import ./rules/place { places }
 import ./scene/targets { reachable }
 
 const prime = at(0, 4, 1)
@@ -71,4 +72,22 @@ test "the advice isn't to turn a display for a hollow that no turn would show" {
   rob(edit shop, prime)
   expect shop.act(behind) == :bin and shop.act(prime) == :plug
   expect said(shop).starts_with(if has_more_mold { "Flies" } else { "There's a hollow walled in" })
+}
+
+test "wherever a hollow is, the advice is to turn just when that would bring it in reach" {
+  hole = Spot { display: 0, place: each(places(5)) }
+  var stock = full_stock([5], _ => 900)
+  _ = stock.deliver(1500)
+  stock.wedge(hole)
+  id = stock.pull(hole, :grocer)
+  stock.discard(id, :moldy)
+
+  var shop = quiet_shop(stock), turns = 0
+  says_turn = said(shop).contains("Turn the display")
+  while turns < 4 and not shop.can_reach(hole) {
+    shop.turn(0, :left)
+    turns += 1
+  }
+
+  expect says_turn == (0 < turns < 4)
 }
