@@ -1,6 +1,7 @@
 // The line under the picture, which says what most needs doing.
 import ./rules/mold { mold_on }
 import ./rules/shop { Shop }
+import ./rules/sight { is_exposed }
 import ./rules/stock { Spot }
 import ./scene/targets { Kind }
 
@@ -36,7 +37,7 @@ fn housekeeping(shop: Shop, spots: [(Spot, Kind)]) -> Str {
     return "Stack in the hollows marked +. Tall piles draw more shoppers."
   }
 
-  if shop.stock.piles.any(pile => not pile.hollows().is_empty()) {
+  if shop.stock.piles.any(pile => pile.hollows().any(place => is_exposed(pile, place))) {
     return "There's a hollow round the back. Turn the display."
   }
 
@@ -44,6 +45,10 @@ fn housekeeping(shop: Shop, spots: [(Spot, Kind)]) -> Str {
     if mold_on(shop.stock, display) > 0 {
       return "Flies. There's mold round the back, or deep inside."
     }
+  }
+
+  if shop.stock.piles.any(pile => not pile.hollows().is_empty()) {
+    return "There's a hollow walled in, where no turn will show it."
   }
 
   "Not an orange out of place. For now."
