@@ -1,6 +1,7 @@
 import test_tabs { BrowserTab, becomes_true, css, wait }
 import ./helpers {
-  build_pyramid, click_place, ledger, open_page, open_shop, pixel_of, shows_fruit, text_of,
+  build_pyramid, click_place, ledger, open_page, open_shop, pixel_of, pixel_on, shows_fruit,
+  text_of,
 }
 import ./rules/helpers as rule_helpers
 import ./rules/place { Place }
@@ -81,6 +82,17 @@ test "on a phone, nothing sticks out, and no turn button covers the top of the n
   top = middle.on_screen(middle.flatten(position_of(Place { layer: 5, row: 0, column: 0 }, 6)))
   plate = tab.bounding_boxes(css(".turner"))[0]
   expect plate.y + plate.height <= canvas.y + top.y - middle.scale
+}
+
+test "on a small phone, the middle display's plate doesn't cover the top of the last pile" {
+  tab = open_page()
+  tab.resize(375, 553)
+  tab.click(css(".week b", text: "Saturday"))
+  tab.click("Open the shop")
+  wait(400ms)
+  canvas = tab.bounding_box(css("canvas"))
+  plate = tab.bounding_boxes(css(".turner"))[1]
+  expect plate.y + plate.height <= canvas.y + pixel_on(tab, [4, 6, 5], 2, (4, 0, 0), 0.0).y - 7.0
 }
 
 test "mold that comes to light can be binned" {
