@@ -3,8 +3,9 @@ import ./helpers {
   build_pyramid, click_place, ledger, open_page, open_shop, pixel_of, pixel_on, shows_fruit,
   text_of,
 }
+import ./rules/days { Day }
 import ./rules/helpers as rule_helpers
-import ./rules/place { Place }
+import ./rules/place { Place, places }
 import ./rules/shop { Shop }
 import ./scene/camera { Point, position_of }
 import ./scene/layout { lay_out }
@@ -140,4 +141,33 @@ test "a good orange is painted paler than a prime one" {
   (prime, good) = (pixel_of(tab, (0, 4, 4)), pixel_of(tab, (1, 3, 3)))
   green_of_prime = tab.color_at(css("canvas"), prime.x, prime.y).g
   expect tab.color_at(css("canvas"), good.x, good.y).g > green_of_prime + 15
+}
+
+test "on any phone, no plate covers more than the rim of an orange" {
+  set_time_limit(120s)
+  day = each(Day.wednesday, Day.friday, Day.saturday)
+  tab = open_page()
+  tab.click(css(".week b", text: day.title))
+  tab.click("Open the shop")
+  for (width, height) in [(320, 568), (375, 553), (360, 640), (390, 780), (667, 375)] {
+    tab.resize(width, height)
+    wait(400ms)
+    canvas = tab.bounding_box(css("canvas"))
+    layout = lay_out(Point { x: canvas.width, y: canvas.height }, day.plan().widths)
+    plates = tab.bounding_boxes(css(".turner"))
+    for display, camera in layout.cameras {
+      for place in places(layout.widths[display]) {
+        at = Point { x: canvas.x, y: canvas.y }
+          + camera.on_screen(camera.flatten(position_of(place, layout.widths[display])))
+        expect plates.all(plate => {
+          nearest = Point {
+            x: at.x.clamp(plate.x, plate.x + plate.width),
+            y: at.y.clamp(plate.y, plate.y + plate.height),
+          }
+
+          (nearest - at).length() >= 0.9 * camera.scale
+        })
+      }
+    }
+  }
 }
