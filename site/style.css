@@ -35,7 +35,7 @@ main {
   position: absolute;
   display: flex;
   align-items: center;
-  translate: -50%;
+  translate: -50% -50%;
   border: 2px solid #d6a566;
   border-radius: 2rem;
   background: var(--night);

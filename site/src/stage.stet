@@ -69,12 +69,14 @@ pub view Stage() {
 view Turner(display: Size) {
   camera = controls.layout.cameras[display]
   pile = game.shop.stock.piles[display]
-  top = camera.origin.y + (table_radius(pile.width) * tilt + 0.8) * camera.scale
+
+  // The plate stops shrinking before the fruit does, so it's centered between this pile and the next.
+  middle = camera.origin.y + (table_radius(pile.width) * tilt + 1.4) * camera.scale
 
   <div
     class="turner"
     style.left="{camera.origin.x}px"
-    style.top="{top}px"
+    style.top="{middle}px"
     style.font-size="{(camera.scale * 0.7).clamp(11.0, 17.0)}px"
   >
     <TurnButton display={display} toward={:left}/>
