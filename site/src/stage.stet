@@ -70,7 +70,7 @@ view Turner(display: Size) {
   camera = controls.layout.cameras[display]
   pile = game.shop.stock.piles[display]
 
-  // The plate stops shrinking before the fruit does, so it's centered between this pile and the next.
+  // The plate shrinks less than the fruit does, so it's centered between this pile and the next.
   middle = camera.origin.y + (table_radius(pile.width) * tilt + 1.4) * camera.scale
 
   <div
