@@ -59,7 +59,8 @@ supports, the ledger, hands and wedges also bind any code that's added later.
   Only a loose orange is ever stacked, and only in a hollow.
 - **Collapses.** When a brace is taken away, an orange falls if one of its supports is gone, and
   stays if none is. An empty place brings down exactly its load, and just those oranges are entered
-  as fallen.
+  as fallen. The only brace that gives way by itself is a shopper's fingers, and while those hold up
+  fruit, they stay for the whole of that shopper's grip.
 - **The ledger.** Every orange is in exactly one of five states: crated, stacked, held, sold or
   discarded. A stacked one is in just the place that the ledger says, a pile has no others, and the
   five counts add up to the whole ledger. One that's sold or discarded stays so all day.

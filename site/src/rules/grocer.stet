@@ -74,7 +74,7 @@ pub fn move_at(stock: Stock, spot: Spot) -> Move {
   :lift
 }
 
-spec fn is_done(move: Move, before: Stock, after: Stock, spot: Spot) -> Bool {
+pub spec fn is_done(move: Move, before: Stock, after: Stock, spot: Spot) -> Bool {
   (was, now) = (before.id_at(spot), after.id_at(spot))
   brace = after.piles[spot.display].braces.get(spot.place)
   match move {

@@ -2,7 +2,7 @@
 import random { Rng }
 import ./days { Day, Plan }
 import ./fruit { Grade, ticks_a_second }
-import ./grocer { Move, Refusal, is_in_reach, make_move }
+import ./grocer { Move, Refusal, is_done, is_in_reach, make_move }
 import ./mold { spread_mold }
 import ./pile { OrangeId, Pile }
 import ./place { Place }
@@ -112,7 +112,7 @@ pub fn Shop.can_reach(self, spot: Spot) -> Bool {
 
 // The player's click on a spot.
 pub fn Shop.act(edit self, spot: Spot) -> Move {
-  claim if fails { identical(self, old self) }
+  claim if fails { identical(self, old self) } else { is_done(result, old @stock, @stock, spot) }
   claim identical(self, Shop { ..old self, stock: @stock })
 
   make_move(edit @stock, @displays[spot.display].quarter_turns, spot)
@@ -152,6 +152,9 @@ pub fn Shop.advance(edit self) -> List<Event> {
       visit.is_due_to_pull(stock, (old self).displays[visit.display].quarter_turns, spot)
     }
   }
+
+  // Time never takes a wedge away from under the fruit. Only fingers come out by themselves.
+  claim before Stock.release(stock, gap) { stock.has_fingers_in(gap) }
 
   // An orange ages by a tick at most, unless it touches one that's moldy or has just turned so.
   claim every id, before in old @stock.oranges {
@@ -208,6 +211,7 @@ fn Shop.advance_visit(edit self, index: Size) -> Event? {
       and visit.is_due_to_pull(stock, (old self).displays[visit.display].quarter_turns, spot)
   }
 
+  claim before Stock.release(stock, gap) { stock.has_fingers_in(gap) }
   claim @tick == old @tick and identical(@plan, old @plan) and @displays == old @displays
   claim @visits == (old @visits).with_item_at(index, @visits[index])
   claim @best_fall() >= old @best_fall()

@@ -101,6 +101,13 @@ pub fn Visit.advance(edit self, edit stock: Stock, quarter_turns: Int, is_open: 
     }
   }
 
+  // A shopper lets go only of their own fingers, and early only if those are holding up no fruit.
+  claim if result is some(:let_go(pick)) {
+    (old self).is_gripping(@spot(pick))
+      and stock.has_fingers_in(@spot(pick))
+      and (old @elapsed + 1 >= @shopper.grip or stock.piles[@display].load_on(pick.place) == 0)
+  }
+
   @elapsed += 1
   match @stage {
     :arriving if @elapsed >= walking_ticks => @look(edit stock, quarter_turns, is_open)
