@@ -11,6 +11,17 @@ It's written in Stet, whose pages are experimental, and has been tried only in C
     stet test --thorough --scripts     # runs the tests, many of them in Chromium
     stet release                       # writes the site to site/dist
 
+## Open questions
+
+- **Should a wedge that's walled in come back to you?** Plugging a shopper's hole is never refused,
+  even with a wedge behind it. That wedge is then out of use until the pile is opened up or falls.
+- **Should you be able to click any orange that's in the picture?** Reach goes by the two front
+  faces, but the picture looks down on the corner between them. So a half-built pile can show an
+  orange, even a moldy one, that neither you nor a shopper can get at, and a click on it goes to the
+  nearest spot that's in reach.
+- **Should Tuesday's first star cost more than $8?** Standing idle earns it on about one opening
+  stock in 1,500, such as `?seed=239`.
+
 ## Playing
 
 One click or tap does whatever a spot needs.
@@ -53,7 +64,8 @@ The brief leaves these open, so this is how the game settles them.
 ## What's proved
 
 These hold for every input, on any number of displays, by the claims in site/src/rules. Those on
-supports, the ledger, hands and wedges also bind any code that's added later.
+supports, the ledger, hands and wedges also bind any code that's added later, except that a sold or
+discarded orange is only kept so by the methods of Stock and Shop.
 
 - **Supports.** No orange or brace is ever in a pile unless its four supports are filled or braced.
   Only a loose orange is ever stacked, and only in a hollow.
@@ -78,8 +90,8 @@ supports, the ledger, hands and wedges also bind any code that's added later.
 - **Wedges.** There are never more than three in the piles together, and you have the rest.
 - **Clicks.** A move does what its label says at that spot, and moves no other orange, so it never
   brings fruit down. One that's refused changes nothing. A hole with fingers in it can always be
-  plugged or wedged, if you have fruit or a wedge. What else is in reach, and which move any other
-  spot offers, is only tested.
+  plugged or wedged, if you have fruit or a wedge. What else is in reach, which move any other spot
+  offers, and the refusal to wall in a wedge, are only tested.
 - **Turns.** A turn is refused just when that display has fingers in it, and moves no other display.
 - **Crates.** A delivery brings 12 oranges, and throws out only as many as would leave over 36 in
   the crates. That those are the oldest is only tested.
@@ -98,9 +110,9 @@ Lines of sight, prices and takings, the length of each shopper's warning and gri
 of deliveries, the opening stock, Thursday's heat, and everything that the page shows. Collapses and
 lines of sight are also compared with slow models. Turning, wedges, trade, mold, advice and the
 replay are each tried on a display other than the first. A simple player plays each day at three
-paces, to check that its goals can be reached and that idling earns no star. Page tests use the
-mouse, touch and keys, play whole days, and read back the figures and a few pixels. The look of the
-picture was checked by eye, and nobody has listened to the sound.
+paces, on five opening stocks, to check that its goals can be reached and that idling earns no star
+on those. Page tests use the mouse, touch and keys, play whole days, and read back the figures and a
+few pixels. The look of the picture was checked by eye, and nobody has listened to the sound.
 
 ## The code
 
