@@ -11,17 +11,6 @@ It's written in Stet, whose pages are experimental, and has been tried only in C
     stet test --thorough --scripts     # runs the tests, many of them in Chromium
     stet release                       # writes the site to site/dist
 
-## Open questions
-
-- **Should a wedge that's walled in come back to you?** Plugging a shopper's hole is never refused,
-  even with a wedge behind it. That wedge is then out of use until the pile is opened up or falls.
-- **Should you be able to click any orange that's in the picture?** Reach goes by the two front
-  faces, but the picture looks down on the corner between them. So a half-built pile can show an
-  orange, even a moldy one, that neither you nor a shopper can get at, and a click on it goes to the
-  nearest spot that's in reach.
-- **Should Tuesday's first star cost more than $8?** Standing idle earns it on about one opening
-  stock in 1,500, such as `?seed=239`.
-
 ## Playing
 
 One click or tap does whatever a spot needs.
@@ -47,7 +36,8 @@ The brief leaves these open, so this is how the game settles them.
   so. A brace needs supports too, and a wedge that falls comes back to you. Fallen fruit is
   discarded.
 - **Wedges.** You can't put an orange where it would hide a wedge from all four faces, except to
-  plug a hole that has fingers in it.
+  plug a hole that has fingers in it. That's never refused, and a wedge that it walls in stays where
+  it is, until the pile is opened up or falls.
 - **Sight.** A shopper stands at one of the two front faces. They see the first orange along each
   row of it, and any that has nothing higher in front of it. A child sees only the bottom layer. You
   can reach whatever shows on either front face, and any hole that has fingers in it.
@@ -60,6 +50,9 @@ The brief leaves these open, so this is how the game settles them.
 - **Mold.** Fruit ages only on display, and at last goes moldy. A moldy orange may infect any that
   it touches. Flies give away mold that you can't see.
 - **Crates.** There's room for three. If a delivery doesn't fit, the oldest fruit is thrown out.
+- **Stars** go by takings alone. Tuesday's first costs $8, which standing idle earns on about one
+  opening stock in 1,500, such as `?seed=239`.
+- **A reload** loses the day in progress, and keeps the records.
 
 ## What's proved
 

@@ -40,6 +40,17 @@ test "records that can't be read are as good as none" {
   expect tab.texts(css(".week small")).all(text => text == "not played")
 }
 
+test "a reload loses the day in progress, and keeps the records" {
+  tab = open_with_records(`{"best":{"monday":599}}`)
+  tab.click("Open the shop")
+  for pressed in ["s", "space"] { tab.press(pressed) }
+  expect ledger(tab) == "23 42 0 0 0"
+  tab.reload()
+  expect tab.texts(css(".week small"))[0] == "$5.99"
+  tab.click("Open the shop")
+  expect ledger(tab) == "24 41 0 0 0"
+}
+
 test "a worse day leaves the record alone, and the next day follows on" {
   set_time_limit(120s)
   tab = open_with_records(`{"best":{"monday":599}}`)

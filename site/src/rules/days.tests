@@ -65,5 +65,10 @@ test "standing idle earns no star, an easy pace earns one, and a quick one usual
   expect stars(day, 5)[2] == 3
 }
 
+test "a day with nothing touched takes just what the shoppers' own sight leads them to" {
+  expect play(:tuesday, 0, 9999) == 360 and play(:saturday, 3, 9999) == 865
+  expect play(:tuesday, 239, 9999) == 845 and Day.tuesday.stars_for(845) == 1
+}
+
 expect [599, 600, 1299, 1300].map(cents => Day.monday.stars_for(cents)) == [0, 1, 2, 3]
 expect Day.friday.next() == some(:saturday) and Day.saturday.next() is none

@@ -131,6 +131,20 @@ test "stacking can't wall in a wedge, any more than plugging can" {
   expect shop.act(at(1, 1, 1)) == :unwedge and shop.act(at(2, 2, 1)) == :stack
 }
 
+test "a shopper's hole is plugged even if that walls in a wedge, which stays where it is" {
+  behind = at(0, 2, 1)
+  var shop = shop_with([behind], 2)
+  rob(edit shop, prime)
+  expect shop.act(behind) == :bin and shop.act(prime) == :plug
+  for _ in 0..4 {
+    shop.turn(0, :left)
+    expect shop.act(behind) fails Refusal.out_of_reach
+  }
+
+  expect shop.stock.piles[0].braces.get(behind.place) == some(:wedge)
+  expect shop.stock.wedges_left() == 2
+}
+
 fn shows_every_wedge(pile: Pile) -> Bool { pile.braces.all((place, _) => is_exposed(pile, place)) }
 
 test "with no shoppers about, a move is refused for walling in a wedge just when it would" {
