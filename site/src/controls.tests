@@ -1,6 +1,7 @@
-import test_tabs { BrowserTab, css, wait }
+import test_tabs { BrowserTab, becomes_true, css, wait }
 import ./helpers {
-  click_place, is_peel, ledger, open_page, open_shop, pixel_of, pixel_on, point_to, text_of,
+  build_pyramid, click_place, is_peel, ledger, open_page, open_shop, pixel_of, pixel_on, point_to,
+  text_of, wedges,
 }
 import ./rules/place { places }
 
@@ -159,4 +160,51 @@ test "on a phone, dragging a pile by its top orange doesn't turn the display abo
   wait(600ms)
   click_on_saturday(tab, 0, (2, 1, 1))
   expect text_of(tab, ".turner") == "2 high 6 high 2 high"
+}
+
+test "mold in plain view is marked and can be binned, and its hole can then be plugged" {
+  set_time_limit(120s)
+  tab = open_page(seed: 0)
+  tab.click(css(".week b", text: "Tuesday"))
+  tab.click("Open the shop")
+  expect becomes_true(45s, () => text_of(tab, "[role=timer]") == "0:50")
+  expect ledger(tab) == "36 58 0 5 26" and wedges(tab) == "3"
+
+  // The mark for mold is a pale green cross.
+  mold = pixel_on(tab, [6], 0, (1, 1, 2), 0.0)
+  color = tab.color_at(css("canvas"), mold.x, mold.y)
+  expect (color.r, color.g, color.b) == (201, 245, 217)
+
+  point_to(tab, mold)
+  for (counts, left) in [("36 57 0 5 27", "2"), ("35 58 0 5 27", "3")] {
+    tab.pointer_down()
+    tab.pointer_up()
+    expect ledger(tab) == counts and wedges(tab) == left
+  }
+}
+
+test "an orange that shows between two higher ones is picked up by a click on its middle" {
+  tab = open_shop()
+  for place in [(2, 2, 0), (2, 0, 2), (1, 1, 1)] { click_place(tab, place) }
+  expect ledger(tab) == "22 42 1 0 0"
+}
+
+test "a wedge at the back of a full pyramid is out of reach until it's turned to the front" {
+  set_time_limit(120s)
+  tab = open_shop()
+  build_pyramid(tab)
+  click_place(tab, (0, 4, 4))
+  for _ in 0..2 { tab.click("Turn display 1 left") }
+  wait(600ms)
+
+  // The click goes to the orange that's drawn over it, and a second one undoes that.
+  for left in ["1", "2"] {
+    click_place(tab, (0, 4, 4), turns: 2.0)
+    expect wedges(tab) == left
+  }
+
+  for _ in 0..2 { tab.click("Turn display 1 left") }
+  wait(600ms)
+  click_place(tab, (0, 4, 4))
+  expect wedges(tab) == "3"
 }

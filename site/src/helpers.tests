@@ -4,11 +4,11 @@ import ./scene/camera { Camera, Point, position_of }
 import ./scene/layout { lay_out }
 
 // Opens the page with known fruit. Few frames are drawn, so that long waits are quick.
-pub fn open_page() -> BrowserTab {
+pub fn open_page(seed: Int = 1) -> BrowserTab {
   tab = open_blank_tab()
   tab.resize(900, 640)
   tab.set_frame_rate(5)
-  tab.visit("/?seed=1")
+  tab.visit("/?seed={seed}")
   tab
 }
 
@@ -21,6 +21,8 @@ pub fn open_shop() -> BrowserTab {
 
 // How many oranges are crated, stacked, held, sold and discarded.
 pub fn ledger(tab: BrowserTab) -> Text { tab.texts(css("#ledger dd")).join(" ") }
+
+pub fn wedges(tab: BrowserTab) -> Text { tab.texts(css("#supplies dd"))[0] }
 
 pub fn text_of(tab: BrowserTab, selector: Str) -> Text { tab.texts(css(selector)).join(" ") }
 

@@ -60,6 +60,38 @@ test "the back of a display is out of reach until it's turned" {
   expect shop.act(at(0, 0, 1)) == :bin
 }
 
+test "mold that a collapse has laid bare is in reach, and so is the hole that it leaves" {
+  var shop = Shop(:tuesday, 0)
+  for _ in 0..400 { _ = shop.advance() }
+  mold = at(1, 1, 2)
+  expect shop.stock.orange_at(mold)?.grade() == some(:moldy)
+  expect shop.stock.piles[0].load_on(mold.place) == 3
+  expect move_at(shop.stock, mold).label == "Bin it"
+  expect shop.act(mold) == :bin and shop.act(mold) == :plug
+}
+
+test "fruit on the left and right corners puts nothing between them out of reach" {
+  var shop = Shop(:monday, 1)
+  expect shop.act(at(2, 2, 0)) == :stack and shop.act(at(2, 0, 2)) == :stack
+  for spot in [at(1, 0, 0), at(1, 0, 1), at(1, 1, 0), at(1, 1, 1)] { expect shop.can_reach(spot) }
+}
+
+test "a full pyramid has just its two front faces in reach" {
+  var shop = Shop(:monday, 1)
+  for place in places(5).filter(place => place.layer >= 2) {
+    expect shop.act(Spot { display: 0, place }) == :stack
+  }
+
+  expect places(5).count(place => shop.can_reach(Spot { display: 0, place })) == 25
+  corner = at(0, 4, 4)
+  expect shop.act(corner) == :wedge
+  for _ in 0..2 { shop.turn(0, :left) }
+  expect shop.act(corner) fails Refusal.out_of_reach
+  expect shop.stock.wedges_left() == 2
+  for _ in 0..2 { shop.turn(0, :left) }
+  expect shop.act(corner) == :unwedge
+}
+
 test "a grocer who pokes at random never has a wedge too many, or an orange astray" {
   day = each(Day.all)
   var shop = Shop(day, each(1..=3))
