@@ -1,5 +1,5 @@
 import ./days { Day }
-import ./helpers { at, full_stock, low_stock, quiet_shop, rob }
+import ./helpers { at, comes_in_reach, full_stock, low_stock, quiet_shop, ragged_stock, rob }
 import ./place { places }
 import ./shop { Shop }
 import ./tally { tally }
@@ -199,6 +199,32 @@ test "with no shoppers about, a move is refused for walling in a wedge just when
       }
 
       expect shows_every_wedge(shop.stock.piles[0])
+    }
+  }
+
+  expect refusals > 0
+}
+
+test "in any pile, stacking is refused just when no turn would then bring a wedge into reach" {
+  var refusals = 0
+  for seed in 0..60 {
+    stock = ragged_stock(seed)
+    for place in stock.piles[0].hollows() {
+      spot = Spot { display: 0, place }
+      var forced = copy stock
+      id = forced.deliver(900)
+      forced.stack(id, spot)
+      loses_wedge = forced.piles[0].braces.any((wedged, _) => {
+        wedge = Spot { display: 0, place: wedged }
+        comes_in_reach(quiet_shop(stock), wedge) and not comes_in_reach(quiet_shop(forced), wedge)
+      })
+
+      if loses_wedge {
+        expect move_at(stock, spot) fails Refusal.walls_in
+        refusals += 1
+      } else {
+        expect move_at(stock, spot) is :stack | :plug
+      }
     }
   }
 

@@ -36,6 +36,41 @@ pub fn low_stock(width: Width, layers: Int, freshness: fn(Spot) -> Freshness) ->
   stock
 }
 
+// One pile that's built at random to any height, with up to three wedged holes, and a crate.
+pub fn ragged_stock(seed: Int) -> Stock {
+  var rng = random.new(seed)
+  width: Width = 4 + seed.floor_mod(3)
+  var stock = Stock([width])
+  for _ in 0..rng.between(width * width, places(width).size) {
+    // Of two hollows it takes the higher, so that some parts run ahead of the rest.
+    choices = rng.sample(stock.piles[0].hollows(), 2)
+    place = choices.max_by(place => place.layer) else panic("the pile is full")
+    id = stock.deliver(900)
+    stock.stack(id, Spot { display: 0, place })
+  }
+
+  for place in rng.sample(stock.piles[0].fruit.keys(), rng.below(4)) {
+    spot = Spot { display: 0, place }
+    stock.wedge(spot)
+    id = stock.pull(spot, :grocer)
+    stock.discard(id, :moldy)
+  }
+
+  for _ in 0..12 { _ = stock.deliver(900) }
+  stock
+}
+
+// Whether a spot is in reach now, or comes into reach as its display is turned.
+pub fn comes_in_reach(take shop: Shop, spot: Spot) -> Bool {
+  var turned = shop
+  for _ in 0..4 {
+    if turned.can_reach(spot) { return true }
+    turned.turn(spot.display, :left)
+  }
+
+  false
+}
+
 // A Monday with this stock, on which the only shoppers are those that the test admits.
 pub fn quiet_shop(stock: Stock) -> Shop {
   widths = stock.piles.map(pile => pile.width)

@@ -1,15 +1,57 @@
 import ../rules/days { Day }
-import ../rules/helpers { at, await_theft, full_stock, hover_over, quiet_shop, rob }
-import ./camera { Position }
+import ../rules/helpers { at, await_theft, full_stock, hover_over, quiet_shop, ragged_stock, rob }
+import ../rules/pile { Pile }
+import ../rules/place { Place }
+import ../rules/sight { Side, face_toward, is_in_view }
+import ./camera { Camera, Position }
 import ./layout { lay_out }
 
-fn targets_of(shop: Shop) -> List<Target> {
-  locate(
-    reachable(shop),
-    shop,
-    Motion(shop),
-    lay_out(Point { x: 900.0, y: 500.0 }, shop.plan.widths),
-  )
+// The targets once every display has come to rest.
+fn targets_of(shop: Shop, size: Point = Point { x: 900.0, y: 500.0 }) -> List<Target> {
+  motion = Motion { quarter_turns: shop.displays.map(display => F64(display.quarter_turns)) }
+  locate(reachable(shop), shop, motion, lay_out(size, shop.plan.widths))
+}
+
+// The model asks the camera, as the painter does, which oranges go on top of a place's middle.
+fn shows_in_picture(pile: Pile, quarter_turns: Int, place: Place) -> Bool {
+  camera = Camera { origin: Point {}, scale: 1.0, quarter_turns: F64(quarter_turns) }
+  middle = camera.in_room(position_of(place, pile.width))
+  not pile.fruit.any((other, _) => {
+    center = camera.in_room(position_of(other, pile.width))
+    center.depth() > middle.depth() and (center.flat() - middle.flat()).length() < 1.0
+  })
+}
+
+test "what's in reach is what shows in the picture or on a front face, in any pile at any turn" {
+  var shop = quiet_shop(ragged_stock(each(0..60)))
+  pile = copy shop.stock.piles[0]
+  shop.turn(0, :right)
+  for turns in -1..=2 {
+    showing = places(pile.width).filter(place => {
+      (pile.fruit.has(place) or pile.is_hollow(place))
+        and (shows_in_picture(pile, turns, place)
+          or Side.all.any(side => is_in_view(pile, face_toward(side, turns), place)))
+    })
+
+    expect reachable(shop).map(((spot, _)) => spot.place) == showing
+    shop.turn(0, :left)
+  }
+}
+
+test "a click on the pixel at an orange's middle goes to it whenever that shows, on any screen" {
+  var shop = quiet_shop(ragged_stock(each(0..60)))
+  shop.admit(:regular, 0, :left, 0)
+  while shop.stock.count(:held(:shopper)) == 0 { _ = shop.advance() }
+  pile = shop.stock.piles[0]
+  for (x, y) in [(1280.0, 590.0), (320.0, 170.0)] {
+    targets = targets_of(shop, size: Point { x, y })
+    layout = lay_out(Point { x, y }, shop.plan.widths)
+    for place in pile.fruit.keys().filter(place => shows_in_picture(pile, 0, place)) {
+      spot = Spot { display: 0, place }
+      middle = center_of(spot, shop, Motion(shop), layout)
+      expect target_near(targets, Point { x: middle.x.round(), y: middle.y.round() })?.spot == spot
+    }
+  }
 }
 
 test "a click on the middle of any target picks that one, all through a day" {
@@ -36,8 +78,7 @@ test "a click just outside a hole still goes to it" {
   }
 }
 
-test "the arrow keys can get to every target" {
-  targets = targets_of(Shop(each(Day.all), 1))
+fn count_found_by_arrows(targets: [Target]) -> Size {
   directions = [Point { x: 1.0 }, Point { x: -1.0 }, Point { y: 1.0 }, Point { y: -1.0 }]
   var found = Set.of([targets[0].spot]), waiting: List<Point> = [targets[0].at]
   while waiting.pop() is some(from) {
@@ -47,7 +88,17 @@ test "the arrow keys can get to every target" {
     }
   }
 
-  expect found.size == targets.size
+  found.size
+}
+
+test "the arrow keys can get to every target" {
+  targets = targets_of(Shop(each(Day.all), 1))
+  expect count_found_by_arrows(targets) == targets.size
+}
+
+test "the arrow keys can get to every target of a ragged pile" {
+  targets = targets_of(quiet_shop(ragged_stock(each(0..60))))
+  expect count_found_by_arrows(targets) == targets.size
 }
 
 test "a theft is marked on its own display, and the top of each pile is over its table's middle" {
