@@ -35,12 +35,19 @@ The brief leaves these open, so this is how the game settles them.
   brace is a wedge, or the fingers of the shopper who made the hole, which stay for two seconds or
   so. A brace needs supports too, and a wedge that falls comes back to you. Fallen fruit is
   discarded.
-- **Wedges.** You can't put an orange where it would hide a wedge from all four faces, except to
-  plug a hole that has fingers in it. That's never refused, and a wedge that it walls in stays where
-  it is, until the pile is opened up or falls.
+- **Wedges.** A wedge or a hollow is walled in when no turn would bring it into reach. You can't put
+  an orange where it would wall in a wedge, except to plug a hole that has fingers in it. That's
+  never refused, and the wedge stays where it is, until the pile is opened up or falls.
 - **Sight.** A shopper stands at one of the two front faces. They see the first orange along each
-  row of it, and any that has nothing higher in front of it. A child sees only the bottom layer. You
-  can reach whatever shows on either front face, and any hole that has fingers in it.
+  row of it, and any that has nothing higher in front of it. A child sees only the bottom layer. An
+  orange that only you can see neither tempts them nor puts them off.
+- **Reach.** You can reach an orange or a hollow if its middle shows, which means that no nearer
+  orange of its display is drawn over that point once the display is at rest. Nothing but standing
+  fruit hides it. You can also reach whatever a shopper could see on either front face, and any hole
+  that has fingers in it. Reach is the same on every screen, and changes the moment that you turn.
+- **Aim.** A click on a spot's middle goes to that spot, and any other to the nearest in reach, with
+  holes drawing it from farthest. What shows through a shopper's hole takes only a click on its very
+  middle, and so does an unmarked orange that shows through a wedged hole.
 - **The best fruit.** An orange that holds up others beats any that doesn't. After that the better
   grade wins: prime (60¢, with a leaf), good (40¢), then tired (25¢). Load and whim settle a tie.
 - **The warning.** A yellow ring runs out under the hovering hand, and starts over if the shopper

@@ -1,7 +1,7 @@
 // The line under the picture, which says what most needs doing.
+import ./rules/grocer { is_walled_in }
 import ./rules/mold { mold_on }
 import ./rules/shop { Shop }
-import ./rules/sight { is_exposed }
 import ./rules/stock { Spot }
 import ./scene/targets { Kind }
 
@@ -37,7 +37,7 @@ fn housekeeping(shop: Shop, spots: [(Spot, Kind)]) -> Str {
     return "Stack in the hollows marked +. Tall piles draw more shoppers."
   }
 
-  if shop.stock.piles.any(pile => pile.hollows().any(place => is_exposed(pile, place))) {
+  if shop.stock.piles.any(pile => pile.hollows().any(place => not is_walled_in(pile, place))) {
     return "There's a hollow round the back. Turn the display."
   }
 

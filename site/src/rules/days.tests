@@ -1,7 +1,7 @@
 // These tests play whole days, to keep each day's goals honest.
 import ./fruit { spotted }
+import ./grocer { is_walled_in }
 import ./shop { Shop }
-import ./sight { is_exposed }
 import ./stock { Spot }
 import ./tally { takings }
 
@@ -29,7 +29,7 @@ fn chores(shop: Shop) -> List<Spot> {
 }
 
 fn is_round_the_back(shop: Shop, spot: Spot) -> Bool {
-  not shop.can_reach(spot) and is_exposed(shop.stock.piles[spot.display], spot.place)
+  not shop.can_reach(spot) and not is_walled_in(shop.stock.piles[spot.display], spot.place)
 }
 
 fn make_a_move(edit shop: Shop) {

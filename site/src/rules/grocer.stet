@@ -2,7 +2,7 @@
 import ./fruit { spotted }
 import ./pile { OrangeId, Pile }
 import ./place { Place }
-import ./sight { Side, face_toward, is_exposed, is_in_view }
+import ./sight { Side, face_toward, is_in_view, shows_middle }
 import ./stock { Orange, Spot, Stock, is_moved }
 
 pub table Move | label: Str {
@@ -26,12 +26,18 @@ pub table Refusal | reason: Str {
 // The orange that would be stacked next: the one in hand, or else the oldest in the crates.
 fn next_orange(stock: Stock) -> OrangeId? { stock.first(:held(:grocer)) else stock.first(:crated) }
 
-// The grocer can reach an orange or a hollow that shows on either of the two front faces. A hole
-// with fingers in it is in reach whatever is in front of it, since its display can't be turned.
+// The grocer can reach an orange or a hollow whose middle shows in the picture, or that shows on
+// either of the two front faces. A hole with fingers in it is in reach whatever is in front of it,
+// since its display can't be turned.
 pub fn is_in_reach(pile: Pile, quarter_turns: Int, place: Place) -> Bool {
   if pile.braces.get(place) == some(:fingers) { return true }
   (pile.fruit.has(place) or pile.is_hollow(place))
-    and Side.all.any(side => is_in_view(pile, face_toward(side, quarter_turns), place))
+    and (shows_middle(pile, quarter_turns, place)
+      or Side.all.any(side => is_in_view(pile, face_toward(side, quarter_turns), place)))
+}
+
+pub fn is_walled_in(pile: Pile, place: Place) -> Bool {
+  not [0, 1, 2, 3].any(quarter_turns => is_in_reach(pile, quarter_turns, place))
 }
 
 fn would_wall_in_wedge(pile: Pile, hole: Place) -> Bool {
@@ -39,7 +45,9 @@ fn would_wall_in_wedge(pile: Pile, hole: Place) -> Bool {
   var plugged = copy pile
   plugged.stack(hole, 0)
   plugged.braces.any(
-    (place, brace) => brace == :wedge and is_exposed(pile, place) and not is_exposed(plugged, place)
+    (place, brace) => brace == :wedge
+      and is_walled_in(plugged, place)
+      and not is_walled_in(pile, place)
   )
 }
 

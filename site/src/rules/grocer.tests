@@ -158,9 +158,16 @@ test "a hole that fingers are in can still be plugged after fruit is stacked in 
 test "stacking can't wall in a wedge, any more than plugging can" {
   var shop = quiet_shop(low_stock(5, 2, _ => 900))
   expect shop.act(at(2, 0, 0)) == :stack and shop.act(at(1, 1, 1)) == :wedge
-  expect shop.act(at(2, 1, 2)) == :stack
-  expect shop.act(at(2, 2, 1)) fails Refusal.walls_in
-  expect shop.act(at(1, 1, 1)) == :unwedge and shop.act(at(2, 2, 1)) == :stack
+
+  // These hide it from all four faces, but its middle still shows in the picture.
+  expect shop.act(at(2, 1, 2)) == :stack and shop.act(at(2, 2, 1)) == :stack
+  expect shop.can_reach(at(1, 1, 1))
+
+  // After these, only one turn of the four shows it.
+  expect shop.act(at(2, 1, 1)) == :stack and shop.act(at(2, 1, 0)) == :stack
+  expect shop.act(at(2, 0, 1)) fails Refusal.walls_in
+  while not shop.can_reach(at(1, 1, 1)) { shop.turn(0, :left) }
+  expect shop.act(at(1, 1, 1)) == :unwedge and shop.act(at(2, 0, 1)) == :stack
 }
 
 test "a shopper's hole is plugged even if that walls in a wedge, which stays where it is" {
@@ -177,7 +184,9 @@ test "a shopper's hole is plugged even if that walls in a wedge, which stays whe
   expect shop.stock.wedges_left() == 2
 }
 
-fn shows_every_wedge(pile: Pile) -> Bool { pile.braces.all((place, _) => is_exposed(pile, place)) }
+fn shows_every_wedge(pile: Pile) -> Bool {
+  pile.braces.all((place, _) => not is_walled_in(pile, place))
+}
 
 test "with no shoppers about, a move is refused for walling in a wedge just when it would" {
   var refusals = 0

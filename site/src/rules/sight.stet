@@ -1,4 +1,4 @@
-// What can be seen of a pile from each of its faces.
+// What a shopper can see of a pile from each of its faces, and what the picture shows of it.
 import ./pile { Pile }
 import ./place { Place }
 
@@ -41,7 +41,23 @@ pub fn is_in_view(pile: Pile, face: Face, place: Place) -> Bool {
     )
 }
 
-// Whether a place can be seen from any face.
-pub fn is_exposed(pile: Pile, place: Place) -> Bool {
-  Face.all.any(face => is_in_view(pile, face, place))
+// The picture looks down on the corner between the two front faces. An orange covers the middle of
+// a place if it's so many layers higher, and so many radii nearer to both of those faces. The
+// numbers follow from scene/camera.stet, and scene/targets.tests holds them to it.
+table covers(higher: Int, nearer: Int) -> Bool {
+  1 | 1 or 3 => true
+  2 | 4 or 6 => true
+  3 | 7      => true
+  _ | _      => false
+}
+
+// Whether the picture shows a place's middle, once its display is at rest. Only fruit hides it.
+pub fn shows_middle(pile: Pile, quarter_turns: Int, place: Place) -> Bool {
+  (left, right) = (face_toward(:left, quarter_turns), face_toward(:right, quarter_turns))
+  not pile.fruit.any((other, _) => {
+    // An orange that's nearer to one face than to the other is drawn too far to that side.
+    nearer = left.nearness(other) - left.nearness(place)
+    nearer == right.nearness(other) - right.nearness(place)
+      and covers(other.layer - place.layer, nearer)
+  })
 }

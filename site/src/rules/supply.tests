@@ -1,6 +1,6 @@
 import random
 import ./days { Day }
-import ./sight { is_exposed }
+import ./grocer { is_walled_in }
 
 test "from Tuesday, bar Wednesday, each display hides one old orange where no face will show it" {
   (day, seed) = (each(Day.all), each(1..=10))
@@ -12,7 +12,7 @@ test "from Tuesday, bar Wednesday, each display hides one old orange where no fa
 
     var finished = Stock([pile.width])
     fill_display(edit finished, 0, List.filled(places(pile.width).size, 900))
-    expect not aged.any(place => is_exposed(finished.piles[0], place))
+    expect aged.all(place => is_walled_in(finished.piles[0], place))
   }
 }
 

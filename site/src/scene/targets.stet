@@ -18,6 +18,9 @@ pub table Kind | pull: F64 {
   fruit        | 1.05
 }
 
+// The size of a target's middle, in orange radii. That's over a pixel even on a small phone.
+const middle_radius = 0.15
+
 // `at` is in pixels, and `scale` is the size of an orange's radius there.
 pub data Target { spot: Spot, kind: Kind, at: Point, scale: F64 }
 
@@ -62,12 +65,35 @@ pub fn locate(spots: [(Spot, Kind)], shop: Shop, motion: Motion, layout: Layout)
   })
 }
 
-// Within 1, the point is near enough to count.
-fn Target.miss(self, point: Point) -> F64 { (point - @at).length() / (@scale * @kind.pull) }
+// How far off a point is, in orange radii.
+fn Target.distance(self, point: Point) -> F64 { (point - @at).length() / @scale }
 
+// Within 1, the point is near enough to count.
+fn Target.miss(self, point: Point) -> F64 { @distance(point) / @kind.pull }
+
+// What shows through a hole mustn't take the clicks that are meant to plug it. A wedged hole can
+// wait, so whatever has a mark of its own there keeps its pull.
+table gives_way(behind: Kind, in_front: Kind) -> Bool {
+  :hole  | _            => false
+  _      | :hole        => true
+  :fruit | :wedged_hole => true
+  _      | _            => false
+}
+
+fn Target.gives_way_to(self, other: Target) -> Bool {
+  gives_way(@kind, other.kind)
+    and @spot.place.layer < other.spot.place.layer
+    and other.distance(@at) < 1.0
+}
+
+// The target whose middle a point is on, or else the one that draws it most strongly.
 pub fn target_near(targets: [Target], point: Point) -> Target? {
+  nearest = try targets.min_by(target => target.distance(point))
+  if nearest.distance(point) <= middle_radius { return nearest }
+
   near = targets.filter(target => target.miss(point) <= 1.0)
-  near.min_by(target => (target.miss(point), Int(target.kind)))
+  drawing = near.filter(target => not near.any(other => target.gives_way_to(other)))
+  drawing.min_by(target => (target.miss(point), Int(target.kind)))
 }
 
 // The next target from `from` in a direction of length 1. One that's straight ahead is preferred.

@@ -12,6 +12,10 @@ fn targets_of(shop: Shop, size: Point = Point { x: 900.0, y: 500.0 }) -> List<Ta
   locate(reachable(shop), shop, motion, lay_out(size, shop.plan.widths))
 }
 
+fn target_at(targets: [Target], spot: Spot) -> Target {
+  targets.first_where(target => target.spot == spot) else panic("the spot is out of reach")
+}
+
 // The model asks the camera, as the painter does, which oranges go on top of a place's middle.
 fn shows_in_picture(pile: Pile, quarter_turns: Int, place: Place) -> Bool {
   camera = Camera { origin: Point {}, scale: 1.0, quarter_turns: F64(quarter_turns) }
@@ -75,6 +79,44 @@ test "a click just outside a hole still goes to it" {
   hole = targets.first_where(target => target.kind == :hole) else panic("there's no hole")
   for (x, y) in [(1.0, 0.0), (-1.0, 0.0), (0.0, 1.0), (0.0, -1.0)] {
     expect target_near(targets, hole.at + Point { x, y } * hole.scale)?.spot == at(1, 3, 1)
+  }
+}
+
+test "a click anywhere in a hole plugs it, unless it's on the middle of the orange behind" {
+  (hole, behind) = (at(1, 3, 1), at(0, 3, 1))
+  (is_wedged, freshness) = each((false, 900), (false, spotted), (true, 900))
+  var shop = quiet_shop(full_stock([5], spot => if spot == hole {
+    2000
+  } else if spot == behind {
+    freshness
+  } else {
+    900
+  }))
+
+  if is_wedged { expect shop.act(hole) == :wedge }
+  rob(edit shop, hole)
+  targets = targets_of(shop)
+  (gap, orange) = (target_at(targets, hole), target_at(targets, behind))
+  expect target_near(targets, orange.at)?.spot == behind
+  for x in -8..=8 {
+    for y in -8..=8 {
+      point = gap.at + Point { x: F64(x), y: F64(y) } * (gap.scale / 10.0)
+      if gap.distance(point) <= 0.85 and orange.distance(point) > 0.15 {
+        expect target_near(targets, point)?.spot == hole
+      }
+    }
+  }
+}
+
+test "mold that shows through a wedged hole takes a click on its mark, as any other would" {
+  (hole, behind) = (at(1, 3, 1), at(0, 3, 1))
+  var shop =
+    quiet_shop(full_stock([5], spot => if spot == hole or spot == behind { 0 } else { 900 }))
+  expect shop.act(hole) == :bin
+  targets = targets_of(shop)
+  mold = target_at(targets, behind)
+  for (x, y) in [(0.35, 0.0), (-0.35, 0.0), (0.0, 0.35), (0.0, -0.35)] {
+    expect target_near(targets, mold.at + Point { x, y } * mold.scale)?.spot == behind
   }
 }
 
