@@ -143,6 +143,12 @@ test "the arrow keys can get to every target of a ragged pile" {
   expect count_found_by_arrows(targets) == targets.size
 }
 
+test "the arrow keys can get to a hollow that's drawn almost on top of an orange" {
+  targets = targets_of(quiet_shop(ragged_stock(120)))
+  expect target_at(targets, at(2, 1, 1)).distance(target_at(targets, at(0, 0, 0)).at) < 0.3
+  expect count_found_by_arrows(targets) == targets.size
+}
+
 test "a theft is marked on its own display, and the top of each pile is over its table's middle" {
   prime = at(0, 3, 1, display: each(0..2))
   var shop = quiet_shop(full_stock([4, 4, 6], spot => if spot == prime { 2000 } else { 900 }))
