@@ -149,6 +149,23 @@ test "the arrow keys can get to a hollow that's drawn almost on top of an orange
   expect count_found_by_arrows(targets) == targets.size
 }
 
+test "of any two places that are drawn one above the other, an arrow leads from each to the other" {
+  camera = Camera { origin: Point {}, scale: 10.0, quarter_turns: F64(each(0..4)) }
+  targets = places(6).map(place => Target {
+    spot: Spot { display: 0, place },
+    kind: :fruit,
+    at: camera.on_screen(camera.flatten(position_of(place, 6))),
+    scale: camera.scale,
+  })
+
+  for from in targets {
+    for to in targets.filter(to => to.spot != from.spot and (to.at.x - from.at.x).abs() < 1.0) {
+      arrow = Point { y: if to.at.y > from.at.y { 1.0 } else { -1.0 } }
+      expect target_toward([from, to], from.at, arrow)?.spot == to.spot
+    }
+  }
+}
+
 test "a theft is marked on its own display, and the top of each pile is over its table's middle" {
   prime = at(0, 3, 1, display: each(0..2))
   var shop = quiet_shop(full_stock([4, 4, 6], spot => if spot == prime { 2000 } else { 900 }))
