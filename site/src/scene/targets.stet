@@ -18,7 +18,8 @@ pub table Kind | pull: F64 {
   fruit        | 1.05
 }
 
-// The size of a target's middle, in orange radii. That's over a pixel even on a small phone.
+// The size of a target's middle, in orange radii. That's over a pixel even on a small phone, and
+// less than the distance between any two places in the picture.
 const middle_radius = 0.15
 
 // `at` is in pixels, and `scale` is the size of an orange's radius there.
@@ -98,7 +99,7 @@ pub fn target_near(targets: [Target], point: Point) -> Target? {
 
 // The next target from `from` in a direction of length 1. One that's straight ahead is preferred.
 pub fn target_toward(targets: [Target], from: Point, direction: Point) -> Target? {
-  ahead = targets.filter(target => (target.at - from).dot(direction) > 0.3 * target.scale)
+  ahead = targets.filter(target => (target.at - from).dot(direction) > middle_radius * target.scale)
   aside = Point { x: direction.y, y: direction.x }
   ahead.min_by(
     target => (target.at - from).dot(direction) + 2.0 * (target.at - from).dot(aside).abs()
