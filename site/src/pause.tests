@@ -1,4 +1,4 @@
-import test_tabs { css, wait }
+import test_tabs { BrowserTab, css, wait }
 import ./helpers { click_place, ledger, open_shop, pixel_of, point_to, text_of }
 
 with test_tabs
@@ -55,4 +55,29 @@ test "a press that began before starting over does nothing to the new day" {
   tab.press_in("Start over", "enter")
   tab.pointer_up()
   expect not tab.is_visible("Carry on") and tab.texts(css("#supplies dd"))[0] == "3"
+}
+
+fn is_muted(tab: BrowserTab) -> Bool { tab.stored(:local, "never-the-top-orange.muted") == "true" }
+
+test "during a pause M mutes and P carries on, each once if it's held, and nothing else moves" {
+  tab = open_shop()
+  for pressed in ["s", "p", "m"] { tab.press(pressed) }
+  expect tab.is_visible("Back in a minute") and is_muted(tab)
+  for pressed in ["s", "a", "down"] { tab.press(pressed) }
+  expect tab.is_visible("Back in a minute") and ledger(tab) == "24 41 0 0 0"
+
+  tab.key_down("p")
+  for _ in 0..3 {
+    expect not tab.is_visible("Back in a minute")
+    tab.key_repeat("p")
+  }
+
+  tab.key_up("p")
+  wait(2s)
+  expect text_of(tab, "[role=timer]") == "1:13" and tab.attribute("Mute", "aria-pressed") == "true"
+
+  // The aim is still on the first hollow, and the display hasn't turned.
+  tab.press("space")
+  click_place(tab, (2, 0, 0))
+  expect ledger(tab) == "23 41 1 0 0"
 }
