@@ -1,5 +1,6 @@
 import test_tabs { BrowserTab, css, wait }
 import ./helpers { click_place, ledger, open_shop, pixel_of, point_to, text_of }
+import ./keys
 
 with test_tabs
 
@@ -78,6 +79,29 @@ test "during a pause M mutes and P carries on, each once if it's held, and nothi
 
   // The aim is still on the first hollow, and the display hasn't turned.
   tab.press("space")
+  click_place(tab, (2, 0, 0))
+  expect ledger(tab) == "23 41 1 0 0"
+}
+
+test "each key on the pause sheet, held down there, does just what it may during a pause" {
+  set_time_limit(120s)
+  pressed = each(keys.commands.map(command => command.keys))
+  is_on_button = each(true, false)
+  tab = open_shop()
+  for first in ["s", "p"] { tab.press(first) }
+  if not is_on_button { tab.click(css(".paused h2")) }
+  tab.key_down(pressed)
+  tab.key_repeat(pressed)
+  tab.key_up(pressed)
+
+  // Space presses the button that has the focus, which at first is Carry on.
+  carries_on = pressed == "p" or (pressed == "space" and is_on_button)
+  expect tab.is_visible("Back in a minute") != carries_on
+  expect is_muted(tab) == (pressed == "m") and ledger(tab) == "24 41 0 0 0"
+
+  if not carries_on { tab.press("escape") }
+  tab.press("space")
+  wait(400ms)
   click_place(tab, (2, 0, 0))
   expect ledger(tab) == "23 41 1 0 0"
 }
