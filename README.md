@@ -24,8 +24,9 @@ One click or tap does whatever a spot needs.
 | mold | bin it, and leave a wedge if it was holding up others |
 
 Drag a display, or use the arrows on its barrel, to turn it. On a keyboard, the arrow keys aim, S
-aims at what's most pressing, Space acts, A and D turn, P pauses and M mutes. The aim goes round
-with its orange. Add `?seed=7` to the address to get the same opening stock every time.
+aims at what's most pressing, Space acts, A and D turn, P pauses or carries on, and M mutes. Of
+those, only P and M work during a pause, and only the arrows repeat when they're held. The aim goes
+round with its orange. Add `?seed=7` to the address to get the same opening stock every time.
 
 ## The rules
 

@@ -20,11 +20,17 @@ pub const commands: List<Command<Key>> = [
   Command { id: :mute, label: "Sound on or off", keys: "m" },
 ]
 
+// During a pause the other keys are left to the dialog, where Space presses a button.
+live working = match game.phase {
+  :playing => commands
+  :paused => commands.filter(command => command.id is :pause | :mute)
+  :welcome | :closed => []
+}
+
 var listener = shortcuts.Listener()
 
 pub fn press(event: KeyEvent) {
-  if game.phase != :playing { return }
-  key = @listener.press(event, commands) else return
+  key = @listener.press(event, @working) else return
   match key {
     :up => controls.step(Point { y: -1.0 })
     :down => controls.step(Point { y: 1.0 })
@@ -37,7 +43,7 @@ pub fn press(event: KeyEvent) {
     :jump => controls.jump()
     :turn_left => controls.turn(:left)
     :turn_right => controls.turn(:right)
-    :pause => game.pause()
+    :pause => if game.phase == :paused { game.resume() } else { game.pause() }
     :mute => sound.toggle()
   }
 }

@@ -19,7 +19,13 @@ pub view PauseButton() {
 }
 
 pub view Paused() {
-  <dialog.Dialog class="paused" aria-label="Paused" on.close={game.resume()}>
+  // A key never leaves a dialog, so the page's own handler doesn't hear it.
+  <dialog.Dialog
+    class="paused"
+    aria-label="Paused"
+    on.close={game.resume()}
+    on.keydown={keys.press(event)}
+  >
     <h2>"Back in a minute"</h2>
     <Guide/>
     <shortcuts.Sheet commands={keys.commands}/>

@@ -105,3 +105,12 @@ test "each key on the pause sheet, held down there, does just what it may during
   click_place(tab, (2, 0, 0))
   expect ledger(tab) == "23 41 1 0 0"
 }
+
+test "a P that's held from before the pause doesn't end it" {
+  tab = open_shop()
+  tab.key_down("p")
+  for _ in 0..2 {
+    tab.key_repeat("p")
+    expect tab.is_visible("Back in a minute")
+  }
+}
