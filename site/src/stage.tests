@@ -1,0 +1,72 @@
+import test_tabs { BrowserTab, css, wait }
+import ./helpers { open_page, pixel_on, point_to }
+import ./rules/days { Day }
+import ./rules/place { Place, places }
+import ./scene/layout { lay_out }
+
+with test_tabs
+
+fn open_on_screen(day: Day, width: Int, height: Int) -> BrowserTab {
+  tab = open_page()
+  tab.resize(width, height)
+  tab.click(css(".week b", text: day.title))
+  tab.click("Open the shop")
+  wait(400ms)
+  tab
+}
+
+// Clicks a place, and leaves the pointer there.
+fn click_on(tab: BrowserTab, day: Day, display: Size, place: Place) -> Point {
+  at = pixel_on(tab, day.plan().widths, display, (place.layer, place.row, place.column), 0.0)
+  point_to(tab, at)
+  tab.pointer_down()
+  tab.pointer_up()
+  at
+}
+
+// Returns where the top orange is, which the pointer is left on.
+fn finish_pile(tab: BrowserTab, day: Day, display: Size) -> Point {
+  width = day.plan().widths[display]
+  var top = Point {}
+  for place in places(width).filter(place => place.layer >= max(width - 3, 2)) {
+    top = click_on(tab, day, display, place)
+  }
+
+  top
+}
+
+// Looks round the aim for the label's white letters, and then for their dark outline at the edges.
+fn expect_whole_label(tab: BrowserTab, day: Day, aim: Point) {
+  wait(200ms)
+  canvas = tab.bounding_box(css("canvas"))
+  plates = tab.bounding_boxes(css(".turner"))
+  ring =
+    lay_out(Point { x: canvas.width, y: canvas.height }, day.plan().widths).cameras[0].scale + 4.0
+  var letters = 0
+  for down in -48..=48 by 3 {
+    y = aim.y + F64(down)
+    for across in -30..=30 by 2 {
+      x = aim.x + F64(across)
+      color = tab.color_at(css("canvas"), x, y)
+      if color.b < 250 or (Point { x, y } - aim).length() < ring { continue }
+      letters += 1
+      expect not plates.any(plate => {
+        0.0 <= canvas.x + x - plate.x <= plate.width
+          and 0.0 <= canvas.y + y - plate.y <= plate.height
+      })
+    }
+
+    for x in [0.0, canvas.width - 1.0] {
+      color = tab.color_at(css("canvas"), x, y)
+      expect (color.r, color.g, color.b) != (43, 29, 22)
+    }
+  }
+
+  expect letters >= 15
+}
+
+test "on a small phone, the label over the last pile's top orange can be read" {
+  set_time_limit(120s)
+  tab = open_on_screen(:saturday, 375, 553)
+  expect_whole_label(tab, :saturday, finish_pile(tab, :saturday, 2))
+}
