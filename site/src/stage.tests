@@ -70,3 +70,23 @@ test "on a small phone, the label over the last pile's top orange can be read" {
   tab = open_on_screen(:saturday, 375, 553)
   expect_whole_label(tab, :saturday, finish_pile(tab, :saturday, 2))
 }
+
+test "on any phone, the label is whole at the top of a pile" {
+  set_time_limit(120s)
+  (day, display) = each((Day.friday, 1), (Day.saturday, 1), (Day.saturday, 2))
+  (width, height) = each((320, 480), (390, 780), (667, 375))
+  tab = open_on_screen(day, width, height)
+  expect_whole_label(tab, day, finish_pile(tab, day, display))
+}
+
+test "on any phone, the longest label is whole at the far left and the far right" {
+  set_time_limit(120s)
+  (day, width, height) = each((Day.tuesday, 320, 568), (Day.saturday, 568, 320))
+  widths = day.plan().widths
+  last = widths.size - 1
+  (display, row, column) = each((0, widths[0] - 1, 0), (last, 0, widths[last] - 1))
+  tab = open_on_screen(day, width, height)
+
+  // A click wedges a corner, whose label is then "Take the wedge back".
+  expect_whole_label(tab, day, click_on(tab, day, display, Place { layer: 0, row, column }))
+}
