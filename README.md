@@ -49,6 +49,8 @@ The brief leaves these open, so this is how the game settles them.
 - **Aim.** A click on a spot's middle goes to that spot, and any other to the nearest in reach, with
   holes drawing it from farthest. What shows through a shopper's hole takes only a click on its very
   middle, and so does an unmarked orange that shows through a wedged hole.
+- **The label** says what a click would do. It goes above the aim, or below it where a display's
+  plate is in the way, and is always under no plate and inside the picture.
 - **The best fruit.** An orange that holds up others beats any that doesn't. After that the better
   grade wins: prime (60¢, with a leaf), good (40¢), then tired (25¢). Load and whim settle a tie.
 - **The warning.** A yellow ring runs out under the hovering hand, and starts over if the shopper

@@ -3,11 +3,14 @@ import browser
 import icons { Icon }
 import ./controls
 import ./game
+import ./paint/marks { paint_label }
 import ./paint/picture { paint_guides, paint_held, paint_replay, paint_shop }
 import ./paint/shapes { Pen }
 import ./receipt { ReplayCaption }
+import ./rules/grocer { move_at }
 import ./rules/sight { Side }
 import ./scene/camera { Point, table_radius, tilt }
+import ./scene/label { Area }
 
 // A hidden tab gets no frames, so a longer gap than this many milliseconds counts as this long.
 const longest_frame = 250.0
@@ -42,8 +45,24 @@ fn paint(pen: Pen) {
   if game.phase != :playing { return }
 
   targets = controls.targets()
-  paint_guides(pen, targets, controls.aimed_at(targets), game.shop, game.motion)
+  aim = controls.aimed_at(targets)
+  paint_guides(pen, targets, aim, game.motion)
   paint_held(pen, controls.layout, game.shop, controls.pointer())
+
+  // The label goes on last, so that nothing is painted over it.
+  target = aim else return
+  move = move_at(game.shop.stock, target.spot) catch _ { return }
+  paint_label(pen, move.label, target, controls.layout.size, plates_over(pen.canvas))
+}
+
+// The plates are measured, since their size depends on the browser's fonts.
+fn plates_over(canvas: HTMLCanvasElement) -> List<Area> {
+  picture = canvas.get_bounding_client_rect()
+  document.query_selector_all(".turner").map(plate => {
+    bounds = plate.get_bounding_client_rect()
+    size = Point { x: bounds.width, y: bounds.height }
+    Area { center: Point { x: bounds.x - picture.x, y: bounds.y - picture.y } + size / 2.0, size }
+  })
 }
 
 pub view Stage() {

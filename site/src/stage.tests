@@ -44,7 +44,8 @@ fn expect_whole_label(tab: BrowserTab, day: Day, aim: Point) {
     lay_out(Point { x: canvas.width, y: canvas.height }, day.plan().widths).cameras[0].scale + 4.0
   var letters = 0
   for down in -48..=48 by 3 {
-    y = aim.y + F64(down)
+    y = aim.y.round() + F64(down)
+    if y < 0.0 { continue }
     for across in -30..=30 by 2 {
       x = aim.x + F64(across)
       color = tab.color_at(css("canvas"), x, y)

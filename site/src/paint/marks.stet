@@ -2,13 +2,15 @@
 import browser
 import ../rules/pile { Pile }
 import ../scene/camera { Camera, Point }
+import ../scene/label { Area, place_label }
 import ../scene/motion { Remark, Tone, remark_seconds }
 import ../scene/pose { Pose }
 import ../scene/targets { Target }
-import ./shapes { Pen, arc, cream, disc, ink, line, placed, words }
+import ./shapes { Pen, arc, cream, disc, ink, line, measure_words, placed, words }
 
 const alarm = "#ff3b30"
 const caution = "#ffe14d"
+const label_size = 18.0
 
 pub fn paint_target(pen: Pen, target: Target, seconds: F64) {
   if target.kind is :fruit | :wanted { return }
@@ -48,14 +50,19 @@ pub fn paint_countdown(pen: Pen, pose: Pose, pile: Pile) {
   arc(pen, at, 1.08, 0.22, color, from: min(pose.ticks / F64(length), 0.999))
 }
 
-// Rings the target that's being aimed at, and says what a click would do there.
-pub fn paint_aim(pen: Pen, target: Target, label: Str) {
+// Rings the target that's being aimed at.
+pub fn paint_aim(pen: Pen, target: Target) {
   if target.kind is :hollow | :wedged_hole {
     disc(pen, target.at.x, target.at.y, target.scale, "rgb(255 225 170 / 0.45)")
   }
 
   arc(pen, target.at, target.scale * 1.02, 3.0, "white")
-  words(pen, label, target.at - Point { y: target.scale + 15.0 }, 18.0, "white", outline: ink)
+}
+
+// Says what a click would do at the aim.
+pub fn paint_label(pen: Pen, label: Str, aim: Target, picture: Point, plates: [Area]) {
+  at = place_label(aim, measure_words(pen, label, label_size), picture, plates)
+  words(pen, label, at, label_size, "white", outline: ink)
 }
 
 // A remark's color, and its size in orange radii.

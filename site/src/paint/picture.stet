@@ -1,6 +1,5 @@
 // Puts the whole picture together.
 import browser
-import ../rules/grocer { move_at }
 import ../rules/shop { Shop }
 import ../rules/stock { Spot }
 import ../scene/camera { Point }
@@ -53,11 +52,9 @@ pub fn paint_replay(pen: Pen, size: Point, replay: Replay) {
   paint_display(pen, tableau, replay.avalanche.oranges)
 }
 
-pub fn paint_guides(pen: Pen, targets: [Target], aim: Target?, shop: Shop, motion: Motion) {
+pub fn paint_guides(pen: Pen, targets: [Target], aim: Target?, motion: Motion) {
   for target in targets { paint_target(pen, target, motion.seconds) }
-  if aim is some(target) {
-    paint_aim(pen, target, move_at(shop.stock, target.spot).label catch _ { "" })
-  }
+  if aim is some(target) { paint_aim(pen, target) }
 }
 
 // An orange in the grocer's hand goes with the pointer, or waits in a corner if there's none.

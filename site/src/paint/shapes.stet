@@ -71,14 +71,26 @@ pub fn arc(
   stroke(pen, thickness, color)
 }
 
-// Centered text. It's set at a fixed size and then scaled, since browsers round tiny fonts up.
+// Text is set at a fixed size and then scaled, since browsers round tiny fonts up.
+const font_size = 32.0
+const font = "bold {font_size}px Georgia, 'Liberation Serif', serif"
+const outline_width = 8.0
+
+// The room that `words` takes, with an outline.
+pub fn measure_words(pen: Pen, text: Str, size: F64) -> Point {
+  pen.font = font
+  letters = Point { x: pen.measure_text(text).width, y: font_size }
+  (letters + Point { x: outline_width, y: outline_width }) * (size / font_size)
+}
+
+// Centered text.
 pub fn words(pen: Pen, text: Str, at: Point, size: F64, color: Str, outline: Str? = none) {
-  placed(pen, at, size / 32.0, () => {
-    pen.font = "bold 32px Georgia, 'Liberation Serif', serif"
+  placed(pen, at, size / font_size, () => {
+    pen.font = font
     pen.text_align = :center
     pen.text_baseline = :middle
     if outline is some(edge) {
-      pen.line_width = 8
+      pen.line_width = outline_width
       pen.line_join = :round
       pen.stroke_style = edge
       pen.stroke_text(text, 0, 0)
