@@ -1,5 +1,8 @@
-import ./rules/helpers { at, await_theft, full_stock, hover_over, quiet_shop, rob }
+import ./rules/helpers {
+  at, await_theft, comes_in_reach, full_stock, hover_over, low_stock, quiet_shop, ragged_stock, rob,
+}
 import ./rules/place { places }
+import ./rules/sight { Side }
 import ./scene/targets { reachable }
 
 const prime = at(0, 4, 1)
@@ -90,4 +93,37 @@ test "wherever a hollow is, the advice is to turn just when that would bring it 
   }
 
   expect says_turn == (0 < turns < 4)
+}
+
+test "in a ragged pile too, the advice is to turn just when that would bring a hollow in reach" {
+  var advised = 0
+  for seed in 0..60 {
+    var shop = quiet_shop(ragged_stock(seed))
+    while reachable(shop).first_where(((_, kind)) => kind != :fruit) is some((spot, _)) {
+      _ = shop.act(spot) catch _ { break }
+    }
+
+    if shop.stock.count(:crated) == 0 or reachable(shop).any(((_, kind)) => kind != :fruit) {
+      continue
+    }
+
+    is_worth_turning =
+      shop.stock.piles[0].hollows().any(place => comes_in_reach(shop, Spot { display: 0, place }))
+    expect said(shop).contains("Turn the display") == is_worth_turning
+    if is_worth_turning { advised += 1 }
+  }
+
+  expect advised > 0
+}
+
+test "fruit that only the player can see is counted by the advice, and is nothing to a shopper" {
+  hidden = at(1, 1, 1)
+  (freshness, side) = (each(0, 3000), each(Side.all))
+  var shop = quiet_shop(low_stock(5, 2, spot => if spot == hidden { freshness } else { 900 }))
+  for spot in [at(2, 0, 0), at(2, 2, 1), at(2, 1, 2)] { expect shop.act(spot) == :stack }
+  expect shop.can_reach(hidden) and said(shop).starts_with("Mold drives") == (freshness == 0)
+
+  shop.admit(:regular, 0, side, 0)
+  while shop.visits[0].stage == :arriving { _ = shop.advance() }
+  expect shop.visits[0].stage is :hovering(pick) and pick.place != hidden.place
 }

@@ -37,6 +37,8 @@ pub fn is_in_reach(pile: Pile, quarter_turns: Int, place: Place) -> Bool {
 }
 
 pub fn is_walled_in(pile: Pile, place: Place) -> Bool {
+  claim result == every quarter_turns: i32 { not is_in_reach(pile, quarter_turns, place) }
+
   not [0, 1, 2, 3].any(quarter_turns => is_in_reach(pile, quarter_turns, place))
 }
 

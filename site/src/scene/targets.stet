@@ -18,8 +18,8 @@ pub table Kind | pull: F64 {
   fruit        | 1.05
 }
 
-// The size of a target's middle, in orange radii. That's over a pixel even on a small phone, and
-// less than the distance between any two places in the picture.
+// The size of a target's middle, in orange radii. That takes in the nearest pixel on a small phone,
+// and is less than the distance between any two places in the picture.
 const middle_radius = 0.15
 
 // `at` is in pixels, and `scale` is the size of an orange's radius there.

@@ -47,7 +47,7 @@ test "a click on the pixel at an orange's middle goes to it whenever that shows,
   shop.admit(:regular, 0, :left, 0)
   while shop.stock.count(:held(:shopper)) == 0 { _ = shop.advance() }
   pile = shop.stock.piles[0]
-  for (x, y) in [(1280.0, 590.0), (320.0, 170.0)] {
+  for (x, y) in [(1280.0, 590.0), (320.0, 140.0)] {
     targets = targets_of(shop, size: Point { x, y })
     layout = lay_out(Point { x, y }, shop.plan.widths)
     for place in pile.fruit.keys().filter(place => shows_in_picture(pile, 0, place)) {
