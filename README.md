@@ -93,7 +93,8 @@ discarded orange is only kept so by the methods of Stock and Shop.
 - **Wedges.** There are never more than three in the piles together, and you have the rest.
 - **Clicks.** A move does what its label says at that spot, and moves no other orange, so it never
   brings fruit down. One that's refused changes nothing. A hole with fingers in it can always be
-  plugged or wedged, if you have fruit or a wedge. What else is in reach, which move any other spot
+  plugged or wedged, if you have fruit or a wedge. A spot counts as walled in just when it's out of
+  reach at every turn. What else is in reach, which spot a click goes to, which move any other spot
   offers, and the refusal to wall in a wedge, are only tested.
 - **Turns.** A turn is refused just when that display has fingers in it, and moves no other display.
 - **Crates.** A delivery brings 12 oranges, and throws out only as many as would leave over 36 in
@@ -111,18 +112,20 @@ out is loose. No claim covers the page's own state, its input or its drawing.
 
 Lines of sight, prices and takings, the length of each shopper's warning and grip, trade, the timing
 of deliveries, the opening stock, Thursday's heat, and everything that the page shows. Collapses and
-lines of sight are also compared with slow models. Turning, wedges, trade, mold, advice and the
-replay are each tried on a display other than the first. A simple player plays each day at three
-paces, on five opening stocks, to check that its goals can be reached and that idling earns no star
-on those. Page tests use the mouse, touch and keys, play whole days, and read back the figures and a
-few pixels. The look of the picture was checked by eye, and nobody has listened to the sound.
+lines of sight are also compared with slow models, and reach with what the camera draws, on ragged
+piles at every turn. Turning, wedges, trade, mold, advice and the replay are each tried on a display
+other than the first. A simple player plays each day at three paces, on five opening stocks, to
+check that its goals can be reached and that idling earns no star on those. Page tests use the
+mouse, touch and keys, play whole days, try each key during a pause, and read back the figures and
+some pixels, including the label's on several phones. The look of the picture was checked by eye,
+and nobody has listened to the sound.
 
 ## The code
 
 | In site/src | |
 |-|-|
 | rules/ | The game, with no vars or views. Start at pile.stet, stock.stet, choice.stet and shop.stet |
-| scene/ | Geometry and motion: the camera, the layout, aiming, bouncing and the replay |
+| scene/ | Geometry and motion: the camera, the layout, aiming, the label, bouncing and the replay |
 | paint/ | The drawing on the canvas |
 | game.stet, controls.stet, keys.stet | The state, and the input that changes it |
 | the rest | The views, the records and the sound |
