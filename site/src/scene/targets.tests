@@ -2,7 +2,7 @@ import ../rules/days { Day }
 import ../rules/helpers { at, await_theft, full_stock, hover_over, quiet_shop, ragged_stock, rob }
 import ../rules/pile { Pile }
 import ../rules/place { Place }
-import ../rules/sight { Side, face_toward, is_in_view }
+import ../rules/sight { Side, face_toward, is_in_view, shows_middle }
 import ./camera { Camera, Position }
 import ./layout { lay_out }
 
@@ -24,6 +24,20 @@ fn shows_in_picture(pile: Pile, quarter_turns: Int, place: Place) -> Bool {
     center = camera.in_room(position_of(other, pile.width))
     center.depth() > middle.depth() and (center.flat() - middle.flat()).length() < 1.0
   })
+}
+
+test "one orange, held up by wedges anywhere, hides just the middles that it's drawn over" {
+  alone = each(places(6))
+  var pile = copy full_stock([6], _ => 900).piles[0]
+  for place in places(6).filter(place => place != alone) {
+    pile.wedge(place)
+    _ = pile.pull(place)
+  }
+
+  for turns in 0..4 {
+    expect places(6).filter(place => shows_middle(pile, turns, place))
+      == places(6).filter(place => shows_in_picture(pile, turns, place))
+  }
 }
 
 test "what's in reach is what shows in the picture or on a front face, in any pile at any turn" {
