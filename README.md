@@ -62,7 +62,37 @@ The brief leaves these open, so this is how the game settles them.
 - **Crates.** There's room for three. If a delivery doesn't fit, the oldest fruit is thrown out.
 - **Stars** go by takings alone. Tuesday's first costs $8, which standing idle earns on about one
   opening stock in 1,500, such as `?seed=239`.
-- **A reload** loses the day in progress, and keeps the records.
+- **A reload** loses a single day in progress, and keeps the records.
+
+## The week
+
+"Keep the shop for a week" runs from Monday to Saturday, each with its usual hours, crowd, trade,
+heat and delivery times. You start with Monday's opening stock and $10, and everything stays
+overnight as you left it, even an orange in your hand. The five counts cover the whole week.
+
+- **The till** is always $10, plus sales and juice, less crates and rent, and is never below zero.
+- **Mornings** wait until you open the shop. Nobody comes, nothing ages and no mold spreads, but your
+  usual moves work. Each display counts its oranges, and a spotted one isn't also counted as tired.
+  Only then can you buy a crate, add a display or clear one.
+- **A crate** costs $1.80. It's refused if you can't pay, or else if all 12 wouldn't fit.
+- **A new display** is bare, and costs only its rent. The second is 4 wide, the third is 6 wide, and
+  there's no fourth.
+- **Clearing** sells a display's oranges to the juicer at 5¢ each, bins any that are spotted or moldy,
+  and returns all its wedges. It's no avalanche, and the display stays turned as it was.
+- **Fruit ages half as fast,** for as long as the day runs, which includes the few seconds after the
+  bell. Mold infects as often as ever, and the spot that it leaves then grows at that slower pace.
+- **Deliveries** cost $1.80 each, even if they throw out old fruit. One that you can't pay for doesn't
+  come, and you're told. Their button or C stops and restarts them, in the morning too, but not
+  during a pause. A stopped one is missed and costs nothing, and the setting lasts overnight.
+- **Rent** is $4 a display, once the last shopper has left. If the till can't pay it all, it pays
+  none, and the week ends with no score, even on Saturday.
+- **The score** is the till after Saturday's rent, with stars at $25, $50 and $75. A week's days earn
+  no stars or records themselves. The summary replays the week's best avalanche, the earlier of a tie.
+- **Saving.** The week is saved as it starts, and each evening. "Carry on the week" and "Start over"
+  bring back the latest morning as it began, so they undo what you've bought, cleared or set since.
+  The save goes as soon as the week ends. There's one save, so of two tabs the later evening wins.
+- **A damaged or impossible save** is dropped with a notice, and the records stay.
+- **The seed** is saved with the week, so the same play gives the same week, reloaded or not.
 
 ## What's proved
 
