@@ -62,7 +62,7 @@ test "soon after the bell the shop is empty, and nobody is left holding fruit" {
 test "each shopper who's driven away by mold is counted" {
   var shop = Shop { ..Shop(:monday, 1), stock: full_stock([5], _ => 0) }
   disgusted = run(edit shop, 300).count(event => event is :disgust(_))
-  expect disgusted >= 5 and shop.put_off == disgusted and shop.stock.count(:sold) == 0
+  expect disgusted >= 5 and shop.put_off == disgusted and shop.stock.count(:sold(:shopper)) == 0
 }
 
 test "as the day goes on, fruit ages, and mold spreads from the heart of a pile" {
@@ -166,7 +166,7 @@ test "six shoppers who pull at once each take their own orange" (seed: u8) {
 
   events = run(edit shop, 90)
   expect shop.visits.is_empty() and events.count(event => event is :sale(_, _)) == 6
-  expect shop.stock.count(:sold) == 6 and tally(shop.stock.oranges).held == 0
+  expect shop.stock.count(:sold(:shopper)) == 6 and tally(shop.stock.oranges).held == 0
   expect shop.stock.piles.all(pile => pile.braces.is_empty() and pile.fruit.size <= 28)
 }
 
@@ -211,7 +211,9 @@ test "a shopper whose hand is in at the bell still pays, and nobody else comes i
   // The theft was at tick 27. Then come 24 ticks of gripping, 6 of bagging, 1 of looking up and 9
   // of leaving.
   _ = run(edit shop, 36)
-  expect not shop.is_over() and shop.stock.count(:sold) == 1 and shop.best_avalanche?.tick == 51
+  expect not shop.is_over()
+    and shop.stock.count(:sold(:shopper)) == 1
+    and shop.best_avalanche?.tick == 51
   _ = run(edit shop, 1)
   expect shop.is_over()
 }

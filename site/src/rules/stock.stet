@@ -9,14 +9,16 @@ const wedge_count = 3
 pub data Spot { display: Size, place: Place }
 
 pub type Holder = grocer | shopper
+pub type Buyer = shopper | juicer
 pub type Waste = fell | moldy | no_room
 
-pub type Whereabouts = crated | stacked(Spot) | held(Holder) | sold | discarded(Waste)
+pub type Whereabouts = crated | stacked(Spot) | held(Holder) | sold(Buyer) | discarded(Waste)
 
 pub data Orange { freshness: Freshness, whereabouts: Whereabouts }
 
 pub fn Orange.grade(self) -> Grade { grade_of(@freshness) }
 pub fn Orange.is_moldy(self) -> Bool { @freshness == 0 }
+pub fn Orange.is_spoiled(self) -> Bool { @freshness <= spotted }
 pub fn Orange.is_loose(self) -> Bool { @whereabouts is :crated | :held(_) }
 
 // Whether two oranges lie against each other on the same display.
@@ -30,7 +32,7 @@ pub spec fn are_touching(one: Orange, other: Orange) -> Bool {
 // No orange is lost from the ledger, and one that was sold or discarded stays just as it was.
 pub spec fn keeps_the_past(before: [Orange], after: [Orange]) -> Bool {
   after.size >= before.size and every id, orange in before {
-    if orange.whereabouts is :sold | :discarded(_) { after[id] == orange }
+    if orange.whereabouts is :sold(_) | :discarded(_) { after[id] == orange }
   }
 }
 
@@ -48,9 +50,12 @@ pub type Stock { pub readonly oranges: List<Orange> = [], pub readonly piles: Li
       id < @oranges.size and @oranges[id].whereabouts == :stacked(Spot { display, place })
     }
   }
-  // Nobody is ever sold a moldy orange.
+  // Nobody is ever sold a moldy orange, nor the juicer a spotted one.
   claim every orange in @oranges {
-    if orange.whereabouts == :sold { not orange.is_moldy() }
+    if orange.whereabouts is :sold(_) { not orange.is_moldy() }
+  }
+  claim every orange in @oranges {
+    if orange.whereabouts == :sold(:juicer) { not orange.is_spoiled() }
   }
   // The displays never have more than three wedges between them.
   claim @piles.sum(pile => pile.braces.count((_, brace) => brace == :wedge)) <= 3
@@ -171,9 +176,9 @@ pub fn Stock.is_ready_to_sell(self, id: OrangeId) -> Bool {
 pub fn Stock.sell(edit self, id: OrangeId) {
   proved require @is_ready_to_sell(id)
   require @is_ready_to_sell(id)
-  claim is_moved(old @oranges, @oranges, id, :sold)
+  claim is_moved(old @oranges, @oranges, id, :sold(:shopper))
 
-  @oranges[id].whereabouts = :sold
+  @oranges[id].whereabouts = :sold(:shopper)
 }
 
 pub fn Stock.discard(edit self, id: OrangeId, why: Waste) {
@@ -181,6 +186,46 @@ pub fn Stock.discard(edit self, id: OrangeId, why: Waste) {
   claim is_moved(old @oranges, @oranges, id, :discarded(why))
 
   @oranges[id].whereabouts = :discarded(why)
+}
+
+pub fn Stock.add_pile(edit self, width: Width) {
+  claim @oranges == old @oranges and @piles == old @piles + [Pile(width)]
+
+  @piles.push(Pile(width))
+}
+
+pub fn Orange.is_on(self, display: Size) -> Bool {
+  @whereabouts is :stacked(spot) and spot.display == display
+}
+
+// Whether a display has been left bare, with its sound fruit juiced and the rest binned, and
+// nothing else has changed.
+pub spec fn is_cleared(before: Stock, after: Stock, display: Size) -> Bool {
+  after.piles == before.piles.with_item_at(display, Pile(before.piles[display].width))
+    and after.oranges.size == before.oranges.size
+    and every id, orange in before.oranges {
+      fate: Whereabouts = if orange.freshness > spotted {
+        :sold(:juicer)
+      } else {
+        :discarded(:moldy)
+      }
+
+      after.oranges[id].freshness == orange.freshness
+        and after.oranges[id].whereabouts
+          == if orange.is_on(display) { fate } else { orange.whereabouts }
+    }
+}
+
+pub fn Stock.clear(edit self, display: Size) {
+  require display < @piles.size
+  claim is_cleared(old self, self, display)
+
+  @piles[display] = Pile(@piles[display].width)
+  for edit orange in @oranges {
+    if orange.is_on(display) {
+      orange.whereabouts = if orange.is_spoiled() { :discarded(:moldy) } else { :sold(:juicer) }
+    }
+  }
 }
 
 pub fn Stock.touches_mold(self, spot: Spot) -> Bool {

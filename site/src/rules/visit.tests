@@ -26,7 +26,7 @@ test "a commuter walks up, hovers, snatches, lets go, pays and leaves" {
   expect run(edit visit, edit stock, 1) == [:snatched] and stock.count(:held(:shopper)) == 1
   expect run(edit visit, edit stock, 14).is_empty()
   expect run(edit visit, edit stock, 1) == [:let_go(pick)]
-  expect run(edit visit, edit stock, 6) == [:paid(:prime)] and stock.count(:sold) == 1
+  expect run(edit visit, edit stock, 6) == [:paid(:prime)] and stock.count(:sold(:shopper)) == 1
   expect run(edit visit, edit stock, 9).is_empty() and visit.stage == :gone
 }
 
@@ -89,7 +89,7 @@ fn habits(shopper: Shopper) -> (Int, Int, Int) {
     if visit.stage is :gripping(_) { grip += 1 }
   }
 
-  (warning, grip, stock.count(:sold))
+  (warning, grip, stock.count(:sold(:shopper)))
 }
 
 test habits {
