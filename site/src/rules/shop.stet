@@ -5,7 +5,7 @@ import ./fruit { Grade, ticks_a_second }
 import ./grocer { Move, Refusal, is_done, is_in_reach, make_move }
 import ./mold { spread_mold }
 import ./pile { OrangeId, Pile }
-import ./place { Place }
+import ./place { Place, Width }
 import ./sight { Side }
 import ./stock { Orange, Spot, Stock, are_touching, keeps_the_past }
 import ./supply { deliver_crate, opening_stock }
@@ -76,15 +76,28 @@ pub fn Shop.new(day: Day, seed: Int) -> Shop {
   plan = day.plan()
   var rng = random.new(seed)
   stock = opening_stock(plan, edit rng)
-  var shop = Shop.stocked(plan, stock, rng)
+  Shop.noticed(plan, stock, List.filled(stock.piles.size, 0), rng)
+}
 
-  // Somebody is already on their way to each display, one a little behind another.
-  shop.displays = List.filled_by(shop.displays.size, index => Display {
-    interest: plan.reluctance - 240 - 150 * index,
+// A shop that's about to open, with its displays turned like this.
+pub fn Shop.noticed(
+  take plan: Plan,
+  take stock: Stock,
+  quarter_turns: [Int],
+  take rng: Rng,
+) -> Shop {
+  proved require stock.is_untouched()
+
+  displays = List.filled_by(stock.piles.size, index => Display {
+    quarter_turns: quarter_turns[index],
+    interest: head_start(plan, index),
   })
 
-  shop
+  Shop { plan, stock, displays, rng }
 }
+
+// Somebody is already on their way to each display, one a little behind another.
+fn head_start(plan: Plan, display: Size) -> Int { plan.reluctance - 240 - 150 * display }
 
 // A shop that nobody has noticed yet.
 pub fn Shop.stocked(take plan: Plan, take stock: Stock, take rng: Rng) -> Shop {
@@ -131,6 +144,16 @@ pub fn Shop.turn(edit self, display: Size, toward: Side) {
 
   @displays[display].quarter_turns += if toward == :left { 1 } else { -1 }
 }
+
+pub fn Shop.take_crate(edit self) { _ = deliver_crate(edit @stock, edit @rng) }
+
+pub fn Shop.add_display(edit self, width: Width) {
+  @displays.push(Display { interest: head_start(@plan, @displays.size) })
+  @plan.widths.push(width)
+  @stock.add_pile(width)
+}
+
+pub fn Shop.clear(edit self, display: Size) { @stock.clear(display) }
 
 fn Shop.best_fall(self) -> Size { @best_avalanche?.fallen.size else 0 }
 

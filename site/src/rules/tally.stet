@@ -43,7 +43,11 @@ pub fn sold_as(oranges: [Orange], grade: Grade) -> Size {
 
 // What the shoppers have paid, in cents.
 pub fn takings(oranges: [Orange]) -> Int {
-  oranges.sum(orange => if orange.whereabouts == :sold(:shopper) { orange.grade().cents } else { 0 })
+  oranges.sum(orange => if orange.whereabouts == :sold(:shopper) {
+    orange.grade().cents
+  } else {
+    0
+  })
 }
 
 // What the juicer has paid, in cents.
