@@ -2,8 +2,9 @@ import random
 import ./days { Day, Plan }
 import ./fruit { Freshness }
 import ./place { Place, Width, places }
-import ./shop { Shop }
+import ./shop { Event, Shop }
 import ./stock { Spot, Stock }
+import ./week { Week }
 
 pub fn at(layer: Int, row: Int, column: Int, display: Size = 0) -> Spot {
   Spot { display, place: Place { layer, row, column } }
@@ -94,3 +95,13 @@ pub fn rob(edit shop: Shop, spot: Spot) {
   hover_over(edit shop, spot)
   await_theft(edit shop, spot)
 }
+
+// Opens the shop, and touches nothing until the evening.
+pub fn idle(edit week: Week) -> List<Event> {
+  var events = List<Event>()
+  week.open()
+  while week.hour == :trading { events.append(week.advance()) }
+  events
+}
+
+pub fn next_day(week: Week) -> Week { Week(week.tomorrow() else panic("the week is over")) }

@@ -2,10 +2,13 @@
 import random
 import ./books { Account, starting_till }
 import ./days { Day }
+import ./shop { Avalanche }
 import ./stock { Stock }
 import ./supply { opening_stock }
 
 pub type Turn = Int where 0 <= it < 4
+
+pub data Highlight { day: Day, avalanche: Avalanche }
 
 pub data Morning {
   seed: Int,
@@ -14,6 +17,9 @@ pub data Morning {
   till: Int = starting_till,
   stock: Stock,
   quarter_turns: List<Turn> = [0],
+  takes_deliveries: Bool = true,
+  is_aging: Bool = false,
+  best: Highlight? = none,
 }
 
 // Monday's morning, which has the fruit of a single Monday with this seed.

@@ -27,6 +27,7 @@ pub data Avalanche {
 // What the page may want to show or sound.
 pub type Event =
   | delivery(thrown_out: Int)
+  | unpaid_delivery
   | theft
   | sale(Visit, Grade)
   | disgust(Visit)
@@ -167,7 +168,8 @@ spec fn Shop.accounts_for(self, avalanche: Avalanche) -> Bool {
 // The interest that a pile gathers in a tick. Each layer adds more than the one below it.
 pub fn pull_of(height: Int) -> Int { height * (height + 1) / 2 }
 
-pub fn Shop.advance(edit self) -> List<Event> {
+// A week may miss a delivery, and ages its fruit on only some ticks.
+pub fn Shop.advance(edit self, takes_delivery: Bool = true, is_aging: Bool = true) -> List<Event> {
   // An orange is pulled only before the bell, by a shopper whose warning over it has run out. It's
   // their choice at that moment, from the face that their own display has turned to them.
   claim before Stock.pull(stock, spot, _) {
@@ -195,14 +197,14 @@ pub fn Shop.advance(edit self) -> List<Event> {
     })
 
   var events = List<Event>()
-  if @ticks_until_crate() == 1 {
+  if takes_delivery and @ticks_until_crate() == 1 {
     events.push(:delivery(deliver_crate(edit @stock, edit @rng)))
   }
 
   @tick += 1
   if @tick == @closing_tick() { events.push(:closing_bell) }
 
-  @stock.ripen(1)
+  @stock.ripen(if is_aging { 1 } else { 0 })
   spread_mold(edit @stock, @plan.heat, edit @rng)
   for index in 0..@visits.size {
     // Each visit moves on once, so those that are still to come are as they were.

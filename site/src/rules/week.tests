@@ -1,4 +1,6 @@
-import ./helpers { at }
+import ./fruit { Freshness, spotted }
+import ./helpers { at, full_stock, idle, next_day }
+import ./stock { Stock }
 import ./tally { juice_offer, tally }
 
 fn new_week(seed: Int = 1) -> Week { Week(Morning.first(seed)) }
@@ -55,4 +57,113 @@ test "two displays can be added, for nothing but their rent" {
   expect week.add_display() fails Denial.no_floor
   expect week.shop.plan.widths == [5, 4, 6] and week.till() == 1000 and week.rent_due() == 1200
   expect week.act(at(0, 5, 5, display: 2)) == :stack
+}
+
+test "however long a morning lasts, nothing happens" {
+  var week = new_week()
+  for _ in 0..600 { expect week.advance().is_empty() }
+  expect week.shop.stock == week.dawn.stock and week.shop.tick == 0 and week.tomorrow() is none
+}
+
+test "a rent that empties the till is paid, and the week goes on with everything as it was" {
+  var week = new_week()
+  expect week.act(at(1, 1, 1)) == :lift
+  week.clear(0)
+  for _ in 0..2 { week.add_display() }
+  week.turn(2, :right)
+  week.toggle_deliveries()
+  expect idle(edit week).all(event => event is :closing_bell) and week.best() is none
+  expect week.account() == Account { morning: 1000, sales: 0, juice: 200, crates: 0, rent: 1200 }
+
+  week = next_day(week)
+  expect week.day() == :tuesday and week.till() == 0 and counts(week) == [24, 0, 1, 40, 0]
+  expect week.shop.plan.widths == [5, 4, 6] and not week.takes_deliveries
+  expect week.shop.displays.map(display => display.quarter_turns) == [0, 0, 3]
+  expect week.buy_crate() fails Denial.no_money
+}
+
+test "deliveries come while they can be paid for, and a rent that can't be ends the week" {
+  var week = new_week()
+  week.clear(0)
+  _ = idle(edit week)
+  expect week.account() == Account { morning: 1000, sales: 0, juice: 205, crates: 3, rent: 400 }
+  expect week.till() == 265 and counts(week) == [36, 0, 0, 41, 24] and not week.is_broke()
+
+  week = next_day(week)
+  expect idle(edit week).count(event => event is :unpaid_delivery) == 3
+  expect week.account() == Account { morning: 265, sales: 0, juice: 0, crates: 1, rent: 0 }
+  expect week.till() == 85 and counts(week) == [36, 0, 0, 41, 36]
+  expect week.is_broke() and week.score() is none and week.tomorrow() is none
+}
+
+// A Monday with this stock and till, on which nobody comes.
+fn quiet_week(stock: Stock, till: Int) -> Week {
+  quiet(Week(Morning { seed: 1, till, stock, takes_deliveries: false }))
+}
+
+fn quiet(week: Week) -> Week {
+  plan = Plan { ..week.shop.plan, reluctance: 1_000_000 }
+  Week { ..week, shop: Shop.stocked(plan, week.shop.stock, week.shop.rng) }
+}
+
+test "a delivery takes the till's last $1.80, and one that was stopped isn't made up for" {
+  (till, crates) = each((179, 0), (180, 1), (1000, 2))
+  var week = quiet_week(Stock([5]), till)
+  week.open()
+  for _ in 0..220 { expect week.advance().is_empty() }
+  week.toggle_deliveries()
+  _ = idle(edit week)
+  expect week.account().crates == crates and counts(week)[0] == 12 * crates
+}
+
+test "each day of a week has its usual hours, crowd, trade, heat and delivery times" {
+  var week = Week(Morning { seed: 1, till: 10_000, stock: Stock([5]) })
+  for day in Day.all {
+    expect week.shop.plan == Plan { ..day.plan(), widths: [5] } and week.score() is none
+    _ = idle(edit week)
+    expect week.account().crates == [3, 4, 5, 6, 7, 10][Int(day)]
+    if day != :saturday { week = next_day(week) }
+  }
+
+  expect week.score() == 10_000 - 35 * 180 - 6 * 400 and week.tomorrow() is none
+}
+
+test "Saturday's rent has to be paid too, and a till that it empties is a score" {
+  (till, score) = each((2400, some(0)), (2399, none))
+  var week = quiet_week(Stock([5]), till)
+  for _ in 0..5 {
+    _ = idle(edit week)
+    week = next_day(week)
+  }
+
+  _ = idle(edit week)
+  expect week.score() == score and week.is_broke() == (score is none)
+}
+
+test "an orange that would last 120 seconds on a single day lasts 240, until Wednesday" {
+  // An odd tick after Monday's bell isn't lost overnight.
+  overtime = each(0, 1)
+  var week = quiet_week(full_stock([1], _ => 1200), 1000), ticks = 0
+  week.open()
+  for _ in 0..overtime { _ = week.advance() }
+  week = quiet(week)
+  while not week.shop.stock.oranges[0].is_moldy() {
+    if week.hour == :evening { week = quiet(next_day(week)) }
+    week.open()
+    _ = week.advance()
+    ticks += 1
+  }
+
+  expect overtime + ticks == 2400 and week.day() == :wednesday
+}
+
+test "mold infects in a week just as it does on a single day with the same luck" (seed: u8) {
+  stock = full_stock([2], spot => if spot == at(0, 0, 0) { 0 } else { 2000 })
+  var week = quiet(Week(Morning { seed, stock })), single = copy week.shop
+  week.open()
+  for _ in 0..spotted {
+    _ = (week.advance(), single.advance())
+    expect week.shop.stock.oranges.map(orange => orange.is_spoiled())
+      == single.stock.oranges.map(orange => orange.is_spoiled())
+  }
 }
