@@ -1,36 +1,7 @@
 // These tests play whole days, to keep each day's goals honest.
-import ./fruit { spotted }
-import ./grocer { is_walled_in }
+import ./helpers { chores, is_round_the_back }
 import ./shop { Shop }
-import ./stock { Spot }
 import ./tally { takings }
-
-// What a sensible player would see to, most pressing first, whether or not it's in reach.
-fn chores(shop: Shop) -> List<Spot> {
-  var ranked = List<(Int, Spot)>()
-  for display, pile in shop.stock.piles {
-    for place, id in pile.fruit {
-      if shop.stock.oranges[id].freshness <= spotted { ranked.push((1, Spot { display, place })) }
-    }
-
-    for place in pile.hollows() {
-      rank = match pile.braces.get(place) {
-        some(:fingers) => 0
-        some(:wedge) => 2
-        none if shop.stock.count(:crated) > 2 => 3 + place.layer
-        none => continue
-      }
-
-      ranked.push((rank, Spot { display, place }))
-    }
-  }
-
-  ranked.sorted_by(((rank, _)) => rank).map(((_, spot)) => spot)
-}
-
-fn is_round_the_back(shop: Shop, spot: Spot) -> Bool {
-  not shop.can_reach(spot) and not is_walled_in(shop.stock.piles[spot.display], spot.place)
-}
 
 fn make_a_move(edit shop: Shop) {
   spots = chores(shop)

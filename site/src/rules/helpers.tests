@@ -1,9 +1,11 @@
-import random
+import random { Rng }
 import ./days { Day, Plan }
-import ./fruit { Freshness }
+import ./fruit { Freshness, spotted }
+import ./grocer { is_walled_in }
 import ./place { Place, Width, places }
 import ./shop { Event, Shop }
 import ./stock { Spot, Stock }
+import ./tally { census }
 import ./week { Week }
 
 pub fn at(layer: Int, row: Int, column: Int, display: Size = 0) -> Spot {
@@ -105,3 +107,75 @@ pub fn idle(edit week: Week) -> List<Event> {
 }
 
 pub fn next_day(week: Week) -> Week { Week(week.tomorrow() else panic("the week is over")) }
+
+// What a sensible player would see to, most pressing first, whether or not it's in reach.
+pub fn chores(shop: Shop) -> List<Spot> {
+  var ranked = List<(Int, Spot)>()
+  for display, pile in shop.stock.piles {
+    for place, id in pile.fruit {
+      if shop.stock.oranges[id].freshness <= spotted { ranked.push((1, Spot { display, place })) }
+    }
+
+    for place in pile.hollows() {
+      rank = match pile.braces.get(place) {
+        some(:fingers) => 0
+        some(:wedge) => 2
+        none if shop.stock.count(:crated) > 2 => 3 + place.layer
+        none => continue
+      }
+
+      ranked.push((rank, Spot { display, place }))
+    }
+  }
+
+  ranked.sorted_by(((rank, _)) => rank).map(((_, spot)) => spot)
+}
+
+pub fn is_round_the_back(shop: Shop, spot: Spot) -> Bool {
+  not shop.can_reach(spot) and not is_walled_in(shop.stock.piles[spot.display], spot.place)
+}
+
+// Sees to the most pressing chore in reach, or else turns toward one. It's false if there's
+// neither.
+fn tend(edit week: Week, edit rng: Rng) -> Bool {
+  spots = chores(week.shop)
+  for spot in spots {
+    _ = week.act(spot) catch _ { continue }
+    return true
+  }
+
+  spot = rng.choice(spots.filter(spot => is_round_the_back(week.shop, spot))) else return false
+  week.turn(spot.display, :left) catch _ { return false }
+  true
+}
+
+fn set_up(edit week: Week, clears: Bool, edit rng: Rng) {
+  if week.day() is :tuesday | :wednesday { week.add_display() }
+  for display, pile in copy week.shop.stock.piles {
+    fruit = census(week.shop.stock.oranges, display)
+    if clears and 4 * (fruit.tired + fruit.spoiled) > pile.fruit.size { week.clear(display) }
+  }
+
+  // A chore that's refused would have them turning a display for ever.
+  for _ in 0..400 {
+    if week.shop.stock.count(:crated) <= 2 {
+      week.buy_crate() catch _ { break }
+    }
+
+    if not tend(edit week, edit rng) { break }
+  }
+}
+
+// A simple player's day, with a move every 0.7 seconds. Returns all that happened.
+pub fn keep_shop(edit week: Week, clears: Bool = true) -> List<Event> {
+  var rng = random.new(Int(week.day())), events = List<Event>()
+  set_up(edit week, clears, edit rng)
+  week.open()
+  while week.hour == :trading {
+    if week.takes_deliveries != (week.shop.stock.count(:crated) <= 12) { week.toggle_deliveries() }
+    if week.shop.tick % 7 == 6 { _ = tend(edit week, edit rng) }
+    events.append(week.advance())
+  }
+
+  events
+}

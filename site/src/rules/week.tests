@@ -1,5 +1,7 @@
+import ./books { stars_for_week }
 import ./fruit { Freshness, spotted }
-import ./helpers { at, full_stock, idle, next_day }
+import ./helpers { at, full_stock, idle, keep_shop, next_day }
+import ./shop { Avalanche }
 import ./stock { Stock }
 import ./tally { juice_offer, tally }
 
@@ -165,5 +167,47 @@ test "mold infects in a week just as it does on a single day with the same luck"
     _ = (week.advance(), single.advance())
     expect week.shop.stock.oranges.map(orange => orange.is_spoiled())
       == single.stock.oranges.map(orange => orange.is_spoiled())
+  }
+}
+
+fn score_of(seed: Int, clears: Bool) -> Int {
+  var week = new_week(seed: seed)
+  loop {
+    _ = keep_shop(edit week, clears: clears)
+    week = Week(week.tomorrow() else return week.score() else 0)
+  }
+}
+
+test "a simple player usually earns two stars or more, and less if they never clear" {
+  set_time_limit(120s)
+  scores = List.filled_by(10, seed => score_of(seed, true))
+  expect scores.count(score => stars_for_week(score) >= 2) > 5
+  expect List.filled_by(10, seed => score_of(seed, false)).sum() < scores.sum()
+}
+
+test "all week, each receipt is what happened that day, and the best avalanche is the first largest" {
+  var week = new_week(seed: each(0..6)), till = 1000, falls = List<(Day, Avalanche)>()
+  loop {
+    events = keep_shop(edit week)
+    (before, after) = (week.dawn.stock, week.shop.stock)
+    expected = Account {
+      morning: till,
+      sales: events.sum(event => if event is :sale(_, grade) { grade.cents } else { 0 }),
+      juice: 5 * (after.count(:sold(:juicer)) - before.count(:sold(:juicer))),
+      crates: (after.oranges.size - before.oranges.size) / 12,
+      rent: if week.is_broke() { 0 } else { 400 * after.piles.size },
+    }
+
+    till += expected.sales + expected.juice - 180 * expected.crates - expected.rent
+    expect week.account() == expected and week.till() == till and till >= 0
+    for event in events {
+      if event is :collapse(avalanche) { falls.push((week.day(), avalanche)) }
+    }
+
+    largest = falls.map(((_, fall)) => fall.fallen.size).max()
+    expect week.best().map(best => (best.day, best.avalanche))
+      == falls.first_where(((_, fall)) => fall.fallen.size == largest)
+    week = Week(week.tomorrow() else break)
+    expect week.shop.stock == after
   }
 }
