@@ -1,10 +1,13 @@
+import json { Json }
 import random { Rng }
 import ./days { Day, Plan }
 import ./fruit { Freshness, spotted }
 import ./grocer { is_walled_in }
+import ./morning { Morning }
+import ./pile { Brace, SavedPile }
 import ./place { Place, Width, places }
 import ./shop { Event, Shop }
-import ./stock { Spot, Stock }
+import ./stock { Orange, Spot, Stock }
 import ./tally { census }
 import ./week { Week }
 
@@ -178,4 +181,45 @@ pub fn keep_shop(edit week: Week, clears: Bool = true) -> List<Event> {
   }
 
   events
+}
+
+// A day's morning, after the simple player has kept the shop on the days before it.
+pub fn morning_of(day: Day, seed: Int = 1) -> Morning {
+  var week = Week(Morning.first(seed))
+  while week.day() != day {
+    _ = keep_shop(edit week)
+    week = next_day(week)
+  }
+
+  week.dawn
+}
+
+pub type Damage = nothing | cut_short | no_support | two_places | four_wedges | wrong_till
+
+data UncheckedStock is Json { oranges: List<Orange>, piles: List<SavedPile> }
+
+// The text of a save from Tuesday morning, with one thing wrong.
+pub fn damaged(damage: Damage) -> Text {
+  var morning = morning_of(:tuesday)
+  if damage == :wrong_till { morning.till += 1 }
+
+  (corner, top) = (at(0, 0, 0), at(4, 0, 0))
+  SavedPile { width, fruit, braces } = morning.stock.piles[0].stand_in()
+  var pile = SavedPile { width, fruit, braces }, oranges = copy morning.stock.oranges
+  expect pile.fruit.has(at(1, 0, 0).place)
+  match damage {
+    :no_support => {
+      id = pile.fruit.swap_remove(corner.place) else panic("the corner is empty")
+      oranges[id].whereabouts = :held(:grocer)
+    }
+    :two_places => pile.fruit[top.place] = pile.fruit[corner.place]
+    :four_wedges =>
+      pile.braces = Map.of([0, 1, 2, 3], column => (at(0, 0, column).place, Brace.wedge))
+    else => {}
+  }
+
+  text = json.encode(morning)
+  if damage == :cut_short { return text[..text.size / 2] }
+  saved = json.parse(text)
+  text.replace(saved.at("stock").json(), json.encode(UncheckedStock { oranges, piles: [pile] }))
 }

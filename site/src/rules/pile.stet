@@ -121,3 +121,23 @@ pub fn Pile.release(edit self, gap: Place) -> Map<Place, OrangeId> {
   @braces.retain((place, _) => not place.rests_on(gap))
   fallen
 }
+
+// A pile as it's saved. The order of its fruit is kept, since that settles a shopper's ties.
+pub data SavedPile { width: Width, fruit: Map<Place, OrangeId>, braces: Map<Place, Brace> }
+
+fn SavedPile.holds_up(self, place: Place) -> Bool {
+  place.fits(@width)
+    and (place.layer == 0 or place.supports().all(below => @fruit.has(below) or @braces.has(below)))
+}
+
+pub Pile is StandIn {
+  fn stand_in(self) -> SavedPile { SavedPile { width: @width, fruit: @fruit, braces: @braces } }
+
+  fn from_stand_in(take saved: SavedPile) -> Pile? {
+    is_sound = saved.fruit.all((place, _) => saved.holds_up(place))
+      and saved.braces.all((place, _) => saved.holds_up(place))
+      and saved.braces.all((place, brace) => brace == :wedge or not saved.fruit.has(place))
+    if not is_sound { return none }
+    Pile { width: saved.width, fruit: saved.fruit, braces: saved.braces }
+  }
+}

@@ -274,3 +274,35 @@ pub fn Stock.infect(edit self, spot: Spot) {
   id = @id_at(spot) else return
   @oranges[id].freshness = min(@oranges[id].freshness, spotted)
 }
+
+pub data SavedStock { oranges: List<Orange>, piles: List<Pile> }
+
+pub Stock is StandIn {
+  fn stand_in(self) -> SavedStock { SavedStock { oranges: @oranges, piles: @piles } }
+
+  fn from_stand_in(take saved: SavedStock) -> Stock? {
+    SavedStock { oranges, piles } = take saved
+    for id, orange in oranges {
+      is_possible = match orange.whereabouts {
+        :stacked(spot) =>
+          spot.display < piles.size and piles[spot.display].fruit.get(spot.place) == id
+        :sold(:shopper) => not orange.is_moldy()
+        :sold(:juicer) => not orange.is_spoiled()
+        else => true
+      }
+
+      if not is_possible { return none }
+    }
+
+    for display, pile in piles {
+      is_in_ledger = pile.fruit.all((place, id) => {
+        id < oranges.size and oranges[id].whereabouts == :stacked(Spot { display, place })
+      })
+
+      if not is_in_ledger { return none }
+    }
+
+    if piles.sum(pile => pile.wedges()) > wedge_count { return none }
+    Stock { oranges, piles }
+  }
+}

@@ -1,8 +1,10 @@
+import json
 import ./books { stars_for_week }
 import ./fruit { Freshness, spotted }
 import ./helpers { at, full_stock, idle, keep_shop, next_day }
 import ./shop { Avalanche }
 import ./stock { Stock }
+import ./visit { Visit }
 import ./tally { juice_offer, tally }
 
 fn new_week(seed: Int = 1) -> Week { Week(Morning.first(seed)) }
@@ -210,4 +212,29 @@ test "all week, each receipt is what happened that day, and the best avalanche i
     week = Week(week.tomorrow() else break)
     expect week.shop.stock == after
   }
+}
+
+// Brings in a commuter whose whim leads them to an orange that's holding up nine.
+fn bring_down_nine(edit week: Week, display: Size) {
+  for whim in 0..101 {
+    visit = Visit { shopper: :commuter, display, side: :left, whim: u16(whim) }
+    place = visit.gaze(0).choose(week.shop.stock) else panic("there's nothing on offer")
+    if week.shop.stock.piles[display].load_on(place) == 9 {
+      return week.shop.admit(visit.shopper, display, visit.side, visit.whim)
+    }
+  }
+}
+
+test "of avalanches of nine on Tuesday and Friday, with reloads between, Tuesday's is the best" {
+  stock = full_stock([6, 6], _ => 3000)
+  var week = quiet(Week(Morning { seed: 1, till: 20_000, stock, quarter_turns: [0, 0] }))
+  for day in Day.all {
+    if day is :tuesday | :friday { bring_down_nine(edit week, Int(day == :friday)) }
+    _ = idle(edit week)
+    expect week.shop.best_avalanche?.fallen.size
+      == if day is :tuesday | :friday { some(9) } else { none }
+    week = quiet(Week(json.decode<Morning>(json.encode(week.tomorrow() else break))))
+  }
+
+  expect week.best().map(best => (best.day, best.avalanche.culprit.display)) == some((:tuesday, 0))
 }
