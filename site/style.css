@@ -83,6 +83,33 @@ main {
 
 .advice { flex: 1; margin: 0; text-align: center; font: italic 1.1rem/1.2 var(--font-heading) }
 
+/* A week's till, and its mornings. A small screen scrolls, so that the fruit stays large. */
+
+.week-till { justify-content: space-between; gap: 0.5rem; white-space: nowrap }
+.week-till span { flex: 1 }
+.week-till small { color: var(--faint) }
+.week-till button { height: 2.2rem; min-height: 0; padding: 0 0.7rem }
+
+main.at-dawn { height: auto; min-height: 100dvh }
+.at-dawn header { position: sticky; top: 0; z-index: 1; background: var(--night) }
+.at-dawn .stage { min-height: min(20rem, 55dvh) }
+
+.morning { display: flex; flex-wrap: wrap; justify-content: center; gap: 0.4rem 1.5rem; margin: 0; padding: 0.6rem 1.25rem; color: #2b1d16; background: var(--cream) }
+.morning .plans { display: grid; flex: 1 1 17rem; align-content: space-between; gap: 0.3rem; max-width: 30rem }
+.morning .forecast { margin: 0; line-height: 1.25 }
+.morning .choices { flex-wrap: nowrap }
+.morning .choices button { display: grid; justify-content: center; align-content: center; gap: 0; height: auto; padding: 0 0.4rem; font-size: 0.92rem; line-height: 1.15 }
+.morning .choices small { font-weight: 400 }
+
+.displays { display: flex; flex: 1 1 18rem; gap: 0.4rem; max-width: 36rem; margin: 0; padding: 0; list-style: none }
+.displays li { flex: 1; margin: 0; padding: 0.2rem 0.4rem; border: 2px solid #e6d6b0; border-radius: 0.5rem; font-size: 0.78rem; line-height: 1.2 }
+.displays h2 { margin: 0; font: 700 0.85rem var(--font-heading) }
+.displays dl { display: block; margin: 0 }
+.displays dl div { display: flex; justify-content: space-between; gap: 0.2rem }
+.displays dt, .displays dd { margin: 0; font: inherit; color: inherit }
+.displays dd { font-weight: 700 }
+.displays button { width: 100%; height: 1.9rem; min-height: 0; margin-block: 0.15rem }
+
 /* The paper panel beside the picture, before opening and after closing */
 
 main.with-panel { flex-direction: row }
@@ -131,6 +158,8 @@ main.with-panel { flex-direction: row }
 .week button[aria-pressed="true"] { border-color: #1b4742; color: var(--cream); background: #1b4742 }
 .week b { font: 700 1rem var(--font-heading) }
 .week small { color: inherit; opacity: 0.8 }
+
+.whole-week { display: grid; gap: 0.4rem; padding-block: 0.7rem; border-block: 2px dashed #cdbb97 }
 
 .guide { display: grid; gap: 0.45rem; margin: 0; padding: 0; font-size: 0.9rem; line-height: 1.3; list-style: none }
 .guide li { display: flex; align-items: center; gap: 0.7rem; margin: 0 }
@@ -181,6 +210,8 @@ main.with-panel { flex-direction: row }
   .figures { gap: 0.6rem }
   .figures dt { font-size: 0.66rem }
   .advice { display: grid; order: -1; flex-basis: 100%; place-items: center; height: 2.4em; font-size: 1rem }
+
+  .morning { padding: 0.5rem 0.7rem }
 
   main.with-panel { flex-direction: column-reverse }
   .with-panel .stage { flex: 0 0 36% }

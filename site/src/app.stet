@@ -1,10 +1,12 @@
 import icons { Icon }
+import widgets/dialog
 import widgets/tooltips
 import ./advice { advice }
 import ./controls
-import ./counters { Clock, Ledger, Supplies, Till }
+import ./counters { Clock, Ledger, Supplies, Till, WeekTill }
 import ./game
 import ./keys
+import ./morning { MorningBar }
 import ./pause { PauseButton, Paused }
 import ./receipt { Receipt }
 import ./sound
@@ -12,11 +14,15 @@ import ./stage { Stage }
 import ./welcome { Welcome }
 
 view Page() {
-  <main class.with-panel={not game.is_trading} on.keydown={keys.press(event)}>
+  <main
+    class.with-panel={not game.is_trading}
+    class.at-dawn={game.is_trading and game.is_morning}
+    on.keydown={keys.press(event)}
+  >
     if game.is_trading {
       <header class="bar">
         <Clock/>
-        <Till/>
+        if game.week is some(week) { <WeekTill week={week}/> } else { <Till/> }
         <div class="tools"><MuteButton/><PauseButton/></div>
       </header>
     }
@@ -29,8 +35,10 @@ view Page() {
         <p class="advice" role="status">{game.complaint else advice(game.shop, controls.spots)}</p>
         <Supplies/>
       </footer>
+      if game.is_morning and game.week is some(week) { <MorningBar week={week}/> }
     }
     if game.phase == :paused { <Paused/> }
+    <dialog.ConfirmDialog/>
     <tooltips.Tooltips/>
   </main>
 }

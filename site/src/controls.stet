@@ -35,9 +35,10 @@ task drop_gestures {
   @under_way = Map()
 }
 
-// Nor does the keys' aim carry over into another day.
+// Nor does the keys' aim carry over into another day, or onto a display that starting over took
+// away.
 task drop_cursor {
-  restart on game.is_trading
+  restart on game.is_trading, game.shop.displays.size
 
   @cursor = none
 }

@@ -2,6 +2,7 @@
 import icons { Icon }
 import ./game
 import ./rules/tally { takings, tally }
+import ./rules/week { Week }
 import ./wording { countdown, dollars }
 
 pub view Clock() {
@@ -28,6 +29,15 @@ pub view Till() {
         </span>
       }
     </div>
+  </div>
+}
+
+pub view WeekTill(week: Week) {
+  <div class="till week-till">
+    <span><small>"Till "</small><strong id="till">{dollars(week.till())}</strong></span>
+    if game.is_morning {
+      <button class="primary" on.click={game.open_for_the_day()}>"Open the shop"</button>
+    }
   </div>
 }
 

@@ -1,12 +1,14 @@
-// The day that's being played.
+// The day that's being played, by itself or as part of a week.
 import router
 import ./records
 import ./rules/days { Day }
 import ./rules/fruit { ticks_a_second }
-import ./rules/shop { Shop }
+import ./rules/morning { Morning }
+import ./rules/shop { Event, Shop }
 import ./rules/sight { Side }
 import ./rules/stock { Spot }
 import ./rules/tally { takings }
+import ./rules/week { Week }
 import ./scene/motion { Motion }
 import ./scene/replay { Replay }
 import ./scene/staged { showpiece }
@@ -17,8 +19,22 @@ pub type Phase = welcome | playing | paused | closed
 pub var phase = Phase.welcome
 pub live is_trading = @phase is :playing | :paused
 
-pub var day = Day.monday
-pub var shop = Shop(:monday, new_seed())
+type Play = single(Day, Shop) | week(Week)
+
+var play = Play.single(:monday, Shop(:monday, new_seed()))
+pub live week: Week? = if @play is :week(kept) { kept } else { none }
+pub live is_morning = @play is :week(kept) and kept.hour == :morning
+
+pub live day = match @play {
+  :single(chosen, _) => chosen
+  :week(kept) => kept.day()
+}
+
+pub live shop = match @play {
+  :single(_, stocked) => stocked
+  :week(kept) => kept.shop
+}
+
 pub var motion = Motion(@shop)
 pub var is_new_record = false
 
@@ -34,14 +50,25 @@ fn new_seed() -> Int {
   router.query("seed")?.to_int() else Random.below(1_000_000_000)
 }
 
-pub fn open_shop(chosen: Day) {
-  @day = chosen
-  @shop = Shop(chosen, new_seed())
+fn begin(take next: Play) {
+  @play = next
   @motion = Motion(@shop)
   @replay = none
   @complaint = none
   @phase = :playing
+}
+
+pub fn open_shop(chosen: Day) {
+  begin(:single(chosen, Shop(chosen, new_seed())))
   sound.opening()
+}
+
+pub fn start_week() { begin_morning(Morning.first(new_seed())) }
+
+pub fn begin_morning(morning: Morning) { begin(:week(Week(morning))) }
+
+pub fn start_over() {
+  if @week is some(kept) { begin_morning(kept.dawn) } else { open_shop(@day) }
 }
 
 pub fn pause() {
@@ -56,17 +83,20 @@ pub fn resume() {
 task pause_when_away {
   loop {
     await Window.wait_for(["blur"])
-    pause()
+    if not @is_morning { pause() }
   }
 }
 
-pub fn show_week() {
+pub fn show_welcome() {
   @replay = Replay(showpiece(@showpieces_shown))
   @phase = :welcome
 }
 
 fn close_shop() {
-  @is_new_record = records.enter(@day, takings(@shop.stock.oranges))
+  if @week is none {
+    @is_new_record = records.enter(@day, takings(@shop.stock.oranges))
+  }
+
   @replay = @shop.best_avalanche.map(avalanche => Replay(avalanche))
   @phase = :closed
 }
@@ -74,6 +104,7 @@ fn close_shop() {
 pub fn pass_time(seconds: F64) {
   match @phase {
     :welcome => run_replay(seconds)
+    :playing if @is_morning => @motion.follow(@shop, seconds)
     :playing => trade(seconds)
     :paused => {}
     :closed => {
@@ -94,11 +125,18 @@ fn run_replay(seconds: F64) {
   @replay = next.map(avalanche => Replay(avalanche))
 }
 
+fn advance() -> List<Event> {
+  match edit @play {
+    :single(_, stocked) => stocked.advance()
+    :week(kept) => kept.advance()
+  }
+}
+
 fn trade(seconds: F64) {
   @motion.part_tick += seconds * F64(ticks_a_second)
   while @motion.part_tick >= 1.0 {
     @motion.part_tick -= 1.0
-    for event in @shop.advance() {
+    for event in advance() {
       @motion.show(event, @shop)
       sound.of_event(event)
     }
@@ -119,7 +157,13 @@ action complain(reason: Text) {
 
 pub fn act_on(spot: Spot) {
   if @phase != :playing { return }
-  move = @shop.act(spot) catch refusal { return complain(refusal.reason) }
+  move = match edit @play {
+    :single(_, stocked) => stocked.act(spot)
+    :week(kept) => kept.act(spot)
+  } catch refusal {
+    return complain(refusal.reason)
+  }
+
   sound.of_move(move, spot.place.layer)
   if move is :stack | :plug { @motion.landings[spot] = @motion.seconds }
   @complaint = none
@@ -127,6 +171,44 @@ pub fn act_on(spot: Spot) {
 
 pub fn turn_display(display: Size, toward: Side) {
   if @phase != :playing { return }
-  @shop.turn(display, toward) catch refusal { return complain(refusal.reason) }
+  match edit @play {
+    :single(_, stocked) => stocked.turn(display, toward)
+    :week(kept) => kept.turn(display, toward)
+  } catch refusal {
+    return complain(refusal.reason)
+  }
+
   @complaint = none
+}
+
+// The rest of these do nothing on a single day.
+
+pub fn buy_crate() {
+  if edit @play is :week(kept) {
+    kept.buy_crate() catch denial { return complain(denial.reason) }
+    @motion.delivery = (@motion.seconds, 0)
+    sound.of_event(:delivery(0))
+    @complaint = none
+  }
+}
+
+pub fn add_display() {
+  if edit @play is :week(kept) {
+    kept.add_display() catch denial { return complain(denial.reason) }
+    @motion.quarter_turns.push(0.0)
+  }
+}
+
+pub fn clear_display(display: Size) {
+  if edit @play is :week(kept) {
+    kept.clear(display) catch denial { return complain(denial.reason) }
+    sound.of_move(:bin, 0)
+  }
+}
+
+pub fn open_for_the_day() {
+  if edit @play is :week(kept) {
+    kept.open()
+    sound.opening()
+  }
 }

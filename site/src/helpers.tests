@@ -19,6 +19,29 @@ pub fn open_shop() -> BrowserTab {
   tab
 }
 
+pub fn start_week(tab: BrowserTab) {
+  tab.click("Keep the shop for a week")
+  wait(400ms)
+}
+
+pub fn open_week() -> BrowserTab {
+  tab = open_page()
+  start_week(tab)
+  tab
+}
+
+pub fn till(tab: BrowserTab) -> Text { text_of(tab, "#till") }
+
+pub fn add_display(tab: BrowserTab) {
+  tab.click(css("#add"))
+  tab.click("Add it")
+}
+
+pub fn clear_display(tab: BrowserTab, number: Int) {
+  tab.click("Clear display {number}")
+  tab.click("Clear it")
+}
+
 // How many oranges are crated, stacked, held, sold and discarded.
 pub fn ledger(tab: BrowserTab) -> Text { tab.texts(css("#ledger dd")).join(" ") }
 

@@ -30,8 +30,8 @@ pub view Paused() {
     <Guide/>
     <shortcuts.Sheet commands={keys.commands}/>
     <div class="choices">
-      <button on.click={game.show_week()}>"Give up"</button>
-      <button on.click={game.open_shop(game.day)}>"Start over"</button>
+      <button on.click={game.show_welcome()}>"Give up"</button>
+      <button on.click={game.start_over()}>"Start over"</button>
       <button class="primary" autofocus on.click={game.resume()}>"Carry on"</button>
     </div>
   </dialog.Dialog>

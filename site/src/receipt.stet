@@ -44,7 +44,7 @@ pub view Receipt() {
         <button class="primary" on.click={game.open_shop(next)}>"On to {next.title}"</button>
       }
       <button on.click={game.open_shop(game.day)}>"Play again"</button>
-      <button on.click={game.show_week()}>"The week"</button>
+      <button on.click={game.show_welcome()}>"The week"</button>
     </div>
   </section>
 }

@@ -1,4 +1,4 @@
-// The first screen: the title, and the week to choose a day from.
+// The first screen: the title, the days to choose from, and the whole week.
 import ./game
 import ./guide { Guide }
 import ./receipt { Stars }
@@ -25,6 +25,15 @@ pub view Welcome() {
     <div class="choices">
       <button class="primary" autofocus on.click={game.open_shop(@chosen)}>"Open the shop"</button>
     </div>
+    <WholeWeek/>
     <Guide/>
   </section>
+}
+
+view WholeWeek() {
+  <div class="whole-week">
+    <div class="choices">
+      <button on.click={game.start_week()}>"Keep the shop for a week"</button>
+    </div>
+  </div>
 }

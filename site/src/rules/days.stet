@@ -11,6 +11,16 @@ pub table Day | title: Str  | forecast: Str {
   saturday    | "Saturday"  | "Market day. Three displays, and the whole town."
 }
 
+// What's still true of a day in a week, whose displays and fruit are the player's own.
+pub table outlook(day: Day) -> Str {
+  :monday    => "Patient regulars."
+  :tuesday   => "Regulars, and the first commuters."
+  :wednesday => "School is out."
+  :thursday  => "A heat wave. Mold spreads twice as fast."
+  :friday    => "Commuters, who barely hover at all."
+  :saturday  => "Market day, and the whole town."
+}
+
 pub data Plan {
   widths: List<Width>,
   seconds: Int,

@@ -30,7 +30,9 @@ pub data Motion {
   landings: Map<Spot, F64> = Map(),
 }
 
-pub fn Motion.new(shop: Shop) -> Motion { Motion { quarter_turns: shop.displays.map(_ => 0.0) } }
+pub fn Motion.new(shop: Shop) -> Motion {
+  Motion { quarter_turns: shop.displays.map(display => F64(display.quarter_turns)) }
+}
 
 // A display's camera, turned as far as the display has turned by now.
 pub fn Motion.camera(self, layout: Layout, display: Size) -> Camera {
