@@ -86,9 +86,11 @@ main {
 /* A week's till, and its mornings. A small screen scrolls, so that the fruit stays large. */
 
 .week-till { justify-content: space-between; gap: 0.5rem; white-space: nowrap }
-.week-till span { flex: 1 }
+.week-till > span { flex: 1 }
 .week-till small { color: var(--faint) }
 .week-till button { height: 2.2rem; min-height: 0; padding: 0 0.7rem }
+.week-till .tool { width: auto }
+.week-till .stopped { background: #a3341c }
 
 main.at-dawn { height: auto; min-height: 100dvh }
 .at-dawn header { position: sticky; top: 0; z-index: 1; background: var(--night) }
@@ -221,6 +223,10 @@ main.with-panel { flex-direction: row }
   .lines { line-height: 1.3 }
   .caption { bottom: 0.3rem; padding: 0.2rem 0.8rem; font-size: 0.8rem }
   .caption strong { font-size: 1rem }
+}
+
+@media (max-width: 440px) {
+  .at-dawn .noun { display: none }
 }
 
 @media (max-height: 480px) {

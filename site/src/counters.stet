@@ -35,6 +35,21 @@ pub view Till() {
 pub view WeekTill(week: Week) {
   <div class="till week-till">
     <span><small>"Till "</small><strong id="till">{dollars(week.till())}</strong></span>
+    <button
+      id="deliveries"
+      class="tool"
+      class.stopped={not week.takes_deliveries}
+      aria-label={if week.takes_deliveries { "Stop deliveries" } else { "Restart deliveries" }}
+      data-tip="Stop or restart deliveries"
+      data-tip-keys="C"
+      on.click={game.toggle_deliveries()}
+    >
+      <Icon name={icons.truck}/>
+      <span>
+        if week.takes_deliveries { "Stop" } else { "Restart" }
+        <span class="noun">" deliveries"</span>
+      </span>
+    </button>
     if game.is_morning {
       <button class="primary" on.click={game.open_for_the_day()}>"Open the shop"</button>
     }
@@ -58,8 +73,14 @@ pub view Ledger() {
 }
 
 pub view Supplies() {
+  live next_crate = match game.shop.ticks_until_crate() {
+    none => "none"
+    some(_) if game.week is some(week) and not week.takes_deliveries => "stopped"
+    some(ticks) => countdown(ticks)
+  }
+
   <dl class="figures" id="supplies">
     <Figure label="Wedges" amount="{game.shop.stock.wedges_left()}"/>
-    <Figure label="Next crate" amount={game.shop.ticks_until_crate().map(countdown) else "none"}/>
+    <Figure label="Next crate" amount={@next_crate}/>
   </dl>
 }

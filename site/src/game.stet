@@ -139,6 +139,9 @@ fn trade(seconds: F64) {
     for event in advance() {
       @motion.show(event, @shop)
       sound.of_event(event)
+      if event is :unpaid_delivery {
+        complain("The delivery didn't come. The till can't pay for it.")
+      }
     }
   }
 
@@ -186,7 +189,7 @@ pub fn turn_display(display: Size, toward: Side) {
 pub fn buy_crate() {
   if edit @play is :week(kept) {
     kept.buy_crate() catch denial { return complain(denial.reason) }
-    @motion.delivery = (@motion.seconds, 0)
+    @motion.announce_delivery(0)
     sound.of_event(:delivery(0))
     @complaint = none
   }
@@ -211,4 +214,8 @@ pub fn open_for_the_day() {
     kept.open()
     sound.opening()
   }
+}
+
+pub fn toggle_deliveries() {
+  if edit @play is :week(kept) { kept.toggle_deliveries() }
 }

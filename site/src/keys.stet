@@ -5,7 +5,18 @@ import ./game
 import ./scene/camera { Point }
 import ./sound
 
-type Key = act | jump | up | down | left | right | turn_left | turn_right | pause | mute
+type Key =
+  | act
+  | jump
+  | up
+  | down
+  | left
+  | right
+  | turn_left
+  | turn_right
+  | pause
+  | mute
+  | deliveries
 
 pub const commands: List<Command<Key>> = [
   Command { id: :act, label: "Stack, plug, wedge or bin", keys: "space" },
@@ -20,9 +31,15 @@ pub const commands: List<Command<Key>> = [
   Command { id: :mute, label: "Sound on or off", keys: "m" },
 ]
 
+const week_commands: List<Command<Key>> = [
+  Command { id: :deliveries, label: "Stop or restart deliveries", keys: "c" },
+]
+
+pub live listed = if game.week is none { commands } else { commands + week_commands }
+
 // During a pause the other keys are left to the dialog, where Space presses a button.
 live working = match game.phase {
-  :playing => commands
+  :playing => @listed
   :paused => commands.filter(command => command.id is :pause | :mute)
   :welcome | :closed => []
 }
@@ -45,5 +62,6 @@ pub fn press(event: KeyEvent) {
     :turn_right => controls.turn(:right)
     :pause => if game.phase == :paused { game.resume() } else { game.pause() }
     :mute => sound.toggle()
+    :deliveries => game.toggle_deliveries()
   }
 }

@@ -28,7 +28,7 @@ pub view Paused() {
   >
     <h2>"Back in a minute"</h2>
     <Guide/>
-    <shortcuts.Sheet commands={keys.commands}/>
+    <shortcuts.Sheet commands={keys.listed}/>
     <div class="choices">
       <button on.click={game.show_welcome()}>"Give up"</button>
       <button on.click={game.start_over()}>"Start over"</button>

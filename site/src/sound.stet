@@ -62,7 +62,7 @@ pub fn of_move(move: Move, layer: Int) {
 pub fn of_event(event: Event) {
   match event {
     :delivery(_) => thuds(2, 0.0)
-    :unpaid_delivery => refusal()
+    :unpaid_delivery => thuds(1, 0.0)
     :theft => tone(380.0, 1100.0, 0.13)
     :sale(_, _) => chime([1568.0, 2093.0], 0.07, 0.3)
     :disgust(_) => tone(230.0, 120.0, 0.45)

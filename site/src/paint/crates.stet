@@ -22,9 +22,7 @@ pub fn paint_crates(pen: Pen, layout: Layout, stock: Stock, motion: Motion) {
       placed(pen, Point { x: F64(crate) * spacing }, 1.0, () => paint_crate(pen, contents))
     }
 
-    if motion.delivery is some((at, thrown_out)) {
-      paint_delivery(pen, motion.seconds - at, thrown_out)
-    }
+    if motion.delivery is some((at, news)) { paint_delivery(pen, motion.seconds - at, news) }
 
     for wedge in 0..stock.wedges_left() {
       placed(
@@ -37,11 +35,10 @@ pub fn paint_crates(pen: Pen, layout: Layout, stock: Stock, motion: Motion) {
   })
 }
 
-fn paint_delivery(pen: Pen, seconds: F64, thrown_out: Int) {
+fn paint_delivery(pen: Pen, seconds: F64, news: Str) {
   if seconds >= 2.0 { return }
-  text = if thrown_out > 0 { "No room! {thrown_out} thrown out" } else { "A fresh crate!" }
   pen.global_alpha = min(1.0, (2.0 - seconds) * 2.0)
-  words(pen, text, Point { x: 21.0, y: -3.0 - seconds.sqrt() * 2.5 }, 2.4, cream, outline: ink)
+  words(pen, news, Point { x: 21.0, y: -3.0 - seconds.sqrt() * 2.5 }, 2.4, cream, outline: ink)
   pen.global_alpha = 1
 }
 

@@ -24,8 +24,8 @@ pub data Motion {
   hands: Map<(Size, Side), Point> = Map(),
   tumbles: List<Tumble> = [],
   remarks: List<Remark> = [],
-  // When the last crate came, and how many oranges were thrown out to make room for it.
-  delivery: (F64, Int)? = none,
+  // When the last crate was due, and what became of it.
+  delivery: (F64, Text)? = none,
   // When an orange was last put in each spot.
   landings: Map<Spot, F64> = Map(),
 }
@@ -60,7 +60,8 @@ pub fn Motion.drop_at(self, spot: Spot) -> F64 {
 
 pub fn Motion.show(edit self, event: Event, shop: Shop) {
   match event {
-    :delivery(thrown_out) => @delivery = (@seconds, thrown_out)
+    :delivery(thrown_out) => @announce_delivery(thrown_out)
+    :unpaid_delivery => @delivery = (@seconds, "No money, so no crate!")
     :sale(visit, grade) => @remark_on(@pose(shop, visit), "+{grade.cents}¢", :cheerful)
     :disgust(visit) => @remark_on(@pose(shop, visit), "Ugh, mold!", :gloomy)
     :collapse(avalanche) => {
@@ -71,6 +72,11 @@ pub fn Motion.show(edit self, event: Event, shop: Shop) {
     }
     else => {}
   }
+}
+
+pub fn Motion.announce_delivery(edit self, thrown_out: Int) {
+  news = if thrown_out > 0 { "No room! {thrown_out} thrown out" } else { "A fresh crate!" }
+  @delivery = (@seconds, news)
 }
 
 fn Motion.remark_on(edit self, pose: Pose, text: Str, tone: Tone) {
