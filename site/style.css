@@ -162,6 +162,7 @@ main.with-panel { flex-direction: row }
 .week small { color: inherit; opacity: 0.8 }
 
 .whole-week { display: grid; gap: 0.4rem; padding-block: 0.7rem; border-block: 2px dashed #cdbb97 }
+.whole-week p { display: flex; justify-content: center; align-items: center; gap: 0.5rem; margin: 0; text-align: center; font-size: 0.92rem }
 
 .guide { display: grid; gap: 0.45rem; margin: 0; padding: 0; font-size: 0.9rem; line-height: 1.3; list-style: none }
 .guide li { display: flex; align-items: center; gap: 0.7rem; margin: 0 }
@@ -177,7 +178,14 @@ main.with-panel { flex-direction: row }
 .lines div { display: flex; justify-content: space-between }
 .lines dt, .lines dd { margin: 0; font: inherit; color: inherit }
 .lines div:last-child { margin-top: 0.2rem; padding-top: 0.2rem; border-top: 2px dashed #cdbb97; font-weight: 700 }
-#sales div:last-child { font-size: 1.25rem }
+#sales div:last-child, #account div:last-child, #result div { font-size: 1.25rem }
+#result div { border: 0 }
+
+.receipt h2 { font: 700 1rem var(--font-heading) }
+.receipt .figures { justify-content: space-around; gap: 0 }
+.receipt .figures :is(dt, dd) { color: inherit }
+.summary table { min-width: 0; font-size: 0.8rem }
+.summary :is(th, td) { height: auto; padding: 0.2rem 0.25rem }
 
 .caption {
   position: absolute;

@@ -4,6 +4,7 @@ import widgets/tooltips
 import ./advice { advice }
 import ./controls
 import ./counters { Clock, Ledger, Supplies, Till, WeekTill }
+import ./evening { Summary, WeekReceipt }
 import ./game
 import ./keys
 import ./morning { MorningBar }
@@ -27,7 +28,10 @@ view Page() {
       </header>
     }
     if game.phase == :welcome { <Welcome/> }
-    if game.phase == :closed { <Receipt/> }
+    if game.phase == :closed {
+      if game.week is some(week) { <WeekReceipt week={week}/> } else { <Receipt/> }
+    }
+    if game.phase == :summary and game.week is some(week) { <Summary week={week}/> }
     <Stage/>
     if game.is_trading {
       <footer class="bar">

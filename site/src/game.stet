@@ -14,10 +14,11 @@ import ./scene/replay { Replay }
 import ./scene/staged { showpiece }
 import ./sound
 
-pub type Phase = welcome | playing | paused | closed
+pub type Phase = welcome | playing | paused | closed | summary
 
 pub var phase = Phase.welcome
 pub live is_trading = @phase is :playing | :paused
+pub live is_closed = @phase is :closed | :summary
 
 type Play = single(Day, Shop) | week(Week)
 
@@ -37,6 +38,10 @@ pub live shop = match @play {
 
 pub var motion = Motion(@shop)
 pub var is_new_record = false
+
+// A receipt replays its day's best avalanche, and the summary its week's.
+pub live highlight = if @phase == :summary { @week?.best() } else { none }
+pub live best_avalanche = @highlight?.avalanche else @shop.best_avalanche
 
 // The welcome screen plays one showpiece after another, and closing time repeats the day's best.
 pub var replay: Replay? = Replay(showpiece(0))
@@ -93,12 +98,19 @@ pub fn show_welcome() {
 }
 
 fn close_shop() {
-  if @week is none {
-    @is_new_record = records.enter(@day, takings(@shop.stock.oranges))
+  @is_new_record = match @play {
+    :single(chosen, stocked) => records.enter(chosen, takings(stocked.stock.oranges))
+    :week(kept) => kept.score() is some(score) and records.enter_week(score)
   }
 
-  @replay = @shop.best_avalanche.map(avalanche => Replay(avalanche))
-  @phase = :closed
+  look_back(:closed)
+}
+
+pub fn show_summary() { look_back(:summary) }
+
+fn look_back(screen: Phase) {
+  @phase = screen
+  @replay = @best_avalanche.map(avalanche => Replay(avalanche))
 }
 
 pub fn pass_time(seconds: F64) {
@@ -107,7 +119,7 @@ pub fn pass_time(seconds: F64) {
     :playing if @is_morning => @motion.follow(@shop, seconds)
     :playing => trade(seconds)
     :paused => {}
-    :closed => {
+    :closed | :summary => {
       @motion.follow(@shop, seconds)
       run_replay(seconds)
     }
@@ -121,7 +133,7 @@ fn run_replay(seconds: F64) {
   }
 
   if @phase == :welcome { @showpieces_shown += 1 }
-  next = if @phase == :welcome { some(showpiece(@showpieces_shown)) } else { @shop.best_avalanche }
+  next = if @phase == :welcome { some(showpiece(@showpieces_shown)) } else { @best_avalanche }
   @replay = next.map(avalanche => Replay(avalanche))
 }
 

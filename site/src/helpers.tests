@@ -1,4 +1,4 @@
-import test_tabs { BrowserTab, css, open_blank_tab, wait }
+import test_tabs { BrowserTab, becomes_true, css, open_blank_tab, wait }
 import ./rules/place { Place, Width, places }
 import ./scene/camera { Camera, Point, position_of }
 import ./scene/layout { lay_out }
@@ -28,6 +28,12 @@ pub fn open_week() -> BrowserTab {
   tab = open_page()
   start_week(tab)
   tab
+}
+
+// Opens a week's shop, and touches nothing until the receipt.
+pub fn idle_through_day(tab: BrowserTab) {
+  tab.click("Open the shop")
+  expect becomes_true(130s, () => tab.is_visible(css("#account")))
 }
 
 pub fn till(tab: BrowserTab) -> Text { text_of(tab, "#till") }

@@ -41,7 +41,7 @@ pub live listed = if game.week is none { commands } else { commands + week_comma
 live working = match game.phase {
   :playing => @listed
   :paused => commands.filter(command => command.id is :pause | :mute)
-  :welcome | :closed => []
+  :welcome | :closed | :summary => []
 }
 
 var listener = shortcuts.Listener()

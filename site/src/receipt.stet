@@ -63,16 +63,22 @@ view Stocktake() {
     <Figure label="No room in the crates" amount="{stock.count(:discarded(:no_room))}"/>
     <Figure label="Oranges in all" amount="{stock.oranges.size}"/>
   </dl>
+  <PutOff/>
+}
+
+pub view PutOff() {
   if game.shop.put_off > 0 {
     <p class="verdict">"Mold drove away {game.shop.put_off.with_noun("shopper")}."</p>
   }
 }
 
 pub view ReplayCaption() {
+  live day = game.highlight?.day.title else "the day"
+
   <p class="caption">
-    if game.shop.best_avalanche is some(best) {
+    if game.best_avalanche is some(best) {
       <strong>"Best avalanche: {best.fallen.size.with_noun("orange")}"</strong>
-      "Courtesy of {best.culprit.shopper.title}, {countdown(best.tick)} into the day"
+      "Courtesy of {best.culprit.shopper.title}, {countdown(best.tick)} into {@day}"
     } else {
       <strong>"Not one avalanche"</strong>
       "There's nothing to replay, and the floor is spotless"

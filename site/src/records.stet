@@ -1,10 +1,10 @@
-// The best takings for each day, which the browser keeps.
+// The best takings for each day, and the best week's score, which the browser keeps.
 import json { Json }
 import storage
 import ./rules/days { Day }
 
-// Cents, by the day's name.
-data Records { best: Map<Text, u32> = Map() }
+// These are in cents, and `best` goes by the day's name.
+data Records { best: Map<Text, u32> = Map(), best_week: u32? = none }
 Records is Json
 
 live saved = storage.slot("never-the-top-orange.records", Records {})
@@ -18,6 +18,17 @@ pub fn enter(day: Day, cents: Int) -> Bool {
   @saved.change(records => {
     before = records.best.get(day.name)
     records.best[day.name] = max(u32(cents), before else 0)
+    before is some(record) and cents > record
+  })
+}
+
+pub fn best_week() -> Int? { Int(try @saved.value.best_week) }
+
+// Returns whether this score beats an earlier record.
+pub fn enter_week(cents: Int) -> Bool {
+  @saved.change(records => {
+    before = records.best_week
+    records.best_week = max(u32(cents), before else 0)
     before is some(record) and cents > record
   })
 }

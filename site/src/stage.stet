@@ -80,7 +80,7 @@ pub view Stage() {
     if game.is_trading {
       for display in 0..game.shop.displays.size { <Turner display={display}/> }
     }
-    if game.phase == :closed { <ReplayCaption/> }
+    if game.is_closed { <ReplayCaption/> }
   </div>
 }
 

@@ -3,6 +3,7 @@ import ./game
 import ./guide { Guide }
 import ./receipt { Stars }
 import ./records
+import ./rules/books { stars_for_week, starting_till }
 import ./rules/days { Day }
 import ./wording { dollars }
 
@@ -35,5 +36,10 @@ view WholeWeek() {
     <div class="choices">
       <button on.click={game.start_week()}>"Keep the shop for a week"</button>
     </div>
+    if records.best_week() is some(best) {
+      <p id="best-week">"Your best week: {dollars(best)}" <Stars count={stars_for_week(best)}/></p>
+    } else {
+      <p>"Start with {dollars(starting_till)}. The fruit and the money are yours."</p>
+    }
   </div>
 }
