@@ -163,6 +163,7 @@ main.with-panel { flex-direction: row }
 
 .whole-week { display: grid; gap: 0.4rem; padding-block: 0.7rem; border-block: 2px dashed #cdbb97 }
 .whole-week p { display: flex; justify-content: center; align-items: center; gap: 0.5rem; margin: 0; text-align: center; font-size: 0.92rem }
+.whole-week [role="alert"] { font-weight: 700; color: #a3341c }
 
 .guide { display: grid; gap: 0.45rem; margin: 0; padding: 0; font-size: 0.9rem; line-height: 1.3; list-style: none }
 .guide li { display: flex; align-items: center; gap: 0.7rem; margin: 0 }

@@ -1,7 +1,11 @@
-import test_tabs { becomes_true, css, wait }
+import test_tabs { becomes_true, css, role, wait }
 import ./helpers {
-  add_display, clear_display, click_place, idle_through_day, ledger, open_week, text_of, till,
+  add_display, carry_on_from, clear_display, click_place, idle_through_day, ledger, open_page,
+  open_week, text_of, till,
 }
+import ./rules/helpers as rule_helpers { idle, morning_of }
+import ./rules/week { Week }
+import ./wording { dollars }
 
 with test_tabs
 
@@ -52,4 +56,37 @@ test "deliveries drain the till, and a rent that can't be paid ends the week wit
     == "Mon $0.00 $2.05 $5.40 $4.00 $2.65 Tue $0.00 $0.00 $1.80 $0.00 $0.85"
   tab.click("Back to the first screen")
   expect tab.count(css("#best-week")) == 0 and tab.texts(css(".week small"))[0] == "not played"
+  tab.reload()
+  expect tab.is_visible("Keep the shop for a week") and not tab.is_visible("Carry on the week")
+  expect tab.count(css("[role=alert]")) == 0
+}
+
+test "Saturday's till is the score, the summary replays an earlier day, and only a better week counts" {
+  set_time_limit(240s)
+  var saturday = Week(morning_of(:saturday, seed: 0))
+  _ = idle(edit saturday)
+  score = saturday.score() else panic("the rent wasn't paid")
+  expect score == 3065
+
+  record = score + each(-5, 5)
+  tab = open_page()
+  tab.store(:local, "never-the-top-orange.records", "\{\"best_week\":{record}\}")
+  carry_on_from(tab, saturday.dawn)
+  idle_through_day(tab)
+  expect tab.texts(css("#account dd"))[5] == dollars(score)
+  expect text_of(tab, ".caption strong") == "Best avalanche: 7 oranges"
+
+  tab.click("Sum up the week")
+  expect text_of(tab, "#result div") == "Score {dollars(score)}"
+  expect tab.is_visible(role(:img, "1 of 3 stars"))
+  expect tab.has_text(css(".verdict"), "A new record!") == (score > record)
+  expect text_of(tab, "tbody td:first-child") == "Mon Tue Wed Thu Fri Sat"
+  expect tab.texts(css("tbody td:last-child")) == saturday.days().map(day => dollars(day.till()))
+  expect text_of(tab, ".caption strong") == "Best avalanche: 9 oranges"
+  expect tab.has_text(css(".caption"), "into Wednesday")
+
+  tab.reload()
+  expect text_of(tab, "#best-week") == "Your best week: {dollars(max(score, record))}"
+  expect not tab.is_visible("Carry on the week")
+  expect tab.texts(css(".week small")).all(text => text == "not played")
 }

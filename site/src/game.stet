@@ -9,6 +9,7 @@ import ./rules/sight { Side }
 import ./rules/stock { Spot }
 import ./rules/tally { takings }
 import ./rules/week { Week }
+import ./saved_week
 import ./scene/motion { Motion }
 import ./scene/replay { Replay }
 import ./scene/staged { showpiece }
@@ -68,7 +69,11 @@ pub fn open_shop(chosen: Day) {
   sound.opening()
 }
 
-pub fn start_week() { begin_morning(Morning.first(new_seed())) }
+pub fn start_week() {
+  monday = Morning.first(new_seed())
+  saved_week.keep(monday)
+  begin_morning(monday)
+}
 
 pub fn begin_morning(morning: Morning) { begin(:week(Week(morning))) }
 
@@ -103,6 +108,7 @@ fn close_shop() {
     :week(kept) => kept.score() is some(score) and records.enter_week(score)
   }
 
+  if @week is some(kept) { saved_week.keep(kept.tomorrow()) }
   look_back(:closed)
 }
 

@@ -1,4 +1,6 @@
+import json
 import test_tabs { BrowserTab, becomes_true, css, open_blank_tab, wait }
+import ./rules/morning { Morning }
 import ./rules/place { Place, Width, places }
 import ./scene/camera { Camera, Point, position_of }
 import ./scene/layout { lay_out }
@@ -34,6 +36,15 @@ pub fn open_week() -> BrowserTab {
 pub fn idle_through_day(tab: BrowserTab) {
   tab.click("Open the shop")
   expect becomes_true(130s, () => tab.is_visible(css("#account")))
+}
+
+pub const week_key = "never-the-top-orange.week"
+
+pub fn carry_on_from(tab: BrowserTab, morning: Morning) {
+  tab.store(:local, week_key, json.encode(morning))
+  tab.reload()
+  tab.click("Carry on the week")
+  wait(400ms)
 }
 
 pub fn till(tab: BrowserTab) -> Text { text_of(tab, "#till") }

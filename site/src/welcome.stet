@@ -1,10 +1,12 @@
 // The first screen: the title, the days to choose from, and the whole week.
+import widgets/dialog
 import ./game
 import ./guide { Guide }
 import ./receipt { Stars }
 import ./records
 import ./rules/books { stars_for_week, starting_till }
 import ./rules/days { Day }
+import ./saved_week
 import ./wording { dollars }
 
 pub view Welcome() {
@@ -33,8 +35,19 @@ pub view Welcome() {
 
 view WholeWeek() {
   <div class="whole-week">
+    if saved_week.was_dropped {
+      <p role="alert">"Your saved week couldn't be read, so it's been dropped."</p>
+    }
+    if saved_week.latest is some(morning) {
+      <div class="choices">
+        <button on.click={game.begin_morning(morning)}>"Carry on the week"</button>
+      </div>
+      <p id="saved-week">
+        "It's {morning.day().title} morning, with {dollars(morning.till)} in the till."
+      </p>
+    }
     <div class="choices">
-      <button on.click={game.start_week()}>"Keep the shop for a week"</button>
+      <button on.click={await start_week()}>"Keep the shop for a week"</button>
     </div>
     if records.best_week() is some(best) {
       <p id="best-week">"Your best week: {dollars(best)}" <Stars count={stars_for_week(best)}/></p>
@@ -42,4 +55,16 @@ view WholeWeek() {
       <p>"Start with {dollars(starting_till)}. The fruit and the money are yours."</p>
     }
   </div>
+}
+
+fn start_week() {
+  if saved_week.latest is some(morning) {
+    detail = "That one has got to {morning.day().title} morning, and would be lost."
+    title = "Replace your saved week?"
+    if not await dialog.confirm(title, detail: detail, accept: "Replace it", is_destructive: true) {
+      return
+    }
+  }
+
+  game.start_week()
 }

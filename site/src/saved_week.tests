@@ -1,0 +1,123 @@
+import test_tabs { BrowserTab, css, open_blank_tab, wait }
+import ./helpers {
+  add_display, carry_on_from, click_place, idle_through_day, ledger, open_page, open_week,
+  start_week, text_of, till, wedges, week_key,
+}
+import ./rules/helpers as rule_helpers { Damage, damaged, morning_of }
+
+with test_tabs
+
+// The morning's figures, and a sample of the picture's pixels round the foot of the display.
+fn noted(tab: BrowserTab) -> (Text, List<(Int, Int, Int)>) {
+  wait(400ms)
+  figures = text_of(tab, ".clock, #till, #ledger dd, #supplies dd, .turner, .displays dd")
+  middle = tab.bounding_box(css("canvas")).width / 2.0
+  pixels = List.filled_by(60, index => {
+    color = tab.color_at(
+      css("canvas"),
+      middle + F64(index % 20 - 10) * 10.0,
+      220.0 + F64(index / 20) * 20.0,
+    )
+    (color.r, color.g, color.b)
+  })
+
+  (figures, pixels)
+}
+
+fn play_monday(tab: BrowserTab) {
+  click_place(tab, (0, 4, 4))
+  tab.click("Turn display 1 left")
+  idle_through_day(tab)
+  tab.click("On to Tuesday")
+}
+
+test "a reload brings back the morning as it began, and its day goes as it would have" {
+  set_time_limit(240s)
+  tab = open_week()
+  play_monday(tab)
+  tuesday = noted(tab)
+  expect wedges(tab) == "2"
+  add_display(tab)
+  tab.click("Open the shop")
+  wait(20s)
+  tab.reload()
+  expect tab.texts(css(".week small"))[0] == "not played"
+  tab.click("Carry on the week")
+  expect noted(tab) == tuesday
+  idle_through_day(tab)
+  receipt = text_of(tab, ".receipt, .caption")
+
+  // The same again, with no reload, and with frames that fall at other times.
+  tab.reload()
+  tab.set_frame_rate(4)
+  start_week(tab)
+  play_monday(tab)
+  idle_through_day(tab)
+  expect text_of(tab, ".receipt, .caption") == receipt
+}
+
+test "giving up or starting over brings back the latest morning, even Monday's" {
+  set_time_limit(120s)
+  tab = open_page()
+  if each(true, false) { start_week(tab) } else { carry_on_from(tab, morning_of(:thursday)) }
+  morning = noted(tab)
+  for steps in [["Start over"], ["Give up", "Carry on the week"]] {
+    tab.click("Clear display 1")
+    tab.click("Clear it")
+    tab.click("Open the shop")
+    wait(2s)
+    tab.click("Pause")
+    for step in steps { tab.click(step) }
+    expect noted(tab).0 == morning.0
+  }
+}
+
+test "a new week asks before it replaces a saved one, which a single day leaves alone" {
+  tab = open_page()
+  carry_on_from(tab, morning_of(:tuesday))
+  tab.reload()
+  tab.click("Open the shop")
+  expect ledger(tab) == "24 41 0 0 0"
+  tab.reload()
+  tab.click("Keep the shop for a week")
+  expect tab.is_visible("Replace your saved week?")
+  tab.click("Cancel")
+  expect text_of(tab, "#saved-week").starts_with("It's Tuesday morning")
+
+  tab.click("Keep the shop for a week")
+  tab.click("Replace it")
+  tab.reload()
+  expect text_of(tab, "#saved-week") == "It's Monday morning, with $10.00 in the till."
+}
+
+test "a damaged save is dropped with a notice, the records stay, and a new week can be started" {
+  set_time_limit(120s)
+  damage = each(Damage.all)
+  tab = open_blank_tab()
+  tab.set_frame_rate(5)
+  tab.store(:local, "never-the-top-orange.records", `{"best":{"monday":1300}}`)
+  tab.store(:local, week_key, damaged(damage))
+  tab.visit("/")
+  expect tab.is_visible("Carry on the week") == (damage == :nothing)
+  expect tab.has_text(css(".whole-week"), "couldn't be read") == (damage != :nothing)
+  expect tab.texts(css(".week small"))[0] == "$13.00"
+  if damage == :nothing { return }
+
+  expect tab.stored(:local, week_key) is none
+  start_week(tab)
+  expect till(tab) == "$10.00"
+}
+
+test "with no room to save, a week can still be played, started over and carried on" {
+  set_time_limit(120s)
+  tab = open_page()
+  tab.set_storage_full(true)
+  start_week(tab)
+  idle_through_day(tab)
+  tab.click("On to Tuesday")
+  for steps in [["Start over"], ["Give up", "Carry on the week"]] {
+    tab.click("Pause")
+    for step in steps { tab.click(step) }
+    expect text_of(tab, ".clock") == "Tuesday 1:30"
+  }
+}
