@@ -1,11 +1,12 @@
 import test_tabs { BrowserTab, becomes_true, css, wait }
 import ./helpers {
-  build_pyramid, click_place, ledger, open_page, open_shop, pixel_of, pixel_on, shows_fruit,
-  text_of,
+  add_display, build_pyramid, click_place, ledger, open_page, open_shop, open_week, pixel_of,
+  pixel_on, shows_fruit, text_of,
 }
+import ./rules/books { week_widths }
 import ./rules/days { Day }
 import ./rules/helpers as rule_helpers
-import ./rules/place { Place, places }
+import ./rules/place { Place, Width, places }
 import ./rules/shop { Shop }
 import ./scene/camera { Point, position_of }
 import ./scene/layout { lay_out }
@@ -83,6 +84,7 @@ test "on a phone, nothing sticks out, and no turn button covers the top of the n
   top = middle.on_screen(middle.flatten(position_of(Place { layer: 5, row: 0, column: 0 }, 6)))
   plate = tab.bounding_boxes(css(".turner"))[0]
   expect plate.y + plate.height <= canvas.y + top.y - middle.scale
+    or plate.x + plate.width <= canvas.x + top.x - middle.scale
 }
 
 test "on a small phone, the middle display's plate doesn't cover the top of the last pile" {
@@ -143,18 +145,14 @@ test "a good orange is painted paler than a prime one" {
   expect tab.color_at(css("canvas"), good.x, good.y).g > green_of_prime + 15
 }
 
-test "on any phone, no plate covers more than the rim of an orange" {
-  set_time_limit(120s)
-  day = each(Day.wednesday, Day.friday, Day.saturday)
-  tab = open_page()
-  tab.click(css(".week b", text: day.title))
-  tab.click("Open the shop")
+fn expect_plates_clear_on_phones(tab: BrowserTab, widths: [Width]) {
   for (width, height) in [(320, 568), (375, 553), (360, 640), (390, 780), (667, 375)] {
     tab.resize(width, height)
     wait(400ms)
     canvas = tab.bounding_box(css("canvas"))
-    layout = lay_out(Point { x: canvas.width, y: canvas.height }, day.plan().widths)
+    layout = lay_out(Point { x: canvas.width, y: canvas.height }, widths)
     plates = tab.bounding_boxes(css(".turner"))
+    expect plates.all(plate => 0.0 <= plate.x <= canvas.width - plate.width)
     for display, camera in layout.cameras {
       for place in places(layout.widths[display]) {
         at = Point { x: canvas.x, y: canvas.y }
@@ -170,4 +168,23 @@ test "on any phone, no plate covers more than the rim of an orange" {
       }
     }
   }
+}
+
+test "on any phone, no plate covers more than the rim of an orange" {
+  set_time_limit(120s)
+  day = each(Day.wednesday, Day.friday, Day.saturday)
+  tab = open_page()
+  tab.click(css(".week b", text: day.title))
+  tab.click("Open the shop")
+  expect_plates_clear_on_phones(tab, day.plan().widths)
+}
+
+test "nor does one in a week, before the shop opens or after" {
+  set_time_limit(120s)
+  widths = week_widths[..each(2, 3)]
+  tab = open_week()
+  for _ in 1..widths.size { add_display(tab) }
+  expect_plates_clear_on_phones(tab, widths)
+  tab.click("Open the shop")
+  expect_plates_clear_on_phones(tab, widths)
 }

@@ -9,8 +9,9 @@ import ./paint/shapes { Pen }
 import ./receipt { ReplayCaption }
 import ./rules/grocer { move_at }
 import ./rules/sight { Side }
-import ./scene/camera { Point, table_radius, tilt }
+import ./scene/camera { Point }
 import ./scene/label { Area }
+import ./scene/layout { plate_depth, plate_font_size }
 
 // A hidden tab gets no frames, so a longer gap than this many milliseconds counts as this long.
 const longest_frame = 250.0
@@ -88,15 +89,13 @@ pub view Stage() {
 view Turner(display: Size) {
   camera = controls.layout.cameras[display]
   pile = game.shop.stock.piles[display]
-
-  // The plate shrinks less than the fruit does, so it's centered between this pile and the next.
-  middle = camera.origin.y + (table_radius(pile.width) * tilt + 1.4) * camera.scale
+  middle = camera.origin.y + plate_depth(pile.width) * camera.scale
 
   <div
     class="turner"
     style.left="{camera.origin.x}px"
     style.top="{middle}px"
-    style.font-size="{(camera.scale * 0.7).clamp(11.0, 17.0)}px"
+    style.font-size="{plate_font_size(camera.scale)}px"
   >
     <TurnButton display={display} toward={:left}/>
     <span>"{pile.height()} high"</span>

@@ -3,7 +3,7 @@ import browser
 import ../rules/stock { Orange, Stock }
 import ../rules/supply { crate_size }
 import ../scene/camera { Point }
-import ../scene/layout { Layout, crates_height }
+import ../scene/layout { Layout, crates_scale }
 import ../scene/motion { Motion }
 import ./oranges { paint_orange, paint_wedge }
 import ./shapes { Pen, cream, ink, oval, placed, slab, words }
@@ -12,7 +12,7 @@ import ./shapes { Pen, cream, ink, oval, placed, slab, words }
 const spacing = 14.5
 
 pub fn paint_crates(pen: Pen, layout: Layout, stock: Stock, motion: Motion) {
-  scale = min(crates_height(layout.size) / 7.0, layout.size.x / 54.0)
+  scale = crates_scale(layout.size)
   corner = Point { x: layout.size.x / 2.0 - 25.5 * scale, y: layout.size.y - 0.8 * scale }
   crated = stock.oranges.filter(orange => orange.whereabouts == :crated).reversed()
   placed(pen, corner, scale, () => {

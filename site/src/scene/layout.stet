@@ -5,12 +5,14 @@ import ./camera { Camera, Point, table_height, table_radius, tilt, upright }
 // The floor begins at `horizon`, and there's a width and a camera for each display.
 pub data Layout { size: Point, horizon: F64, widths: List<Width>, cameras: List<Camera> }
 
-// The display that a point is nearest to. Each is measured from the line that runs up its middle,
-// since in a column, a tall pile's top is nearer to the table before it than to its own.
+// The display whose pile a point is on, or else the nearest. Each is measured from the line that
+// runs up its middle, since in a column, a tall pile's top is nearer to the table before it than to
+// its own.
 pub fn Layout.display_at(self, point: Point) -> Size {
   distances = List.filled_by(@cameras.size, display => {
     (camera, width) = (@cameras[display], @widths[display])
     flat = (point - camera.origin) / camera.scale
+    if is_on_pile(flat, width) { return 0.0 }
     (flat - Point { y: flat.y.clamp(-summit(width), below(width) - 1.0) }).length()
   })
 
@@ -21,6 +23,26 @@ pub fn Layout.display_at(self, point: Point) -> Size {
 pub fn awning_height(size: Point) -> F64 { (size.y * 0.075).clamp(16.0, 52.0) }
 pub fn crates_height(size: Point) -> F64 { (size.y * 0.12).clamp(36.0, 84.0) }
 
+// The radius of an orange in the crates, in pixels.
+pub fn crates_scale(size: Point) -> F64 { min(crates_height(size) / 7.0, size.x / 54.0) }
+
+// How far below a display's origin the middle of its plate is, in orange radii. The plate shrinks
+// less than the fruit does, so it's centered between this pile and the next.
+pub fn plate_depth(width: Width) -> F64 { table_radius(width) * tilt + 1.4 }
+pub fn plate_font_size(scale: F64) -> F64 { (scale * 0.7).clamp(11.0, 17.0) }
+
+// From the middle of a plate to its corner, in orange radii. This follows style.css.
+fn half_plate(scale: F64) -> Point {
+  Point { x: 42.0 + 1.6 * plate_font_size(scale), y: 2.0 + 1.05 * plate_font_size(scale) } / scale
+}
+
+// How far a full pile rises above its origin, this far to the side of its middle.
+fn skyline(width: Width, aside: F64) -> F64 { summit(width) + min(0.5, 1.0 - aside) }
+
+fn is_on_pile(flat: Point, width: Width) -> Bool {
+  -skyline(width, flat.x.abs()) <= flat.y <= (table_radius(width) - flat.x.abs()) * tilt
+}
+
 // About how far a full pile rises above its origin, in orange radii.
 fn summit(width: Width) -> F64 { F64(width) * 1.4 }
 
@@ -29,7 +51,15 @@ fn beside(width: Width) -> F64 { table_radius(width) + 3.7 }
 fn above(width: Width) -> F64 { summit(width) + 2.0 }
 fn below(width: Width) -> F64 { table_height * upright + table_radius(width) * tilt * 0.7 }
 
-// Stands the displays in a row or in a column, whichever shows the fruit larger.
+// How far the tallest shopper's eyes and hat are above a display's origin.
+const eye_height = 7.3
+const headroom = 9.6
+
+// How far across the picture each of three displays stands: two above one, or in a zigzag.
+const staggers = [[0.0, 1.0, 0.5], [0.0, 1.0, 0.0]]
+
+// Stands the displays in a row or in a column, or staggers three of them in a picture that isn't
+// wide, whichever shows the fruit larger.
 pub fn lay_out(size: Point, widths: [Width]) -> Layout {
   top = awning_height(size)
   room = Point { x: size.x, y: max(1.0, size.y - top - crates_height(size)) }
@@ -37,6 +67,12 @@ pub fn lay_out(size: Point, widths: [Width]) -> Layout {
   column = in_a_column(room, widths)
   var cameras = if column[0].scale > row[0].scale { column } else { row }
   for edit camera in cameras { camera.origin.y += top }
+  if widths.size == 3 and size.x < 1.4 * size.y {
+    for stagger in staggers {
+      cameras = staggered(size, widths, stagger, cameras[0].scale) else continue
+    }
+  }
+
   Layout { size, horizon: cameras[0].origin.y + cameras[0].scale * 0.5, widths, cameras }
 }
 
@@ -72,4 +108,49 @@ fn in_a_column(room: Point, widths: [Width]) -> List<Camera> {
   }
 
   cameras
+}
+
+// Tries one scale after another, from the largest that's narrow enough down to the one to beat.
+fn staggered(size: Point, widths: [Width], stagger: [F64], to_beat: F64) -> List<Camera>? {
+  widest = widths.max() else panic("a shop has no displays")
+  var scale = size.x / (2.0 * (beside(widest) - 1.0))
+  while scale > to_beat {
+    if stagger_at(size, widths, stagger, scale) is some(cameras) { return cameras }
+    scale *= 0.99
+  }
+
+  none
+}
+
+// Puts each display as high as those before it allow. This is none if they then don't fit.
+fn stagger_at(size: Point, widths: [Width], stagger: [F64], scale: F64) -> List<Camera>? {
+  var origins = List<Point>(), top = 0.0, bottom = 0.0
+  for display, width in widths {
+    edge = beside(width) - 1.0
+    var origin = Point { x: edge + stagger[display] * (size.x / scale - 2.0 * edge) }
+    for earlier, other in origins {
+      apart = (origin.x - other.x).abs()
+      origin.y = max(origin.y, other.y + step_down(widths[earlier], width, apart, scale))
+    }
+
+    // A shopper's hat may be in front of the awning, and a barrel's foot behind the crates.
+    top = min(top, origin.y - max(skyline(width, 0.0) + awning_height(size) / scale, headroom))
+    bottom = max(bottom, origin.y + plate_depth(width) + half_plate(scale).y)
+    origins.push(origin)
+  }
+
+  spare = size.y - 6.2 * crates_scale(size) - (bottom - top) * scale
+  if spare < 0.0 { return none }
+  origins.map(origin => Camera {
+    origin: origin * scale + Point { y: spare / 2.0 - top * scale },
+    scale,
+  })
+}
+
+// How much lower a display has to stand than one that's this far to its side, for that one's plate
+// to cover neither its fruit nor its shoppers' eyes.
+fn step_down(upper: Width, lower: Width, apart: F64, scale: F64) -> F64 {
+  if apart >= beside(upper) + beside(lower) - 1.0 { return 0.0 }
+  plate = half_plate(scale)
+  plate_depth(upper) + plate.y + max(skyline(lower, apart - plate.x), eye_height)
 }
