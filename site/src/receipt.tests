@@ -1,7 +1,19 @@
-import test_tabs { becomes_true, css, role, wait }
-import ./helpers { build_pyramid, ledger, open_shop, shows_fruit, text_of }
+import test_tabs { BrowserTab, becomes_true, css, role, wait }
+import ./helpers { build_pyramid, is_peel, ledger, open_shop, shows_fruit, text_of }
+import ./rules/place { Place }
+import ./scene/camera { Camera, Point, position_of }
+import ./scene/layout { lay_out_replay }
 
 with test_tabs
+
+// Whether the replay of Monday's display shows orange peel in a place.
+fn replay_shows(tab: BrowserTab, place: (Int, Int, Int), turns: F64 = 0.0) -> Bool {
+  box = tab.bounding_box(css("canvas"))
+  layout = lay_out_replay(Point { x: box.width, y: box.height }, 5)
+  camera = Camera { ..layout.cameras[0], quarter_turns: turns }
+  (layer, row, column) = place
+  is_peel(tab, camera.on_screen(camera.flatten(position_of(Place { layer, row, column }, 5))))
+}
 
 test "closing time adds up the day, replays its best avalanche, and lets it be played again" {
   set_time_limit(240s)
@@ -20,11 +32,11 @@ test "closing time adds up the day, replays its best avalanche, and lets it be p
 
   // An orange on the skyline of the face that fell is there, and then gone, and then back.
   wait(600ms)
-  expect shows_fruit(tab, (2, 0, 2))
+  expect replay_shows(tab, (2, 0, 2))
   wait(6s)
-  expect not shows_fruit(tab, (2, 0, 2)) and shows_fruit(tab, (2, 2, 0))
+  expect not replay_shows(tab, (2, 0, 2)) and replay_shows(tab, (2, 2, 0))
   wait(3s)
-  expect shows_fruit(tab, (2, 0, 2))
+  expect replay_shows(tab, (2, 0, 2))
 
   expect tab.stored(:local, "never-the-top-orange.records") == `{"best":{"monday":600}}`
   expect not tab.has_text(css(".verdict"), "record")
@@ -70,7 +82,7 @@ test "the replay shows the display as it was turned when the fruit fell" {
 
   // It's the right-hand skyline that falls. Unturned, an orange that stayed would be drawn there.
   wait(600ms)
-  expect shows_fruit(tab, (2, 0, 0), turns: 1.0)
+  expect replay_shows(tab, (2, 0, 0), turns: 1.0)
   wait(6s)
-  expect not shows_fruit(tab, (2, 0, 0), turns: 1.0) and shows_fruit(tab, (2, 2, 2), turns: 1.0)
+  expect not replay_shows(tab, (2, 0, 0), turns: 1.0) and replay_shows(tab, (2, 2, 2), turns: 1.0)
 }

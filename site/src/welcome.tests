@@ -70,3 +70,19 @@ test "a better day is a new record, which the week then shows" {
   tab.click("The week")
   expect tab.texts(css(".week small"))[0] == cents
 }
+
+test "the shopper in the first screen's replay isn't cut off at the picture's edge" {
+  tab = open_page()
+  wait(400ms)
+  canvas = tab.bounding_box(css("canvas"))
+  shows_coat = [canvas.width - 1.0, canvas.width - 40.0].map(
+    x => List
+      .filled_by(60, step => {
+        color = tab.color_at(css("canvas"), x, 200.0 + 5.0 * F64(step))
+        (color.r, color.g, color.b)
+      })
+      .has((0xc9, 0x58, 0x7e))
+  )
+
+  expect shows_coat == [false, true]
+}

@@ -3,7 +3,7 @@ import browser
 import ../rules/shop { Shop }
 import ../rules/stock { Spot }
 import ../scene/camera { Point }
-import ../scene/layout { Layout, lay_out }
+import ../scene/layout { Layout, lay_out_replay }
 import ../scene/motion { Motion }
 import ../scene/replay { Replay }
 import ../scene/targets { Target }
@@ -39,7 +39,7 @@ pub fn paint_shop(pen: Pen, layout: Layout, shop: Shop, motion: Motion) {
 }
 
 pub fn paint_replay(pen: Pen, size: Point, replay: Replay) {
-  layout = lay_out(size, [replay.avalanche.standing.width])
+  layout = lay_out_replay(size, replay.avalanche.standing.width)
   tableau = Tableau {
     camera: replay.camera(layout.cameras[0]),
     pile: replay.pile(),

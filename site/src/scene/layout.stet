@@ -76,6 +76,17 @@ pub fn lay_out(size: Point, widths: [Width]) -> Layout {
   Layout { size, horizon: cameras[0].origin.y + cameras[0].scale * 0.5, widths, cameras }
 }
 
+// A replay's one display, with room for the whole of a shopper on either side.
+pub fn lay_out_replay(size: Point, width: Width) -> Layout {
+  room = max(1.0, size.y - awning_height(size) - crates_height(size))
+  up = max(above(width), headroom)
+  down = up + below(width)
+  scale = min(size.x / (2.0 * (beside(width) + 0.4)), room / down)
+  y = awning_height(size) + (room - down * scale) * 0.62 + up * scale
+  camera = Camera { origin: Point { x: size.x / 2.0, y }, scale }
+  Layout { size, horizon: y + scale * 0.5, widths: [width], cameras: [camera] }
+}
+
 fn in_a_row(room: Point, widths: [Width]) -> List<Camera> {
   widest = widths.max() else panic("a shop has no displays")
   across = widths.map(width => 2.0 * beside(width)).sum()
