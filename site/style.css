@@ -85,8 +85,8 @@ main {
 
 /* A week's till, and its mornings. A small screen scrolls, so that the fruit stays large. */
 
-.week-till { justify-content: space-between; gap: 0.5rem; white-space: nowrap }
-.week-till > span { flex: 1 }
+.week-till { gap: 0.5rem; white-space: nowrap }
+.week-till .primary { margin-left: auto }
 .week-till small { color: var(--faint) }
 .week-till button { height: 2.2rem; min-height: 0; padding: 0 0.7rem }
 .week-till .tool { width: auto }
@@ -104,13 +104,14 @@ main.at-dawn { height: auto; min-height: 100dvh }
 .morning .choices small { font-weight: 400 }
 
 .displays { display: flex; flex: 1 1 18rem; gap: 0.4rem; max-width: 36rem; margin: 0; padding: 0; list-style: none }
-.displays li { flex: 1; margin: 0; padding: 0.2rem 0.4rem; border: 2px solid #e6d6b0; border-radius: 0.5rem; font-size: 0.78rem; line-height: 1.2 }
-.displays h2 { margin: 0; font: 700 0.85rem var(--font-heading) }
-.displays dl { display: block; margin: 0 }
+.displays li { display: grid; flex: 1; grid-template-columns: 1fr auto; gap: 0.1rem 0; margin: 0; padding: 0.2rem 0.25rem; border: 2px solid #e6d6b0; border-radius: 0.5rem; font-size: 0.75rem; line-height: 1.2; white-space: nowrap }
+.displays h2 { margin: 0; font: 700 0.85rem/1.1 var(--font-heading) }
+.displays h2 small { display: block; font: 0.72rem var(--font-sans); color: inherit }
+.displays dl { display: block; grid-column: 1 / -1; margin: 0 }
 .displays dl div { display: flex; justify-content: space-between; gap: 0.2rem }
 .displays dt, .displays dd { margin: 0; font: inherit; color: inherit }
 .displays dd { font-weight: 700 }
-.displays button { width: 100%; height: 1.9rem; min-height: 0; margin-block: 0.15rem }
+.displays button { height: 2rem; min-height: 0; padding: 0 0.4rem }
 
 /* The paper panel beside the picture, before opening and after closing */
 
@@ -163,7 +164,7 @@ main.with-panel { flex-direction: row }
 
 .whole-week { display: grid; gap: 0.4rem; padding-block: 0.7rem; border-block: 2px dashed #cdbb97 }
 .whole-week p { display: flex; justify-content: center; align-items: center; gap: 0.5rem; margin: 0; text-align: center; font-size: 0.92rem }
-.whole-week [role="alert"] { font-weight: 700; color: #a3341c }
+.welcome [role="alert"] { font-weight: 700; color: #a3341c }
 
 .guide { display: grid; gap: 0.45rem; margin: 0; padding: 0; font-size: 0.9rem; line-height: 1.3; list-style: none }
 .guide li { display: flex; align-items: center; gap: 0.7rem; margin: 0 }
@@ -235,7 +236,16 @@ main.with-panel { flex-direction: row }
 }
 
 @media (max-width: 440px) {
-  .at-dawn .noun { display: none }
+  .at-dawn #deliveries { line-height: 1 }
+  .at-dawn .noun { display: block; font-size: 0.68rem }
+}
+
+@media (max-width: 380px) {
+  .week-till { gap: 0.3rem }
+  .week-till strong { font-size: 1.1rem }
+  .week-till button { gap: 0.25rem; padding: 0 0.4rem }
+  .displays { gap: 0.2rem }
+  .displays li { font-size: 0.68rem }
 }
 
 @media (max-height: 480px) {

@@ -75,7 +75,7 @@ pub view Ledger() {
 pub view Supplies() {
   live next_crate = match game.shop.ticks_until_crate() {
     none => "none"
-    some(_) if game.week is some(week) and not week.takes_deliveries => "stopped"
+    some(_) if game.week is some(week) and not week.takes_deliveries => "off"
     some(ticks) => countdown(ticks)
   }
 

@@ -19,7 +19,7 @@ test "a stopped delivery is missed for nothing, and the next costs $1.80 once th
   tab.click("Open the shop")
   wait(23s)
   expect till(tab) == "$12.05" and ledger(tab) == "24 0 0 41 0"
-  expect text_of(tab, "#supplies dd") == "3 stopped"
+  expect text_of(tab, "#supplies dd") == "3 off"
 
   tab.key_down("c")
   tab.key_repeat("c")

@@ -22,7 +22,7 @@ test "a rent that empties the till is paid, and Tuesday has everything as it was
 
   tab.click("On to Tuesday")
   expect text_of(tab, ".clock") == "Tuesday 1:30" and ledger(tab) == "24 0 1 40 0"
-  expect text_of(tab, ".displays h2") == "No. 1, 5 wide No. 2, 4 wide No. 3, 6 wide"
+  expect text_of(tab, ".displays h2") == "No. 1 5 wide No. 2 4 wide No. 3 6 wide"
   expect text_of(tab, ".forecast b") == "Regulars, and the first commuters."
   expect text_of(tab, "#deliveries") == "Restart deliveries"
   tab.click(css("#buy"))

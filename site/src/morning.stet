@@ -23,7 +23,7 @@ pub view MorningBar(week: Week) {
           "Buy a crate " <small>{dollars(crate_price)}</small>
         </button>
         if week.next_width() is some(width) {
-          <button id="add" on.click={await offer_display(width, week.rent_due())}>
+          <button id="add" on.click={offer_display(width, week.rent_due())}>
             "Add a display " <small>"{dollars(display_rent)} rent a day"</small>
           </button>
         }
@@ -41,20 +41,22 @@ view DisplayCard(display: Size) {
   fruit = census(stock.oranges, display)
 
   <li>
-    <h2>"No. {display + 1}, {pile.width} wide"</h2>
+    <h2>"No. {display + 1} " <small>"{pile.width} wide"</small></h2>
+    <button aria-label="Clear display {display + 1}" on.click={offer_to_clear(display)}>
+      "Clear"
+    </button>
     <dl>
       <Figure label="Prime" amount="{fruit.prime}"/>
       <Figure label="Good" amount="{fruit.good}"/>
       <Figure label="Tired" amount="{fruit.tired}"/>
-      <Figure label="Spotted or moldy" amount="{fruit.spoiled}"/>
+      <Figure label="Spotted/moldy" amount="{fruit.spoiled}"/>
     </dl>
-    <button aria-label="Clear display {display + 1}" on.click={await offer_to_clear(display)}>
-      "Clear"
-    </button>
   </li>
 }
 
-fn offer_display(width: Int, rent: Int) {
+action offer_display(width: Int, rent: Int) {
+  skip if running
+
   detail = "It comes bare, and stays for the rest of the week. Its rent is {dollars(display_rent)} "
     + "a day, which would make tonight's {dollars(rent + display_rent)}."
   if await dialog.confirm("Add a display that's {width} wide?", detail: detail, accept: "Add it") {
@@ -62,7 +64,9 @@ fn offer_display(width: Int, rent: Int) {
   }
 }
 
-fn offer_to_clear(display: Size) {
+action offer_to_clear(display: Size) {
+  skip if running
+
   offer = juice_offer(game.shop.stock.oranges, display)
   title = "Clear display {display + 1} for {dollars(offer)}?"
   detail = "The juicer pays {juice_price}¢ for each orange that's neither spotted nor moldy. "

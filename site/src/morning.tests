@@ -1,8 +1,10 @@
-import test_tabs { BrowserTab, css, wait }
+import test_tabs { BrowserTab, css, open_blank_tab, wait }
 import ./helpers {
-  add_display, clear_display, click_place, ledger, open_week, pixel_on, point_to, text_of, till,
-  wedges,
+  add_display, carry_on_from, clear_display, click_place, ledger, open_page, open_week, pixel_on,
+  point_to, text_of, till, wedges,
 }
+import ./rules/helpers as rule_helpers { morning_of }
+import ./rules/morning { Morning }
 import ./rules/place { places }
 import ./rules/shop { Shop }
 
@@ -43,7 +45,7 @@ test "a morning gives its forecast, and counts each display's fruit" {
   add_display(tab)
   prime = Shop(:monday, 1).stock.oranges[..41].count(orange => orange.freshness >= 1200)
   expect text_of(tab, ".displays dd") == "{prime} {41 - prime} 0 0 0 0 0 0"
-  expect tab.texts(css(".displays dt"))[..4] == ["Prime", "Good", "Tired", "Spotted or moldy"]
+  expect tab.texts(css(".displays dt"))[..4] == ["Prime", "Good", "Tired", "Spotted/moldy"]
   expect text_of(tab, ".forecast")
     == "Patient regulars. Open for 1:15, with a delivery due every 22 seconds. Tonight's rent is $8.00."
 }
@@ -66,7 +68,7 @@ test "two displays can be added after seeing their rent, and stacked on and clea
   tab.click("Cancel")
   expect tab.count(css(".turner")) == 1
   for _ in 0..2 { add_display(tab) }
-  expect tab.texts(css(".displays h2")) == ["No. 1, 5 wide", "No. 2, 4 wide", "No. 3, 6 wide"]
+  expect tab.texts(css(".displays h2")) == ["No. 1 5 wide", "No. 2 4 wide", "No. 3 6 wide"]
   expect tab.count(css("#add")) == 0 and till(tab) == "$10.00"
 
   wait(400ms)
@@ -101,4 +103,77 @@ test "a morning needs no pause when the player goes to another tab" {
   tab.hide()
   tab.show()
   expect tab.is_visible("Carry on")
+}
+
+// Tabs round to a control, and presses it.
+fn press_by_keys(tab: BrowserTab, selector: Str) {
+  for _ in 0..30 {
+    if tab.is_focused(css(selector)) { return tab.press("enter") }
+    tab.press("tab")
+  }
+
+  expect tab.is_focused(css(selector))
+}
+
+test "the keys alone can start a week, buy, add, clear, stack, stop deliveries and open" {
+  set_time_limit(120s)
+  tab = open_page()
+  for selector in [
+    ".whole-week button",
+    "#buy",
+    "#add",
+    "dialog .primary",
+    "[aria-label='Clear display 1']",
+    "dialog .danger",
+  ] {
+    press_by_keys(tab, selector)
+  }
+
+  wait(400ms)
+  for key in ["s", "space", "c"] { tab.press(key) }
+  press_by_keys(tab, ".week-till .primary")
+  wait(1100ms)
+  expect till(tab) == "$10.25" and ledger(tab) == "35 1 0 41 0" and tab.count(css(".turner")) == 2
+  expect text_of(tab, "[role=timer]") == "1:14" and text_of(tab, "#supplies dd") == "3 off"
+  tab.press("c")
+  expect text_of(tab, "#deliveries") == "Stop deliveries"
+}
+
+test "touch alone can do the same on a small phone" {
+  set_time_limit(120s)
+  tab = open_blank_tab()
+  tab.add_touch_screen()
+  tab.resize(320, 568)
+  tab.set_frame_rate(5)
+  tab.visit("/?seed=1")
+  tab.tap("Keep the shop for a week")
+  for id in ["#buy", "#add"] { tab.tap(css(id)) }
+  for label in ["Add it", "Clear display 1", "Clear it", "Stop deliveries"] { tab.tap(label) }
+  wait(400ms)
+  hollow = pixel_on(tab, [5, 4], 1, (0, 0, 0), 0.0)
+  tab.finger_down(css("canvas"), hollow.x, hollow.y)
+  tab.finger_up()
+  tab.tap("Open the shop")
+  wait(1100ms)
+  expect till(tab) == "$10.25" and ledger(tab) == "35 1 0 41 0"
+  expect text_of(tab, "[role=timer]") == "1:14" and text_of(tab, "#supplies dd") == "3 off"
+}
+
+test "on any screen, a busy morning doesn't stick out, and its till stays in view" {
+  set_time_limit(120s)
+  tab = open_page()
+  carry_on_from(tab, Morning { ..morning_of(:saturday), takes_deliveries: false })
+  for (width, height) in [
+    (320, 480), (360, 640), (390, 780), (445, 800), (568, 320), (765, 1000), (844, 390),
+  ] {
+    tab.resize(width, height)
+
+    // The page scrolls to a control only as it gets the focus.
+    for label in ["Mute", "Clear display 3"] { tab.focus(label) }
+    expect not tab.overflows_horizontally(css("html"))
+    expect not tab.overflows_horizontally(css(".week-till"))
+    expect tab.bounding_box(css("#till")).y >= 0.0
+    button = tab.bounding_box("Clear display 3")
+    expect button.y + button.height <= F64(height)
+  }
 }

@@ -99,7 +99,7 @@ test "a damaged save is dropped with a notice, the records stay, and a new week 
   tab.store(:local, week_key, damaged(damage))
   tab.visit("/")
   expect tab.is_visible("Carry on the week") == (damage == :nothing)
-  expect tab.has_text(css(".whole-week"), "couldn't be read") == (damage != :nothing)
+  expect tab.has_text(css(".welcome"), "couldn't be read") == (damage != :nothing)
   expect tab.texts(css(".week small"))[0] == "$13.00"
   if damage == :nothing { return }
 

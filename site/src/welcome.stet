@@ -15,6 +15,9 @@ pub view Welcome() {
   <section class="panel welcome">
     <h1>"Never the " <em>"Top"</em> " Orange"</h1>
     <p class="verdict">"Shoppers always want the one that's holding up the others."</p>
+    if saved_week.was_dropped {
+      <p role="alert">"Your saved week couldn't be read, so it's been dropped."</p>
+    }
     <div class="week" role="group" aria-label="Day">
       for day in Day.all {
         <button aria-pressed={day == @chosen} on.click={@chosen = day}>
@@ -35,9 +38,6 @@ pub view Welcome() {
 
 view WholeWeek() {
   <div class="whole-week">
-    if saved_week.was_dropped {
-      <p role="alert">"Your saved week couldn't be read, so it's been dropped."</p>
-    }
     if saved_week.latest is some(morning) {
       <div class="choices">
         <button on.click={game.begin_morning(morning)}>"Carry on the week"</button>
@@ -47,7 +47,7 @@ view WholeWeek() {
       </p>
     }
     <div class="choices">
-      <button on.click={await start_week()}>"Keep the shop for a week"</button>
+      <button on.click={start_week()}>"Keep the shop for a week"</button>
     </div>
     if records.best_week() is some(best) {
       <p id="best-week">"Your best week: {dollars(best)}" <Stars count={stars_for_week(best)}/></p>
@@ -57,7 +57,9 @@ view WholeWeek() {
   </div>
 }
 
-fn start_week() {
+action start_week() {
+  skip if running
+
   if saved_week.latest is some(morning) {
     detail = "That one has got to {morning.day().title} morning, and would be lost."
     title = "Replace your saved week?"
