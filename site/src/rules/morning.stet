@@ -7,7 +7,7 @@ import ./fruit { ticks_a_second }
 import ./shop { Avalanche }
 import ./stock { Stock }
 import ./supply { crate_room, crate_size, opening_stock }
-import ./tally { juice_takings, takings }
+import ./tally { income, income_is_sales_and_juice, juice_takings, takings }
 
 pub type Turn = Int where 0 <= it < 4
 
@@ -27,8 +27,20 @@ pub data Morning {
 
 pub Morning is Json
 
+// Whether the till is $10, plus sales and juice, less crates and rent.
+pub spec fn is_balanced(till: Int, stock: Stock, days: [Account]) -> Bool {
+  till >= 0 and till == 1000 + income(stock.oranges) - days.sum(day => 180 * day.crates + day.rent)
+}
+
+// Whether a week can go on from here.
+pub spec fn Morning.is_sound(self) -> Bool {
+  @stock.is_untouched() and is_balanced(@till, @stock, @days)
+}
+
 // Monday's morning, which has the fruit of a single Monday with this seed.
 pub fn Morning.first(seed: Int) -> Morning {
+  claim result.is_sound() and result.till == 1000
+
   var rng = random.new(seed)
   Morning { seed, stock: opening_stock(Day.monday.plan(), edit rng) }
 }
@@ -38,6 +50,8 @@ pub fn Morning.day(self) -> Day { Day.all[@days.size] }
 // This is none for a save that's damaged, or that no week could have led to. The reader itself
 // refuses a stock that breaks one of its claims.
 pub fn read_morning(text: Str) -> Morning? {
+  claim if result is some(morning) { morning.is_sound() }
+
   morning = try json.try_decode<Morning>(text)
   if morning.is_possible() { morning } else { none }
 }
@@ -54,19 +68,26 @@ fn Morning.has_possible_shop(self) -> Bool {
     and @quarter_turns.size == widths.size
     and @stock.count(:crated) <= crate_room
     and @stock.count(:held(:grocer)) <= 1
-    and @stock.count(:held(:shopper)) == 0
-    and @stock.piles.all(pile => pile.braces.all((_, brace) => brace == :wedge))
+    and @stock.is_at_rest()
 }
 
 // Whether the receipts lead from $10 to the till, and agree with the ledger and the displays.
 fn Morning.adds_up(self) -> Bool {
+  claim if result { is_balanced(@till, @stock, @days) }
+
+  proof income_is_sales_and_juice(@stock.oranges)
+
   // These are what the receipts have still to account for.
   var sales = takings(@stock.oranges), juice = juice_takings(@stock.oranges)
   var bought = @stock.oranges.size - Morning.first(@seed).stock.oranges.size
 
   var till = starting_till, rent = display_rent
   full_rent = display_rent * @stock.piles.size
-  for day in @days {
+  for index, day in @days {
+    invariant till >= 0
+      and till + sales + juice
+        == 1000 + income(@stock.oranges) - @days[..index].sum(paid => 180 * paid.crates + paid.rent)
+
     is_in_range = 0 <= day.sales <= sales
       and 0 <= day.juice <= juice
       and 0 <= day.crates <= bought / crate_size

@@ -178,6 +178,10 @@ pub fn Shop.advance(edit self, takes_delivery: Bool = true, is_aging: Bool = tru
     }
   }
 
+  // A crate comes just when one is due and wanted.
+  spec is_delivered = takes_delivery and old @ticks_until_crate() == 1
+  claim @stock.oranges.size == old @stock.oranges.size + if is_delivered { 12 } else { 0 }
+
   // Time never takes a wedge away from under the fruit. Only fingers come out by themselves.
   claim before Stock.release(stock, gap) { stock.has_fingers_in(gap) }
 

@@ -91,6 +91,19 @@ pub spec fn Stock.is_untouched(self) -> Bool {
     and every spot: Spot { not @has_fingers_in(spot) }
 }
 
+pub fn Stock.is_at_rest(self) -> Bool {
+  claim result == @is_untouched()
+
+  prove every display, pile in @piles {
+    every place, brace in pile.braces {
+      (brace == :fingers) == @has_fingers_in(Spot { display, place })
+    }
+  }
+
+  @oranges.all(orange => orange.whereabouts != :held(:shopper))
+    and @piles.all(pile => pile.braces.all((_, brace) => brace == :wedge))
+}
+
 // Of the oranges with these whereabouts, the one that was delivered first.
 pub fn Stock.first(self, whereabouts: Whereabouts) -> OrangeId? {
   @oranges.find_where(orange => orange.whereabouts == whereabouts)

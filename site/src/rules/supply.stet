@@ -13,6 +13,7 @@ pub const crate_room = 3 * crate_size
 // The shop opens with the top three layers of each display still to be built.
 pub fn opening_stock(plan: Plan, edit rng: Rng) -> Stock {
   claim result.is_untouched()
+  claim every orange in result.oranges { orange.whereabouts is not :sold(_) }
 
   var stock = Stock(plan.widths)
   for display, width in plan.widths {
