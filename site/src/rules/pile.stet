@@ -141,3 +141,8 @@ pub Pile is StandIn {
     Pile { width: saved.width, fruit: saved.fruit, braces: saved.braces }
   }
 }
+
+// No real pile is refused or changed by being saved.
+pub proof fn pile_reads_back(pile: Pile) {
+  claim identical(Pile.from_stand_in(pile.stand_in()), some(pile))
+}

@@ -319,3 +319,8 @@ pub Stock is StandIn {
     Stock { oranges, piles }
   }
 }
+
+// No real stock is refused or changed by being saved.
+pub proof fn stock_reads_back(stock: Stock) {
+  claim identical(Stock.from_stand_in(stock.stand_in()), some(stock))
+}
