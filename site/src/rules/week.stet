@@ -46,6 +46,7 @@ pub type Week {
   claim every method { keeps_the_past(old @shop.stock.oranges, @shop.stock.oranges) }
   claim every method { identical(@dawn, old @dawn) }
 
+// What the till should hold, in the claims' own terms.
 spec fn Week.cash(self) -> Int {
   @dawn.till + income(@shop.stock.oranges) - income(@dawn.stock.oranges) - 180 * @crates - @rent
 }
@@ -74,6 +75,8 @@ pub fn Week.account(self) -> Account {
   claim result.morning + result.sales + result.juice - 180 * result.crates - result.rent == @cash()
 
   proof income_is_sales_and_juice(@shop.stock.oranges)
+
+  // The same goes for what had come in by dawn.
   proof income_is_sales_and_juice(@dawn.stock.oranges)
   Account {
     morning: @dawn.till,
