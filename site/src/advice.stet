@@ -6,7 +6,7 @@ import ./rules/stock { Spot }
 import ./scene/targets { Kind }
 
 // `spots` are those that the player can reach.
-pub fn advice(shop: Shop, spots: [(Spot, Kind)]) -> Text {
+pub fn advice(shop: Shop, spots: [(Spot, Kind)], is_morning: Bool = false) -> Text {
   if first_of(spots, :hole) is some(hole) {
     return "Plug the hole, or {load_on(shop, hole).with_noun("orange")} will fall!"
   }
@@ -20,12 +20,13 @@ pub fn advice(shop: Shop, spots: [(Spot, Kind)]) -> Text {
     return "That one is holding up {load_on(shop, spot)}. Wedge it, or get ready to plug the hole."
   }
 
-  housekeeping(shop, spots)
+  housekeeping(shop, spots, is_morning)
 }
 
-fn housekeeping(shop: Shop, spots: [(Spot, Kind)]) -> Str {
+fn housekeeping(shop: Shop, spots: [(Spot, Kind)], is_morning: Bool) -> Str {
   if shop.stock.count(:held(:grocer)) > 0 { return "You're holding an orange. Put it in a hollow." }
   if shop.stock.count(:crated) == 0 {
+    if is_morning { return "The crates are empty. Buy one before you open." }
     return "The crates are empty. Borrow from the top if you must."
   }
 

@@ -127,3 +127,9 @@ test "fruit that only the player can see is counted by the advice, and is nothin
   while shop.visits[0].stage == :arriving { _ = shop.advance() }
   expect shop.visits[0].stage is :hovering(pick) and pick.place != hidden.place
 }
+
+test "with the crates empty, the advice is to buy one only in a week's morning" {
+  shop = shop_with([], crated: 0)
+  expect said(shop).contains("Borrow")
+  expect advice(shop, reachable(shop), is_morning: true).contains("Buy one")
+}

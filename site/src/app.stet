@@ -36,7 +36,9 @@ view Page() {
     if game.is_trading {
       <footer class="bar">
         <Ledger/>
-        <p class="advice" role="status">{game.complaint else advice(game.shop, controls.spots)}</p>
+        <p class="advice" role="status">
+          {game.complaint else advice(game.shop, controls.spots, is_morning: game.is_morning)}
+        </p>
         <Supplies/>
       </footer>
       if game.is_morning and game.week is some(week) { <MorningBar week={week}/> }

@@ -15,8 +15,13 @@ pub view MorningBar(week: Week) {
     <div class="plans">
       <p class="forecast">
         <b>{outlook(week.day())}</b>
-        " Open for {countdown(shop.closing_tick())}, with a delivery due every "
-        "{shop.plan.seconds_between_crates} seconds. Tonight's rent is {dollars(week.rent_due())}."
+        " Open for {countdown(shop.closing_tick())}, with "
+        if week.takes_deliveries {
+          "a delivery due every {shop.plan.seconds_between_crates} seconds. "
+        } else {
+          "deliveries stopped until you restart them. "
+        }
+        "Tonight's rent is {dollars(week.rent_due())}."
       </p>
       <div class="choices">
         <button id="buy" on.click={game.buy_crate()}>

@@ -3,6 +3,7 @@ import ./helpers {
   add_display, carry_on_from, clear_display, click_place, ledger, open_page, open_week, pixel_on,
   point_to, text_of, till, wedges,
 }
+import ./rules/days { Day }
 import ./rules/helpers as rule_helpers { morning_of }
 import ./rules/morning { Morning }
 import ./rules/place { places }
@@ -48,6 +49,8 @@ test "a morning gives its forecast, and counts each display's fruit" {
   expect tab.texts(css(".displays dt"))[..4] == ["Prime", "Good", "Tired", "Spotted/moldy"]
   expect text_of(tab, ".forecast")
     == "Patient regulars. Open for 1:15, with a delivery due every 22 seconds. Tonight's rent is $8.00."
+  tab.press("c")
+  expect tab.has_text(css(".forecast"), "Open for 1:15, with deliveries stopped")
 }
 
 test "clearing shows its price first, and declining changes nothing" {
@@ -176,4 +179,12 @@ test "on any screen, a busy morning doesn't stick out, and its till stays in vie
     button = tab.bounding_box("Clear display 3")
     expect button.y + button.height <= F64(height)
   }
+}
+
+test "random clicks and reloads break nothing in a week" {
+  set_time_limit(120s)
+  tab = open_page()
+  carry_on_from(tab, morning_of(each(Day.monday, Day.thursday)))
+  tab.run_random_steps(60)
+  expect tab.is_visible(css("canvas"))
 }
