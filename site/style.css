@@ -180,7 +180,8 @@ main.with-panel { flex-direction: row }
 .lines div { display: flex; justify-content: space-between }
 .lines dt, .lines dd { margin: 0; font: inherit; color: inherit }
 .lines div:last-child { margin-top: 0.2rem; padding-top: 0.2rem; border-top: 2px dashed #cdbb97; font-weight: 700 }
-#sales div:last-child, #account div:last-child, #result div { font-size: 1.25rem }
+#sales div:last-child, #result div { font-size: 1.25rem }
+#account div:last-child { font-size: 1.05rem }
 #result div { border: 0 }
 
 .receipt h2 { font: 700 1rem var(--font-heading) }

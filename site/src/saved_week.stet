@@ -14,11 +14,12 @@ live slot = storage.slot<Morning?>(key, none, from_text: read_slot)
 pub live latest = @slot.value
 
 // Whether a save has been dropped, with no week saved since.
-pub var was_dropped = false
+var was_dropped = false
+pub live is_lost = @was_dropped or @slot.is_unreadable
 
+// This runs only as the page opens, so that another tab can't drop a save with nobody looking.
 task drop_unreadable {
-  run while @slot.is_unreadable
-
+  if not @slot.is_unreadable { return }
   @was_dropped = true
   _ = Storage.set(:local, key, none)
 }

@@ -121,3 +121,13 @@ test "with no room to save, a week can still be played, started over and carried
     expect text_of(tab, ".clock") == "Tuesday 1:30"
   }
 }
+
+test "a save that's damaged while the page is open is still reported after a reload, and just once" {
+  tab = open_page()
+  tab.store(:local, week_key, damaged(:cut_short))
+  wait(200ms)
+  for is_reported in [true, true, false] {
+    expect tab.has_text(css(".welcome"), "couldn't be read") == is_reported
+    tab.reload()
+  }
+}

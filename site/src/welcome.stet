@@ -15,7 +15,7 @@ pub view Welcome() {
   <section class="panel welcome">
     <h1>"Never the " <em>"Top"</em> " Orange"</h1>
     <p class="verdict">"Shoppers always want the one that's holding up the others."</p>
-    if saved_week.was_dropped {
+    if saved_week.is_lost {
       <p role="alert">"Your saved week couldn't be read, so it's been dropped."</p>
     }
     <div class="week" role="group" aria-label="Day">
