@@ -2,7 +2,8 @@
 
 A game in a web page. You keep a grocer's pyramids of oranges standing while shoppers pull from the
 middle and fresh crates keep arriving. There are six days of a minute or two each. Closing time
-counts your sales and replays your best avalanche, and the browser remembers each day's record.
+counts your sales and replays your best avalanche, and the browser remembers each day's record. You
+can also keep the shop for a whole week, in which the fruit and the money are yours.
 
 It's written in Stet, whose pages are experimental, and has been tried only in Chromium.
 
@@ -26,7 +27,9 @@ One click or tap does whatever a spot needs.
 Drag a display, or use the arrows on its barrel, to turn it. On a keyboard, the arrow keys aim, S
 aims at what's most pressing, Space acts, A and D turn, P pauses or carries on, and M mutes. Of
 those, only P and M work during a pause, and only the arrows repeat when they're held. The aim goes
-round with its orange. Add `?seed=7` to the address to get the same opening stock every time.
+round with its orange. In a week, C stops or restarts deliveries, and Tab and Enter work the
+morning's buttons, since Space still acts on the aim. Add `?seed=7` to the address to get the same
+opening stock every time.
 
 ## The rules
 
@@ -62,6 +65,9 @@ The brief leaves these open, so this is how the game settles them.
 - **Crates.** There's room for three. If a delivery doesn't fit, the oldest fruit is thrown out.
 - **Stars** go by takings alone. Tuesday's first costs $8, which standing idle earns on about one
   opening stock in 1,500, such as `?seed=239`.
+- **The picture** has the displays in a row or a column. Unless it's wide, three may instead stand
+  in a zigzag or two above one, whichever draws them largest. A replay shows the whole of its
+  shopper.
 - **A reload** loses a single day in progress, and keeps the records.
 
 ## The week
@@ -71,27 +77,31 @@ heat and delivery times. You start with Monday's opening stock and $10, and ever
 overnight as you left it, even an orange in your hand. The five counts cover the whole week.
 
 - **The till** is always $10, plus sales and juice, less crates and rent, and is never below zero.
-- **Mornings** wait until you open the shop. Nobody comes, nothing ages and no mold spreads, but your
-  usual moves work. Each display counts its oranges, and a spotted one isn't also counted as tired.
-  Only then can you buy a crate, add a display or clear one.
+- **Mornings** wait until you open the shop. Nobody comes, nothing ages and no mold spreads, but
+  your usual moves work. Each display counts its oranges, and a spotted one isn't also counted as
+  tired. Only then can you buy a crate, add a display or clear one. On a small screen the morning
+  scrolls, and the till stays in view. Going to another window doesn't pause it.
 - **A crate** costs $1.80. It's refused if you can't pay, or else if all 12 wouldn't fit.
 - **A new display** is bare, and costs only its rent. The second is 4 wide, the third is 6 wide, and
   there's no fourth.
-- **Clearing** sells a display's oranges to the juicer at 5¢ each, bins any that are spotted or moldy,
-  and returns all its wedges. It's no avalanche, and the display stays turned as it was.
+- **Clearing** sells a display's oranges to the juicer at 5¢ each, bins any that are spotted or
+  moldy, and returns all its wedges. It's no avalanche, and the display stays turned as it was.
 - **Fruit ages half as fast,** for as long as the day runs, which includes the few seconds after the
   bell. Mold infects as often as ever, and the spot that it leaves then grows at that slower pace.
-- **Deliveries** cost $1.80 each, even if they throw out old fruit. One that you can't pay for doesn't
-  come, and you're told. Their button or C stops and restarts them, in the morning too, but not
-  during a pause. A stopped one is missed and costs nothing, and the setting lasts overnight.
+- **Deliveries** cost $1.80 each, even if they throw out old fruit. One that you can't pay for
+  doesn't come, and you're told. Their button or C stops and restarts them, in the morning too, but
+  not during a pause. A stopped one is missed and costs nothing, and the setting lasts overnight.
 - **Rent** is $4 a display, once the last shopper has left. If the till can't pay it all, it pays
   none, and the week ends with no score, even on Saturday.
-- **The score** is the till after Saturday's rent, with stars at $25, $50 and $75. A week's days earn
-  no stars or records themselves. The summary replays the week's best avalanche, the earlier of a tie.
+- **The score** is the till after Saturday's rent, with stars at $25, $50 and $75. A week's days
+  earn no stars or records themselves. The summary replays the week's best avalanche, the earlier of
+  a tie.
 - **Saving.** The week is saved as it starts, and each evening. "Carry on the week" and "Start over"
   bring back the latest morning as it began, so they undo what you've bought, cleared or set since.
   The save goes as soon as the week ends. There's one save, so of two tabs the later evening wins.
-- **A damaged or impossible save** is dropped with a notice, and the records stay.
+- **A damaged or impossible save** is dropped with a notice as the page opens, and the records stay.
+  Its piles, ledger, wedges, displays, receipts, till and best avalanche all have to agree. That
+  isn't a guard against cheating: an edit that keeps them so, such as fresher fruit, is accepted.
 - **The seed** is saved with the week, so the same play gives the same week, reloaded or not.
 
 ## What's proved
@@ -108,7 +118,8 @@ discarded orange is only kept so by the methods of Stock and Shop.
   fruit, they stay for the whole of that shopper's grip.
 - **The ledger.** Every orange is in exactly one of five states: crated, stacked, held, sold or
   discarded. A stacked one is in just the place that the ledger says, a pile has no others, and the
-  five counts add up to the whole ledger. One that's sold or discarded stays so all day.
+  five counts add up to the whole ledger. One that's sold or discarded stays so all day, and in a
+  week all week.
 - **Hands.** Each orange in a shopper's hand belongs to exactly one visit, and only such an orange
   is sold, never a moldy one. Fingers are only in a hole that their owner is still gripping.
 - **The choice.** A shopper chooses a sound orange in their view, and goes without only if there's
@@ -131,12 +142,32 @@ discarded orange is only kept so by the methods of Stock and Shop.
   the crates. That those are the oldest is only tested.
 - **The best avalanche.** The one that's kept is as large as any that the shop has reported, and
   gives way only to a larger. Each records how its own display was turned. That every collapse is
-  reported, with the right piles, and how it's replayed, is only tested.
+  reported, with the right piles, and how it's replayed, is only tested. A week's best gives way
+  only to a larger on a later day.
+- **The till** of a week is never below zero. From a new week or a save that's been accepted, it's
+  $10, plus what the ledger's sold oranges fetched, less $1.80 a crate and the rent that's been
+  paid. Each day, 12 oranges come for each crate that's paid for, and no others. A receipt's lines
+  lead from the morning's till to the evening's. How its income is split between sales and juice is
+  only tested.
+- **Mornings.** Time changes nothing before the shop opens, or once the day is over. A crate is sold
+  just when it's morning, the till has $1.80 and 12 would fit. A display is added just when it's
+  morning and there are fewer than three. Clearing works just in the morning, and pays what it
+  offered. It leaves that display bare, with no wedges, juices its oranges unless they're spotted or
+  moldy, bins those, and changes no other orange or pile, nor the best avalanche.
+- **Deliveries and rent.** A week's delivery comes just when it's due, isn't stopped and can be paid
+  for. Rent falls due as the day ends, and is paid in full if the till can, and otherwise not at
+  all. There's a next morning, or on Saturday a score, just when it's been paid.
+- **Overnight.** A morning begins with the very ledger, piles and wedges of the evening before, and
+  with its till and its setting for deliveries. A save that's accepted keeps the rules on supports,
+  the ledger and wedges, and no real stock is refused or changed by being put in its saved form. The
+  trip through JSON and the browser, and that a real week passes the save's other checks, are only
+  tested.
 
-The proofs are about calls that return, and don't say that nothing panics. Three conditions are
+The proofs are about calls that return, and don't say that nothing panics. Five conditions are
 checked on every call, and their callers aren't proved to meet them: that a wedge goes in a filled
-or braced place, that there's an orange where one is pulled, and that one that's binned or thrown
-out is loose. No claim covers the page's own state, its input or its drawing.
+or braced place, that there's an orange where one is pulled, that one that's binned or thrown out is
+loose, that a display that's cleared exists, and that a morning starts with no debt and no shopper's
+hand on the fruit. No claim covers the page's own state, its input or its drawing.
 
 ## What's only tested
 
@@ -150,17 +181,25 @@ mouse, touch and keys, play whole days, try each key during a pause, and read ba
 some pixels, including the label's on several phones. The look of the picture was checked by eye,
 and nobody has listened to the sound.
 
+For a week, these are only tested too: the slower aging, the widths of new displays, the counts by
+grade, the stars, the best score, and that the same play gives the same week. Whole weeks are played
+with and without reloads, by a simple player and at random, and each receipt is compared with what
+happened that day. That player usually earns two stars, and less without clearing. Saves are cut
+short, edited, and tried with extreme numbers. Page tests work a morning by mouse, by touch alone
+and by keys alone, and read back the till, the receipts and the summary.
+
 ## The code
 
 | In site/src | |
 |-|-|
-| rules/ | The game, with no vars or views. Start at pile.stet, stock.stet, choice.stet and shop.stet |
+| rules/ | The game, with no vars or views. Start at pile.stet, stock.stet, choice.stet and shop.stet. A week is week.stet, and its save is morning.stet |
 | scene/ | Geometry and motion: the camera, the layout, aiming, the label, bouncing and the replay |
 | paint/ | The drawing on the canvas |
 | game.stet, controls.stet, keys.stet | The state, and the input that changes it |
-| the rest | The views, the records and the sound |
+| the rest | The views, the records, the saved week and the sound |
 
-The page uses Stet's look, icons, dialog, tooltips, shortcuts and gestures. It leaves three parts
-that might seem to fit. The receipt is a list of labeled totals with nothing to sort or filter, so
-it isn't an extra/data_table. Refusals go in the advice line and not in toasts, which would pile up
-over the fruit. And extra/zoomable would take the drag that turns a display.
+The page uses Stet's look, icons, dialog, tooltips, shortcuts and gestures, and extra/data_table for
+a week's days. It leaves parts in three places where they might seem to fit. A receipt, and each
+display's card in the morning, is a list of labeled totals, so it isn't an extra/data_table.
+Refusals go in the advice line and not in toasts, which would pile up over the fruit. And
+extra/zoomable would take the drag that turns a display.
