@@ -12,6 +12,13 @@ It's written in Stet, whose pages are experimental, and has been tried only in C
     stet test --thorough --scripts     # runs the tests, many of them in Chromium
     stet release                       # writes the site to site/dist
 
+## An open question
+
+Should an orange go back into crates that are already full? For now it's refused, and stays in your
+hand. There's room for only 36, a save with more is dropped as impossible, and making room would
+throw out fruit, when putting one back is meant to cost nothing. So a dig stops when the crates
+fill, until you've stacked some of their fruit elsewhere.
+
 ## Playing
 
 One click or tap does whatever a spot needs.
@@ -23,13 +30,14 @@ One click or tap does whatever a spot needs.
 | an orange that holds up others | wedge it, or take its wedge back. You have three |
 | an orange that holds up nothing | pick it up, to use somewhere else |
 | mold | bin it, and leave a wedge if it was holding up others |
+| the crates | put back the orange that you're holding, so that you can dig for hidden mold |
 
 Drag a display, or use the arrows on its barrel, to turn it. On a keyboard, the arrow keys aim, S
-aims at what's most pressing, Space acts, A and D turn, P pauses or carries on, and M mutes. Of
-those, only P and M work during a pause, and only the arrows repeat when they're held. The aim goes
-round with its orange. In a week, C stops or restarts deliveries, and Tab and Enter work the
-morning's buttons, since Space still acts on the aim. Add `?seed=7` to the address to get the same
-opening stock every time.
+aims at what's most pressing, Space acts, B puts an orange back, A and D turn, P pauses or carries
+on, and M mutes. Of those, only P and M work during a pause, and only the arrows repeat when they're
+held. The aim goes round with its orange. In a week, C stops or restarts deliveries, and Tab and
+Enter work the morning's buttons, since Space still acts on the aim. Add `?seed=7` to the address to
+get the same opening stock every time.
 
 ## The rules
 
@@ -63,6 +71,14 @@ The brief leaves these open, so this is how the game settles them.
 - **Mold.** Fruit ages only on display, and at last goes moldy. A moldy orange may infect any that
   it touches. Flies give away mold that you can't see.
 - **Crates.** There's room for three. If a delivery doesn't fit, the oldest fruit is thrown out.
+- **Putting back.** The orange in your hand goes back in the crates as fresh as it is, and costs and
+  refunds nothing. It's refused if your hand is empty, or else if the crates already hold 36. Crated
+  fruit is stacked, or thrown out, in the order in which it was first delivered, so the orange takes
+  its old turn. A display's opening fruit came before any crate.
+- **A click on the crates** counts on any of the three, even an empty one, and between them, unless
+  a spot would draw it or a plate is in the way. A drag from there turns a display, and puts nothing
+  back. They're labeled "Put it back" only when a click would. The arrow keys and Space are for
+  spots alone.
 - **Stars** go by takings alone. Tuesday's first costs $8, which standing idle earns on about one
   opening stock in 1,500, such as `?seed=239`.
 - **The picture** has the displays in a row or a column. Unless it's wide, three may instead stand
