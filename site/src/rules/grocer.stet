@@ -1,9 +1,10 @@
-// What the player can do by putting a hand to one spot on a display.
+// What the player can do by putting a hand to one spot on a display, or to the crates.
 import ./fruit { spotted }
 import ./pile { OrangeId, Pile }
 import ./place { Place }
 import ./sight { Side, face_toward, is_in_view, shows_middle }
 import ./stock { Orange, Spot, Stock, is_moved }
+import ./supply { crate_room }
 
 pub table Move | label: Str {
   stack        | "Stack"
@@ -19,6 +20,8 @@ pub table Refusal | reason: Str {
   no_fruit        | "The crates are empty. Borrow an orange from the top of a pile."
   no_wedges       | "You're out of wedges. Plug a wedged hole to get one back."
   hands_full      | "You're already holding an orange. Put it in a hollow."
+  empty_hand      | "You're not holding an orange."
+  crates_full     | "There's no room in the crates. Put it in a hollow."
   walls_in        | "That would wall in a wedge. Plug its hole or take it back first."
   hand_in_pile    | "It won't turn with a shopper's hand in it."
 }
@@ -175,4 +178,20 @@ fn take_out(edit stock: Stock, spot: Spot) -> OrangeId {
   id = stock.pull(spot, :grocer)
   _ = stock.release(spot)
   id
+}
+
+pub fn are_crates_full(stock: Stock) -> Bool { stock.count(:crated) >= crate_room }
+
+// The orange that a click on the crates would put back.
+pub fn orange_to_put_back(stock: Stock) -> OrangeId {
+  id = stock.first(:held(:grocer)) else fail Refusal.empty_hand
+  if are_crates_full(stock) { fail Refusal.crates_full }
+  id
+}
+
+// Whether an orange has gone from the grocer's hand to the crates, and no other has changed.
+pub spec fn is_put_back(before: [Orange], after: [Orange]) -> Bool {
+  any id, orange in before {
+    orange.whereabouts == :held(:grocer) and is_moved(before, after, id, :crated)
+  }
 }

@@ -239,3 +239,54 @@ test "in any pile, stacking is refused just when no turn would then bring a wedg
 
   expect refusals > 0
 }
+
+test "an orange that's put back doesn't age, and is the next to be stacked" {
+  var shop = Shop(:monday, 1)
+  spot = at(1, 1, 1)
+  (id, orange) = (shop.stock.id_at(spot), shop.stock.orange_at(spot))
+  expect shop.act(spot) == :lift
+  shop.put_back()
+  expect shop.stock.count(:crated) == 25
+  for _ in 0..100 { _ = shop.advance() }
+  expect shop.act(spot) == :stack
+  expect shop.stock.id_at(spot) == id and shop.stock.orange_at(spot) == orange
+}
+
+test "the crates take back a 36th orange, but not a 37th" {
+  var shop = shop_with([], 35)
+  expect shop.act(at(3, 0, 0)) == :lift
+  shop.put_back()
+  expect shop.put_back() fails Refusal.empty_hand
+  expect shop.act(at(2, 1, 1)) == :lift
+  expect shop.put_back() fails Refusal.crates_full
+  expect shop.stock.count(:crated) == 36 and shop.stock.count(:held(:grocer)) == 1
+}
+
+test "a shopper's orange can't be put back, and their hole is plugged with one that has been" {
+  var shop = shop_with([], 0)
+  rob(edit shop, prime)
+  expect shop.put_back() fails Refusal.empty_hand
+  expect shop.act(at(3, 0, 0)) == :lift
+  shop.put_back()
+  expect shop.act(prime) == :plug and shop.stock.id_at(prime) == 29
+}
+
+test "an orange that's put back takes its old turn at being thrown out, too" {
+  var shop = shop_with([], 24)
+  expect shop.act(at(3, 0, 0)) == :lift
+  shop.put_back()
+  shop.take_crate()
+  expect shop.stock.count(:crated) == 36 and shop.stock.first(:discarded(:no_room)) == 29
+}
+
+test "mold at the heart of a full pyramid can be dug out from the top" {
+  heart = at(1, 1, 1)
+  var shop = quiet_shop(full_stock([5], spot => if spot == heart { 0 } else { 900 }))
+  expect not comes_in_reach(shop, heart)
+  for place in places(5).filter(place => place.layer >= 2).reversed() {
+    expect shop.act(Spot { display: 0, place }) == :lift
+    shop.put_back()
+  }
+
+  expect shop.act(heart) == :bin and shop.stock.count(:crated) == 14
+}

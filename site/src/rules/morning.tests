@@ -1,6 +1,7 @@
 import ../scene/replay { Replay }
-import ./grocer { Move }
+import ./grocer { Move, Refusal }
 import ./helpers { Damage, at, damaged, idle, keep_shop, morning_of, next_day }
+import ./stock { Spot }
 import ./week { Week }
 
 fn reloaded(morning: Morning) -> Morning {
@@ -22,7 +23,7 @@ test "the same play gives the same week, reloaded each morning or never" {
 }
 
 test "whatever a grocer does at random, the save is read back, with the evening's fruit and wedges" {
-  seed = each(0..20)
+  (seed, puts_back) = (each(0..20), each(false, true))
   var week = Week(Morning.first(seed)), rng = random.new(seed)
   loop {
     for _ in 0..rng.below(4) {
@@ -43,6 +44,10 @@ test "whatever a grocer does at random, the save is read back, with the evening'
         _ = week.act(at(it.layer, it.row, it.column, display: display)) catch _ { Move.stack }
       }
 
+      if puts_back and rng.chance(0.5) {
+        week.put_back() catch _ { continue }
+      }
+
       if rng.chance(0.02) {
         week.turn(display, :right) catch _ { continue }
       }
@@ -55,6 +60,35 @@ test "whatever a grocer does at random, the save is read back, with the evening'
     expect next.shop.stock == week.shop.stock and next.till() == week.till()
     week = next
   }
+}
+
+test "an orange that's put back on Monday is Tuesday's first, and as fresh, reloaded or not" {
+  var week = Week(Morning.first(1))
+  id = week.shop.stock.id_at(at(1, 1, 1)) else panic("the place is empty")
+  freshness = week.shop.stock.oranges[id].freshness
+  week.toggle_deliveries()
+  expect week.act(at(1, 1, 1)) == :lift
+  week.put_back()
+  _ = idle(edit week)
+  expect week.account().crates == 0
+
+  week = next_day(week)
+  if each(false, true) { week = Week(reloaded(week.dawn)) }
+  expect week.day() == :tuesday and week.shop.stock.count(:crated) == 25
+  hollow = Spot { display: 0, place: week.shop.stock.piles[0].hollows()[0] }
+  expect week.act(hollow) == :stack and week.shop.stock.id_at(hollow) == id
+  expect week.shop.stock.oranges[id].freshness == freshness
+}
+
+test "trying to put an orange back in full crates doesn't spoil the evening's save" {
+  var week = Week(Morning.first(1))
+  week.toggle_deliveries()
+  week.buy_crate()
+  expect week.act(at(1, 1, 1)) == :lift
+  expect week.put_back() fails Refusal.crates_full
+  _ = idle(edit week)
+  stock = reloaded(next_day(week).dawn).stock
+  expect stock.count(:crated) == 36 and stock.count(:held(:grocer)) == 1
 }
 
 test "a save that's cut short anywhere is refused" {

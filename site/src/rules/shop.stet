@@ -2,7 +2,7 @@
 import random { Rng }
 import ./days { Day, Plan }
 import ./fruit { Grade, ticks_a_second }
-import ./grocer { Move, Refusal, is_done, is_in_reach, make_move }
+import ./grocer { Move, Refusal, is_done, is_in_reach, is_put_back, make_move, orange_to_put_back }
 import ./mold { spread_mold }
 import ./pile { OrangeId, Pile }
 import ./place { Place, Width }
@@ -130,6 +130,24 @@ pub fn Shop.act(edit self, spot: Spot) -> Move {
   claim identical(self, Shop { ..old self, stock: @stock })
 
   make_move(edit @stock, @displays[spot.display].quarter_turns, spot)
+}
+
+// Puts the orange in the grocer's hand back in the crates.
+pub fn Shop.put_back(edit self) {
+  spec is_holding = any orange in old @stock.oranges { orange.whereabouts == :held(:grocer) }
+  claim succeeds == (is_holding and old @stock.count(:crated) < 36)
+  claim if fails { identical(self, old self) } else { is_put_back(old @stock.oranges, @stock.oranges) }
+
+  // It can't be used to freshen fruit, or to keep more than three crates of it.
+  claim every id, before in old @stock.oranges { @stock.oranges[id].freshness <= before.freshness }
+  claim if succeeds { @stock.count(:crated) <= 36 }
+
+  // It disturbs no pile, wedge or shopper.
+  claim identical(@stock.piles, old @stock.piles)
+  claim identical(self, Shop { ..old self, stock: @stock })
+
+  id = orange_to_put_back(@stock)
+  @stock.put_back(id)
 }
 
 // Turns a display a quarter of the way round, so that its front moves toward this side.

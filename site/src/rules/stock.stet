@@ -201,6 +201,13 @@ pub fn Stock.discard(edit self, id: OrangeId, why: Waste) {
   @oranges[id].whereabouts = :discarded(why)
 }
 
+pub fn Stock.put_back(edit self, id: OrangeId) {
+  proved require id < @oranges.size and @oranges[id].whereabouts == :held(:grocer)
+  claim is_moved(old @oranges, @oranges, id, :crated)
+
+  @oranges[id].whereabouts = :crated
+}
+
 pub fn Stock.add_pile(edit self, width: Width) {
   claim @oranges == old @oranges and @piles == old @piles + [Pile(width)]
 

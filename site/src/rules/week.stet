@@ -107,6 +107,13 @@ pub fn Week.act(edit self, spot: Spot) -> Move {
   move
 }
 
+pub fn Week.put_back(edit self) {
+  claim @cash() == old @cash()
+
+  @shop.put_back()
+  proof income_is_kept(old @shop.stock.oranges, @shop.stock.oranges)
+}
+
 pub fn Week.turn(edit self, display: Size, toward: Side) { @shop.turn(display, toward) }
 
 pub fn Week.buy_crate(edit self) {

@@ -55,6 +55,21 @@ test "clearing pays for what's stacked, gives back the wedge, and leaves the ora
   expect counts(week) == [24, 0, 1, 40, 0] and week.shop.best_avalanche is none
 }
 
+test "oranges that are put back cost nothing, and are stacked in the order that they first came" {
+  var week = new_week()
+  (early, late) = (at(1, 3, 3), at(2, 0, 0))
+  expect week.act(late) == :stack
+  ids = [early, late].map(spot => week.shop.stock.id_at(spot))
+  for spot in each([early, late], [late, early]) {
+    expect week.act(spot) == :lift
+    week.put_back()
+  }
+
+  expect counts(week) == [25, 40, 0, 0, 0] and week.till() == 1000
+  expect week.act(late) == :stack and week.act(early) == :stack
+  expect [late, early].map(spot => week.shop.stock.id_at(spot)) == ids
+}
+
 test "two displays can be added, for nothing but their rent" {
   var week = new_week()
   for _ in 0..2 { week.add_display() }
