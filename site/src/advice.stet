@@ -1,5 +1,5 @@
 // The line under the picture, which says what most needs doing.
-import ./rules/grocer { is_walled_in }
+import ./rules/grocer { are_crates_full, is_walled_in }
 import ./rules/mold { mold_on }
 import ./rules/shop { Shop }
 import ./rules/stock { Spot }
@@ -24,7 +24,14 @@ pub fn advice(shop: Shop, spots: [(Spot, Kind)], is_morning: Bool = false) -> Te
 }
 
 fn housekeeping(shop: Shop, spots: [(Spot, Kind)], is_morning: Bool) -> Str {
-  if shop.stock.count(:held(:grocer)) > 0 { return "You're holding an orange. Put it in a hollow." }
+  if shop.stock.count(:held(:grocer)) > 0 {
+    if are_crates_full(shop.stock) {
+      return "You're holding an orange. Put it in a hollow, as the crates are full."
+    }
+
+    return "You're holding an orange. Put it in a hollow, or back in the crates."
+  }
+
   if shop.stock.count(:crated) == 0 {
     if is_morning { return "The crates are empty. Buy one before you open." }
     return "The crates are empty. Borrow from the top if you must."

@@ -29,7 +29,8 @@ test "a free orange is picked up, a second is refused, and the first goes in the
   click_place(tab, (1, 3, 0))
   expect ledger(tab) == "24 40 1 0 0"
   click_place(tab, (1, 0, 3))
-  expect text_of(tab, ".advice") == "You're already holding an orange. Put it in a hollow."
+  expect text_of(tab, ".advice")
+    == "You're already holding an orange. Put it in a hollow, or back in the crates."
   click_place(tab, (2, 2, 2))
   expect ledger(tab) == "24 41 0 0 0" and not tab.has_text(css(".advice"), "already holding")
 }

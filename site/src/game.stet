@@ -190,6 +190,19 @@ pub fn act_on(spot: Spot) {
   @complaint = none
 }
 
+pub fn put_back() {
+  if @phase != :playing { return }
+  match edit @play {
+    :single(_, stocked) => stocked.put_back()
+    :week(kept) => kept.put_back()
+  } catch refusal {
+    return complain(refusal.reason)
+  }
+
+  sound.putting_back()
+  @complaint = none
+}
+
 pub fn turn_display(display: Size, toward: Side) {
   if @phase != :playing { return }
   match edit @play {

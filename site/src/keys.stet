@@ -7,6 +7,7 @@ import ./sound
 
 type Key =
   | act
+  | put_back
   | jump
   | up
   | down
@@ -20,6 +21,7 @@ type Key =
 
 pub const commands: List<Command<Key>> = [
   Command { id: :act, label: "Stack, plug, wedge or bin", keys: "space" },
+  Command { id: :put_back, label: "Put an orange back in the crates", keys: "b" },
   Command { id: :jump, label: "Aim at what's most pressing", keys: "s" },
   Command { id: :up, label: "Aim higher", keys: "up" },
   Command { id: :down, label: "Aim lower", keys: "down" },
@@ -57,6 +59,7 @@ pub fn press(event: KeyEvent) {
     // Holding any other key would only undo what it had just done.
     _ if event.repeat => {}
     :act => controls.act()
+    :put_back => game.put_back()
     :jump => controls.jump()
     :turn_left => controls.turn(:left)
     :turn_right => controls.turn(:right)

@@ -114,3 +114,15 @@ test "a P that's held from before the pause doesn't end it" {
     expect tab.is_visible("Back in a minute")
   }
 }
+
+test "B is on the list of keys, and puts an orange back only once the pause is over" {
+  tab = open_shop()
+  click_place(tab, (1, 1, 1))
+  for pressed in ["p", "b"] { tab.press(pressed) }
+  expect ledger(tab) == "24 40 1 0 0"
+  expect tab.has_text(css(".shortcuts"), "Put an orange back in the crates")
+  expect tab.texts(css(".shortcuts kbd")).has("B")
+  tab.click("Carry on")
+  tab.press("b")
+  expect ledger(tab) == "25 40 0 0 0"
+}

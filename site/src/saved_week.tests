@@ -131,3 +131,18 @@ test "a save that's damaged while the page is open is still reported after a rel
     tab.reload()
   }
 }
+
+test "an orange that's put back isn't on the receipt, and is still crated after a reload" {
+  set_time_limit(120s)
+  tab = open_week()
+  click_place(tab, (1, 1, 1))
+  for pressed in ["c", "b"] { tab.press(pressed) }
+  idle_through_day(tab)
+  expect tab.texts(css("#account dt")).has("Crates (0)")
+  tab.click("On to Tuesday")
+  tuesday = ledger(tab)
+  expect tuesday.starts_with("25 ")
+  tab.reload()
+  tab.click("Carry on the week")
+  expect ledger(tab) == tuesday
+}

@@ -47,6 +47,8 @@ pub fn opening() { chime([784.0, 1047.0], 0.14, 0.7) }
 
 pub fn refusal() { tone(160.0, 130.0, 0.15) }
 
+pub fn putting_back() { tone(450.0, 300.0, 0.08) }
+
 // Stacking climbs the scale with the layer.
 pub fn of_move(move: Move, layer: Int) {
   pitch = [262.0, 294.0, 330.0, 392.0, 440.0, 523.0][layer]

@@ -19,7 +19,8 @@ pub table Refusal | reason: Str {
   out_of_reach    | "You can't reach that from here. Turn the display."
   no_fruit        | "The crates are empty. Borrow an orange from the top of a pile."
   no_wedges       | "You're out of wedges. Plug a wedged hole to get one back."
-  hands_full      | "You're already holding an orange. Put it in a hollow."
+  hands_full      | "You're already holding an orange. Put it in a hollow, or back in the crates."
+  all_full        | "You're already holding an orange. Put it in a hollow, as the crates are full."
   empty_hand      | "You're not holding an orange."
   crates_full     | "There's no room in the crates. Put it in a hollow."
   walls_in        | "That would wall in a wedge. Plug its hole or take it back first."
@@ -83,7 +84,10 @@ pub fn move_at(stock: Stock, spot: Spot) -> Move {
     return if has_wedge { :wedge } else { fail Refusal.no_wedges }
   }
 
-  if stock.first(:held(:grocer)) is not none { fail Refusal.hands_full }
+  if stock.first(:held(:grocer)) is not none {
+    fail if are_crates_full(stock) { Refusal.all_full } else { Refusal.hands_full }
+  }
+
   :lift
 }
 
