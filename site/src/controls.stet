@@ -6,7 +6,7 @@ import ./rules/stock { Spot }
 import ./scene/camera { Point }
 import ./scene/layout { lay_out }
 import ./scene/targets {
-  Target, center_of, locate, most_pressing, reachable, target_near, target_toward,
+  Click, Target, center_of, click_at, locate, most_pressing, reachable, target_near, target_toward,
 }
 
 // A drag of this many orange radii turns a display by a quarter.
@@ -14,7 +14,7 @@ const drag_for_a_turn = 3.0
 
 // A press on a hollow stacks in each one that the pointer goes on to cross. A press anywhere else
 // is either a tap on what was under it, or a drag that turns the nearest display.
-type Gesture = sweeping | pressing(display: Size, spot: Spot?, dragged: F64)
+type Gesture = sweeping | pressing(display: Size, click: Click?, dragged: F64)
 
 var stage_size = Point { x: 1.0, y: 1.0 }
 var pointers = gestures.Pointers.new()
@@ -70,12 +70,13 @@ pub fn press(event: PointerEvent) {
   if event.button != 0 or game.phase != :playing { return }
   @pointers.press(event)
   point_with(event)
-  target = aimed_at(targets())
-  if target is some(gap) and gap.kind is :hole | :wedged_hole | :hollow {
+  all = targets()
+  if aimed_at(all) is some(gap) and gap.kind is :hole | :wedged_hole | :hollow {
     game.act_on(gap.spot)
     @under_way[event.id] = :sweeping
   } else {
-    @under_way[event.id] = :pressing(@layout.display_at(point_of(event)), target?.spot, 0.0)
+    point = point_of(event)
+    @under_way[event.id] = :pressing(@layout.display_at(point), click_at(all, @layout, point), 0.0)
   }
 }
 
@@ -84,8 +85,8 @@ pub fn move(event: PointerEvent) {
   motion = @pointers.move(event) else return
   match @under_way.get(event.id) {
     some(:sweeping) => sweep(point_of(event))
-    some(:pressing(display, spot, dragged)) =>
-      @under_way[event.id] = drag(display, spot, dragged + motion.dx)
+    some(:pressing(display, click, dragged)) =>
+      @under_way[event.id] = drag(display, click, dragged + motion.dx)
     none => {}
   }
 }
@@ -99,20 +100,24 @@ fn sweep(point: Point) {
 }
 
 // Once a press has turned its display, it's no longer a click on anything.
-fn drag(display: Size, spot: Spot?, pixels: F64) -> Gesture {
+fn drag(display: Size, click: Click?, pixels: F64) -> Gesture {
   if pixels.abs() < drag_for_a_turn * @layout.cameras[display].scale {
-    return :pressing(display, spot, pixels)
+    return :pressing(display, click, pixels)
   }
 
   game.turn_display(display, if pixels < 0.0 { :left } else { :right })
   :pressing(display, none, 0.0)
 }
 
-// A hurried click often slides a little, so it counts as long as it ends on the same orange.
+// A hurried click often slides a little, so it counts as long as it ends on the same thing.
 pub fn lift(event: PointerEvent) {
   is_tap = @pointers.lift(event)
-  if @under_way.swap_remove(event.id) is some(:pressing(_, some(spot), _)) {
-    if is_tap or target_near(targets(), point_of(event))?.spot == spot { game.act_on(spot) }
+  if @under_way.swap_remove(event.id) is some(:pressing(_, some(click), _))
+      and (is_tap or click_at(targets(), @layout, point_of(event)) == click) {
+    match click {
+      :spot(spot) => game.act_on(spot)
+      :crates => game.put_back()
+    }
   }
 
   if event.touch { @hover = none }

@@ -1,7 +1,7 @@
-import test_tabs { BrowserTab, becomes_true, css, wait }
+import test_tabs { BrowserTab, becomes_true, css, open_blank_tab, wait }
 import ./helpers {
   build_pyramid, click_place, is_peel, ledger, open_page, open_shop, pixel_of, pixel_on, point_to,
-  text_of, wedges,
+  text_of, wedges, open_week, pixel_of_crate, till,
 }
 import ./rules/place { places }
 
@@ -208,4 +208,90 @@ test "a wedge at the back of a full pyramid is out of reach until it's turned to
   wait(600ms)
   click_place(tab, (0, 4, 4))
   expect wedges(tab) == "3"
+}
+
+fn is_third_crate_in_use(tab: BrowserTab) -> Bool {
+  wait(200ms)
+  at = pixel_of_crate(tab, 2)
+  tab.color_at(css("canvas"), at.x, at.y).r > 200
+}
+
+test "a click on the crates puts an orange back, where it shows, and another finds none to put" {
+  tab = open_week()
+  click_place(tab, (1, 1, 1))
+  expect ledger(tab) == "24 40 1 0 0" and not is_third_crate_in_use(tab)
+  point_to(tab, pixel_of_crate(tab, 0))
+  for is_refused in [false, true] {
+    tab.pointer_down()
+    tab.pointer_up()
+    expect ledger(tab) == "25 40 0 0 0" and till(tab) == "$10.00" and is_third_crate_in_use(tab)
+    expect tab.is_visible("You're not holding an orange.") == is_refused
+  }
+}
+
+test "a drag along the crates turns the display, and puts nothing back" {
+  tab = open_shop()
+  for place in [(2, 2, 2), (1, 3, 0)] { click_place(tab, place) }
+  start = pixel_of_crate(tab, 1)
+  point_to(tab, start)
+  tab.pointer_down()
+  for step in 1..=5 { point_to(tab, start - Point { x: 20.0 * F64(step) }) }
+  tab.pointer_up()
+  expect ledger(tab) == "23 41 1 0 0"
+
+  wait(600ms)
+  tab.press("b")
+  click_place(tab, (2, 2, 2), turns: 1.0)
+  expect ledger(tab) == "24 40 1 0 0" and text_of(tab, ".turner") == "2 high"
+}
+
+test "a click that slides counts only if it begins and ends on the crates" {
+  tab = open_shop()
+  click_place(tab, (1, 1, 1))
+  crate = pixel_of_crate(tab, 0)
+  for (from, to, counts) in [
+    (-45.0, 0.0, "24 40 1 0 0"), (0.0, -45.0, "24 40 1 0 0"), (0.0, 20.0, "25 40 0 0 0"),
+  ] {
+    point_to(tab, crate + Point { x: from })
+    tab.pointer_down()
+    point_to(tab, crate + Point { x: to })
+    tab.pointer_up()
+    expect ledger(tab) == counts
+  }
+}
+
+fn tap_at(tab: BrowserTab, point: Point) {
+  tab.finger_down(css("canvas"), point.x, point.y)
+  tab.finger_up()
+}
+
+test "on a phone, each crate takes a tap, and so do the arrows of the display behind them" {
+  set_time_limit(120s)
+  crate = each(0..3)
+  tab = open_blank_tab()
+  tab.add_touch_screen()
+  tab.resize(390, 700)
+  tab.set_frame_rate(5)
+  tab.visit("/?seed=1")
+  tab.tap("Keep the shop for a week")
+  for _ in 0..2 {
+    tab.tap(css("#add"))
+    tab.tap("Add it")
+  }
+
+  wait(400ms)
+  for (display, place) in [(2, (0, 5, 5)), (0, (1, 1, 1))] {
+    tap_at(tab, pixel_on(tab, [5, 4, 6], display, place, 0.0))
+  }
+
+  tab.tap("Turn display 3 left")
+  wait(600ms)
+  expect ledger(tab) == "23 41 1 0 0"
+  tap_at(tab, pixel_of_crate(tab, crate))
+  expect ledger(tab) == "24 41 0 0 0"
+
+  // The third display's one orange is where the turn should have put it.
+  tap_at(tab, pixel_on(tab, [5, 4, 6], 2, (0, 5, 5), 1.0))
+  tap_at(tab, pixel_of_crate(tab, crate) + Point { x: 28.0, y: 6.0 })
+  expect ledger(tab) == "25 40 0 0 0"
 }

@@ -3,7 +3,7 @@ import test_tabs { BrowserTab, becomes_true, css, open_blank_tab, wait }
 import ./rules/morning { Morning }
 import ./rules/place { Place, Width, places }
 import ./scene/camera { Camera, Point, position_of }
-import ./scene/layout { lay_out }
+import ./scene/layout { crate_spacing, crates_corner, crates_scale, lay_out }
 
 // Opens the page with known fruit. Few frames are drawn, so that long waits are quick.
 pub fn open_page(seed: Int = 1) -> BrowserTab {
@@ -91,6 +91,13 @@ pub fn click_place(tab: BrowserTab, place: (Int, Int, Int), turns: F64 = 0.0) {
   point_to(tab, pixel_of(tab, place, turns: turns))
   tab.pointer_down()
   tab.pointer_up()
+}
+
+// Where the first orange of a crate is drawn, or would be.
+pub fn pixel_of_crate(tab: BrowserTab, crate: Int) -> Point {
+  box = tab.bounding_box(css("canvas"))
+  size = Point { x: box.width, y: box.height }
+  crates_corner(size) + Point { x: F64(crate) * crate_spacing + 1.5, y: -3.4 } * crates_scale(size)
 }
 
 // Finishes Monday's pyramid, which takes 14 of the 24 crated oranges.

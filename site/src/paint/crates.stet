@@ -3,23 +3,20 @@ import browser
 import ../rules/stock { Orange, Stock }
 import ../rules/supply { crate_size }
 import ../scene/camera { Point }
-import ../scene/layout { Layout, crates_scale }
+import ../scene/layout { Layout, crate_spacing, crates_corner, crates_scale }
 import ../scene/motion { Motion }
 import ./oranges { paint_orange, paint_wedge }
 import ./shapes { Pen, cream, ink, oval, placed, slab, words }
 
-// From one crate to the next, in orange radii.
-const spacing = 14.5
-
 pub fn paint_crates(pen: Pen, layout: Layout, stock: Stock, motion: Motion) {
   scale = crates_scale(layout.size)
-  corner = Point { x: layout.size.x / 2.0 - 25.5 * scale, y: layout.size.y - 0.8 * scale }
+  corner = crates_corner(layout.size)
   crated = stock.oranges.filter(orange => orange.whereabouts == :crated).reversed()
   placed(pen, corner, scale, () => {
     for crate in 0..3 {
       contents =
         crated[min(crate * crate_size, crated.size)..min((crate + 1) * crate_size, crated.size)]
-      placed(pen, Point { x: F64(crate) * spacing }, 1.0, () => paint_crate(pen, contents))
+      placed(pen, Point { x: F64(crate) * crate_spacing }, 1.0, () => paint_crate(pen, contents))
     }
 
     if motion.delivery is some((at, news)) { paint_delivery(pen, motion.seconds - at, news) }

@@ -26,6 +26,20 @@ pub fn crates_height(size: Point) -> F64 { (size.y * 0.12).clamp(36.0, 84.0) }
 // The radius of an orange in the crates, in pixels.
 pub fn crates_scale(size: Point) -> F64 { min(crates_height(size) / 7.0, size.x / 54.0) }
 
+// From one crate to the next, in orange radii.
+pub const crate_spacing = 14.5
+
+// The bottom left corner of the first crate.
+pub fn crates_corner(size: Point) -> Point {
+  Point { x: size.x / 2.0, y: size.y } - Point { x: 25.5, y: 0.8 } * crates_scale(size)
+}
+
+// Whether a point is on the row of crates, up to the top of a full one's fruit.
+pub fn Layout.is_on_crates(self, point: Point) -> Bool {
+  flat = (point - crates_corner(@size)) / crates_scale(@size)
+  0.0 <= flat.x + 0.75 <= 3.0 * crate_spacing and -5.6 <= flat.y <= 0.8
+}
+
 // How far below a display's origin the middle of its plate is, in orange radii. The plate shrinks
 // less than the fruit does, so it's centered between this pile and the next.
 pub fn plate_depth(width: Width) -> F64 { table_radius(width) * tilt + 1.4 }

@@ -97,6 +97,14 @@ pub fn target_near(targets: [Target], point: Point) -> Target? {
   drawing.min_by(target => (target.miss(point), Int(target.kind)))
 }
 
+pub type Click = spot(Spot) | crates
+
+// What a click at a point goes to. The crates get only those that no spot draws.
+pub fn click_at(targets: [Target], layout: Layout, point: Point) -> Click? {
+  if target_near(targets, point) is some(target) { return :spot(target.spot) }
+  if layout.is_on_crates(point) { :crates } else { none }
+}
+
 // The next target from `from` in a direction of length 1. One that's straight ahead is preferred.
 pub fn target_toward(targets: [Target], from: Point, direction: Point) -> Target? {
   ahead = targets.filter(target => (target.at - from).dot(direction) > middle_radius * target.scale)

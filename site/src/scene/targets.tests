@@ -1,10 +1,12 @@
+import ../rules/books { week_widths }
 import ../rules/days { Day }
 import ../rules/helpers { at, await_theft, full_stock, hover_over, quiet_shop, ragged_stock, rob }
 import ../rules/pile { Pile }
 import ../rules/place { Place }
 import ../rules/sight { Side, face_toward, is_in_view, shows_middle }
+import ../rules/stock { Stock }
 import ./camera { Camera, Position }
-import ./layout { lay_out }
+import ./layout { crate_spacing, crates_corner, crates_scale, lay_out }
 
 // The targets once every display has come to rest.
 fn targets_of(shop: Shop, size: Point = Point { x: 900.0, y: 500.0 }) -> List<Target> {
@@ -222,4 +224,30 @@ test "while anything needs doing, what's most pressing is never to take a wedge 
     move = shop.act(target.spot) catch _ { continue }
     expect move is :stack | :plug | :wedge | :bin
   }
+}
+
+test "on any screen, each crate takes a click, and the spare wedges and the floor don't" {
+  size = Point { x: each(320.0, 390.0, 768.0, 2560.0), y: each(176.0, 264.0, 350.0, 600.0, 1200.0) }
+  shop = quiet_shop(Stock(week_widths[..each(1..=3)]))
+  (targets, layout) = (targets_of(shop, size: size), lay_out(size, shop.plan.widths))
+  for crate in 0..3 {
+    for x in [0.0, 6.5, 13.0] {
+      flat = Point { x: F64(crate) * crate_spacing + x, y: -2.2 }
+      expect click_at(targets, layout, crates_corner(size) + flat * crates_scale(size))
+        == some(:crates)
+    }
+  }
+
+  for (x, y) in [(-2.0, -2.2), (45.0, -1.4), (6.5, -7.0)] {
+    point = crates_corner(size) + Point { x, y } * crates_scale(size)
+    expect click_at(targets, layout, point) != some(:crates)
+  }
+}
+
+test "a hole that's near the crates still draws the clicks on their edge" {
+  layout = lay_out(Point { x: 390.0, y: 350.0 }, [5])
+  edge = crates_corner(layout.size) + Point { x: 21.0, y: -5.0 } * crates_scale(layout.size)
+  hole = Target { spot: at(0, 4, 4), kind: :hole, at: edge - Point { y: 20.0 }, scale: 10.0 }
+  expect click_at([], layout, edge) == some(:crates)
+  expect click_at([hole], layout, edge) == some(:spot(hole.spot))
 }
