@@ -1,7 +1,7 @@
 import test_tabs { BrowserTab, becomes_true, css, open_blank_tab, wait }
 import ./helpers {
-  build_pyramid, click_place, is_peel, ledger, open_page, open_shop, pixel_of, pixel_on, point_to,
-  text_of, wedges, open_week, pixel_of_crate, till,
+  build_pyramid, click_place, is_peel, ledger, open_page, open_shop, open_week, pixel_of,
+  pixel_of_crate, pixel_on, point_to, text_of, till, wedges,
 }
 import ./rules/place { places }
 

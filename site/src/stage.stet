@@ -7,11 +7,11 @@ import ./paint/marks { paint_label }
 import ./paint/picture { paint_guides, paint_held, paint_replay, paint_shop }
 import ./paint/shapes { Pen }
 import ./receipt { ReplayCaption }
-import ./rules/grocer { move_at }
+import ./rules/grocer { move_at, orange_to_put_back }
 import ./rules/sight { Side }
 import ./scene/camera { Point }
 import ./scene/label { Area }
-import ./scene/layout { plate_depth, plate_font_size }
+import ./scene/layout { crates_scale, plate_depth, plate_font_size }
 
 // A hidden tab gets no frames, so a longer gap than this many milliseconds counts as this long.
 const longest_frame = 250.0
@@ -51,9 +51,14 @@ fn paint(pen: Pen) {
   paint_held(pen, controls.layout, game.shop, controls.pointer())
 
   // The label goes on last, so that nothing is painted over it.
-  target = aim else return
-  move = move_at(game.shop.stock, target.spot) catch _ { return }
-  paint_label(pen, move.label, target, controls.layout.size, plates_over(pen.canvas))
+  size = controls.layout.size
+  if aim is some(target) {
+    move = move_at(game.shop.stock, target.spot) catch _ { return }
+    paint_label(pen, move.label, target.at, target.scale, size, plates_over(pen.canvas))
+  } else if controls.point_on_crates(targets) is some(point) {
+    _ = orange_to_put_back(game.shop.stock) catch _ { return }
+    paint_label(pen, "Put it back", point, crates_scale(size), size, plates_over(pen.canvas))
+  }
 }
 
 // The plates are measured, since their size depends on the browser's fonts.

@@ -1,5 +1,5 @@
 import test_tabs { BrowserTab, css, wait }
-import ./helpers { open_page, pixel_on, point_to }
+import ./helpers { click_place, open_page, open_week, pixel_of_crate, pixel_on, point_to }
 import ./rules/days { Day }
 import ./rules/place { Place, places }
 import ./scene/layout { lay_out }
@@ -90,4 +90,27 @@ test "on any phone, the longest label is whole at the far left and the far right
 
   // A click wedges a corner, whose label is then "Take the wedge back".
   expect_whole_label(tab, day, click_on(tab, day, display, Place { layer: 0, row, column }))
+}
+
+// Whether there are white letters above a point on the crates.
+fn has_label(tab: BrowserTab, aim: Point) -> Bool {
+  wait(200ms)
+  row = List.filled_by(30, step => tab.color_at(css("canvas"), aim.x - F64(step), aim.y - 24.0))
+  row.any(color => color.b >= 250)
+}
+
+test "the crates are labeled just while they're aimed at, and would take an orange back" {
+  set_time_limit(120s)
+  tab = open_week()
+  crate = pixel_of_crate(tab, 2)
+  point_to(tab, crate)
+  expect not has_label(tab, crate)
+  click_place(tab, (1, 1, 1))
+  point_to(tab, crate)
+  expect has_label(tab, crate)
+  tab.press("s")
+  expect not has_label(tab, crate)
+  tab.click(css("#buy"))
+  point_to(tab, crate)
+  expect not has_label(tab, crate)
 }

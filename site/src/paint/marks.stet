@@ -60,8 +60,8 @@ pub fn paint_aim(pen: Pen, target: Target) {
 }
 
 // Says what a click would do at the aim.
-pub fn paint_label(pen: Pen, label: Str, aim: Target, picture: Point, plates: [Area]) {
-  at = place_label(aim, measure_words(pen, label, label_size), picture, plates)
+pub fn paint_label(pen: Pen, label: Str, aim: Point, radius: F64, picture: Point, plates: [Area]) {
+  at = place_label(aim, radius, measure_words(pen, label, label_size), picture, plates)
   words(pen, label, at, label_size, "white", outline: ink)
 }
 

@@ -1,6 +1,5 @@
 // Where the aim's label goes, so that all of it can be read.
 import ./camera { Point }
-import ./targets { Target }
 
 // The pixels that are kept between a label and a plate or an edge that it's pushed against.
 const margin = 2.0
@@ -15,16 +14,16 @@ fn Area.overlaps(self, other: Area) -> Bool {
 
 // The middle of a label of this size. It goes above the aim, or below it if a plate is in the way,
 // or failing that against the nearest plate. It slides in from any edge of the picture.
-pub fn place_label(aim: Target, size: Point, picture: Point, plates: [Area]) -> Point {
-  rise = aim.scale + 15.0
+pub fn place_label(aim: Point, radius: F64, size: Point, picture: Point, plates: [Area]) -> Point {
+  rise = radius + 15.0
   against_plates = plates.flat_map(plate => {
     clearance = (plate.size.y + size.y) / 2.0 + margin
     [plate.center.y - clearance, plate.center.y + clearance]
   })
 
-  heights = [aim.at.y - rise, aim.at.y + rise] + against_plates.sorted_by(y => (y - aim.at.y).abs())
+  heights = [aim.y - rise, aim.y + rise] + against_plates.sorted_by(y => (y - aim.y).abs())
   centers = heights.map(y => Point {
-    x: slide_in(aim.at.x, size.x, picture.x),
+    x: slide_in(aim.x, size.x, picture.x),
     y: slide_in(y, size.y, picture.y),
   })
 

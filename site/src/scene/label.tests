@@ -1,17 +1,14 @@
-import ../rules/helpers { at }
-
 const picture = Point { x: 300.0, y: 400.0 }
 const size = Point { x: 100.0, y: 24.0 }
 
 // Where the label goes for an aim here, with plates at these heights down the picture's middle.
 fn placed(x: F64, y: F64, heights: [F64]) -> (F64, F64) {
-  aim = Target { spot: at(0, 0, 0), kind: :fruit, at: Point { x, y }, scale: 10.0 }
   plates = heights.map(down => Area {
     center: Point { x: 150.0, y: down },
     size: Point { x: 110.0, y: 28.0 },
   })
 
-  center = place_label(aim, size, picture, plates)
+  center = place_label(Point { x, y }, 10.0, size, picture, plates)
   (center.x, center.y)
 }
 
