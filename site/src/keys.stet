@@ -21,7 +21,6 @@ type Key =
 
 pub const commands: List<Command<Key>> = [
   Command { id: :act, label: "Stack, plug, wedge or bin", keys: "space" },
-  Command { id: :put_back, label: "Put an orange back in the crates", keys: "b" },
   Command { id: :jump, label: "Aim at what's most pressing", keys: "s" },
   Command { id: :up, label: "Aim higher", keys: "up" },
   Command { id: :down, label: "Aim lower", keys: "down" },
@@ -29,6 +28,7 @@ pub const commands: List<Command<Key>> = [
   Command { id: :right, label: "Aim right", keys: "right" },
   Command { id: :turn_left, label: "Turn the display left", keys: "a" },
   Command { id: :turn_right, label: "Turn the display right", keys: "d" },
+  Command { id: :put_back, label: "Put an orange back in the crates", keys: "b" },
   Command { id: :pause, label: "Pause", keys: "p" },
   Command { id: :mute, label: "Sound on or off", keys: "m" },
 ]
