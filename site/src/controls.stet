@@ -61,7 +61,11 @@ pub fn aimed_at(all: [Target]) -> Target? {
 
 // Where the mouse or a finger is, if a click there would go to the crates.
 pub fn point_on_crates(all: [Target]) -> Point? {
-  if @cursor is none and click_at(all, @layout, try @hover) == some(:crates) { @hover } else { none }
+  if @cursor is none and click_at(all, @layout, try @hover) == some(:crates) {
+    @hover
+  } else {
+    none
+  }
 }
 
 fn point_of(event: PointerEvent) -> Point { Point { x: event.x, y: event.y } }

@@ -132,6 +132,13 @@ pub fn make_move(edit stock: Stock, quarter_turns: Int, spot: Spot) -> Move {
     is_in_reach((old stock).piles[spot.display], quarter_turns, spot.place)
   }
 
+  // No orange leaves the crates ahead of one that was first delivered before it.
+  claim every id, before in old stock.oranges {
+    if before.whereabouts == :crated and stock.oranges[id] != before {
+      every earlier in 0..id { (old stock).oranges[earlier].whereabouts != :crated }
+    }
+  }
+
   // A hole that fingers are in can be saved whenever there's fruit or a wedge.
   spec has_means = old stock.wedges_left() > 0
     or any orange in old stock.oranges { orange.whereabouts is :crated | :held(:grocer) }

@@ -136,7 +136,11 @@ pub fn Shop.act(edit self, spot: Spot) -> Move {
 pub fn Shop.put_back(edit self) {
   spec is_holding = any orange in old @stock.oranges { orange.whereabouts == :held(:grocer) }
   claim succeeds == (is_holding and old @stock.count(:crated) < 36)
-  claim if fails { identical(self, old self) } else { is_put_back(old @stock.oranges, @stock.oranges) }
+  claim if fails {
+    identical(self, old self)
+  } else {
+    is_put_back(old @stock.oranges, @stock.oranges)
+  }
 
   // It can't be used to freshen fruit, or to keep more than three crates of it.
   claim every id, before in old @stock.oranges { @stock.oranges[id].freshness <= before.freshness }

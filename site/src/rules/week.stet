@@ -2,7 +2,7 @@
 import random
 import ./books { Account, crate_price, display_rent, week_widths }
 import ./days { Day, Plan }
-import ./grocer { Move }
+import ./grocer { Move, is_put_back }
 import ./morning { Highlight, Morning }
 import ./place { Width }
 import ./shop { Event, Shop }
@@ -109,6 +109,11 @@ pub fn Week.act(edit self, spot: Spot) -> Move {
 
 pub fn Week.put_back(edit self) {
   claim @cash() == old @cash()
+  claim if fails {
+    identical(self, old self)
+  } else {
+    is_put_back(old @shop.stock.oranges, @shop.stock.oranges)
+  }
 
   @shop.put_back()
   proof income_is_kept(old @shop.stock.oranges, @shop.stock.oranges)
