@@ -155,7 +155,12 @@ discarded orange is only kept so by the methods of Stock and Shop.
   offers, and the refusal to wall in a wedge, are only tested.
 - **Turns.** A turn is refused just when that display has fingers in it, and moves no other display.
 - **Crates.** A delivery brings 12 oranges, and throws out only as many as would leave over 36 in
-  the crates. That those are the oldest is only tested.
+  the crates. That those are the oldest is only tested. No orange is stacked from the crates ahead
+  of one there that was first delivered before it.
+- **Putting back** works just when you hold an orange and fewer than 36 are crated, and otherwise
+  changes nothing. It moves that one orange to the crates, exactly as fresh, and changes no other,
+  nor any pile, wedge or shopper, nor a week's till. Which clicks and keys ask for it, and that none
+  does during a pause, is only tested.
 - **The best avalanche.** The one that's kept is as large as any that the shop has reported, and
   gives way only to a larger. Each records how its own display was turned. That every collapse is
   reported, with the right piles, and how it's replayed, is only tested. A week's best gives way
@@ -203,6 +208,9 @@ with and without reloads, by a simple player and at random, and each receipt is 
 happened that day. That player usually earns two stars, and less without clearing. Saves are cut
 short, edited, and tried with extreme numbers. Page tests work a morning by mouse, by touch alone
 and by keys alone, and read back the till, the receipts and the summary.
+
+Putting an orange back is tried by mouse, by touch and by keys alone, with full crates, and across a
+night and a reload. The crates' label is read back as pixels, and its words were checked by eye.
 
 ## The code
 
