@@ -123,72 +123,71 @@ overnight as you left it, even an orange in your hand. The five counts cover the
 ## What's proved
 
 These hold for every input, on any number of displays, by the claims in site/src/rules. Those on
-supports, the ledger, hands and wedges also bind any code that's added later, except that a sold or
-discarded orange is only kept so by the methods of Stock and Shop.
+supports, hands, wedges and where each orange is also bind any code that's added later. The ledger
+is the game's list of every orange, and where it is.
+
+The proofs stop short of the page. What it shows, which move a click or a key asks for, and that
+none is made during a pause, are only tested. So is the step that hands a move, a turn or a put-back
+on to the rules below, on a single day or in a week.
 
 - **Supports.** No orange or brace is ever in a pile unless its four supports are filled or braced.
-  Only a loose orange is ever stacked, and only in a hollow.
+  An orange is stacked only from a crate or a hand, and only in a hollow.
 - **Collapses.** When a brace is taken away, an orange falls if one of its supports is gone, and
-  stays if none is. An empty place brings down exactly its load, and just those oranges are entered
-  as fallen. The only brace that gives way by itself is a shopper's fingers, and while those hold up
-  fruit, they stay for the whole of that shopper's grip.
+  stays if none is. So a hole brings down exactly the oranges that rest on it, and just those are
+  counted as fallen. A wedge never gives way while its own supports hold. Fingers that are holding
+  up fruit don't let go before that shopper's time is up.
 - **The ledger.** Every orange is in exactly one of five states: crated, stacked, held, sold or
-  discarded. A stacked one is in just the place that the ledger says, a pile has no others, and the
-  five counts add up to the whole ledger. One that's sold or discarded stays so all day, and in a
-  week all week.
-- **Hands.** Each orange in a shopper's hand belongs to exactly one visit, and only such an orange
-  is sold, never a moldy one. Fingers are only in a hole that their owner is still gripping.
-- **The choice.** A shopper chooses a sound orange in their view, and goes without only if there's
-  none. They never take one that holds up nothing while they can see a sound one that holds up
-  others, and among those that are alike in that, never a cheaper one. Working out what's in view,
-  and which face a turn brings round, is only tested.
+  discarded. The piles agree with the ledger, place for place, and the five counts add up to all the
+  oranges. One that's sold or discarded stays so as the day or the week goes on.
+- **Hands.** No two shoppers hold the same orange. A shopper pays only for one that they've pulled
+  out, and never for a moldy one. Fingers are only in a hole that their owner is still gripping.
+- **The choice.** A shopper chooses only an orange that they can see, and that isn't moldy. Of
+  those, one that holds up others beats any that doesn't, and after that the better grade wins. What
+  they can see, which face a turn brings round, and when they leave with nothing, as they do at the
+  sight of mold, are only tested.
 - **The warning.** An orange is taken only before the bell. It's the shopper's choice at that
   moment, as their own display is turned, and their hand has been over it for the whole warning.
-- **Mold.** In a tick, an orange loses no more than a tick's freshness unless it touches a moldy one
-  on its own display, where touching means that their centers are one orange apart. That mold does
-  spread, and how fast, is only tested.
+- **Mold.** An orange ages no faster than the clock, unless it touches a moldy one on its own
+  display. That mold does spread, and how fast, is only tested.
 - **Wedges.** There are never more than three in the piles together, and you have the rest.
-- **Clicks.** A move does what its label says at that spot, and moves no other orange, so it never
-  brings fruit down. One that's refused changes nothing. A hole with fingers in it can always be
-  plugged or wedged, if you have fruit or a wedge. A spot counts as walled in just when it's out of
-  reach at every turn. What else is in reach, which spot a click goes to, which move any other spot
-  offers, and the refusal to wall in a wedge, are only tested.
+- **Moves.** Stacking, plugging, wedging, picking up and binning each do just that at their spot,
+  and move no other orange, so they never bring fruit down. A move that's refused changes nothing. A
+  hole with fingers in it can always be plugged or wedged, if you have fruit or a wedge. A spot
+  counts as walled in just when it's out of reach at every turn. What else is in reach, which move
+  any other spot offers, and the refusal to wall in a wedge, are only tested.
 - **Turns.** A turn is refused just when that display has fingers in it, and moves no other display.
-- **Crates.** A delivery brings 12 oranges, and throws out only as many as would leave over 36 in
-  the crates. That those are the oldest is only tested. No orange is stacked from the crates ahead
-  of one there that was first delivered before it.
+- **Crates.** A delivery brings 12 oranges, and throws out only as many as it must to get down to
+  36. That those are the oldest is only tested. Crated fruit is stacked in the order in which it was
+  first delivered.
 - **Putting back** works just when you hold an orange and fewer than 36 are crated, and otherwise
   changes nothing. It moves that one orange to the crates, exactly as fresh, and changes no other,
-  nor any pile, wedge or shopper, nor a week's till. Which clicks and keys ask for it, and that none
-  does during a pause, is only tested.
-- **The best avalanche.** The one that's kept is as large as any that the shop has reported, and
-  gives way only to a larger. Each records how its own display was turned. That every collapse is
-  reported, with the right piles, and how it's replayed, is only tested. A week's best gives way
-  only to a larger on a later day.
-- **The till** of a week is never below zero. From a new week or a save that's been accepted, it's
-  $10, plus what the ledger's sold oranges fetched, less $1.80 a crate and the rent that's been
-  paid. Each day, 12 oranges come for each crate that's paid for, and no others. A receipt's lines
-  lead from the morning's till to the evening's. How its income is split between sales and juice is
-  only tested.
-- **Mornings.** Time changes nothing before the shop opens, or once the day is over. A crate is sold
-  just when it's morning, the till has $1.80 and 12 would fit. A display is added just when it's
-  morning and there are fewer than three. Clearing works just in the morning, and pays what it
-  offered. It leaves that display bare, with no wedges, juices its oranges unless they're spotted or
-  moldy, bins those, and changes no other orange or pile, nor the best avalanche.
+  nor any pile, wedge or shopper, nor a week's till.
+- **The best avalanche** of a day is as large as any that's been recorded, and is replaced only by a
+  larger. It remembers how its own display was turned. A day's best replaces the week's just when
+  it's larger. That every collapse is recorded, with the right piles, that the week's best is kept
+  overnight, and how one is replayed, are only tested.
+- **The till** of a week is never below zero. It's always $10, plus what the sold oranges fetched,
+  less $1.80 a crate and the rent that's been paid, even after a reload. Each day, 12 oranges come
+  for each crate that's paid for, and no others. A receipt's lines lead from the morning's till to
+  the evening's. How its income is split between sales and juice is only tested.
+- **Mornings.** In a week, time changes nothing before the shop opens, or once the day is over. You
+  can buy a crate just when it's morning, the till has $1.80 and 12 would fit. Adding a display is
+  allowed just when it's morning and there are fewer than three, and takes nothing from the till.
+  That a bare one then appears is only tested.
+- **Clearing** works just in the morning. It leaves that display bare, with no wedges, bins its
+  spotted and moldy oranges, and pays 5¢ for each of the rest. It changes no other orange or pile,
+  nor the best avalanche.
 - **Deliveries and rent.** A week's delivery comes just when it's due, isn't stopped and can be paid
   for. Rent falls due as the day ends, and is paid in full if the till can, and otherwise not at
   all. There's a next morning, or on Saturday a score, just when it's been paid.
 - **Overnight.** A morning begins with the very ledger, piles and wedges of the evening before, and
   with its till and its setting for deliveries. A save that's accepted keeps the rules on supports,
-  the ledger and wedges, and no real stock is refused or changed by being put in its saved form. The
-  trip through JSON and the browser, and that a real week passes the save's other checks, are only
-  tested.
+  the ledger, wedges and the till. That a real week's save is always accepted, and comes back from
+  the browser unchanged, is only tested.
 
-The proofs are about calls that return, and don't say that nothing panics. Five conditions are
-checked on every call, and their callers aren't proved to meet them: that a wedge goes in a filled
-or braced place, that there's an orange where one is pulled, that one that's binned or thrown out is
-loose, that a display that's cleared exists, and that a morning starts with no debt and no shopper's
-hand on the fruit. No claim covers the page's own state, its input or its drawing.
+The proofs don't say that the game never stops with an error. Some conditions are checked on every
+call instead of being proved, such as that there's an orange where one is pulled, and that a morning
+starts with no debt and no shopper's hand on the fruit.
 
 ## What's only tested
 
