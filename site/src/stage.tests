@@ -1,5 +1,5 @@
 import test_tabs { BrowserTab, css, wait }
-import ./helpers { click_place, open_page, open_week, pixel_of_crate, pixel_on, point_to }
+import ./helpers { click_place, open_page, open_week, pixel_of_crate, pixel_on, point_to, wedges }
 import ./rules/days { Day }
 import ./rules/place { Place, places }
 import ./scene/layout { lay_out }
@@ -113,4 +113,56 @@ test "the crates are labeled just while they're aimed at, and would take an oran
   tab.click(css("#buy"))
   point_to(tab, crate)
   expect not has_label(tab, crate)
+}
+
+fn press_at(tab: BrowserTab, point: Point, by_touch: Bool) {
+  if by_touch {
+    tab.finger_down(css("canvas"), point.x, point.y)
+    tab.finger_up()
+  } else {
+    point_to(tab, point)
+    tab.pointer_down()
+    tab.pointer_up()
+  }
+}
+
+// Where the orange is that starts as the front corner of one of Saturday's displays.
+fn corner_of(tab: BrowserTab, display: Size, turns: Int) -> Point {
+  widths = Day.saturday.plan().widths
+  pixel_on(tab, widths, display, (0, widths[display] - 1, widths[display] - 1), F64(turns))
+}
+
+fn wedge_corners(tab: BrowserTab, by_touch: Bool) {
+  for display, left in ["2", "1", "0"] {
+    press_at(tab, corner_of(tab, display, 0), by_touch)
+    expect wedges(tab) == left
+  }
+}
+
+// Each corner's wedge comes out only where its display's turns to the left have put it.
+fn expect_turns(tab: BrowserTab, turns: [Int]) {
+  wait(400ms)
+  for display in 0..3 {
+    for left in ["1", "0"] {
+      press_at(tab, corner_of(tab, display, turns[display]), true)
+      expect wedges(tab) == left
+    }
+  }
+}
+
+test "on a small screen, each front corner can be wedged, and each arrow turns its own display" {
+  set_time_limit(120s)
+  (width, height) = each((640, 280), (740, 304), (320, 454))
+  by_touch = each(false, true)
+  tab = open_on_screen(:saturday, width, height)
+  wedge_corners(tab, by_touch)
+  var turns = [0, 0, 0]
+  for (side, turn) in [("left", 1), ("right", 0)] {
+    for display in 0..3 {
+      arrow = "Turn display {display + 1} {side}"
+      if by_touch { tab.tap(arrow) } else { tab.click(arrow) }
+      turns[display] = turn
+      expect_turns(tab, turns)
+    }
+  }
 }

@@ -1,0 +1,57 @@
+#!/usr/bin/env node
+// A page test's finger has no width, and a browser may slide a wide one onto a button nearby. So
+// these tests tap the built page with a wide one.
+import assert from "node:assert/strict";
+import { test } from "node:test";
+import { withPhone } from "./support/phone.mjs";
+
+const fingertip = 15;
+
+// The middle of the red mark on a shopper's hole. This runs in the page.
+function findHole() {
+  const canvas = document.querySelector("canvas"), box = canvas.getBoundingClientRect();
+  const { data } = canvas.getContext("2d").getImageData(0, 0, canvas.width, canvas.height);
+  const xs = [], ys = [];
+  for (let pixel = 0; pixel < data.length / 4; pixel++) {
+    if (data.subarray(4 * pixel, 4 * pixel + 3).join() !== "255,59,48") continue;
+    xs.push(pixel % canvas.width);
+    ys.push(Math.floor(pixel / canvas.width));
+  }
+
+  const middle = all => (Math.min(...all) + Math.max(...all) + 1) / 2 / devicePixelRatio;
+  return { x: box.x + middle(xs), y: box.y + middle(ys) };
+}
+
+async function aWideTapPlugsAHole(phone) {
+  await phone.open(740, 304);
+  await phone.press("Open the shop");
+  while (await phone.text("[role=timer]") !== "1:05") await phone.play(0.1);
+  while (await phone.text("#ledger dd") !== "24 40 1 0 0") await phone.play(0.1);
+  assert.equal(await phone.text("[role=timer], .advice"), "1:05 Plug the hole, or 2 oranges will fall!");
+
+  await phone.tap(await phone.run(findHole), fingertip);
+  assert.equal(await phone.text("#ledger dd"), "23 41 1 0 0");
+  await phone.play(3);
+  assert.equal(await phone.text("#ledger div:last-child"), "Discarded0");
+}
+
+async function openWeekWithThreeDisplays(phone, width, height) {
+  await phone.open(width, height);
+  await phone.press("Keep the shop for a week");
+  for (const label of ["Add a display", "Add it", "Add a display", "Add it"]) await phone.press(label);
+}
+
+async function aWideTapPutsAnOrangeBack(phone) {
+  const [orange, topRow] = [{ x: 95, y: 154 }, 377];
+  for (const x of [143, 160, 175, 198]) {
+    await openWeekWithThreeDisplays(phone, 390, 700);
+    await phone.tap(orange, fingertip);
+    assert.equal(await phone.text("#ledger dd"), "24 40 1 0 0");
+    await phone.tap({ x, y: topRow }, fingertip);
+    assert.equal(await phone.text("#ledger dd"), "25 40 0 0 0");
+  }
+}
+
+for (const steps of [aWideTapPlugsAHole, aWideTapPutsAnOrangeBack]) {
+  test(steps.name, { timeout: 120_000 }, () => withPhone(steps));
+}
