@@ -52,6 +52,61 @@ async function aWideTapPutsAnOrangeBack(phone) {
   }
 }
 
-for (const steps of [aWideTapPlugsAHole, aWideTapPutsAnOrangeBack]) {
+// Points of the picture that are within a fingertip of a plate or a button. This runs in the page.
+function findPointsNearControls() {
+  const points = [];
+  for (const control of document.querySelectorAll(".turner, header button")) {
+    const { left, right, top, bottom, width } = control.getBoundingClientRect();
+    for (const gap of [2, 12]) {
+      for (const x of [left + 0.2 * width, right - 0.2 * width]) {
+        points.push({ x, y: top - gap }, { x, y: bottom + gap });
+      }
+
+      for (const x of [left - gap, right + gap]) points.push({ x, y: (top + bottom) / 2 });
+    }
+  }
+
+  return points.filter(({ x, y }) => document.elementFromPoint(x, y)?.matches("canvas"));
+}
+
+// The middle and the four edges of each arrow, with its label. This runs in the page.
+function findPointsOnArrows() {
+  return [...document.querySelectorAll(".turner button")].flatMap(arrow => {
+    const { x, y, width, height } = arrow.getBoundingClientRect();
+    return [[0.5, 0.5], [0.1, 0.5], [0.9, 0.5], [0.5, 0.1], [0.5, 0.9]].map(([across, down]) =>
+      ({ x: x + across * width, y: y + down * height, label: arrow.ariaLabel }));
+  });
+}
+
+// Keeps what hears each tap, and where, in place of letting the game act. This runs in the page.
+function listenForTaps() {
+  window.heard = [];
+  for (const type of ["pointerdown", "click"]) {
+    addEventListener(type, event => {
+      const label = event.target.closest("[aria-label]")?.ariaLabel;
+      heard.push({ label, x: event.clientX, y: event.clientY });
+      event.stopPropagation();
+    }, { capture: true });
+  }
+}
+
+// The page tests show that no plate is over a spot or a crate, so this covers all of those.
+async function aWideTapGoesToWhatIsUnderItsMiddle(phone) {
+  for (const [width, height] of [[640, 280], [844, 390], [320, 450], [390, 700]]) {
+    await openWeekWithThreeDisplays(phone, width, height);
+    await phone.run(listenForTaps);
+    const points = [...await phone.run(findPointsNearControls), ...await phone.run(findPointsOnArrows)];
+    assert.ok(points.length > 50);
+    for (const { x, y, label = "The shop" } of points) {
+      await phone.tap({ x, y }, fingertip);
+      const heard = await phone.run(() => window.heard.splice(0));
+      const where = `${width} by ${height}, at (${x}, ${y})`;
+      assert.deepEqual(heard.map(event => event.label), [label, label], where);
+      if (label === "The shop") assert.ok(Math.hypot(heard[0].x - x, heard[0].y - y) < 0.5, where);
+    }
+  }
+}
+
+for (const steps of [aWideTapPlugsAHole, aWideTapPutsAnOrangeBack, aWideTapGoesToWhatIsUnderItsMiddle]) {
   test(steps.name, { timeout: 120_000 }, () => withPhone(steps));
 }

@@ -1,7 +1,7 @@
 import test_tabs { BrowserTab, becomes_true, css, wait }
 import ./helpers {
-  add_display, build_pyramid, click_place, ledger, open_page, open_shop, open_week, pixel_of,
-  pixel_on, shows_fruit, text_of,
+  add_display, build_pyramid, click_place, expect_nothing_covered, ledger, open_page, open_shop,
+  open_week, pixel_of, pixel_on, shows_fruit, text_of, windows,
 }
 import ./rules/books { week_widths }
 import ./rules/days { Day }
@@ -9,6 +9,7 @@ import ./rules/helpers as rule_helpers
 import ./rules/place { Place, Width, places }
 import ./rules/shop { Shop }
 import ./scene/camera { Point, position_of }
+import ./scene/label { Area }
 import ./scene/layout { lay_out }
 
 with test_tabs
@@ -145,46 +146,40 @@ test "a good orange is painted paler than a prime one" {
   expect tab.color_at(css("canvas"), good.x, good.y).g > green_of_prime + 15
 }
 
-fn expect_plates_clear_on_phones(tab: BrowserTab, widths: [Width]) {
-  for (width, height) in [(320, 568), (375, 553), (360, 640), (390, 780), (667, 375)] {
+fn expect_plates_clear(tab: BrowserTab, widths: [Width]) {
+  for (width, height) in windows {
     tab.resize(width, height)
     wait(400ms)
+    expect not tab.overflows_horizontally(css("html"))
     canvas = tab.bounding_box(css("canvas"))
-    layout = lay_out(Point { x: canvas.width, y: canvas.height }, widths)
-    plates = tab.bounding_boxes(css(".turner"))
-    expect plates.all(plate => 0.0 <= plate.x <= canvas.width - plate.width)
-    for display, camera in layout.cameras {
-      for place in places(layout.widths[display]) {
-        at = Point { x: canvas.x, y: canvas.y }
-          + camera.on_screen(camera.flatten(position_of(place, layout.widths[display])))
-        expect plates.all(plate => {
-          nearest = Point {
-            x: at.x.clamp(plate.x, plate.x + plate.width),
-            y: at.y.clamp(plate.y, plate.y + plate.height),
-          }
+    plates = tab.bounding_boxes(css(".turner")).map(plate => {
+      size = Point { x: plate.width, y: plate.height }
+      Area { center: Point { x: plate.x - canvas.x, y: plate.y - canvas.y } + size / 2.0, size }
+    })
 
-          (nearest - at).length() >= 0.9 * camera.scale
-        })
-      }
+    expect_nothing_covered(lay_out(Point { x: canvas.width, y: canvas.height }, widths), plates)
+    for arrow in tab.bounding_boxes(css(".turner button")) {
+      expect arrow.width >= 40.0 and arrow.height >= 23.0
     }
   }
 }
 
-test "on any phone, no plate covers more than the rim of an orange" {
+test "in any window, no plate covers an orange, a crate or another plate" {
   set_time_limit(120s)
-  day = each(Day.wednesday, Day.friday, Day.saturday)
+  day = each(Day.all)
   tab = open_page()
   tab.click(css(".week b", text: day.title))
   tab.click("Open the shop")
-  expect_plates_clear_on_phones(tab, day.plan().widths)
+  expect_plates_clear(tab, day.plan().widths)
 }
 
 test "nor does one in a week, before the shop opens or after" {
   set_time_limit(120s)
-  widths = week_widths[..each(2, 3)]
+  widths = week_widths[..each(1..=3)]
   tab = open_week()
   for _ in 1..widths.size { add_display(tab) }
-  expect_plates_clear_on_phones(tab, widths)
+  tab.press("c")
+  expect_plates_clear(tab, widths)
   tab.click("Open the shop")
-  expect_plates_clear_on_phones(tab, widths)
+  expect_plates_clear(tab, widths)
 }

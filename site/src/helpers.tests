@@ -3,7 +3,15 @@ import test_tabs { BrowserTab, becomes_true, css, open_blank_tab, wait }
 import ./rules/morning { Morning }
 import ./rules/place { Place, Width, places }
 import ./scene/camera { Camera, Point, position_of }
-import ./scene/layout { crate_spacing, crates_corner, crates_scale, lay_out }
+import ./scene/label { Area }
+import ./scene/layout { Layout, crate_spacing, crates_corner, crates_scale, lay_out }
+
+// The smallest windows that README.md allows, those where the styles change, and some common ones.
+pub const windows = [
+  (640, 280), (667, 320), (667, 375), (740, 304), (740, 360), (760, 480), (761, 280), (844, 390),
+  (320, 450), (320, 480), (320, 568), (350, 450), (360, 640), (375, 553), (390, 700), (390, 780),
+  (440, 450), (639, 450), (640, 481), (1100, 720), (1920, 280),
+]
 
 // Opens the page with known fruit. Few frames are drawn, so that long waits are quick.
 pub fn open_page(seed: Int = 1) -> BrowserTab {
@@ -115,4 +123,27 @@ pub fn shows_fruit(tab: BrowserTab, place: (Int, Int, Int), turns: F64 = 0.0) ->
 pub fn is_peel(tab: BrowserTab, at: Point) -> Bool {
   color = tab.color_at(css("canvas"), at.x, at.y - 8.0)
   color.r > 200 and color.b < 110
+}
+
+// Each plate is whole, and off every other, every crate and every place where an orange could be.
+pub fn expect_nothing_covered(layout: Layout, plates: [Area]) {
+  scale = crates_scale(layout.size)
+  crates = Area {
+    center: crates_corner(layout.size) + Point { x: crate_spacing + 6.5, y: -2.75 } * scale,
+    size: Point { x: 2.0 * crate_spacing + 13.0, y: 5.5 } * scale,
+  }
+
+  expect plates.size == layout.cameras.size
+  for index, plate in plates {
+    (low, high) = (plate.center - plate.size / 2.0, plate.center + plate.size / 2.0)
+    expect 0.0 <= low.x and 0.0 <= low.y and high.x <= layout.size.x and high.y <= layout.size.y
+    expect not plate.overlaps(crates) and not plates[..index].any(other => plate.overlaps(other))
+    for display, camera in layout.cameras {
+      for place in places(layout.widths[display]) {
+        at = camera.on_screen(camera.flatten(position_of(place, layout.widths[display])))
+        nearest = Point { x: at.x.clamp(low.x, high.x), y: at.y.clamp(low.y, high.y) }
+        expect (nearest - at).length() >= camera.scale
+      }
+    }
+  }
 }

@@ -7,7 +7,7 @@ const margin = 2.0
 // An upright rectangle on the screen, in pixels.
 pub data Area { center: Point, size: Point }
 
-fn Area.overlaps(self, other: Area) -> Bool {
+pub fn Area.overlaps(self, other: Area) -> Bool {
   (apart, touching) = (@center - other.center, (@size + other.size) / 2.0)
   apart.x.abs() < touching.x and apart.y.abs() < touching.y
 }

@@ -1,7 +1,9 @@
+import ../helpers { expect_nothing_covered }
 import ../rules/books { week_widths }
 import ../rules/days { Day }
 import ../rules/place { places }
 import ./camera { position_of }
+import ./label { Area }
 
 // The displays of each single day, and those that a week can have.
 fn every_shop() -> List<List<Width>> {
@@ -74,5 +76,38 @@ test "on any upright screen, three full piles are whole, and clear of each other
         drawn.push((display, center))
       }
     }
+  }
+}
+
+// Pictures of every shape that the smallest windows and larger ones leave, less a scroll bar.
+fn every_picture() -> List<Point> {
+  var sizes = List<Point>(), x = 305.0
+  while x < 4000.0 {
+    var y = if x < 625.0 { 245.0 } else { 154.0 }
+    while y < 2200.0 {
+      sizes.push(Point { x, y })
+      y *= 1.05
+    }
+
+    x *= 1.05
+  }
+
+  sizes
+}
+
+test "in a picture of any shape, no plate covers an orange, a crate or another plate" {
+  set_time_limit(120s)
+  widths = each(every_shop())
+  for size in every_picture() {
+    layout = lay_out(size, widths)
+    plates = List.filled_by(widths.size, display => {
+      camera = layout.cameras[display]
+      Area {
+        center: camera.on_screen(Point { y: plate_depth(widths[display]) }),
+        size: half_plate(camera.scale) * (2.0 * camera.scale),
+      }
+    })
+
+    expect_nothing_covered(layout, plates)
   }
 }
