@@ -5,7 +5,8 @@ middle and fresh crates keep arriving. There are six days of a minute or two eac
 counts your sales and replays your best avalanche, and the browser remembers each day's record. You
 can also keep the shop for a whole week, in which the fruit and the money are yours.
 
-It's written in Stet, whose pages are experimental, and has been tried only in Chromium.
+It's written in Stet, whose pages are experimental, and has been tried only in Chromium. It needs a
+window of at least 640 by 280 CSS pixels, or 320 by 450. In a smaller one, things may overlap.
 
     stet run --watch                   # serves it at http://127.0.0.1:8080 (needs Node 22.15)
     stet prove --thorough              # proves the claims
@@ -60,6 +61,7 @@ The brief leaves these open, so this is how the game settles them.
 - **Aim.** A click on a spot's middle goes to that spot, and any other to the nearest in reach, with
   holes drawing it from farthest. What shows through a shopper's hole takes only a click on its very
   middle, and so does an unmarked orange that shows through a wedged hole.
+- **The plates,** which hold the arrows, cover no spot, no crate and no other plate.
 - **The label** says what a click would do. It goes above the aim, or below it where a display's
   plate is in the way, and is always under no plate and inside the picture.
 - **The best fruit.** An orange that holds up others beats any that doesn't. After that the better
@@ -76,9 +78,8 @@ The brief leaves these open, so this is how the game settles them.
   fruit is stacked, or thrown out, in the order in which it was first delivered, so the orange takes
   its old turn. A display's opening fruit came before any crate.
 - **A click on the crates** counts on any of the three, even an empty one, and between them, unless
-  a spot would draw it or a plate is in the way. A drag from there turns a display, and puts nothing
-  back. They're labeled "Put it back" only when a click would. The arrow keys and Space are for
-  spots alone.
+  a spot would draw it. A drag from there turns a display, and puts nothing back. They're labeled
+  "Put it back" only when a click would. The arrow keys and Space are for spots alone.
 - **Stars** go by takings alone. Tuesday's first costs $8, which standing idle earns on about one
   opening stock in 1,500, such as `?seed=239`.
 - **The picture** has the displays in a row or a column. Unless it's wide, three may instead stand

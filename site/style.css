@@ -43,7 +43,8 @@ main {
   font-weight: 700;
   white-space: nowrap;
 }
-.turner button { width: 2.5rem; height: 2.1em; min-height: 0; padding: 0; border: 0; border-radius: 2rem; font-size: inherit; background: none; box-shadow: none; color: var(--gold) }
+.turner span { display: flex; flex: 1; justify-content: center; min-width: 0 }
+.turner button { width: 40px; height: 100%; min-height: 0; padding: 0; border: 0; border-radius: 2rem; font-size: inherit; background: none; box-shadow: none; color: var(--gold) }
 .turner button:hover { background: var(--leaf) }
 .turner svg { width: 1.4em; height: 1.4em }
 
@@ -252,4 +253,10 @@ main.with-panel { flex-direction: row }
 @media (max-height: 480px) {
   .bar { padding-block: 0.15rem }
   .advice { font-size: 0.95rem }
+}
+
+/* On a phone held sideways, the day's bars take one line each, which leaves the picture more room. */
+@media (min-width: 640px) and (max-width: 760px) and (max-height: 480px) {
+  main:not(.at-dawn) .bar { flex-wrap: nowrap; column-gap: 1rem }
+  main:not(.at-dawn) :is(.till, .advice) { order: 0 }
 }

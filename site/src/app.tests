@@ -157,7 +157,8 @@ fn expect_plates_clear(tab: BrowserTab, widths: [Width]) {
       Area { center: Point { x: plate.x - canvas.x, y: plate.y - canvas.y } + size / 2.0, size }
     })
 
-    expect_nothing_covered(lay_out(Point { x: canvas.width, y: canvas.height }, widths), plates)
+    picture = Point { x: canvas.width.round(), y: canvas.height.round() }
+    expect_nothing_covered(lay_out(picture, widths), plates)
     for arrow in tab.bounding_boxes(css(".turner button")) {
       expect arrow.width >= 40.0 and arrow.height >= 23.0
     }
@@ -182,4 +183,19 @@ test "nor does one in a week, before the shop opens or after" {
   expect_plates_clear(tab, widths)
   tab.click("Open the shop")
   expect_plates_clear(tab, widths)
+}
+
+test "the plates' room isn't taken from the fruit" {
+  tab = open_page()
+  tab.click(css(".week b", text: "Saturday"))
+  tab.click("Open the shop")
+  for (width, height, radius) in [
+    (640, 280, 7.5), (740, 304, 8.8), (761, 280, 8.2), (844, 390, 12.6), (320, 450, 6.91),
+    (360, 450, 8.09), (440, 450, 6.57), (390, 700, 11.38), (1100, 720, 16.43),
+  ] {
+    tab.resize(width, height)
+    canvas = tab.bounding_box(css("canvas"))
+    picture = Point { x: canvas.width.round(), y: canvas.height.round() }
+    expect lay_out(picture, [4, 6, 5]).cameras[0].scale >= radius
+  }
 }

@@ -10,8 +10,7 @@ import ./receipt { ReplayCaption }
 import ./rules/grocer { move_at, orange_to_put_back }
 import ./rules/sight { Side }
 import ./scene/camera { Point }
-import ./scene/label { Area }
-import ./scene/layout { crates_scale, plate_depth, plate_font_size }
+import ./scene/layout { crates_scale, plate_font_size }
 
 // A hidden tab gets no frames, so a longer gap than this many milliseconds counts as this long.
 const longest_frame = 250.0
@@ -51,24 +50,14 @@ fn paint(pen: Pen) {
   paint_held(pen, controls.layout, game.shop, controls.pointer())
 
   // The label goes on last, so that nothing is painted over it.
-  size = controls.layout.size
+  (size, plates) = (controls.layout.size, controls.layout.plates())
   if aim is some(target) {
     move = move_at(game.shop.stock, target.spot) catch _ { return }
-    paint_label(pen, move.label, target.at, target.scale, size, plates_over(pen.canvas))
+    paint_label(pen, move.label, target.at, target.scale, size, plates)
   } else if controls.point_on_crates(targets) is some(point) {
     _ = orange_to_put_back(game.shop.stock) catch _ { return }
-    paint_label(pen, "Put it back", point, crates_scale(size), size, plates_over(pen.canvas))
+    paint_label(pen, "Put it back", point, crates_scale(size), size, plates)
   }
-}
-
-// The plates are measured, since their size depends on the browser's fonts.
-fn plates_over(canvas: HTMLCanvasElement) -> List<Area> {
-  picture = canvas.get_bounding_client_rect()
-  document.query_selector_all(".turner").map(plate => {
-    bounds = plate.get_bounding_client_rect()
-    size = Point { x: bounds.width, y: bounds.height }
-    Area { center: Point { x: bounds.x - picture.x, y: bounds.y - picture.y } + size / 2.0, size }
-  })
 }
 
 pub view Stage() {
@@ -92,15 +81,16 @@ pub view Stage() {
 
 // The plate on a display's barrel, with the pile's height between the buttons that turn it.
 view Turner(display: Size) {
-  camera = controls.layout.cameras[display]
+  plate = controls.layout.plates()[display]
   pile = game.shop.stock.piles[display]
-  middle = camera.origin.y + plate_depth(pile.width) * camera.scale
 
   <div
     class="turner"
-    style.left="{camera.origin.x}px"
-    style.top="{middle}px"
-    style.font-size="{plate_font_size(camera.scale)}px"
+    style.left="{plate.center.x}px"
+    style.top="{plate.center.y}px"
+    style.width="{plate.size.x}px"
+    style.height="{plate.size.y}px"
+    style.font-size="{plate_font_size(controls.layout.cameras[display].scale)}px"
   >
     <TurnButton display={display} toward={:left}/>
     <span>"{pile.height()} high"</span>

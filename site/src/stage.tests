@@ -139,14 +139,12 @@ fn wedge_corners(tab: BrowserTab, by_touch: Bool) {
   }
 }
 
-// Each corner's wedge comes out only where its display's turns to the left have put it.
+// Each corner's pale wedge shows only where its display's turns to the left have put it.
 fn expect_turns(tab: BrowserTab, turns: [Int]) {
   wait(400ms)
   for display in 0..3 {
-    for left in ["1", "0"] {
-      press_at(tab, corner_of(tab, display, turns[display]), true)
-      expect wedges(tab) == left
-    }
+    corner = corner_of(tab, display, turns[display])
+    expect tab.color_at(css("canvas"), corner.x - 0.5, corner.y + 4.0).b > 120
   }
 }
 

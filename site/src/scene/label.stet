@@ -32,7 +32,8 @@ pub fn place_label(aim: Point, radius: F64, size: Point, picture: Point, plates:
     else centers[0]
 }
 
-fn slide_in(middle: F64, length: F64, room: F64) -> F64 {
+// The nearest that something's middle can be to `middle`, with all its length inside the room.
+pub fn slide_in(middle: F64, length: F64, room: F64) -> F64 {
   inset = length / 2.0 + margin
   max(inset, min(middle, room - inset))
 }

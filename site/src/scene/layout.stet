@@ -1,6 +1,7 @@
 // Where the displays stand, on a screen of any shape.
-import ../rules/place { Width }
-import ./camera { Camera, Point, table_height, table_radius, tilt, upright }
+import ../rules/place { Place, Width }
+import ./camera { Camera, Point, position_of, table_height, table_radius, tilt, upright }
+import ./label { Area, slide_in }
 
 // The floor begins at `horizon`, and there's a width and a camera for each display.
 pub data Layout { size: Point, horizon: F64, widths: List<Width>, cameras: List<Camera> }
@@ -34,20 +35,55 @@ pub fn crates_corner(size: Point) -> Point {
   Point { x: size.x / 2.0, y: size.y } - Point { x: 25.5, y: 0.8 } * crates_scale(size)
 }
 
-// Whether a point is on the row of crates, up to the top of a full one's fruit.
+// The top of a full crate's fruit.
+fn crates_top(size: Point) -> F64 { crates_corner(size).y - 5.6 * crates_scale(size) }
+
+// Whether a point is on the row of crates.
 pub fn Layout.is_on_crates(self, point: Point) -> Bool {
-  flat = (point - crates_corner(@size)) / crates_scale(@size)
-  0.0 <= flat.x + 0.75 <= 3.0 * crate_spacing and -5.6 <= flat.y <= 0.8
+  across = (point.x - crates_corner(@size).x) / crates_scale(@size)
+  0.0 <= across + 0.75 <= 3.0 * crate_spacing and crates_top(@size) <= point.y <= @size.y
+}
+
+pub fn plate_font_size(scale: F64) -> F64 { (scale * 0.7).clamp(11.0, 17.0) }
+
+// In pixels. It holds the two arrows of style.css, and the pile's height between them.
+fn plate_size(scale: F64) -> Point {
+  Point { x: 84.0 + 3.2 * plate_font_size(scale), y: 4.0 + 2.1 * plate_font_size(scale) }
+}
+
+// From the middle of a plate to its corner, in orange radii.
+fn half_plate(scale: F64) -> Point { plate_size(scale) / (2.0 * scale) }
+
+// How far from fruit the middle of a plate has to be, in orange radii. The canvas may be stretched
+// by half a pixel, to fill its box.
+fn plate_clearance(scale: F64) -> F64 { half_plate(scale).y + 0.5 / scale }
+
+// How far below a display's origin its front corner orange ends, in orange radii.
+fn foot(width: Width) -> F64 {
+  corner = position_of(Place { layer: 0, row: width - 1, column: width - 1 }, width)
+  Camera { origin: Point {}, scale: 1.0 }.flatten(corner).y + 1.0
 }
 
 // How far below a display's origin the middle of its plate is, in orange radii. The plate shrinks
-// less than the fruit does, so it's centered between this pile and the next.
-pub fn plate_depth(width: Width) -> F64 { table_radius(width) * tilt + 1.4 }
-pub fn plate_font_size(scale: F64) -> F64 { (scale * 0.7).clamp(11.0, 17.0) }
+// less than the fruit does, so it's centered between this pile and the next, or just clears this.
+fn plate_depth(width: Width, scale: F64) -> F64 {
+  max(table_radius(width) * tilt + 1.4, foot(width) + plate_clearance(scale))
+}
 
-// From the middle of a plate to its corner, in orange radii. This follows style.css.
-fn half_plate(scale: F64) -> Point {
-  Point { x: 42.0 + 1.6 * plate_font_size(scale), y: 2.0 + 1.05 * plate_font_size(scale) } / scale
+// From a display's fruit down to the crates', in orange radii.
+fn room_for_plate(size: Point, camera: Camera, width: Width) -> F64 {
+  (crates_top(size) - camera.origin.y) / camera.scale - foot(width)
+}
+
+// A plate that's short of room goes halfway between its fruit and the crates.
+pub fn Layout.plates(self) -> List<Area> {
+  List.filled_by(@cameras.size, display => {
+    (camera, width) = (@cameras[display], @widths[display])
+    halfway = foot(width) + room_for_plate(@size, camera, width) / 2.0
+    at = camera.on_screen(Point { y: min(plate_depth(width, camera.scale), halfway) })
+    size = plate_size(camera.scale)
+    Area { center: Point { ..at, x: slide_in(at.x, size.x, @size.x) }, size }
+  })
 }
 
 // How far a full pile rises above its origin, this far to the side of its middle.
@@ -72,6 +108,11 @@ const headroom = 9.6
 // How far across the picture each of three displays stands: two above one, or in a zigzag.
 const staggers = [[0.0, 1.0, 0.5], [0.0, 1.0, 0.0]]
 
+// For their plates to fit, a row of three needs about this many pixels across, and a column needs
+// oranges of about this radius.
+const narrowest_row = 440.0
+const smallest_column = 6.6
+
 // Stands the displays in a row or in a column, or staggers three of them in a picture that isn't
 // wide, whichever shows the fruit larger.
 pub fn lay_out(size: Point, widths: [Width]) -> Layout {
@@ -79,15 +120,28 @@ pub fn lay_out(size: Point, widths: [Width]) -> Layout {
   room = Point { x: size.x, y: max(1.0, size.y - top - crates_height(size)) }
   row = in_a_row(room, widths)
   column = in_a_column(room, widths)
-  var cameras = if column[0].scale > row[0].scale { column } else { row }
+  var cameras = if column[0].scale > max(row[0].scale, smallest_column) { column } else { row }
   for edit camera in cameras { camera.origin.y += top }
-  if widths.size == 3 and size.x < 1.4 * size.y {
+  if widths.size == 3 and size.x < max(1.4 * size.y, narrowest_row) {
     for stagger in staggers {
       cameras = staggered(size, widths, stagger, cameras[0].scale) else continue
     }
   }
 
+  rise = rise_for_plates(size, widths, cameras)
+  for edit camera in cameras { camera.origin.y -= rise }
   Layout { size, horizon: cameras[0].origin.y + cameras[0].scale * 0.5, widths, cameras }
+}
+
+// How far the displays have to move up, for a plate to fit between each one's fruit and the crates.
+fn rise_for_plates(size: Point, widths: [Width], cameras: [Camera]) -> F64 {
+  var rise = 0.0
+  for display, camera in cameras {
+    lack = 2.0 * plate_clearance(camera.scale) - room_for_plate(size, camera, widths[display])
+    rise = max(rise, lack * camera.scale)
+  }
+
+  rise
 }
 
 // A replay's one display, with room for the whole of a shopper on either side.
@@ -160,7 +214,7 @@ fn stagger_at(size: Point, widths: [Width], stagger: [F64], scale: F64) -> List<
 
     // A shopper's hat may be in front of the awning, and a barrel's foot behind the crates.
     top = min(top, origin.y - max(skyline(width, 0.0) + awning_height(size) / scale, headroom))
-    bottom = max(bottom, origin.y + plate_depth(width) + half_plate(scale).y)
+    bottom = max(bottom, origin.y + plate_depth(width, scale) + half_plate(scale).y)
     origins.push(origin)
   }
 
@@ -177,5 +231,5 @@ fn stagger_at(size: Point, widths: [Width], stagger: [F64], scale: F64) -> List<
 fn step_down(upper: Width, lower: Width, apart: F64, scale: F64) -> F64 {
   if apart >= beside(upper) + beside(lower) - 1.0 { return 0.0 }
   plate = half_plate(scale)
-  plate_depth(upper) + plate.y + max(skyline(lower, apart - plate.x), eye_height)
+  plate_depth(upper, scale) + plate.y + max(skyline(lower, apart - plate.x), eye_height)
 }

@@ -3,7 +3,6 @@ import ../rules/books { week_widths }
 import ../rules/days { Day }
 import ../rules/place { places }
 import ./camera { position_of }
-import ./label { Area }
 
 // The displays of each single day, and those that a week can have.
 fn every_shop() -> List<List<Width>> {
@@ -100,14 +99,6 @@ test "in a picture of any shape, no plate covers an orange, a crate or another p
   widths = each(every_shop())
   for size in every_picture() {
     layout = lay_out(size, widths)
-    plates = List.filled_by(widths.size, display => {
-      camera = layout.cameras[display]
-      Area {
-        center: camera.on_screen(Point { y: plate_depth(widths[display]) }),
-        size: half_plate(camera.scale) * (2.0 * camera.scale),
-      }
-    })
-
-    expect_nothing_covered(layout, plates)
+    expect_nothing_covered(layout, layout.plates())
   }
 }

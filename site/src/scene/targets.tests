@@ -251,3 +251,17 @@ test "a hole that's near the crates still draws the clicks on their edge" {
   expect click_at([], layout, edge) == some(:crates)
   expect click_at([hole], layout, edge) == some(:spot(hole.spot))
 }
+
+test "in the smallest pictures, the pixel at the middle of each target picks it, all through a day" {
+  var shop = Shop(:saturday, each(1..=3))
+  while shop.is_open() {
+    for _ in 0..100 { _ = shop.advance() }
+    for (x, y) in [(625.0, 154.0), (305.0, 245.0), (440.0, 245.0)] {
+      targets = targets_of(shop, size: Point { x, y })
+      for target in targets {
+        pixel = Point { x: target.at.x.round(), y: target.at.y.round() }
+        expect target_near(targets, pixel)?.spot == target.spot
+      }
+    }
+  }
+}
