@@ -62,6 +62,8 @@ The brief leaves these open, so this is how the game settles them.
   holes drawing it from farthest. What shows through a shopper's hole takes only a click on its very
   middle, and so does an unmarked orange that shows through a wedged hole.
 - **The plates,** which hold the arrows, cover no spot, no crate and no other plate.
+- **A tap** goes where its middle is, however wide the finger. One that would go to no spot or crate
+  counts for the nearer arrow, if it's within 15 pixels of a plate.
 - **The label** says what a click would do. It goes above the aim, or below it where a display's
   plate is in the way, and is always under no plate and inside the picture.
 - **The best fruit.** An orange that holds up others beats any that doesn't. After that the better

@@ -29,7 +29,7 @@ main {
 /* The picture */
 
 .stage { position: relative; flex: 1; min-width: 0; min-height: 0; overflow: hidden; user-select: none }
-.stage canvas { position: absolute; inset: 0; width: 100%; height: 100%; touch-action: none }
+.stage canvas { position: absolute; inset: 0; width: 100%; height: 100%; touch-action: none; -webkit-tap-highlight-color: transparent }
 
 .turner {
   position: absolute;
@@ -47,6 +47,13 @@ main {
 .turner button { width: 40px; height: 100%; min-height: 0; padding: 0; border: 0; border-radius: 2rem; font-size: inherit; background: none; box-shadow: none; color: var(--gold) }
 .turner button:hover { background: var(--leaf) }
 .turner svg { width: 1.4em; height: 1.4em }
+
+/* A finger gets an arrow from the plate's rim too, and from the nearer end of its words. */
+@media (any-pointer: coarse) {
+  .turner button { position: relative }
+  .turner button::before { content: ""; position: absolute; inset: -2px -15px -2px -2px }
+  .turner button:last-child::before { inset: -2px -2px -2px -15px }
+}
 
 /* The bars above and below it */
 

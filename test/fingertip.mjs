@@ -69,11 +69,11 @@ function findPointsNearControls() {
   return points.filter(({ x, y }) => document.elementFromPoint(x, y)?.matches("canvas"));
 }
 
-// The middle and the four edges of each arrow, with its label. This runs in the page.
+// The middle of each arrow, and just past its four edges, with its label. This runs in the page.
 function findPointsOnArrows() {
   return [...document.querySelectorAll(".turner button")].flatMap(arrow => {
     const { x, y, width, height } = arrow.getBoundingClientRect();
-    return [[0.5, 0.5], [0.1, 0.5], [0.9, 0.5], [0.5, 0.1], [0.5, 0.9]].map(([across, down]) =>
+    return [[0.5, 0.5], [-0.02, 0.5], [1.02, 0.5], [0.5, -0.03], [0.5, 1.03]].map(([across, down]) =>
       ({ x: x + across * width, y: y + down * height, label: arrow.ariaLabel }));
   });
 }
@@ -108,5 +108,5 @@ async function aWideTapGoesToWhatIsUnderItsMiddle(phone) {
 }
 
 for (const steps of [aWideTapPlugsAHole, aWideTapPutsAnOrangeBack, aWideTapGoesToWhatIsUnderItsMiddle]) {
-  test(steps.name, { timeout: 120_000 }, () => withPhone(steps));
+  test(steps.name, () => withPhone(steps));
 }

@@ -70,6 +70,10 @@ pub fn point_on_crates(all: [Target]) -> Point? {
 
 fn point_of(event: PointerEvent) -> Point { Point { x: event.x, y: event.y } }
 
+fn click_of(event: PointerEvent) -> Click? {
+  click_at(targets(), @layout, point_of(event), by_touch: event.touch)
+}
+
 fn point_with(event: PointerEvent) {
   @hover = point_of(event)
   @cursor = none
@@ -79,13 +83,11 @@ pub fn press(event: PointerEvent) {
   if event.button != 0 or game.phase != :playing { return }
   @pointers.press(event)
   point_with(event)
-  all = targets()
-  if aimed_at(all) is some(gap) and gap.kind is :hole | :wedged_hole | :hollow {
+  if aimed_at(targets()) is some(gap) and gap.kind is :hole | :wedged_hole | :hollow {
     game.act_on(gap.spot)
     @under_way[event.id] = :sweeping
   } else {
-    point = point_of(event)
-    @under_way[event.id] = :pressing(@layout.display_at(point), click_at(all, @layout, point), 0.0)
+    @under_way[event.id] = :pressing(@layout.display_at(point_of(event)), click_of(event), 0.0)
   }
 }
 
@@ -122,10 +124,11 @@ fn drag(display: Size, click: Click?, pixels: F64) -> Gesture {
 pub fn lift(event: PointerEvent) {
   is_tap = @pointers.lift(event)
   if @under_way.swap_remove(event.id) is some(:pressing(_, some(click), _))
-      and (is_tap or click_at(targets(), @layout, point_of(event)) == click) {
+      and (is_tap or click_of(event) == click) {
     match click {
       :spot(spot) => game.act_on(spot)
       :crates => game.put_back()
+      :arrow(display, toward) => game.turn_display(display, toward)
     }
   }
 

@@ -28,6 +28,10 @@ fn fit(canvas: HTMLCanvasElement, pen: Pen) -> Point {
 }
 
 fn animate(canvas: HTMLCanvasElement) {
+  // A browser slides a finger's tap onto a button nearby, unless what's under it listens for
+  // clicks.
+  canvas.on_click(_ => {})
+
   pen = canvas.get_context("2d") else return
   var last_frame = await Window.next_frame()
   loop {

@@ -164,3 +164,17 @@ test "on a small screen, each front corner can be wedged, and each arrow turns i
     }
   }
 }
+
+test "a tap that just misses an arrow turns its display, but a click there or a wider miss doesn't" {
+  set_time_limit(120s)
+  (side, turn, outward) = each(("left", 1, -1.0), ("right", -1, 1.0))
+  tab = open_on_screen(:saturday, 640, 280)
+  wedge_corners(tab, true)
+  canvas = tab.bounding_box(css("canvas"))
+  arrow = tab.bounding_box("Turn display 3 {side}")
+  for (miss, by_touch, turns) in [(12.0, false, 0), (22.0, true, 0), (12.0, true, turn)] {
+    x = arrow.x + arrow.width / 2.0 + outward * (arrow.width / 2.0 + miss)
+    press_at(tab, Point { x, y: arrow.y + arrow.height / 2.0 - canvas.y }, by_touch)
+    expect_turns(tab, [0, 0, turns])
+  }
+}

@@ -26,7 +26,7 @@ async function serve(site) {
     }
   });
   await once(server.listen(0, "127.0.0.1"), "listening");
-  return server;
+  return server.unref();
 }
 
 function launch(profile) {
@@ -37,7 +37,10 @@ function launch(profile) {
 
   // Chromium won't start its sandbox for root.
   if (process.getuid() === 0) flags.push("--no-sandbox");
-  return spawn(program, flags, { stdio: ["ignore", "ignore", "ignore", "pipe", "pipe"] });
+  const stdio = ["ignore", "ignore", "ignore", "pipe", "pipe"];
+
+  // The timeout ends a test that's waiting for something that never comes.
+  return spawn(program, flags, { stdio, timeout: 180_000 });
 }
 
 // Returns a function that sends a command, and waits for its result.

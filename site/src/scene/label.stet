@@ -12,6 +12,12 @@ pub fn Area.overlaps(self, other: Area) -> Bool {
   apart.x.abs() < touching.x and apart.y.abs() < touching.y
 }
 
+// This is 0 for a point that's inside.
+pub fn Area.distance(self, point: Point) -> F64 {
+  (apart, half) = (point - @center, @size / 2.0)
+  max(apart.x.abs() - half.x, 0.0).hypot(max(apart.y.abs() - half.y, 0.0))
+}
+
 // The middle of a label of this size. It goes above the aim, or below it if a plate is in the way,
 // or failing that against the nearest plate. It slides in from any edge of the picture.
 pub fn place_label(aim: Point, radius: F64, size: Point, picture: Point, plates: [Area]) -> Point {

@@ -2,6 +2,7 @@
 import ../rules/fruit { spotted }
 import ../rules/place { places }
 import ../rules/shop { Shop }
+import ../rules/sight { Side }
 import ../rules/stock { Spot }
 import ./camera { Point, position_of }
 import ./layout { Layout }
@@ -21,6 +22,9 @@ pub table Kind | pull: F64 {
 // The size of a target's middle, in orange radii. That takes in the nearest pixel on a small phone,
 // and is less than the distance between any two places in the picture.
 const middle_radius = 0.15
+
+// How far a tap may miss a plate by, in pixels.
+const fingertip_radius = 15.0
 
 // `at` is in pixels, and `scale` is the size of an orange's radius there.
 pub data Target { spot: Spot, kind: Kind, at: Point, scale: F64 }
@@ -97,12 +101,22 @@ pub fn target_near(targets: [Target], point: Point) -> Target? {
   drawing.min_by(target => (target.miss(point), Int(target.kind)))
 }
 
-pub type Click = spot(Spot) | crates
+pub type Click = spot(Spot) | crates | arrow(display: Size, toward: Side)
 
-// What a click at a point goes to. The crates get only those that no spot draws.
-pub fn click_at(targets: [Target], layout: Layout, point: Point) -> Click? {
+// What a click at a point goes to. The crates get only those that no spot draws, and the arrows get
+// only a tap that would otherwise be lost.
+pub fn click_at(targets: [Target], layout: Layout, point: Point, by_touch: Bool = false) -> Click? {
   if target_near(targets, point) is some(target) { return :spot(target.spot) }
-  if layout.is_on_crates(point) { :crates } else { none }
+  if layout.is_on_crates(point) { return :crates }
+  if by_touch { arrow_near(layout, point) } else { none }
+}
+
+// The nearer arrow of the nearest plate, if a fingertip at this point touches that plate.
+fn arrow_near(layout: Layout, point: Point) -> Click? {
+  plates = layout.plates()
+  nearest = try plates.min_by(plate => plate.distance(point))
+  if nearest.distance(point) > fingertip_radius { return none }
+  :arrow(try plates.find(nearest), if point.x < nearest.center.x { :left } else { :right })
 }
 
 // The next target from `from` in a direction of length 1. One that's straight ahead is preferred.

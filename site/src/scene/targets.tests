@@ -265,3 +265,18 @@ test "in the smallest pictures, the pixel at the middle of each target picks it,
     }
   }
 }
+
+test "however near a plate is, a finger on a spot or on a crate's fruit isn't given to an arrow" {
+  size =
+    each(Point { x: 625.0, y: 154.0 }, Point { x: 320.0, y: 245.0 }, Point { x: 390.0, y: 320.0 })
+  shop = quiet_shop(full_stock(each(week_widths, Day.saturday.plan().widths), _ => 900))
+  (targets, layout) = (targets_of(shop, size: size), lay_out(size, shop.plan.widths))
+  for target in targets {
+    expect click_at(targets, layout, target.at, by_touch: true) == some(:spot(target.spot))
+  }
+
+  for across in 1..42 {
+    point = crates_corner(size) + Point { x: F64(across), y: -5.4 } * crates_scale(size)
+    expect click_at(targets, layout, point, by_touch: true) == some(:crates)
+  }
+}
