@@ -1,7 +1,7 @@
 import test_tabs { BrowserTab, css, open_blank_tab, wait }
 import ./helpers {
-  add_display, carry_on_from, click_place, idle_through_day, ledger, open_page, open_week,
-  start_week, text_of, till, wedges, week_key,
+  add_display, carry_on_from, clear_display, click_place, idle_through_day, ledger, open_page,
+  open_week, start_week, text_of, till, wedges, week_key,
 }
 import ./rules/helpers as rule_helpers { Damage, damaged, morning_of }
 
@@ -145,4 +145,51 @@ test "an orange that's put back isn't on the receipt, and is still crated after 
   tab.reload()
   tab.click("Carry on the week")
   expect ledger(tab) == tuesday
+}
+
+// Leaves too little in the till for Monday's rent.
+fn overspend(tab: BrowserTab) {
+  clear_display(tab, 1)
+  for _ in 0..2 { add_display(tab) }
+}
+
+// Starts a week in a new tab, in place of the saved one, and idles through its Monday.
+fn play_monday_elsewhere() -> BrowserTab {
+  tab = open_page()
+  start_week(tab)
+  tab.click("Replace it")
+  idle_through_day(tab)
+  tab
+}
+
+const other_tuesday = "It's Tuesday morning, with $4.80 in the till."
+
+test "a week that can't pay its rent takes its own save with it, and not another tab's" {
+  set_time_limit(240s)
+  tab = open_week()
+  overspend(tab)
+  other = if each(true, false) { some(play_monday_elsewhere()) } else { none }
+  idle_through_day(tab)
+  expect tab.texts(css("#account dd"))[5] == "$6.65"
+  expect tab.is_visible("The till can't pay $12.00 of rent, so the week is over.")
+
+  tab.reload()
+  expect tab.is_visible("Carry on the week") == (other is not none)
+  second = other else return
+  second.reload()
+  expect text_of(tab, "#saved-week") == other_tuesday
+  expect text_of(second, "#saved-week") == other_tuesday
+  tab.click("Carry on the week")
+  expect text_of(tab, ".clock") == "Tuesday 1:30" and till(tab) == "$4.80"
+}
+
+test "a week that's finished on Saturday gets its score, and leaves another tab's save" {
+  set_time_limit(240s)
+  tab = open_page()
+  carry_on_from(tab, morning_of(:saturday, seed: 0))
+  play_monday_elsewhere().close()
+  idle_through_day(tab)
+  tab.reload()
+  expect text_of(tab, "#best-week") == "Your best week: $30.65"
+  expect text_of(tab, "#saved-week") == other_tuesday
 }
