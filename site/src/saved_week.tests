@@ -1,9 +1,11 @@
+import json
 import test_tabs { BrowserTab, css, open_blank_tab, wait }
 import ./helpers {
   add_display, carry_on_from, clear_display, click_place, idle_through_day, ledger, open_page,
   open_week, start_week, text_of, till, wedges, week_key,
 }
 import ./rules/helpers as rule_helpers { Damage, damaged, morning_of }
+import ./rules/morning { Morning }
 
 with test_tabs
 
@@ -192,4 +194,67 @@ test "a week that's finished on Saturday gets its score, and leaves another tab'
   tab.reload()
   expect text_of(tab, "#best-week") == "Your best week: $30.65"
   expect text_of(tab, "#saved-week") == other_tuesday
+}
+
+// What another tab may leave in the slot, while this one plays its week's last day.
+type Left = the_same_morning | a_new_week | another_seed | another_morning | damaged_text
+
+fn text_left(left: Left, last_morning: Morning) -> Text {
+  match left {
+    :the_same_morning => json.encode(last_morning)
+    :a_new_week => json.encode(Morning.first(last_morning.seed))
+    :another_seed => json.encode(morning_of(last_morning.day(), seed: 2))
+    :another_morning => json.encode(morning_of(:wednesday, seed: last_morning.seed))
+    :damaged_text => damaged(:cut_short)
+  }
+}
+
+test "however a week ends, it removes the save of its own morning, and leaves any other as it is" {
+  set_time_limit(240s)
+  (left, is_started_here) = (each(Left.all), each(true, false))
+  tab = open_page()
+  tab.resize(640, 280)
+  morning = if is_started_here { Morning.first(1) } else { morning_of(:saturday, seed: 0) }
+  if is_started_here {
+    start_week(tab)
+    overspend(tab)
+  } else {
+    carry_on_from(tab, morning)
+  }
+
+  // A tab that's frozen in the background doesn't hear of another's save.
+  text = text_left(left, morning)
+  tab.store(:local, week_key, text, is_heard: is_started_here)
+  idle_through_day(tab)
+  expect tab.is_visible("Sum up the week")
+  expect tab.stored(:local, week_key) == if text == json.encode(morning) { "null" } else { text }
+}
+
+type FullSince = before_the_week | its_first_morning | another_tabs_save
+
+test "a week whose later saves didn't fit still removes its own, and no other" {
+  set_time_limit(240s)
+  full_since = each(FullSince.all)
+  other = json.encode(Morning.first(2))
+  tab = open_page()
+  tab.resize(640, 280)
+  tab.store(:local, week_key, other)
+  tab.set_storage_full(full_since == :before_the_week)
+  start_week(tab)
+  tab.click("Replace it")
+  if full_since == :another_tabs_save { tab.store(:local, week_key, other) }
+  tab.set_storage_full(true)
+
+  // With nothing to sell, the till pays Monday's rent, but not Tuesday's.
+  clear_display(tab, 1)
+  idle_through_day(tab)
+  for label in ["Back to the first screen", "Carry on the week"] { tab.press_in(label, "enter") }
+  tab.set_storage_full(false)
+  idle_through_day(tab)
+  for label in ["Sum up the week", "Back to the first screen"] { tab.press_in(label, "enter") }
+
+  is_own = full_since == :its_first_morning
+  expect tab.stored(:local, week_key) == if is_own { "null" } else { other }
+  expect text_of(tab, "#saved-week")
+    == if is_own { "" } else { "It's Monday morning, with $10.00 in the till." }
 }
