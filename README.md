@@ -117,7 +117,10 @@ overnight as you left it, even an orange in your hand. The five counts cover the
   a tie.
 - **Saving.** The week is saved as it starts, and each evening. "Carry on the week" and "Start over"
   bring back the latest morning as it began, so they undo what you've bought, cleared or set since.
-  The save goes as soon as the week ends. There's one save, so of two tabs the later evening wins.
+  There's one save, so of two tabs the later evening wins.
+- **A week that ends** removes the save only if it's still the last one that this week made, or was
+  carried on from. Two saves that are alike in every detail count as one, as two new weeks' do if
+  they have the same `?seed`.
 - **A damaged or impossible save** is dropped with a notice as the page opens, and the records stay.
   Its piles, ledger, wedges, displays, receipts, till and best avalanche all have to agree. That
   isn't a guard against cheating: an edit that keeps them so, such as fresher fruit, is accepted.

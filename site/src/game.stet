@@ -71,8 +71,13 @@ pub fn open_shop(chosen: Day) {
 
 pub fn start_week() {
   monday = Morning.first(new_seed())
-  saved_week.keep(monday)
+  saved_week.start(monday)
   begin_morning(monday)
+}
+
+pub fn carry_on(saved: Morning) {
+  saved_week.adopt(saved)
+  begin_morning(saved)
 }
 
 pub fn begin_morning(morning: Morning) { begin(:week(Week(morning))) }
@@ -108,7 +113,14 @@ fn close_shop() {
     :week(kept) => kept.score() is some(score) and records.enter_week(score)
   }
 
-  if @week is some(kept) { saved_week.keep(kept.tomorrow()) }
+  if @week is some(kept) {
+    if kept.tomorrow() is some(morning) {
+      saved_week.keep(morning)
+    } else {
+      saved_week.remove_own()
+    }
+  }
+
   look_back(:closed)
 }
 

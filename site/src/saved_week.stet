@@ -11,7 +11,9 @@ fn read_slot(text: Str) -> Morning?? {
 }
 
 live slot = storage.slot<Morning?>(key, none, from_text: read_slot)
-pub live latest = @slot.value
+
+// If the save is damaged while the page is open, the slot's value may be of a week that has ended.
+pub live latest = if @slot.is_unreadable { none } else { @slot.value }
 
 // Whether a save has been dropped, with no week saved since.
 var was_dropped = false
@@ -24,7 +26,34 @@ task drop_unreadable {
   _ = Storage.set(:local, key, none)
 }
 
-pub fn keep(take morning: Morning?) {
+// The last save that this tab's week made, or was carried on from.
+var own: Morning? = none
+
+// What the browser holds now. The slot's value may instead be one that it failed to save.
+fn stored() -> Morning? { read_morning(try Storage.get(:local, key)) }
+
+pub fn start(monday: Morning) {
+  @own = none
+  keep(monday)
+}
+
+pub fn keep(take morning: Morning) {
   @was_dropped = false
   @slot.set(morning)
+  if not @slot.has_failed { @own = morning }
+}
+
+// Takes the save as this week's own, unless it's being carried on from a morning that didn't fit.
+pub fn adopt(morning: Morning) {
+  if stored() is some(found) and found == morning { @own = found }
+}
+
+// Removes the save of a week that has ended, unless another has taken its place. A morning that it
+// failed to save goes either way.
+pub fn remove_own() {
+  @slot.read_again()
+  if @slot.is_unreadable { return }
+  found = stored()
+  left = if found == @own { none } else { found }
+  if @slot.value != left { @slot.set(left) }
 }

@@ -226,8 +226,10 @@ test "however a week ends, it removes the save of its own morning, and leaves an
   text = text_left(left, morning)
   tab.store(:local, week_key, text, is_heard: is_started_here)
   idle_through_day(tab)
-  expect tab.is_visible("Sum up the week")
-  expect tab.stored(:local, week_key) == if text == json.encode(morning) { "null" } else { text }
+  is_own = text == json.encode(morning)
+  expect tab.stored(:local, week_key) == if is_own { "null" } else { text }
+  for label in ["Sum up the week", "Back to the first screen"] { tab.click(label) }
+  expect tab.is_visible("Carry on the week") == (not is_own and left != :damaged_text)
 }
 
 type FullSince = before_the_week | its_first_morning | another_tabs_save

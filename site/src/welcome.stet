@@ -40,7 +40,7 @@ view WholeWeek() {
   <div class="whole-week">
     if saved_week.latest is some(morning) {
       <div class="choices">
-        <button on.click={game.begin_morning(morning)}>"Carry on the week"</button>
+        <button on.click={game.carry_on(morning)}>"Carry on the week"</button>
       </div>
       <p id="saved-week">
         "It's {morning.day().title} morning, with {dollars(morning.till)} in the till."
