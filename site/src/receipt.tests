@@ -1,8 +1,10 @@
-import test_tabs { BrowserTab, becomes_true, css, role, wait }
+import test_tabs { BoundingBox, BrowserTab, becomes_true, css, role, wait }
 import ./helpers { build_pyramid, is_peel, ledger, open_shop, shows_fruit, text_of }
 import ./rules/place { Place }
+import ./rules/shop { Avalanche, Shop }
 import ./scene/camera { Camera, Point, position_of }
 import ./scene/layout { lay_out_replay }
+import ./scene/replay { Replay }
 
 with test_tabs
 
@@ -85,4 +87,48 @@ test "the replay shows the display as it was turned when the fruit fell" {
   expect replay_shows(tab, (2, 0, 0), turns: 1.0)
   wait(6s)
   expect not replay_shows(tab, (2, 0, 0), turns: 1.0) and replay_shows(tab, (2, 2, 2), turns: 1.0)
+}
+
+// The edges of the shopper and of each orange, standing or falling, all through a replay.
+fn outline_of(avalanche: Avalanche) -> List<Point> {
+  var replay = Replay(avalanche), points = List<Point>()
+  camera = replay.camera(Camera { origin: Point {}, scale: 1.0 })
+  while not replay.is_over() {
+    (pose, hand) = replay.culprit()
+    points.extend([pose.on_body(-2.3, -2.8), pose.feet() + Point { y: 0.7 }, hand, pose.basket()])
+    pile = replay.pile()
+    standing = pile.fruit.keys().map(place => camera.flatten(position_of(place, pile.width)))
+    for center in standing + replay.tumble.balls.map(ball => ball.at.flat()) {
+      points.extend([center - Point { y: 1.0 }, center + Point { y: 1.0 }])
+    }
+
+    replay.advance(0.1)
+  }
+
+  points
+}
+
+fn is_inside(box: BoundingBox, point: Point) -> Bool {
+  0.0 <= point.x - box.x <= box.width and 0.0 <= point.y - box.y <= box.height
+}
+
+test "on a phone held sideways, the caption hides none of the replay" {
+  set_time_limit(120s)
+  var monday = Shop(:monday, 1)
+  while not monday.is_over() { _ = monday.advance() }
+  outline = outline_of(monday.best_avalanche else panic("nothing fell"))
+
+  tab = open_shop()
+  expect becomes_true(80s, () => tab.is_visible("Monday, closing time"))
+  for (width, height) in [(667, 320), (640, 280), (844, 390)] {
+    tab.resize(width, height)
+    expect text_of(tab, ".caption strong") == "Best avalanche: 2 oranges"
+    (canvas, caption) = (tab.bounding_box(css("canvas")), tab.bounding_box(css(".caption")))
+    camera = lay_out_replay(Point { x: canvas.width, y: canvas.height }, 5).cameras[0]
+    for point in outline {
+      at = Point { x: canvas.x, y: canvas.y } + camera.on_screen(point)
+      expect not is_inside(caption, at)
+      expect is_inside(canvas, at)
+    }
+  }
 }
