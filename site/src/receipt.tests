@@ -1,5 +1,9 @@
 import test_tabs { BoundingBox, BrowserTab, becomes_true, css, role, wait }
-import ./helpers { build_pyramid, is_peel, ledger, open_shop, shows_fruit, text_of }
+import ./helpers {
+  build_pyramid, carry_on_from, clear_display, idle_through_day, is_peel, ledger, open_page,
+  open_shop, shows_fruit, text_of, windows,
+}
+import ./rules/helpers as rule_helpers { morning_of }
 import ./rules/place { Place }
 import ./rules/shop { Avalanche, Shop }
 import ./scene/camera { Camera, Point, position_of }
@@ -131,4 +135,41 @@ test "on a phone held sideways, the caption hides none of the replay" {
       expect is_inside(canvas, at)
     }
   }
+}
+
+// What's off the picture can cover nothing in it, whatever fell and wherever it rolled.
+fn expect_caption_clear(tab: BrowserTab) {
+  for (width, height) in windows {
+    tab.resize(width, height)
+    window = BoundingBox { x: 0.0, y: 0.0, width: F64(width), height: F64(height) }
+    (canvas, caption) = (tab.bounding_box(css("canvas")), tab.bounding_box(css(".caption")))
+    expect not caption.overlaps(canvas) and not caption.overlaps(tab.bounding_box(css(".panel")))
+    for box in [canvas, caption] {
+      expect is_inside(window, Point { x: box.x, y: box.y })
+      expect is_inside(window, Point { x: box.x + box.width, y: box.y + box.height })
+    }
+
+    expect not tab.overflows_horizontally(css(".caption, .panel"))
+    expect lay_out_replay(Point { x: canvas.width, y: canvas.height }, 6).cameras[0].scale >= 6.0
+  }
+}
+
+test "in any window, a day's caption is whole, and off a picture that's large enough to watch" {
+  set_time_limit(120s)
+  tab = open_shop()
+  expect becomes_true(80s, () => tab.is_visible("Monday, closing time"))
+  expect_caption_clear(tab)
+}
+
+test "so is a week's, on a receipt with no avalanche and on the summary" {
+  set_time_limit(240s)
+  tab = open_page()
+  carry_on_from(tab, morning_of(:saturday, seed: 0))
+  for number in 1..=3 { clear_display(tab, number) }
+  idle_through_day(tab)
+  expect text_of(tab, ".caption strong") == "Not one avalanche"
+  expect_caption_clear(tab)
+  tab.click("Sum up the week")
+  expect tab.has_text(css(".caption"), "into Wednesday")
+  expect_caption_clear(tab)
 }
