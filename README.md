@@ -86,7 +86,7 @@ The brief leaves these open, so this is how the game settles them.
   opening stock in 1,500, such as `?seed=239`.
 - **The picture** has the displays in a row or a column. Unless it's wide, three may instead stand
   in a zigzag or two above one, whichever draws them largest. A replay shows the whole of its
-  shopper.
+  shopper. Its caption is above the picture, and covers none of it.
 - **A reload** loses a single day in progress, and keeps the records.
 
 ## The week

@@ -28,8 +28,8 @@ main {
 
 /* The picture */
 
-.stage { position: relative; flex: 1; min-width: 0; min-height: 0; overflow: hidden; user-select: none }
-.stage canvas { position: absolute; inset: 0; width: 100%; height: 100%; touch-action: none; -webkit-tap-highlight-color: transparent }
+.stage { position: relative; display: flex; flex: 1; flex-direction: column; min-width: 0; min-height: 0; overflow: hidden; user-select: none }
+.stage canvas { flex: 1 0 0px; width: 100%; height: 0; touch-action: none; -webkit-tap-highlight-color: transparent }
 
 .turner {
   position: absolute;
@@ -198,20 +198,8 @@ main.with-panel { flex-direction: row }
 .summary table { min-width: 0; font-size: 0.8rem }
 .summary :is(th, td) { height: auto; padding: 0.2rem 0.25rem }
 
-.caption {
-  position: absolute;
-  bottom: 1rem;
-  left: 50%;
-  display: grid;
-  width: max-content;
-  max-width: 94%;
-  margin: 0;
-  padding: 0.5rem 1.5rem;
-  translate: -50%;
-  border-radius: 0.75rem;
-  text-align: center;
-  background: var(--night);
-}
+/* The caption hangs above the picture, since fruit may roll anywhere on the floor. */
+.caption { display: grid; margin: 0; padding: 0.5rem 1.5rem; text-align: center }
 .caption strong { font: 700 1.35rem var(--font-heading); color: var(--gold) }
 
 /* The pause dialog */
@@ -235,12 +223,16 @@ main.with-panel { flex-direction: row }
   .morning { padding: 0.5rem 0.7rem }
 
   main.with-panel { flex-direction: column-reverse }
-  .with-panel .stage { flex: 0 0 36% }
+  .with-panel .stage { flex: none }
+  .with-panel canvas { flex-basis: 36dvh }
   .panel { flex: 1; gap: 0.6rem; padding: 1rem 1.25rem }
   .welcome h1 { font-size: 1.9rem }
   .receipt > .stars { font-size: 1.9rem }
   .lines { line-height: 1.3 }
-  .caption { bottom: 0.3rem; padding: 0.2rem 0.8rem; font-size: 0.8rem }
+}
+
+@media (max-width: 760px), (max-height: 480px) {
+  .caption { padding: 0.2rem 0.5rem; font-size: 0.8rem }
   .caption strong { font-size: 1rem }
 }
 
@@ -262,8 +254,13 @@ main.with-panel { flex-direction: row }
   .advice { font-size: 0.95rem }
 }
 
-/* On a phone held sideways, the day's bars take one line each, which leaves the picture more room. */
+/* On a phone held sideways, the picture needs the height. So the day's bars take one line each, and
+   a panel goes beside it. */
 @media (min-width: 640px) and (max-width: 760px) and (max-height: 480px) {
   main:not(.at-dawn) .bar { flex-wrap: nowrap; column-gap: 1rem }
   main:not(.at-dawn) :is(.till, .advice) { order: 0 }
+
+  main.with-panel { flex-direction: row }
+  .with-panel .stage { flex: 1 }
+  .panel { flex: 0 0 21rem }
 }

@@ -66,6 +66,7 @@ fn paint(pen: Pen) {
 
 pub view Stage() {
   <div class="stage">
+    if game.is_closed { <ReplayCaption/> }
     <canvas
       role="img"
       aria-label="The shop"
@@ -79,7 +80,6 @@ pub view Stage() {
     if game.is_trading {
       for display in 0..game.shop.displays.size { <Turner display={display}/> }
     }
-    if game.is_closed { <ReplayCaption/> }
   </div>
 }
 

@@ -144,11 +144,12 @@ fn rise_for_plates(size: Point, widths: [Width], cameras: [Camera]) -> F64 {
   rise
 }
 
-// A replay's one display, with room for the whole of a shopper on either side.
+// A replay's one display, with room for the whole of a shopper on either side, and for the floor in
+// front, where the fruit lands.
 pub fn lay_out_replay(size: Point, width: Width) -> Layout {
-  room = max(1.0, size.y - awning_height(size) - crates_height(size))
+  room = max(1.0, size.y - awning_height(size))
   up = max(above(width), headroom)
-  down = up + below(width)
+  down = up + below(width) + 4.5
   scale = min(size.x / (2.0 * (beside(width) + 0.4)), room / down)
   y = awning_height(size) + (room - down * scale) * 0.62 + up * scale
   camera = Camera { origin: Point { x: size.x / 2.0, y }, scale }
