@@ -260,3 +260,26 @@ test "a week whose later saves didn't fit still removes its own, and no other" {
   expect text_of(tab, "#saved-week")
     == if is_own { "" } else { "It's Monday morning, with $10.00 in the till." }
 }
+
+fn expect_whole_notice(tab: BrowserTab) {
+  expect text_of(tab, "[role=alert]") == "Your saved week couldn't be read, so it's been dropped."
+  (notice, panel) = (tab.bounding_box(css("[role=alert]")), tab.bounding_box(css(".welcome")))
+  expect 0.0 <= panel.y <= notice.y and notice.y + notice.height <= panel.y + panel.height
+  expect not tab.overflows_horizontally(css(".welcome"))
+
+  // This fails if something else is in front of it, or it's out of the window.
+  tab.point_at(css(".welcome"), notice.width / 2.0, notice.y + notice.height - 1.0 - panel.y)
+}
+
+test "on a small screen, the notice of a dropped week is in view as the page opens, just once" {
+  set_time_limit(120s)
+  (width, height) = each((844, 390), (740, 360), (640, 280), (320, 480))
+  tab = open_week()
+  tab.resize(width, height)
+  text = tab.stored(:local, week_key) else panic("the week wasn't saved")
+  tab.store(:local, week_key, text[..500])
+  tab.reload()
+  expect_whole_notice(tab)
+  tab.reload()
+  expect tab.count(css("[role=alert]")) == 0
+}
