@@ -2,7 +2,7 @@ import json
 import test_tabs { BrowserTab, css, open_blank_tab, wait }
 import ./helpers {
   add_display, carry_on_from, clear_display, click_place, idle_through_day, ledger, open_page,
-  open_week, start_week, text_of, till, wedges, week_key,
+  open_week, start_week, text_of, till, wedges, week_key, windows,
 }
 import ./rules/helpers as rule_helpers { Damage, damaged, morning_of }
 import ./rules/morning { Morning }
@@ -267,8 +267,8 @@ fn expect_whole_notice(tab: BrowserTab) {
   expect 0.0 <= panel.y <= notice.y and notice.y + notice.height <= panel.y + panel.height
   expect not tab.overflows_horizontally(css(".welcome"))
 
-  // This fails if something else is in front of it, or it's out of the window.
-  tab.point_at(css(".welcome"), notice.width / 2.0, notice.y + notice.height - 1.0 - panel.y)
+  // This fails if something else is in front of it.
+  tab.hover(css("[role=alert]"))
 }
 
 test "on a small screen, the notice of a dropped week is in view as the page opens, just once" {
@@ -282,4 +282,23 @@ test "on a small screen, the notice of a dropped week is in view as the page ope
   expect_whole_notice(tab)
   tab.reload()
   expect tab.count(css("[role=alert]")) == 0
+}
+
+test "in any window, the notice is in view when it comes, and however the first screen is scrolled" {
+  set_time_limit(120s)
+  tab = open_page()
+  for (width, height) in windows {
+    tab.resize(width, height)
+    tab.store(:local, week_key, "\{")
+    expect_whole_notice(tab)
+    tab.reload()
+    expect_whole_notice(tab)
+    expect tab.is_focused("Open the shop")
+    for pixels in [2000.0, -2000.0] {
+      tab.scroll_by(css(".welcome"), 0.0, pixels)
+      expect_whole_notice(tab)
+    }
+
+    tab.reload()
+  }
 }
