@@ -121,9 +121,10 @@ overnight as you left it, even an orange in your hand. The five counts cover the
 - **A week that ends** removes the save only if it's still the last one that this week made, or was
   carried on from. Two saves that are alike in every detail count as one, as two new weeks' do if
   they have the same `?seed`.
-- **A damaged or impossible save** is dropped with a notice as the page opens, and the records stay.
-  Its piles, ledger, wedges, displays, receipts, till and best avalanche all have to agree. That
-  isn't a guard against cheating: an edit that keeps them so, such as fresher fruit, is accepted.
+- **A damaged or impossible save** is dropped as the page opens, and the records stay. The first
+  screen has a notice, which stays in view however that's scrolled. A save's piles, ledger, wedges,
+  displays, receipts, till and best avalanche all have to agree. That isn't a guard against
+  cheating: an edit that keeps them so, such as fresher fruit, is accepted.
 - **The seed** is saved with the week, so the same play gives the same week, reloaded or not.
 
 ## What's proved

@@ -172,7 +172,10 @@ main.with-panel { flex-direction: row }
 
 .whole-week { display: grid; gap: 0.4rem; padding-block: 0.7rem; border-block: 2px dashed #cdbb97 }
 .whole-week p { display: flex; justify-content: center; align-items: center; gap: 0.5rem; margin: 0; text-align: center; font-size: 0.92rem }
-.welcome [role="alert"] { font-weight: 700; color: #a3341c }
+
+/* A small screen opens scrolled down to the focused button, so the notice stays in view by itself. */
+.welcome [role="alert"] { position: sticky; inset-block: -0.75rem; z-index: 1; padding: 0.3rem 0.6rem; border: 2px solid; border-radius: 0.5rem; font-weight: 700; line-height: 1.25; color: #a3341c; background: var(--cream) }
+.welcome:has([role="alert"]) { scroll-padding-top: 4rem }
 
 .guide { display: grid; gap: 0.45rem; margin: 0; padding: 0; font-size: 0.9rem; line-height: 1.3; list-style: none }
 .guide li { display: flex; align-items: center; gap: 0.7rem; margin: 0 }
