@@ -178,3 +178,19 @@ test "a tap that just misses an arrow turns its display, but a click there or a 
     expect_turns(tab, [0, 0, turns])
   }
 }
+
+test "A and D turn the display whose plate the mouse is on, until the keys aim elsewhere" {
+  set_time_limit(120s)
+  tab = open_on_screen(:saturday, 1100, 720)
+  wedge_corners(tab, false)
+  tab.hover("Turn display 1 left")
+  tab.press("a")
+  expect_turns(tab, [1, 0, 0])
+  tab.hover(css(".turner:nth-of-type(3) span", text: "2 high"))
+  tab.press("d")
+  expect_turns(tab, [1, 0, -1])
+
+  // One turn would hide the wedge round the back.
+  for key in ["s", "a", "a"] { tab.press(key) }
+  expect_turns(tab, [3, 0, -1])
+}
