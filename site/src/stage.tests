@@ -1,4 +1,4 @@
-import test_tabs { BrowserTab, css, wait }
+import test_tabs { BrowserTab, css, role, wait }
 import ./helpers { click_place, open_page, open_week, pixel_of_crate, pixel_on, point_to, wedges }
 import ./rules/days { Day }
 import ./rules/place { Place, places }
@@ -193,4 +193,49 @@ test "A and D turn the display whose plate the mouse is on, until the keys aim e
   // One turn would hide the wedge round the back.
   for key in ["s", "a", "a"] { tab.press(key) }
   expect_turns(tab, [3, 0, -1])
+}
+
+test "anywhere on any plate, the mouse or the keys choose the display, whichever moved last" {
+  set_time_limit(120s)
+  (width, height) = each((640, 280), (390, 700))
+  display = each(0..3)
+  tab = open_on_screen(:saturday, width, height)
+  wedge_corners(tab, false)
+  plate = css(".turner:nth-of-type({display + 1})")
+  box = tab.bounding_box(plate)
+  for (across, down) in [(0.1, 0.5), (0.5, 0.5), (0.9, 0.5), (0.5, 0.04)] {
+    var turns = [0, 0, 0]
+
+    // S aims at the first display, and the mouse then moves, though it may not leave its plate.
+    tab.press("s")
+    tab.point_at(plate, across * box.width, down * box.height)
+    tab.press("a")
+    turns[display] += 1
+    for key in ["s", "d"] { tab.press(key) }
+    turns[0] -= 1
+    expect_turns(tab, turns)
+
+    tab.press("a")
+    tab.point_at(plate, across * box.width + 1.0, down * box.height)
+    tab.press("d")
+    expect_turns(tab, [0, 0, 0])
+  }
+}
+
+test "a plate is forgotten once the mouse has left it, or its day is over" {
+  set_time_limit(120s)
+  tab = open_on_screen(:saturday, 1100, 720)
+  wedge_corners(tab, false)
+  for target in ["Turn display 3 left", css("#takings")] { tab.hover(target) }
+  tab.press("a")
+  expect_turns(tab, [0, 1, 0])
+
+  tab.hover("Turn display 3 left")
+  tab.press("p")
+  for label in ["Give up", "Open the shop"] { tab.press_in(label, "enter") }
+  wait(400ms)
+  tab.press("a")
+  wait(600ms)
+  click_place(tab, (1, 3, 0), turns: 1.0)
+  expect tab.has_text(css(".advice"), "You're holding an orange") and tab.count(role(:alert)) == 0
 }
