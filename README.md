@@ -64,6 +64,9 @@ The brief leaves these open, so this is how the game settles them.
 - **The plates,** which hold the arrows, cover no spot, no crate and no other plate.
 - **A tap** goes where its middle is, however wide the finger. One that would go to no spot or crate
   counts for the nearer arrow, if it's within 15 pixels of a plate.
+- **A and D** turn the display that the keys have aimed at, if you haven't moved the mouse over the
+  picture or a plate since. Otherwise they turn the one whose plate or spot the mouse is on, or else
+  the one that's nearest to it. With the mouse off the picture, that's the nearest to the middle.
 - **The label** says what a click would do. It goes above the aim, or below it where a display's
   plate is in the way, and is always under no plate and inside the picture.
 - **The best fruit.** An orange that holds up others beats any that doesn't. After that the better

@@ -25,6 +25,9 @@ var under_way = Map<Int, Gesture>()
 var hover: Point? = none
 var cursor: Spot? = none
 
+// The display whose plate the mouse is on. It's then off the picture, and aims at no spot.
+var hovered_plate: Size? = none
+
 pub live layout = lay_out(@stage_size, game.shop.plan.widths)
 pub live spots = reachable(game.shop)
 
@@ -35,12 +38,12 @@ task drop_gestures {
   @under_way = Map()
 }
 
-// Nor does the keys' aim carry over into another day, or onto a display that starting over took
-// away.
-task drop_cursor {
+// Nor does an aim carry over into another day, or onto a display that starting over took away.
+task drop_aim {
   restart on game.is_trading, game.shop.displays.size
 
   @cursor = none
+  @hovered_plate = none
 }
 
 pub fn resize(size: Point) {
@@ -143,6 +146,11 @@ pub fn cancel(event: PointerEvent) {
 
 pub fn leave() { @hover = none }
 
+// A plate may come under a mouse that's at rest, which doesn't take the aim from the keys.
+pub fn enter_plate(display: Size) { @hovered_plate = display }
+pub fn move_on_plate() { @cursor = none }
+pub fn leave_plate() { @hovered_plate = none }
+
 // The rest of these are for the keyboard.
 
 pub fn step(direction: Point) {
@@ -161,6 +169,6 @@ pub fn act() {
 
 pub fn turn(toward: Side) {
   spot = @cursor else aimed_at(targets())?.spot
-  display = spot?.display else @layout.display_at(@hover else @stage_size / 2.0)
+  display = spot?.display else @hovered_plate else @layout.display_at(@hover else @stage_size / 2.0)
   game.turn_display(display, toward)
 }

@@ -95,6 +95,9 @@ view Turner(display: Size) {
     style.width="{plate.size.x}px"
     style.height="{plate.size.y}px"
     style.font-size="{plate_font_size(controls.layout.cameras[display].scale)}px"
+    on.pointerenter={controls.enter_plate(display)}
+    on.pointermove={controls.move_on_plate()}
+    on.pointerleave={controls.leave_plate()}
   >
     <TurnButton display={display} toward={:left}/>
     <span>"{pile.height()} high"</span>
