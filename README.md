@@ -13,13 +13,6 @@ window of at least 640 by 280 CSS pixels, or 320 by 450. In a smaller one, thing
     stet test --thorough --scripts     # runs the tests, many of them in Chromium
     stet release                       # writes the site to site/dist
 
-## An open question
-
-Should an orange go back into crates that are already full? For now it's refused, and stays in your
-hand. There's room for only 36, a save with more is dropped as impossible, and making room would
-throw out fruit, when putting one back is meant to cost nothing. So a dig stops when the crates
-fill, until you've stacked some of their fruit elsewhere.
-
 ## Playing
 
 One click or tap does whatever a spot needs.
@@ -36,9 +29,9 @@ One click or tap does whatever a spot needs.
 Drag a display, or use the arrows on its barrel, to turn it. On a keyboard, the arrow keys aim, S
 aims at what's most pressing, Space acts, B puts an orange back, A and D turn, P pauses or carries
 on, and M mutes. Of those, only P and M work during a pause, and only the arrows repeat when they're
-held. The aim goes round with its orange. In a week, C stops or restarts deliveries, and Tab and
-Enter work the morning's buttons, since Space still acts on the aim. Add `?seed=7` to the address to
-get the same opening stock every time.
+held. Keys go by their letters, on any layout. The aim goes round with its orange. In a week, C
+stops or restarts deliveries, and Tab and Enter work the morning's buttons, since Space still acts
+on the aim. Add `?seed=7` to the address to get the same opening stock every time.
 
 ## The rules
 
@@ -77,7 +70,8 @@ The brief leaves these open, so this is how the game settles them.
 - **Trade** comes sooner to a taller pile. A shopper who sees mold leaves at once.
 - **Mold.** Fruit ages only on display, and at last goes moldy. A moldy orange may infect any that
   it touches. Flies give away mold that you can't see.
-- **Crates.** There's room for three. If a delivery doesn't fit, the oldest fruit is thrown out.
+- **Crates.** There's room for three. If a delivery doesn't fit, the oldest fruit is thrown out,
+  even an orange that was put back.
 - **Putting back.** The orange in your hand goes back in the crates as fresh as it is, and costs and
   refunds nothing. It's refused if your hand is empty, or else if the crates already hold 36. Crated
   fruit is stacked, or thrown out, in the order in which it was first delivered, so the orange takes
@@ -220,6 +214,15 @@ and by keys alone, and read back the till, the receipts and the summary.
 
 Putting an orange back is tried by mouse, by touch and by keys alone, with full crates, and across a
 night and a reload. The crates' label is read back as pixels, and its words were checked by eye.
+
+In 21 windows, from the smallest up, page tests check that no plate covers an orange or a crate,
+that the caption is off the picture, and that a dropped week's notice is in view. The plates are
+also checked in thousands of shapes of picture. A page test's finger has no width, so
+test/fingertip.mjs taps the built page with one that's 15 pixels in radius. That touch is emulated,
+and no real phone has been tried.
+
+Which save a week's ending removes is only tested: in two tabs, against each thing that another tab
+may have left, and with storage that's full.
 
 ## The code
 
