@@ -5,7 +5,11 @@ import ./stock { Spot }
 import ./week { Week }
 
 fn reloaded(morning: Morning) -> Morning {
-  read_morning(json.encode(morning)) else panic("a true save was refused")
+  found = read_morning(json.encode(morning)) else panic("a true save was refused")
+
+  // This is how a week that ends knows its own save.
+  expect found == morning
+  found
 }
 
 test "the same play gives the same week, reloaded each morning or never" {
