@@ -29,8 +29,8 @@ One click or tap does whatever a spot needs.
 Drag a display, or use the arrows on its barrel, to turn it. On a keyboard, the arrow keys aim, S
 aims at what's most pressing, Space acts, B puts an orange back, A and D turn, P pauses or carries
 on, and M mutes. Of those, only P and M work during a pause, and only the arrows repeat when they're
-held. Keys go by their letters, on any layout. The aim goes round with its orange. In a week, C
-stops or restarts deliveries, and Tab and Enter work the morning's buttons, since Space still acts
+held. Keys go by their letters, and not their places. The aim goes round with its orange. In a week,
+C stops or restarts deliveries, and Tab and Enter work the morning's buttons, since Space still acts
 on the aim. Add `?seed=7` to the address to get the same opening stock every time.
 
 ## The rules

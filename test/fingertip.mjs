@@ -27,7 +27,8 @@ async function aWideTapPlugsAHole(phone) {
   await phone.press("Open the shop");
   while (await phone.text("[role=timer]") !== "1:05") await phone.play(0.1);
   while (await phone.text("#ledger dd") !== "24 40 1 0 0") await phone.play(0.1);
-  assert.equal(await phone.text("[role=timer], .advice"), "1:05 Plug the hole, or 2 oranges will fall!");
+  assert.equal(await phone.text("[role=timer]"), "1:05");
+  assert.equal(await phone.text(".advice"), "Plug the hole, or 2 oranges will fall!");
 
   await phone.tap(await phone.run(findHole), fingertip);
   assert.equal(await phone.text("#ledger dd"), "23 41 1 0 0");
@@ -38,7 +39,9 @@ async function aWideTapPlugsAHole(phone) {
 async function openWeekWithThreeDisplays(phone, width, height) {
   await phone.open(width, height);
   await phone.press("Keep the shop for a week");
-  for (const label of ["Add a display", "Add it", "Add a display", "Add it"]) await phone.press(label);
+  for (const label of ["Add a display", "Add it", "Add a display", "Add it"]) {
+    await phone.press(label);
+  }
 }
 
 async function aWideTapPutsAnOrangeBack(phone) {
@@ -73,7 +76,8 @@ function findPointsNearControls() {
 function findPointsOnArrows() {
   return [...document.querySelectorAll(".turner button")].flatMap(arrow => {
     const { x, y, width, height } = arrow.getBoundingClientRect();
-    return [[0.5, 0.5], [-0.02, 0.5], [1.02, 0.5], [0.5, -0.03], [0.5, 1.03]].map(([across, down]) =>
+    const fractions = [[0.5, 0.5], [-0.02, 0.5], [1.02, 0.5], [0.5, -0.03], [0.5, 1.03]];
+    return fractions.map(([across, down]) =>
       ({ x: x + across * width, y: y + down * height, label: arrow.ariaLabel }));
   });
 }
@@ -95,7 +99,8 @@ async function aWideTapGoesToWhatIsUnderItsMiddle(phone) {
   for (const [width, height] of [[640, 280], [844, 390], [320, 450], [390, 700]]) {
     await openWeekWithThreeDisplays(phone, width, height);
     await phone.run(listenForTaps);
-    const points = [...await phone.run(findPointsNearControls), ...await phone.run(findPointsOnArrows)];
+    const points = await phone.run(findPointsNearControls);
+    points.push(...await phone.run(findPointsOnArrows));
     assert.ok(points.length > 50);
     for (const { x, y, label = "The shop" } of points) {
       await phone.tap({ x, y }, fingertip);
@@ -107,6 +112,5 @@ async function aWideTapGoesToWhatIsUnderItsMiddle(phone) {
   }
 }
 
-for (const steps of [aWideTapPlugsAHole, aWideTapPutsAnOrangeBack, aWideTapGoesToWhatIsUnderItsMiddle]) {
-  test(steps.name, () => withPhone(steps));
-}
+const tests = [aWideTapPlugsAHole, aWideTapPutsAnOrangeBack, aWideTapGoesToWhatIsUnderItsMiddle];
+for (const steps of tests) test(steps.name, () => withPhone(steps));

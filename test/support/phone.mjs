@@ -6,6 +6,7 @@ import { mkdtempSync, readFileSync, rmSync } from "node:fs";
 import { createServer } from "node:http";
 import { tmpdir } from "node:os";
 import { extname, join } from "node:path";
+import { setTimeout as sleep } from "node:timers/promises";
 
 const types = {
   ".html": "text/html",
@@ -50,10 +51,13 @@ function connect(chromium) {
   chromium.stdio[4].setEncoding("utf8").on("data", text => {
     const messages = (unread + text).split("\0");
     unread = messages.pop();
-    for (const reply of messages.map(message => JSON.parse(message))) waiting.get(reply.id)?.(reply);
+    for (const message of messages) {
+      const reply = JSON.parse(message);
+      waiting.get(reply.id)?.(reply);
+    }
   });
   return (method, params, sessionId) => new Promise((resolve, reject) => {
-    waiting.set(++sent, ({ error, result }) => error ? reject(Error(error.message)) : resolve(result));
+    waiting.set(++sent, ({ error, result }) => error ? reject(error) : resolve(result));
     chromium.stdio[3].write(JSON.stringify({ id: sent, method, params, sessionId }) + "\0");
   });
 }
@@ -96,7 +100,7 @@ function phoneOf(send, address) {
       const screen = { width, height, deviceScaleFactor: 2, mobile: true };
       await send("Emulation.setDeviceMetricsOverride", screen);
       await send("Page.navigate", { url: address });
-      while (!await phone.text(".welcome").catch(() => "")) await new Promise(go => setTimeout(go, 20));
+      while (!await phone.text(".welcome").catch(() => "")) await sleep(20);
     },
 
     // Presses the button whose text starts this way, without touching the screen.
