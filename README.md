@@ -68,8 +68,9 @@ The brief leaves these open, so this is how the game settles them.
   changes their mind. Turning the display usually makes them, but if the same orange is still the
   best in their view, as a corner can be, the warning runs on. It won't turn with fingers in it.
 - **Trade** comes sooner to a taller pile. A shopper who sees mold leaves at once.
-- **Mold.** Fruit ages only on display, and at last goes moldy. A moldy orange may infect any that
-  it touches. Flies give away mold that you can't see.
+- **Mold.** Fruit ages only on display, and at last goes moldy. Shortly before that it's *spotted*:
+  you can bin it, but it puts nobody off, and a shopper may still buy it as a tired one. A moldy
+  orange may infect any that it touches, which spots it. Flies give away mold that you can't see.
 - **Crates.** There's room for three. If a delivery doesn't fit, the oldest fruit is thrown out,
   even an orange that was put back.
 - **Putting back.** The orange in your hand goes back in the crates as fresh as it is, and costs and
