@@ -1,7 +1,7 @@
 import test_tabs { BrowserTab, becomes_true, css, wait }
 import ./helpers {
-  add_display, build_pyramid, click_place, expect_nothing_covered, ledger, open_page, open_shop,
-  open_week, pixel_of, pixel_on, shows_fruit, text_of, windows,
+  add_display, build_pyramid, expect_nothing_covered, ledger, open_page, open_shop, open_week,
+  pixel_of, press_place, shows_fruit, text_of, windows,
 }
 import ./rules/books { week_widths }
 import ./rules/days { Day }
@@ -44,7 +44,7 @@ test "a hole that's plugged in time brings nothing down" {
   tab = open_shop()
   build_pyramid(tab)
   expect becomes_true(8s, () => tab.has_text(css(".advice"), "Plug the hole"))
-  click_place(tab, (0, 2, 4))
+  press_place(tab, (0, 2, 4))
   wait(1s)
   expect ledger(tab) == "9 55 0 1 0" and text_of(tab, ".turner") == "5 high"
 }
@@ -54,10 +54,10 @@ test "a wedge that's put under the hovering hand holds the pile up" {
   tab = open_shop()
   build_pyramid(tab)
   expect becomes_true(5s, () => tab.has_text(css(".advice"), "That one is holding up"))
-  click_place(tab, (0, 2, 4))
+  press_place(tab, (0, 2, 4))
   wait(3s)
   expect ledger(tab) == "10 54 0 1 0" and tab.texts(css("#supplies dd"))[0] == "2"
-  click_place(tab, (0, 2, 4))
+  press_place(tab, (0, 2, 4))
   expect ledger(tab) == "9 55 0 1 0" and tab.texts(css("#supplies dd"))[0] == "3"
 }
 
@@ -96,7 +96,8 @@ test "on a small phone, the middle display's plate doesn't cover the top of the 
   wait(400ms)
   canvas = tab.bounding_box(css("canvas"))
   plate = tab.bounding_boxes(css(".turner"))[1]
-  expect plate.y + plate.height <= canvas.y + pixel_on(tab, [4, 6, 5], 2, (4, 0, 0), 0.0).y - 7.0
+  expect plate.y + plate.height
+    <= canvas.y + pixel_of(tab, (4, 0, 0), widths: [4, 6, 5], display: 2).y - 7.0
 }
 
 test "mold that comes to light can be binned" {

@@ -1,16 +1,16 @@
 import test_tabs { BrowserTab, becomes_true, css, open_blank_tab, wait }
 import ./helpers {
-  build_pyramid, click_place, is_peel, ledger, open_page, open_shop, open_week, pixel_of,
-  pixel_of_crate, pixel_on, point_to, text_of, till, wedges,
+  build_pyramid, drag_left, is_peel, ledger, open_page, open_shop, open_week, pixel_of,
+  pixel_of_crate, point_to, press_at, press_place, text_of, till, wedges,
 }
-import ./rules/place { places }
+import ./rules/days { Day }
 
 with test_tabs
 
 test "a click on a hollow stacks an orange there, and the pile is a layer higher" {
   tab = open_shop()
   expect text_of(tab, ".turner") == "2 high"
-  click_place(tab, (2, 2, 2))
+  press_place(tab, (2, 2, 2))
   expect ledger(tab) == "23 42 0 0 0" and text_of(tab, ".turner") == "3 high"
 }
 
@@ -26,41 +26,37 @@ test "a sweep stacks in each hollow that it crosses, until the button is let go"
 
 test "a free orange is picked up, a second is refused, and the first goes in the next hollow" {
   tab = open_shop()
-  click_place(tab, (1, 3, 0))
+  press_place(tab, (1, 3, 0))
   expect ledger(tab) == "24 40 1 0 0"
-  click_place(tab, (1, 0, 3))
+  press_place(tab, (1, 0, 3))
   expect text_of(tab, ".advice")
     == "You're already holding an orange. Put it in a hollow, or back in the crates."
-  click_place(tab, (2, 2, 2))
+  press_place(tab, (2, 2, 2))
   expect ledger(tab) == "24 41 0 0 0" and not tab.has_text(css(".advice"), "already holding")
 }
 
 test "a click on an orange that holds up others wedges it, and another takes the wedge back" {
   tab = open_shop()
-  click_place(tab, (0, 4, 1))
+  press_place(tab, (0, 4, 1))
   expect tab.texts(css("#supplies dd"))[0] == "2"
-  click_place(tab, (0, 4, 1))
+  press_place(tab, (0, 4, 1))
   expect tab.texts(css("#supplies dd"))[0] == "3"
 }
 
 test "dragging left turns the display as its left button does, and wedges nothing" {
   tab = open_shop()
-  click_place(tab, (2, 2, 2))
-  start = pixel_of(tab, (0, 4, 4))
-  point_to(tab, start)
-  tab.pointer_down()
-  for step in 1..=5 { point_to(tab, start - Point { x: 20.0 * F64(step) }) }
-  tab.pointer_up()
+  press_place(tab, (2, 2, 2))
+  drag_left(tab, pixel_of(tab, (0, 4, 4)), 5, 20.0)
   wait(600ms)
   expect tab.texts(css("#supplies dd"))[0] == "3"
 
   // If the one high orange is where a turn to the left should have put it, a click picks it up.
-  click_place(tab, (2, 2, 2), turns: 1.0)
+  press_place(tab, (2, 2, 2), turns: 1.0)
   expect ledger(tab) == "23 41 1 0 0"
-  click_place(tab, (2, 2, 2), turns: 1.0)
+  press_place(tab, (2, 2, 2), turns: 1.0)
   tab.click("Turn display 1 left")
   wait(600ms)
-  click_place(tab, (2, 2, 2), turns: 2.0)
+  press_place(tab, (2, 2, 2), turns: 2.0)
   expect ledger(tab) == "23 41 1 0 0"
 }
 
@@ -70,8 +66,7 @@ test "a touch that the browser cancels does nothing, and the next one works" {
   tab.finger_down(css("canvas"), at.x, at.y)
   tab.cancel_touch()
   expect tab.texts(css("#supplies dd"))[0] == "3"
-  tab.finger_down(css("canvas"), at.x, at.y)
-  tab.finger_up()
+  press_at(tab, at, by_touch: true)
   expect tab.texts(css("#supplies dd"))[0] == "2"
 }
 
@@ -87,14 +82,6 @@ test "a click that slides a little still counts, but one that leaves its orange 
   }
 }
 
-// Clicks the front corner of the third layer of one of Wednesday's displays, after so many turns.
-fn click_high_corner(tab: BrowserTab, display: Size, turns: F64) {
-  corner = [(2, 1, 1), (2, 2, 2)][display]
-  point_to(tab, pixel_on(tab, [4, 5], display, corner, turns))
-  tab.pointer_down()
-  tab.pointer_up()
-}
-
 type Turner = button | drag | key
 
 test "a button, a drag and a key each turn the second display, and leave the first alone" {
@@ -103,38 +90,33 @@ test "a button, a drag and a key each turn the second display, and leave the fir
   tab.click(css(".week b", text: "Wednesday"))
   tab.click("Open the shop")
   wait(400ms)
-  click_high_corner(tab, 1, 0.0)
-  expect text_of(tab, ".turner") == "2 high 3 high"
-  click_high_corner(tab, 0, 0.0)
+  widths = Day.wednesday.plan().widths
 
-  on_the_left = pixel_on(tab, [4, 5], 1, (2, 2, 2), 1.0)
+  // These are the front corners of each display's third layer.
+  first = (2, 1, 1)
+  second = (2, 2, 2)
+  press_place(tab, second, widths: widths, display: 1)
+  expect text_of(tab, ".turner") == "2 high 3 high"
+  press_place(tab, first, widths: widths)
+
+  on_the_left = pixel_of(tab, second, widths: widths, display: 1, turns: 1.0)
   expect not is_peel(tab, on_the_left)
-  start = pixel_on(tab, [4, 5], 1, (0, 4, 4), 0.0)
+  start = pixel_of(tab, (0, 4, 4), widths: widths, display: 1)
   point_to(tab, start)
   match each(Turner.all) {
     :button => tab.click("Turn display 2 left")
     :key => tab.press("a")
-    :drag => {
-      tab.pointer_down()
-      for step in 1..=5 { point_to(tab, start - Point { x: 15.0 * F64(step) }) }
-      tab.pointer_up()
-    }
+    :drag => drag_left(tab, start, 5, 15.0)
   }
 
   // Each display's one high orange can be picked up only where its own turn has put it.
   wait(600ms)
   expect is_peel(tab, on_the_left)
-  click_high_corner(tab, 1, 1.0)
+  press_at(tab, on_the_left)
   expect text_of(tab, ".turner") == "3 high 2 high"
-  click_high_corner(tab, 1, 1.0)
-  click_high_corner(tab, 0, 0.0)
+  press_at(tab, on_the_left)
+  press_place(tab, first, widths: widths)
   expect text_of(tab, ".turner") == "2 high 3 high"
-}
-
-fn click_on_saturday(tab: BrowserTab, display: Size, place: (Int, Int, Int)) {
-  point_to(tab, pixel_on(tab, [4, 6, 5], display, place, 0.0))
-  tab.pointer_down()
-  tab.pointer_up()
 }
 
 test "on a phone, dragging a pile by its top orange doesn't turn the display above it" {
@@ -144,22 +126,16 @@ test "on a phone, dragging a pile by its top orange doesn't turn the display abo
   tab.click(css(".week b", text: "Saturday"))
   tab.click("Open the shop")
   wait(400ms)
-  for place in places(6).filter(place => place.layer >= 3) {
-    click_on_saturday(tab, 1, (place.layer, place.row, place.column))
-  }
-
-  click_on_saturday(tab, 0, (2, 1, 1))
+  widths = Day.saturday.plan().widths
+  build_pyramid(tab, widths: widths, display: 1)
+  press_place(tab, (2, 1, 1), widths: widths)
   expect text_of(tab, ".turner") == "3 high 6 high 2 high"
 
-  start = pixel_on(tab, [4, 6, 5], 1, (5, 0, 0), 0.0)
-  point_to(tab, start)
-  tab.pointer_down()
-  for step in 1..=4 { point_to(tab, start - Point { x: 12.0 * F64(step) }) }
-  tab.pointer_up()
+  drag_left(tab, pixel_of(tab, (5, 0, 0), widths: widths, display: 1), 4, 12.0)
 
   // The first display's one high orange can be picked up from where it was put.
   wait(600ms)
-  click_on_saturday(tab, 0, (2, 1, 1))
+  press_place(tab, (2, 1, 1), widths: widths)
   expect text_of(tab, ".turner") == "2 high 6 high 2 high"
 }
 
@@ -172,21 +148,19 @@ test "mold in plain view is marked and can be binned, and its hole can then be p
   expect ledger(tab) == "36 58 0 5 26" and wedges(tab) == "3"
 
   // The mark for mold is a pale green cross.
-  mold = pixel_on(tab, [6], 0, (1, 1, 2), 0.0)
+  mold = pixel_of(tab, (1, 1, 2), widths: [6])
   color = tab.color_at(css("canvas"), mold.x, mold.y)
   expect (color.r, color.g, color.b) == (201, 245, 217)
 
-  point_to(tab, mold)
   for (counts, left) in [("36 57 0 5 27", "2"), ("35 58 0 5 27", "3")] {
-    tab.pointer_down()
-    tab.pointer_up()
+    press_at(tab, mold)
     expect ledger(tab) == counts and wedges(tab) == left
   }
 }
 
 test "an orange that shows between two higher ones is picked up by a click on its middle" {
   tab = open_shop()
-  for place in [(2, 2, 0), (2, 0, 2), (1, 1, 1)] { click_place(tab, place) }
+  for place in [(2, 2, 0), (2, 0, 2), (1, 1, 1)] { press_place(tab, place) }
   expect ledger(tab) == "22 42 1 0 0"
 }
 
@@ -194,19 +168,19 @@ test "a wedge at the back of a full pyramid is out of reach until it's turned to
   set_time_limit(120s)
   tab = open_shop()
   build_pyramid(tab)
-  click_place(tab, (0, 4, 4))
+  press_place(tab, (0, 4, 4))
   for _ in 0..2 { tab.click("Turn display 1 left") }
   wait(600ms)
 
   // The click goes to the orange that's drawn over it, and a second one undoes that.
   for left in ["1", "2"] {
-    click_place(tab, (0, 4, 4), turns: 2.0)
+    press_place(tab, (0, 4, 4), turns: 2.0)
     expect wedges(tab) == left
   }
 
   for _ in 0..2 { tab.click("Turn display 1 left") }
   wait(600ms)
-  click_place(tab, (0, 4, 4))
+  press_place(tab, (0, 4, 4))
   expect wedges(tab) == "3"
 }
 
@@ -218,12 +192,10 @@ fn is_third_crate_in_use(tab: BrowserTab) -> Bool {
 
 test "a click on the crates puts an orange back, where it shows, and another finds none to put" {
   tab = open_week()
-  click_place(tab, (1, 1, 1))
+  press_place(tab, (1, 1, 1))
   expect ledger(tab) == "24 40 1 0 0" and not is_third_crate_in_use(tab)
-  point_to(tab, pixel_of_crate(tab, 0))
   for is_refused in [false, true] {
-    tab.pointer_down()
-    tab.pointer_up()
+    press_at(tab, pixel_of_crate(tab, 0))
     expect ledger(tab) == "25 40 0 0 0" and till(tab) == "$10.00" and is_third_crate_in_use(tab)
     expect tab.is_visible("You're not holding an orange.") == is_refused
   }
@@ -231,23 +203,19 @@ test "a click on the crates puts an orange back, where it shows, and another fin
 
 test "a drag along the crates turns the display, and puts nothing back" {
   tab = open_shop()
-  for place in [(2, 2, 2), (1, 3, 0)] { click_place(tab, place) }
-  start = pixel_of_crate(tab, 1)
-  point_to(tab, start)
-  tab.pointer_down()
-  for step in 1..=5 { point_to(tab, start - Point { x: 20.0 * F64(step) }) }
-  tab.pointer_up()
+  for place in [(2, 2, 2), (1, 3, 0)] { press_place(tab, place) }
+  drag_left(tab, pixel_of_crate(tab, 1), 5, 20.0)
   expect ledger(tab) == "23 41 1 0 0"
 
   wait(600ms)
   tab.press("b")
-  click_place(tab, (2, 2, 2), turns: 1.0)
+  press_place(tab, (2, 2, 2), turns: 1.0)
   expect ledger(tab) == "24 40 1 0 0" and text_of(tab, ".turner") == "2 high"
 }
 
 test "a click that slides counts only if it begins and ends on the crates" {
   tab = open_shop()
-  click_place(tab, (1, 1, 1))
+  press_place(tab, (1, 1, 1))
   crate = pixel_of_crate(tab, 0)
   for (from, to, counts) in [
     (-45.0, 0.0, "24 40 1 0 0"), (0.0, -45.0, "24 40 1 0 0"), (0.0, 20.0, "25 40 0 0 0"),
@@ -258,11 +226,6 @@ test "a click that slides counts only if it begins and ends on the crates" {
     tab.pointer_up()
     expect ledger(tab) == counts
   }
-}
-
-fn tap_at(tab: BrowserTab, point: Point) {
-  tab.finger_down(css("canvas"), point.x, point.y)
-  tab.finger_up()
 }
 
 test "on a phone, each crate takes a tap, and so do the arrows of the display behind them" {
@@ -281,17 +244,17 @@ test "on a phone, each crate takes a tap, and so do the arrows of the display be
 
   wait(400ms)
   for (display, place) in [(2, (0, 5, 5)), (0, (1, 1, 1))] {
-    tap_at(tab, pixel_on(tab, [5, 4, 6], display, place, 0.0))
+    press_place(tab, place, widths: [5, 4, 6], display: display, by_touch: true)
   }
 
   tab.tap("Turn display 3 left")
   wait(600ms)
   expect ledger(tab) == "23 41 1 0 0"
-  tap_at(tab, pixel_of_crate(tab, crate))
+  press_at(tab, pixel_of_crate(tab, crate), by_touch: true)
   expect ledger(tab) == "24 41 0 0 0"
 
   // The third display's one orange is where the turn should have put it.
-  tap_at(tab, pixel_on(tab, [5, 4, 6], 2, (0, 5, 5), 1.0))
-  tap_at(tab, pixel_of_crate(tab, crate) + Point { x: 28.0, y: 6.0 })
+  press_place(tab, (0, 5, 5), widths: [5, 4, 6], display: 2, turns: 1.0, by_touch: true)
+  press_at(tab, pixel_of_crate(tab, crate) + Point { x: 28.0, y: 6.0 }, by_touch: true)
   expect ledger(tab) == "25 40 0 0 0"
 }

@@ -1,7 +1,7 @@
 import test_tabs { becomes_true, css, role, wait }
 import ./helpers {
-  add_display, carry_on_from, clear_display, click_place, idle_through_day, ledger, open_page,
-  open_week, text_of, till,
+  add_display, carry_on_from, clear_display, idle_through_day, ledger, open_page, open_week,
+  press_place, text_of, till,
 }
 import ./rules/helpers as rule_helpers { idle, morning_of }
 import ./rules/week { Week }
@@ -12,7 +12,7 @@ with test_tabs
 test "a rent that empties the till is paid, and Tuesday has everything as it was left" {
   set_time_limit(240s)
   tab = open_week()
-  for place in [(0, 4, 4), (1, 1, 1)] { click_place(tab, place) }
+  for place in [(0, 4, 4), (1, 1, 1)] { press_place(tab, place) }
   clear_display(tab, 1)
   for _ in 0..2 { add_display(tab) }
   tab.press("c")

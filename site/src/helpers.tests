@@ -74,44 +74,76 @@ pub fn wedges(tab: BrowserTab) -> Text { tab.texts(css("#supplies dd"))[0] }
 
 pub fn text_of(tab: BrowserTab, selector: Str) -> Text { tab.texts(css(selector)).join(" ") }
 
-// Where a place on Monday's display is drawn.
-pub fn pixel_of(tab: BrowserTab, place: (Int, Int, Int), turns: F64 = 0.0) -> Point {
-  pixel_on(tab, [5], 0, place, turns)
+// The canvas's size, in pixels.
+pub fn picture_of(tab: BrowserTab) -> Point {
+  box = tab.bounding_box(css("canvas"))
+  Point { x: box.width, y: box.height }
 }
 
-pub fn pixel_on(
+// Where a place is drawn, once its display has made so many turns to the left. A place is a layer,
+// a row and a column, and `widths` are those of the shop's displays, which are Monday's by default.
+pub fn pixel_of(
   tab: BrowserTab,
-  widths: [Width],
-  display: Size,
   place: (Int, Int, Int),
-  turns: F64,
+  widths: List<Width> = [5],
+  display: Size = 0,
+  turns: F64 = 0.0,
 ) -> Point {
-  box = tab.bounding_box(css("canvas"))
-  layout = lay_out(Point { x: box.width, y: box.height }, widths)
+  pixel_in(lay_out(picture_of(tab), widths), display, place, turns)
+}
+
+pub fn pixel_in(layout: Layout, display: Size, place: (Int, Int, Int), turns: F64) -> Point {
   camera = Camera { ..layout.cameras[display], quarter_turns: turns }
   (layer, row, column) = place
-  camera.on_screen(camera.flatten(position_of(Place { layer, row, column }, widths[display])))
+  position = position_of(Place { layer, row, column }, layout.widths[display])
+  camera.on_screen(camera.flatten(position))
 }
 
 pub fn point_to(tab: BrowserTab, point: Point) { tab.point_at(css("canvas"), point.x, point.y) }
 
-pub fn click_place(tab: BrowserTab, place: (Int, Int, Int), turns: F64 = 0.0) {
-  point_to(tab, pixel_of(tab, place, turns: turns))
+// Clicks or taps a point of the picture. A click leaves the mouse there.
+pub fn press_at(tab: BrowserTab, point: Point, by_touch: Bool = false) {
+  if by_touch {
+    tab.finger_down(css("canvas"), point.x, point.y)
+    tab.finger_up()
+  } else {
+    point_to(tab, point)
+    tab.pointer_down()
+    tab.pointer_up()
+  }
+}
+
+pub fn press_place(
+  tab: BrowserTab,
+  place: (Int, Int, Int),
+  widths: List<Width> = [5],
+  display: Size = 0,
+  turns: F64 = 0.0,
+  by_touch: Bool = false,
+) {
+  point = pixel_of(tab, place, widths: widths, display: display, turns: turns)
+  press_at(tab, point, by_touch: by_touch)
+}
+
+// Drags the mouse to the left, in steps of so many pixels.
+pub fn drag_left(tab: BrowserTab, start: Point, steps: Int, pixels: F64) {
+  point_to(tab, start)
   tab.pointer_down()
+  for step in 1..=steps { point_to(tab, start - Point { x: pixels * F64(step) }) }
   tab.pointer_up()
 }
 
 // Where the first orange of a crate is drawn, or would be.
 pub fn pixel_of_crate(tab: BrowserTab, crate: Int) -> Point {
-  box = tab.bounding_box(css("canvas"))
-  size = Point { x: box.width, y: box.height }
+  size = picture_of(tab)
   crates_corner(size) + Point { x: F64(crate) * crate_spacing + 1.5, y: -3.4 } * crates_scale(size)
 }
 
-// Finishes Monday's pyramid, which takes 14 of the 24 crated oranges.
-pub fn build_pyramid(tab: BrowserTab) {
-  for place in places(5).filter(place => place.layer >= 2) {
-    click_place(tab, (place.layer, place.row, place.column))
+// Stacks a display's opening stock up to the top. Monday's takes 14 of the 24 crated oranges.
+pub fn build_pyramid(tab: BrowserTab, widths: List<Width> = [5], display: Size = 0) {
+  width = widths[display]
+  for place in places(width).filter(place => place.layer >= max(width - 3, 2)) {
+    press_place(tab, (place.layer, place.row, place.column), widths: widths, display: display)
   }
 }
 

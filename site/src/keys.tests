@@ -1,5 +1,7 @@
 import test_tabs { BrowserTab, becomes_true, css, wait }
-import ./helpers { click_place, ledger, open_page, open_shop, open_week, text_of, till, wedges }
+import ./helpers {
+  ledger, open_page, open_shop, open_week, picture_of, press_place, text_of, till, wedges,
+}
 import ./rules/helpers as rule_helpers { at, full_stock, quiet_shop }
 import ./rules/place { places }
 import ./rules/shop { Shop }
@@ -39,10 +41,10 @@ test "A and D turn the display opposite ways" {
   tab = open_shop()
   tab.press("d")
   wait(600ms)
-  click_place(tab, (2, 2, 2), turns: -1.0)
+  press_place(tab, (2, 2, 2), turns: -1.0)
   for _ in 0..2 { tab.press("a") }
   wait(600ms)
-  click_place(tab, (2, 2, 2), turns: 1.0)
+  press_place(tab, (2, 2, 2), turns: 1.0)
   expect ledger(tab) == "23 41 1 0 0"
 }
 
@@ -57,7 +59,7 @@ test "Space acts on the hollow that S aimed at while the display was still swing
   tab.press("space")
 
   // S goes to the first hollow, so a click there should find an orange to pick up.
-  click_place(tab, (2, 0, 0), turns: -2.0)
+  press_place(tab, (2, 0, 0), turns: -2.0)
   expect ledger(tab) == "23 41 1 0 0"
 }
 
@@ -72,7 +74,7 @@ test "the aim stays on its spot, however the picture moves before Space is press
   tab.resize(width, height)
   wait(600ms)
   tab.press("space")
-  click_place(tab, (2, 0, 0), turns: F64(turns_before + turns_after))
+  press_place(tab, (2, 0, 0), turns: F64(turns_before + turns_after))
   expect ledger(tab) == "23 41 1 0 0"
 }
 
@@ -92,13 +94,13 @@ test "an aim at Saturday's last display isn't carried into Monday, which has onl
 
 test "B puts an orange back, once if it's held down, and says so when there's none" {
   tab = open_week()
-  click_place(tab, (1, 1, 1))
+  press_place(tab, (1, 1, 1))
   expect text_of(tab, ".advice")
     == "You're holding an orange. Put it in a hollow, or back in the crates."
   tab.key_down("b")
   tab.key_repeat("b")
   expect ledger(tab) == "25 40 0 0 0" and tab.has_text(css(".advice"), "Stack in the hollows")
-  click_place(tab, (1, 3, 0))
+  press_place(tab, (1, 3, 0))
   tab.key_repeat("b")
   tab.key_up("b")
   expect ledger(tab) == "25 39 1 0 0"
@@ -115,10 +117,10 @@ test "B puts an orange back, once if it's held down, and says so when there's no
 test "with the crates full, B is refused, and no line says to put the orange there" {
   tab = open_week()
   tab.click(css("#buy"))
-  click_place(tab, (1, 1, 1))
+  press_place(tab, (1, 1, 1))
   expect text_of(tab, ".advice")
     == "You're holding an orange. Put it in a hollow, as the crates are full."
-  click_place(tab, (1, 3, 0))
+  press_place(tab, (1, 3, 0))
   expect text_of(tab, ".advice")
     == "You're already holding an orange. Put it in a hollow, as the crates are full."
   tab.press("b")
@@ -128,8 +130,7 @@ test "with the crates full, B is refused, and no line says to put the orange the
 
 // Takes the aim from one spot to another by the fewest arrows. `shop` has the page's piles.
 fn steer(tab: BrowserTab, shop: Shop, from: Spot, to: Spot) {
-  box = tab.bounding_box(css("canvas"))
-  layout = lay_out(Point { x: box.width, y: box.height }, shop.plan.widths)
+  layout = lay_out(picture_of(tab), shop.plan.widths)
   targets = locate(reachable(shop), shop, Motion(shop), layout)
   arrows = [("up", 0.0, -1.0), ("down", 0.0, 1.0), ("left", -1.0, 0.0), ("right", 1.0, 0.0)]
   var routes = Map<Spot, List<Text>>(), explored = 0

@@ -1,7 +1,7 @@
 import test_tabs { BrowserTab, css, open_blank_tab, wait }
 import ./helpers {
-  add_display, carry_on_from, clear_display, click_place, ledger, open_page, open_week, pixel_on,
-  point_to, text_of, till, wedges,
+  add_display, carry_on_from, clear_display, ledger, open_page, open_week, press_place, text_of,
+  till, wedges,
 }
 import ./rules/days { Day }
 import ./rules/helpers as rule_helpers { morning_of }
@@ -13,7 +13,7 @@ with test_tabs
 
 fn stack(tab: BrowserTab, from: Int, to: Int) {
   for place in places(5)[41 + from..41 + to] {
-    click_place(tab, (place.layer, place.row, place.column))
+    press_place(tab, (place.layer, place.row, place.column))
   }
 }
 
@@ -55,7 +55,7 @@ test "a morning gives its forecast, and counts each display's fruit" {
 
 test "clearing shows its price first, and declining changes nothing" {
   tab = open_week()
-  for place in [(0, 4, 4), (1, 1, 1)] { click_place(tab, place) }
+  for place in [(0, 4, 4), (1, 1, 1)] { press_place(tab, place) }
   tab.click("Clear display 1")
   expect tab.is_visible("Clear display 1 for $2.00?")
   tab.click("Cancel")
@@ -75,9 +75,7 @@ test "two displays can be added after seeing their rent, and stacked on and clea
   expect tab.count(css("#add")) == 0 and till(tab) == "$10.00"
 
   wait(400ms)
-  point_to(tab, pixel_on(tab, [5, 4, 6], 2, (0, 5, 5), 0.0))
-  tab.pointer_down()
-  tab.pointer_up()
+  press_place(tab, (0, 5, 5), widths: [5, 4, 6], display: 2)
   expect text_of(tab, ".turner") == "2 high 0 high 1 high"
   clear_display(tab, 3)
   expect till(tab) == "$10.05" and ledger(tab) == "23 41 0 1 0"
@@ -153,9 +151,7 @@ test "touch alone can do the same on a small phone" {
   for id in ["#buy", "#add"] { tab.tap(css(id)) }
   for label in ["Add it", "Clear display 1", "Clear it", "Stop deliveries"] { tab.tap(label) }
   wait(400ms)
-  hollow = pixel_on(tab, [5, 4], 1, (0, 0, 0), 0.0)
-  tab.finger_down(css("canvas"), hollow.x, hollow.y)
-  tab.finger_up()
+  press_place(tab, (0, 0, 0), widths: [5, 4], display: 1, by_touch: true)
   tab.tap("Open the shop")
   wait(1100ms)
   expect till(tab) == "$10.25" and ledger(tab) == "35 1 0 41 0"

@@ -1,5 +1,5 @@
 import test_tabs { BrowserTab, css, wait }
-import ./helpers { click_place, ledger, open_shop, pixel_of, point_to, text_of }
+import ./helpers { ledger, open_shop, pixel_of, point_to, press_place, text_of }
 import ./keys
 
 with test_tabs
@@ -28,7 +28,7 @@ test "the game pauses when the player goes to another tab" {
 
 test "starting over restocks the shop, and giving up records nothing" {
   tab = open_shop()
-  click_place(tab, (2, 2, 2))
+  press_place(tab, (2, 2, 2))
   tab.click("Pause")
   tab.click("Start over")
   expect ledger(tab) == "24 41 0 0 0" and not tab.is_visible("Carry on")
@@ -79,7 +79,7 @@ test "during a pause M mutes and P carries on, each once if it's held, and nothi
 
   // The aim is still on the first hollow, and the display hasn't turned.
   tab.press("space")
-  click_place(tab, (2, 0, 0))
+  press_place(tab, (2, 0, 0))
   expect ledger(tab) == "23 41 1 0 0"
 }
 
@@ -102,7 +102,7 @@ test "each key on the pause sheet, held down there, does just what it may during
   if not carries_on { tab.press("escape") }
   tab.press("space")
   wait(400ms)
-  click_place(tab, (2, 0, 0))
+  press_place(tab, (2, 0, 0))
   expect ledger(tab) == "23 41 1 0 0"
 }
 
@@ -117,7 +117,7 @@ test "a P that's held from before the pause doesn't end it" {
 
 test "B is on the list of keys, and puts an orange back only once the pause is over" {
   tab = open_shop()
-  click_place(tab, (1, 1, 1))
+  press_place(tab, (1, 1, 1))
   for pressed in ["p", "b"] { tab.press(pressed) }
   expect ledger(tab) == "24 40 1 0 0"
   expect tab.has_text(css(".shortcuts"), "Put an orange back in the crates")

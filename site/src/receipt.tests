@@ -1,10 +1,9 @@
 import test_tabs { BoundingBox, BrowserTab, becomes_true, css, role, wait }
 import ./helpers {
   build_pyramid, carry_on_from, clear_display, idle_through_day, is_peel, ledger, open_page,
-  open_shop, shows_fruit, text_of, windows,
+  open_shop, picture_of, pixel_in, shows_fruit, text_of, windows,
 }
 import ./rules/helpers as rule_helpers { morning_of }
-import ./rules/place { Place }
 import ./rules/shop { Avalanche, Shop }
 import ./scene/camera { Camera, Point, position_of }
 import ./scene/layout { lay_out_replay }
@@ -14,11 +13,7 @@ with test_tabs
 
 // Whether the replay of Monday's display shows orange peel in a place.
 fn replay_shows(tab: BrowserTab, place: (Int, Int, Int), turns: F64 = 0.0) -> Bool {
-  box = tab.bounding_box(css("canvas"))
-  layout = lay_out_replay(Point { x: box.width, y: box.height }, 5)
-  camera = Camera { ..layout.cameras[0], quarter_turns: turns }
-  (layer, row, column) = place
-  is_peel(tab, camera.on_screen(camera.flatten(position_of(Place { layer, row, column }, 5))))
+  is_peel(tab, pixel_in(lay_out_replay(picture_of(tab), 5), 0, place, turns))
 }
 
 test "closing time adds up the day, replays its best avalanche, and lets it be played again" {
@@ -128,7 +123,7 @@ test "on a phone held sideways, the caption hides none of the replay" {
     tab.resize(width, height)
     expect text_of(tab, ".caption strong") == "Best avalanche: 2 oranges"
     (canvas, caption) = (tab.bounding_box(css("canvas")), tab.bounding_box(css(".caption")))
-    camera = lay_out_replay(Point { x: canvas.width, y: canvas.height }, 5).cameras[0]
+    camera = lay_out_replay(picture_of(tab), 5).cameras[0]
     for point in outline {
       at = Point { x: canvas.x, y: canvas.y } + camera.on_screen(point)
       expect not is_inside(caption, at)
@@ -150,7 +145,7 @@ fn expect_caption_clear(tab: BrowserTab) {
     }
 
     expect not tab.overflows_horizontally(css(".caption, .panel"))
-    expect lay_out_replay(Point { x: canvas.width, y: canvas.height }, 6).cameras[0].scale >= 6.0
+    expect lay_out_replay(picture_of(tab), 6).cameras[0].scale >= 6.0
   }
 }
 

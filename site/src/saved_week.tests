@@ -1,8 +1,8 @@
 import json
 import test_tabs { BrowserTab, css, open_blank_tab, wait }
 import ./helpers {
-  add_display, carry_on_from, clear_display, click_place, idle_through_day, ledger, open_page,
-  open_week, start_week, text_of, till, wedges, week_key, windows,
+  add_display, carry_on_from, clear_display, idle_through_day, ledger, open_page, open_week,
+  press_place, start_week, text_of, till, wedges, week_key, windows,
 }
 import ./rules/helpers as rule_helpers { Damage, damaged, morning_of }
 import ./rules/morning { Morning }
@@ -27,7 +27,7 @@ fn noted(tab: BrowserTab) -> (Text, List<(Int, Int, Int)>) {
 }
 
 fn play_monday(tab: BrowserTab) {
-  click_place(tab, (0, 4, 4))
+  press_place(tab, (0, 4, 4))
   tab.click("Turn display 1 left")
   idle_through_day(tab)
   tab.click("On to Tuesday")
@@ -137,7 +137,7 @@ test "a save that's damaged while the page is open is still reported after a rel
 test "an orange that's put back isn't on the receipt, and is still crated after a reload" {
   set_time_limit(120s)
   tab = open_week()
-  click_place(tab, (1, 1, 1))
+  press_place(tab, (1, 1, 1))
   for pressed in ["c", "b"] { tab.press(pressed) }
   idle_through_day(tab)
   expect tab.texts(css("#account dt")).has("Crates (0)")

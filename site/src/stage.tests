@@ -1,7 +1,9 @@
 import test_tabs { BrowserTab, css, role, wait }
-import ./helpers { click_place, open_page, open_week, pixel_of_crate, pixel_on, point_to, wedges }
+import ./helpers {
+  build_pyramid, open_page, open_week, picture_of, pixel_of, pixel_of_crate, point_to, press_at,
+  press_place, wedges,
+}
 import ./rules/days { Day }
-import ./rules/place { Place, places }
 import ./scene/layout { lay_out }
 
 with test_tabs
@@ -15,24 +17,11 @@ fn open_on_screen(day: Day, width: Int, height: Int) -> BrowserTab {
   tab
 }
 
-// Clicks a place, and leaves the pointer there.
-fn click_on(tab: BrowserTab, day: Day, display: Size, place: Place) -> Point {
-  at = pixel_on(tab, day.plan().widths, display, (place.layer, place.row, place.column), 0.0)
-  point_to(tab, at)
-  tab.pointer_down()
-  tab.pointer_up()
-  at
-}
-
-// Returns where the top orange is, which the pointer is left on.
+// Returns where the top orange is, which the mouse is left on.
 fn finish_pile(tab: BrowserTab, day: Day, display: Size) -> Point {
-  width = day.plan().widths[display]
-  var top = Point {}
-  for place in places(width).filter(place => place.layer >= max(width - 3, 2)) {
-    top = click_on(tab, day, display, place)
-  }
-
-  top
+  widths = day.plan().widths
+  build_pyramid(tab, widths: widths, display: display)
+  pixel_of(tab, (widths[display] - 1, 0, 0), widths: widths, display: display)
 }
 
 // Looks round the aim for the label's white letters, and then for their dark outline at the edges.
@@ -40,8 +29,7 @@ fn expect_whole_label(tab: BrowserTab, day: Day, aim: Point) {
   wait(200ms)
   canvas = tab.bounding_box(css("canvas"))
   plates = tab.bounding_boxes(css(".turner"))
-  ring =
-    lay_out(Point { x: canvas.width, y: canvas.height }, day.plan().widths).cameras[0].scale + 4.0
+  ring = lay_out(picture_of(tab), day.plan().widths).cameras[0].scale + 4.0
   var letters = 0
   for down in -48..=48 by 3 {
     y = aim.y.round() + F64(down)
@@ -89,7 +77,9 @@ test "on any phone, the longest label is whole at the far left and the far right
   tab = open_on_screen(day, width, height)
 
   // A click wedges a corner, whose label is then "Take the wedge back".
-  expect_whole_label(tab, day, click_on(tab, day, display, Place { layer: 0, row, column }))
+  corner = pixel_of(tab, (0, row, column), widths: widths, display: display)
+  press_at(tab, corner)
+  expect_whole_label(tab, day, corner)
 }
 
 // Whether there are white letters above a point on the crates.
@@ -105,7 +95,7 @@ test "the crates are labeled just while they're aimed at, and would take an oran
   crate = pixel_of_crate(tab, 2)
   point_to(tab, crate)
   expect not has_label(tab, crate)
-  click_place(tab, (1, 1, 1))
+  press_place(tab, (1, 1, 1))
   point_to(tab, crate)
   expect has_label(tab, crate)
   tab.press("s")
@@ -115,26 +105,16 @@ test "the crates are labeled just while they're aimed at, and would take an oran
   expect not has_label(tab, crate)
 }
 
-fn press_at(tab: BrowserTab, point: Point, by_touch: Bool) {
-  if by_touch {
-    tab.finger_down(css("canvas"), point.x, point.y)
-    tab.finger_up()
-  } else {
-    point_to(tab, point)
-    tab.pointer_down()
-    tab.pointer_up()
-  }
-}
-
 // Where the orange is that starts as the front corner of one of Saturday's displays.
 fn corner_of(tab: BrowserTab, display: Size, turns: Int) -> Point {
   widths = Day.saturday.plan().widths
-  pixel_on(tab, widths, display, (0, widths[display] - 1, widths[display] - 1), F64(turns))
+  last = widths[display] - 1
+  pixel_of(tab, (0, last, last), widths: widths, display: display, turns: F64(turns))
 }
 
 fn wedge_corners(tab: BrowserTab, by_touch: Bool) {
   for display, left in ["2", "1", "0"] {
-    press_at(tab, corner_of(tab, display, 0), by_touch)
+    press_at(tab, corner_of(tab, display, 0), by_touch: by_touch)
     expect wedges(tab) == left
   }
 }
@@ -174,7 +154,7 @@ test "a tap that just misses an arrow turns its display, but a click there or a 
   arrow = tab.bounding_box("Turn display 3 {side}")
   for (miss, by_touch, turns) in [(12.0, false, 0), (22.0, true, 0), (12.0, true, turn)] {
     x = arrow.x + arrow.width / 2.0 + outward * (arrow.width / 2.0 + miss)
-    press_at(tab, Point { x, y: arrow.y + arrow.height / 2.0 - canvas.y }, by_touch)
+    press_at(tab, Point { x, y: arrow.y + arrow.height / 2.0 - canvas.y }, by_touch: by_touch)
     expect_turns(tab, [0, 0, turns])
   }
 }
@@ -236,6 +216,6 @@ test "a plate is forgotten once the mouse has left it, or its day is over" {
   wait(400ms)
   tab.press("a")
   wait(600ms)
-  click_place(tab, (1, 3, 0), turns: 1.0)
+  press_place(tab, (1, 3, 0), turns: 1.0)
   expect tab.has_text(css(".advice"), "You're holding an orange") and tab.count(role(:alert)) == 0
 }
