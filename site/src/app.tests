@@ -1,7 +1,7 @@
 import test_tabs { BrowserTab, becomes_true, css, wait }
 import ./helpers {
-  add_display, build_pyramid, expect_nothing_covered, ledger, open_page, open_shop, open_week,
-  pixel_of, press_place, shows_fruit, text_of, windows,
+  add_display, build_pyramid, choose_day, expect_nothing_covered, ledger, open_page, open_shop,
+  open_week, pixel_of, press_place, shows_fruit, text_of, wedges, windows,
 }
 import ./rules/books { week_widths }
 import ./rules/days { Day }
@@ -56,9 +56,9 @@ test "a wedge that's put under the hovering hand holds the pile up" {
   expect becomes_true(5s, () => tab.has_text(css(".advice"), "That one is holding up"))
   press_place(tab, (0, 2, 4))
   wait(3s)
-  expect ledger(tab) == "10 54 0 1 0" and tab.texts(css("#supplies dd"))[0] == "2"
+  expect ledger(tab) == "10 54 0 1 0" and wedges(tab) == "2"
   press_place(tab, (0, 2, 4))
-  expect ledger(tab) == "9 55 0 1 0" and tab.texts(css("#supplies dd"))[0] == "3"
+  expect ledger(tab) == "9 55 0 1 0" and wedges(tab) == "3"
 }
 
 test "muting lasts through a reload, and M undoes it" {
@@ -72,10 +72,9 @@ test "muting lasts through a reload, and M undoes it" {
 }
 
 test "on a phone, nothing sticks out, and no turn button covers the top of the next pile" {
-  tab = open_page()
-  tab.resize(390, 780)
+  tab = open_page(window: (390, 780))
   expect not tab.overflows_horizontally(css("html"))
-  tab.click(css(".week b", text: "Saturday"))
+  choose_day(tab, :saturday)
   tab.click("Open the shop")
   wait(400ms)
   expect not tab.overflows_horizontally(css("html"))
@@ -89,11 +88,7 @@ test "on a phone, nothing sticks out, and no turn button covers the top of the n
 }
 
 test "on a small phone, the middle display's plate doesn't cover the top of the last pile" {
-  tab = open_page()
-  tab.resize(375, 553)
-  tab.click(css(".week b", text: "Saturday"))
-  tab.click("Open the shop")
-  wait(400ms)
+  tab = open_shop(day: :saturday, window: (375, 553))
   canvas = tab.bounding_box(css("canvas"))
   plate = tab.bounding_boxes(css(".turner"))[1]
   expect plate.y + plate.height
@@ -102,9 +97,7 @@ test "on a small phone, the middle display's plate doesn't cover the top of the 
 
 test "mold that comes to light can be binned" {
   set_time_limit(120s)
-  tab = open_page()
-  tab.click(css(".week b", text: "Thursday"))
-  tab.click("Open the shop")
+  tab = open_shop(day: :thursday)
   expect becomes_true(60s, () => tab.has_text(css(".advice"), "Mold drives shoppers away"))
   discarded = tab.texts(css("#ledger dd"))[4].to_int() else panic("the ledger has no number")
   tab.press("s")
@@ -169,9 +162,7 @@ fn expect_plates_clear(tab: BrowserTab, widths: [Width]) {
 test "in any window, no plate covers an orange, a crate or another plate" {
   set_time_limit(120s)
   day = each(Day.all)
-  tab = open_page()
-  tab.click(css(".week b", text: day.title))
-  tab.click("Open the shop")
+  tab = open_shop(day: day)
   expect_plates_clear(tab, day.plan().widths)
 }
 
@@ -187,9 +178,7 @@ test "nor does one in a week, before the shop opens or after" {
 }
 
 test "the plates' room isn't taken from the fruit" {
-  tab = open_page()
-  tab.click(css(".week b", text: "Saturday"))
-  tab.click("Open the shop")
+  tab = open_shop(day: :saturday)
   for (width, height, radius) in [
     (640, 280, 7.5), (740, 304, 8.8), (761, 280, 8.2), (844, 390, 12.6), (320, 450, 6.91),
     (360, 450, 8.09), (440, 450, 6.57), (390, 700, 11.38), (1100, 720, 16.43),

@@ -1,4 +1,4 @@
-import test_tabs { BrowserTab, becomes_true, css, open_blank_tab, wait }
+import test_tabs { BrowserTab, becomes_true, css, wait }
 import ./helpers {
   build_pyramid, drag_left, is_peel, ledger, open_page, open_shop, open_week, pixel_of,
   pixel_of_crate, point_to, press_at, press_place, text_of, till, wedges,
@@ -38,9 +38,9 @@ test "a free orange is picked up, a second is refused, and the first goes in the
 test "a click on an orange that holds up others wedges it, and another takes the wedge back" {
   tab = open_shop()
   press_place(tab, (0, 4, 1))
-  expect tab.texts(css("#supplies dd"))[0] == "2"
+  expect wedges(tab) == "2"
   press_place(tab, (0, 4, 1))
-  expect tab.texts(css("#supplies dd"))[0] == "3"
+  expect wedges(tab) == "3"
 }
 
 test "dragging left turns the display as its left button does, and wedges nothing" {
@@ -48,7 +48,7 @@ test "dragging left turns the display as its left button does, and wedges nothin
   press_place(tab, (2, 2, 2))
   drag_left(tab, pixel_of(tab, (0, 4, 4)), 5, 20.0)
   wait(600ms)
-  expect tab.texts(css("#supplies dd"))[0] == "3"
+  expect wedges(tab) == "3"
 
   // If the one high orange is where a turn to the left should have put it, a click picks it up.
   press_place(tab, (2, 2, 2), turns: 1.0)
@@ -65,20 +65,20 @@ test "a touch that the browser cancels does nothing, and the next one works" {
   at = pixel_of(tab, (0, 4, 1))
   tab.finger_down(css("canvas"), at.x, at.y)
   tab.cancel_touch()
-  expect tab.texts(css("#supplies dd"))[0] == "3"
+  expect wedges(tab) == "3"
   press_at(tab, at, by_touch: true)
-  expect tab.texts(css("#supplies dd"))[0] == "2"
+  expect wedges(tab) == "2"
 }
 
 test "a click that slides a little still counts, but one that leaves its orange doesn't" {
   tab = open_shop()
   start = pixel_of(tab, (0, 4, 4))
-  for (slide, wedges) in [(50.0, "3"), (14.0, "2")] {
+  for (slide, left) in [(50.0, "3"), (14.0, "2")] {
     point_to(tab, start)
     tab.pointer_down()
     point_to(tab, start + Point { y: slide })
     tab.pointer_up()
-    expect tab.texts(css("#supplies dd"))[0] == wedges
+    expect wedges(tab) == left
   }
 }
 
@@ -86,10 +86,7 @@ type Turner = button | drag | key
 
 test "a button, a drag and a key each turn the second display, and leave the first alone" {
   set_time_limit(120s)
-  tab = open_page()
-  tab.click(css(".week b", text: "Wednesday"))
-  tab.click("Open the shop")
-  wait(400ms)
+  tab = open_shop(day: :wednesday)
   widths = Day.wednesday.plan().widths
 
   // These are the front corners of each display's third layer.
@@ -121,11 +118,7 @@ test "a button, a drag and a key each turn the second display, and leave the fir
 
 test "on a phone, dragging a pile by its top orange doesn't turn the display above it" {
   set_time_limit(120s)
-  tab = open_page()
-  tab.resize(390, 780)
-  tab.click(css(".week b", text: "Saturday"))
-  tab.click("Open the shop")
-  wait(400ms)
+  tab = open_shop(day: :saturday, window: (390, 780))
   widths = Day.saturday.plan().widths
   build_pyramid(tab, widths: widths, display: 1)
   press_place(tab, (2, 1, 1), widths: widths)
@@ -141,9 +134,7 @@ test "on a phone, dragging a pile by its top orange doesn't turn the display abo
 
 test "mold in plain view is marked and can be binned, and its hole can then be plugged" {
   set_time_limit(120s)
-  tab = open_page(seed: 0)
-  tab.click(css(".week b", text: "Tuesday"))
-  tab.click("Open the shop")
+  tab = open_shop(day: :tuesday, seed: 0)
   expect becomes_true(45s, () => text_of(tab, "[role=timer]") == "0:50")
   expect ledger(tab) == "36 58 0 5 26" and wedges(tab) == "3"
 
@@ -231,11 +222,7 @@ test "a click that slides counts only if it begins and ends on the crates" {
 test "on a phone, each crate takes a tap, and so do the arrows of the display behind them" {
   set_time_limit(120s)
   crate = each(0..3)
-  tab = open_blank_tab()
-  tab.add_touch_screen()
-  tab.resize(390, 700)
-  tab.set_frame_rate(5)
-  tab.visit("/?seed=1")
+  tab = open_page(window: (390, 700), has_touch: true)
   tab.tap("Keep the shop for a week")
   for _ in 0..2 {
     tab.tap(css("#add"))

@@ -1,5 +1,6 @@
 import json
 import test_tabs { BrowserTab, becomes_true, css, open_blank_tab, wait }
+import ./rules/days { Day }
 import ./rules/morning { Morning }
 import ./rules/place { Place, Width, places }
 import ./scene/camera { Camera, Point, position_of }
@@ -13,17 +14,32 @@ pub const windows = [
   (440, 450), (639, 450), (640, 481), (1100, 720), (1920, 280),
 ]
 
+const usual_window = (900, 640)
+
 // Opens the page with known fruit. Few frames are drawn, so that long waits are quick.
-pub fn open_page(seed: Int = 1) -> BrowserTab {
+pub fn open_page(
+  window: (Int, Int) = usual_window,
+  seed: Int = 1,
+  has_touch: Bool = false,
+) -> BrowserTab {
   tab = open_blank_tab()
-  tab.resize(900, 640)
+  if has_touch { tab.add_touch_screen() }
+  tab.resize(window.0, window.1)
   tab.set_frame_rate(5)
   tab.visit("/?seed={seed}")
   tab
 }
 
-pub fn open_shop() -> BrowserTab {
-  tab = open_page()
+pub fn choose_day(tab: BrowserTab, day: Day) { tab.click(css(".week b", text: day.title)) }
+
+// Opens a single day, and waits for its first frames.
+pub fn open_shop(
+  day: Day = :monday,
+  window: (Int, Int) = usual_window,
+  seed: Int = 1,
+) -> BrowserTab {
+  tab = open_page(window: window, seed: seed)
+  choose_day(tab, day)
   tab.click("Open the shop")
   wait(400ms)
   tab

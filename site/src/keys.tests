@@ -1,7 +1,5 @@
 import test_tabs { BrowserTab, becomes_true, css, wait }
-import ./helpers {
-  ledger, open_page, open_shop, open_week, picture_of, press_place, text_of, till, wedges,
-}
+import ./helpers { ledger, open_shop, open_week, picture_of, press_place, text_of, till, wedges }
 import ./rules/helpers as rule_helpers { at, full_stock, quiet_shop }
 import ./rules/place { places }
 import ./rules/shop { Shop }
@@ -34,7 +32,7 @@ test "the arrows move the aim, and a held Space acts only once" {
   tab.key_down("space")
   tab.key_repeat("space")
   tab.key_up("space")
-  expect ledger(tab) == "24 41 0 0 0" and tab.texts(css("#supplies dd"))[0] == "2"
+  expect ledger(tab) == "24 41 0 0 0" and wedges(tab) == "2"
 }
 
 test "A and D turn the display opposite ways" {
@@ -79,10 +77,7 @@ test "the aim stays on its spot, however the picture moves before Space is press
 }
 
 test "an aim at Saturday's last display isn't carried into Monday, which has only one" {
-  tab = open_page()
-  tab.click(css(".week b", text: "Saturday"))
-  tab.click("Open the shop")
-  wait(400ms)
+  tab = open_shop(day: :saturday)
   for _ in 0..25 { tab.press("right") }
   tab.press("p")
   tab.press_in("Give up", "enter")

@@ -1,4 +1,4 @@
-import test_tabs { BrowserTab, css, open_blank_tab, wait }
+import test_tabs { BrowserTab, css, wait }
 import ./helpers {
   add_display, carry_on_from, clear_display, ledger, open_page, open_week, press_place, text_of,
   till, wedges,
@@ -142,11 +142,7 @@ test "the keys alone can start a week, buy, add, clear, stack, stop deliveries a
 
 test "touch alone can do the same on a small phone" {
   set_time_limit(120s)
-  tab = open_blank_tab()
-  tab.add_touch_screen()
-  tab.resize(320, 568)
-  tab.set_frame_rate(5)
-  tab.visit("/?seed=1")
+  tab = open_page(window: (320, 568), has_touch: true)
   tab.tap("Keep the shop for a week")
   for id in ["#buy", "#add"] { tab.tap(css(id)) }
   for label in ["Add it", "Clear display 1", "Clear it", "Stop deliveries"] { tab.tap(label) }

@@ -1,5 +1,5 @@
 import test_tabs { BrowserTab, css, wait }
-import ./helpers { ledger, open_shop, pixel_of, point_to, press_place, text_of }
+import ./helpers { ledger, open_shop, pixel_of, point_to, press_place, text_of, wedges }
 import ./keys
 
 with test_tabs
@@ -55,7 +55,7 @@ test "a press that began before starting over does nothing to the new day" {
   tab.press("p")
   tab.press_in("Start over", "enter")
   tab.pointer_up()
-  expect not tab.is_visible("Carry on") and tab.texts(css("#supplies dd"))[0] == "3"
+  expect not tab.is_visible("Carry on") and wedges(tab) == "3"
 }
 
 fn is_muted(tab: BrowserTab) -> Bool { tab.stored(:local, "never-the-top-orange.muted") == "true" }

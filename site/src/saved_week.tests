@@ -212,8 +212,7 @@ fn text_left(left: Left, last_morning: Morning) -> Text {
 test "however a week ends, it removes the save of its own morning, and leaves any other as it is" {
   set_time_limit(240s)
   (left, is_started_here) = (each(Left.all), each(true, false))
-  tab = open_page()
-  tab.resize(640, 280)
+  tab = open_page(window: (640, 280))
   morning = if is_started_here { Morning.first(1) } else { morning_of(:saturday, seed: 0) }
   if is_started_here {
     start_week(tab)
@@ -238,8 +237,7 @@ test "a week whose later saves didn't fit still removes its own, and no other" {
   set_time_limit(240s)
   full_since = each(FullSince.all)
   other = json.encode(Morning.first(2))
-  tab = open_page()
-  tab.resize(640, 280)
+  tab = open_page(window: (640, 280))
   tab.store(:local, week_key, other)
   tab.set_storage_full(full_since == :before_the_week)
   start_week(tab)

@@ -1,21 +1,12 @@
 import test_tabs { BrowserTab, css, role, wait }
 import ./helpers {
-  build_pyramid, open_page, open_week, picture_of, pixel_of, pixel_of_crate, point_to, press_at,
+  build_pyramid, open_shop, open_week, picture_of, pixel_of, pixel_of_crate, point_to, press_at,
   press_place, wedges,
 }
 import ./rules/days { Day }
 import ./scene/layout { lay_out }
 
 with test_tabs
-
-fn open_on_screen(day: Day, width: Int, height: Int) -> BrowserTab {
-  tab = open_page()
-  tab.resize(width, height)
-  tab.click(css(".week b", text: day.title))
-  tab.click("Open the shop")
-  wait(400ms)
-  tab
-}
 
 // Returns where the top orange is, which the mouse is left on.
 fn finish_pile(tab: BrowserTab, day: Day, display: Size) -> Point {
@@ -56,7 +47,7 @@ fn expect_whole_label(tab: BrowserTab, day: Day, aim: Point) {
 
 test "on a small phone, the label over the last pile's top orange can be read" {
   set_time_limit(120s)
-  tab = open_on_screen(:saturday, 375, 553)
+  tab = open_shop(day: :saturday, window: (375, 553))
   expect_whole_label(tab, :saturday, finish_pile(tab, :saturday, 2))
 }
 
@@ -64,7 +55,7 @@ test "on any phone, the label is whole at the top of a pile" {
   set_time_limit(120s)
   (day, display) = each((Day.friday, 1), (Day.saturday, 1), (Day.saturday, 2))
   (width, height) = each((320, 480), (390, 780), (667, 375))
-  tab = open_on_screen(day, width, height)
+  tab = open_shop(day: day, window: (width, height))
   expect_whole_label(tab, day, finish_pile(tab, day, display))
 }
 
@@ -74,7 +65,7 @@ test "on any phone, the longest label is whole at the far left and the far right
   widths = day.plan().widths
   last = widths.size - 1
   (display, row, column) = each((0, widths[0] - 1, 0), (last, 0, widths[last] - 1))
-  tab = open_on_screen(day, width, height)
+  tab = open_shop(day: day, window: (width, height))
 
   // A click wedges a corner, whose label is then "Take the wedge back".
   corner = pixel_of(tab, (0, row, column), widths: widths, display: display)
@@ -132,7 +123,7 @@ test "on a small screen, each front corner can be wedged, and each arrow turns i
   set_time_limit(120s)
   (width, height) = each((640, 280), (740, 304), (320, 454))
   by_touch = each(false, true)
-  tab = open_on_screen(:saturday, width, height)
+  tab = open_shop(day: :saturday, window: (width, height))
   wedge_corners(tab, by_touch)
   var turns = [0, 0, 0]
   for (side, turn) in [("left", 1), ("right", 0)] {
@@ -148,7 +139,7 @@ test "on a small screen, each front corner can be wedged, and each arrow turns i
 test "a tap that just misses an arrow turns its display, but a click there or a wider miss doesn't" {
   set_time_limit(120s)
   (side, turn, outward) = each(("left", 1, -1.0), ("right", -1, 1.0))
-  tab = open_on_screen(:saturday, 640, 280)
+  tab = open_shop(day: :saturday, window: (640, 280))
   wedge_corners(tab, true)
   canvas = tab.bounding_box(css("canvas"))
   arrow = tab.bounding_box("Turn display 3 {side}")
@@ -161,7 +152,7 @@ test "a tap that just misses an arrow turns its display, but a click there or a 
 
 test "A and D turn the display whose plate the mouse is on, until the keys aim elsewhere" {
   set_time_limit(120s)
-  tab = open_on_screen(:saturday, 1100, 720)
+  tab = open_shop(day: :saturday, window: (1100, 720))
   wedge_corners(tab, false)
   tab.hover("Turn display 1 left")
   tab.press("a")
@@ -179,7 +170,7 @@ test "anywhere on any plate, the mouse or the keys choose the display, whichever
   set_time_limit(120s)
   (width, height) = each((640, 280), (390, 700))
   display = each(0..3)
-  tab = open_on_screen(:saturday, width, height)
+  tab = open_shop(day: :saturday, window: (width, height))
   wedge_corners(tab, false)
   plate = css(".turner:nth-of-type({display + 1})")
   box = tab.bounding_box(plate)
@@ -204,7 +195,7 @@ test "anywhere on any plate, the mouse or the keys choose the display, whichever
 
 test "a plate is forgotten once the mouse has left it, or its day is over" {
   set_time_limit(120s)
-  tab = open_on_screen(:saturday, 1100, 720)
+  tab = open_shop(day: :saturday, window: (1100, 720))
   wedge_corners(tab, false)
   for target in ["Turn display 3 left", css("#takings")] { tab.hover(target) }
   tab.press("a")

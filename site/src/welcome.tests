@@ -1,5 +1,5 @@
 import test_tabs { BrowserTab, becomes_true, css, role, wait }
-import ./helpers { ledger, open_page, text_of }
+import ./helpers { choose_day, ledger, open_page, text_of }
 
 with test_tabs
 
@@ -20,7 +20,7 @@ fn idle_until_closing(tab: BrowserTab) {
 test "the chosen day opens with its own displays, and not until it's asked to" {
   tab = open_page()
   wait(3s)
-  tab.click(css(".week b", text: "Saturday"))
+  choose_day(tab, :saturday)
   expect text_of(tab, ".forecast") == "Market day. Three displays, and the whole town."
   tab.click("Open the shop")
   expect text_of(tab, "[role=timer]") == "2:00"
