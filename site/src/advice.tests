@@ -1,29 +1,17 @@
 import ./rules/helpers {
-  at, await_theft, comes_in_reach, full_stock, hover_over, low_stock, quiet_shop, ragged_stock, rob,
+  at, await_theft, comes_in_reach, full_stock, hover_over, low_stock, prime_spot, quiet_shop,
+  ragged_stock, rob, shop_with,
 }
 import ./rules/place { places }
 import ./rules/sight { Side }
 import ./scene/targets { reachable }
 
-const prime = at(0, 4, 1)
-
-fn shop_with(moldy: [Spot], width: Int = 5, crated: Int = 1) -> Shop {
-  var stock = full_stock([width], spot => if moldy.has(spot) {
-    0
-  } else if spot == prime {
-    2000
-  } else {
-    900
-  })
-
-  for _ in 0..crated { _ = stock.deliver(1500) }
-  quiet_shop(stock)
-}
+const prime = prime_spot(5)
 
 fn said(shop: Shop) -> Text { advice(shop, reachable(shop)) }
 
 test "the advice follows a theft, and counts what's at stake" {
-  var shop = shop_with([])
+  var shop = shop_with(5)
   expect said(shop).starts_with("Not an orange out of place")
   hover_over(edit shop, prime)
   expect said(shop).starts_with("That one is holding up 7.")
@@ -32,18 +20,18 @@ test "the advice follows a theft, and counts what's at stake" {
 }
 
 test "the advice is to plug a hole that a wedge is holding" {
-  var shop = shop_with([])
+  var shop = shop_with(5)
   expect shop.act(prime) == :wedge
   rob(edit shop, prime)
   expect said(shop).starts_with("Plug a wedged hole")
 }
 
 test "the advice tells what's in view from what's hidden" {
-  expect said(shop_with([at(0, 4, 1)])).starts_with("Mold drives shoppers away")
-  expect said(shop_with([at(0, 2, 2)])).starts_with("Flies")
+  expect said(shop_with(5, moldy: [at(0, 4, 1)])).starts_with("Mold drives shoppers away")
+  expect said(shop_with(5, moldy: [at(0, 2, 2)])).starts_with("Flies")
   expect said(Shop(:monday, 1)).starts_with("Stack in the hollows")
 
-  var shop = shop_with([])
+  var shop = shop_with(5)
   expect shop.act(prime) == :wedge
   rob(edit shop, prime)
   for _ in 0..2 { shop.turn(0, :left) }
@@ -51,7 +39,7 @@ test "the advice tells what's in view from what's hidden" {
 }
 
 test "there's no alarm over a hole that nothing rests on" {
-  var shop = shop_with([], width: 1)
+  var shop = shop_with(1)
   rob(edit shop, at(0, 0, 0))
   expect said(shop).starts_with("Stack in the hollows")
 }
@@ -71,7 +59,8 @@ test "the advice is about a second display as much as the first" {
 test "the advice isn't to turn a display for a hollow that no turn would show" {
   behind = at(0, 3, 1)
   has_more_mold = each(false, true)
-  var shop = shop_with(if has_more_mold { [behind, at(1, 1, 1)] } else { [behind] }, crated: 2)
+  moldy: List<Spot> = if has_more_mold { [behind, at(1, 1, 1)] } else { [behind] }
+  var shop = shop_with(5, moldy: moldy, crated: 2)
   rob(edit shop, prime)
   expect shop.act(behind) == :bin and shop.act(prime) == :plug
   expect said(shop).starts_with(if has_more_mold { "Flies" } else { "There's a hollow walled in" })
@@ -129,7 +118,7 @@ test "fruit that only the player can see is counted by the advice, and is nothin
 }
 
 test "with the crates empty, the advice is to buy one only in a week's morning" {
-  shop = shop_with([], crated: 0)
+  shop = shop_with(5, crated: 0)
   expect said(shop).contains("Borrow")
   expect advice(shop, reachable(shop), is_morning: true).contains("Buy one")
 }

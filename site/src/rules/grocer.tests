@@ -1,21 +1,15 @@
 import ./days { Day }
-import ./helpers { at, comes_in_reach, full_stock, low_stock, quiet_shop, ragged_stock, rob }
+import ./helpers {
+  at, comes_in_reach, full_stock, low_stock, prime_spot, quiet_shop, ragged_stock, rob, shop_with,
+}
 import ./place { places }
 import ./shop { Shop }
 import ./tally { tally }
 
-const prime = at(0, 3, 1)
-
-// One full pyramid with mold at these spots, and this many oranges in the crate.
-fn shop_with(moldy: [Spot], crated: Int) -> Shop {
-  var stock =
-    full_stock([4], spot => if moldy.has(spot) { 0 } else if spot == prime { 2000 } else { 900 })
-  for _ in 0..crated { _ = stock.deliver(1500) }
-  quiet_shop(stock)
-}
+const prime = prime_spot(4)
 
 test "with empty crates, the top orange can be borrowed to plug a hole" {
-  var shop = shop_with([], 0)
+  var shop = shop_with(4, crated: 0)
   rob(edit shop, at(0, 3, 1))
   expect shop.act(at(3, 0, 0)) == :lift
   expect shop.act(at(2, 1, 1)) fails Refusal.hands_full
@@ -24,7 +18,7 @@ test "with empty crates, the top orange can be borrowed to plug a hole" {
 }
 
 test "with no fruit at all, a hole is wedged" {
-  var shop = shop_with([], 0)
+  var shop = shop_with(4, crated: 0)
   rob(edit shop, at(0, 3, 1))
   expect shop.turn(0, :left) fails Refusal.hand_in_pile
   expect shop.act(at(0, 3, 1)) == :wedge and shop.stock.wedges_left() == 2
@@ -33,7 +27,7 @@ test "with no fruit at all, a hole is wedged" {
 }
 
 test "there are three wedges, and one can be taken back" {
-  var shop = shop_with([at(1, 2, 0)], 0)
+  var shop = shop_with(4, moldy: [at(1, 2, 0)], crated: 0)
   for column in 0..3 { expect shop.act(at(0, 3, column)) == :wedge }
   expect shop.act(at(0, 3, 3)) fails Refusal.no_wedges
   expect shop.act(at(1, 2, 0)) fails Refusal.no_wedges
@@ -41,7 +35,7 @@ test "there are three wedges, and one can be taken back" {
 }
 
 test "mold is dug out from the outside in, and the holes are plugged from the inside out" {
-  var shop = shop_with([at(0, 3, 1), at(0, 2, 1)], 2)
+  var shop = shop_with(4, moldy: [at(0, 3, 1), at(0, 2, 1)], crated: 2)
   expect shop.act(at(0, 2, 1)) fails Refusal.out_of_reach
   expect shop.act(at(0, 3, 1)) == :bin and shop.act(at(0, 2, 1)) == :bin
   expect shop.stock.wedges_left() == 1
@@ -52,7 +46,7 @@ test "mold is dug out from the outside in, and the holes are plugged from the in
 }
 
 test "the back of a display is out of reach until it's turned" {
-  var shop = shop_with([at(0, 0, 1)], 0)
+  var shop = shop_with(4, moldy: [at(0, 0, 1)], crated: 0)
   expect shop.act(at(0, 0, 1)) fails Refusal.out_of_reach
   shop.turn(0, :right)
   expect shop.act(at(0, 0, 1)) fails Refusal.out_of_reach
@@ -124,7 +118,7 @@ test "an orange is binned from its first spot of mold, and no sooner" {
 }
 
 test "binning leaves a wedge under even one orange, and none under nothing" {
-  var shop = shop_with([at(2, 1, 0), at(3, 0, 0)], 0)
+  var shop = shop_with(4, moldy: [at(2, 1, 0), at(3, 0, 0)], crated: 0)
   expect shop.act(at(2, 1, 0)) == :bin and shop.stock.piles[0].fruit.size == 29
   expect shop.stock.wedges_left() == 2
   expect shop.act(at(3, 0, 0)) == :bin and shop.stock.wedges_left() == 2
@@ -139,7 +133,7 @@ test "with no wedge to spare, mold can be binned if it's wedged already or holds
 }
 
 test "the orange in hand is stacked before any from the crates, and then the oldest of those" {
-  var shop = shop_with([at(1, 2, 0)], 2)
+  var shop = shop_with(4, moldy: [at(1, 2, 0)], crated: 2)
   expect shop.act(at(1, 2, 0)) == :bin and shop.act(at(3, 0, 0)) == :lift
   expect shop.act(at(1, 2, 0)) == :plug and shop.stock.id_at(at(1, 2, 0)) == 29
   expect shop.act(at(3, 0, 0)) == :stack and shop.stock.id_at(at(3, 0, 0)) == 30
@@ -172,7 +166,7 @@ test "stacking can't wall in a wedge, any more than plugging can" {
 
 test "a shopper's hole is plugged even if that walls in a wedge, which stays where it is" {
   behind = at(0, 2, 1)
-  var shop = shop_with([behind], 2)
+  var shop = shop_with(4, moldy: [behind], crated: 2)
   rob(edit shop, prime)
   expect shop.act(behind) == :bin and shop.act(prime) == :plug
   for _ in 0..4 {
@@ -253,7 +247,7 @@ test "an orange that's put back doesn't age, and is the next to be stacked" {
 }
 
 test "the crates take back a 36th orange, but not a 37th" {
-  var shop = shop_with([], 35)
+  var shop = shop_with(4, crated: 35)
   expect shop.act(at(3, 0, 0)) == :lift
   shop.put_back()
   expect shop.put_back() fails Refusal.empty_hand
@@ -263,7 +257,7 @@ test "the crates take back a 36th orange, but not a 37th" {
 }
 
 test "a shopper's orange can't be put back, and their hole is plugged with one that has been" {
-  var shop = shop_with([], 0)
+  var shop = shop_with(4, crated: 0)
   rob(edit shop, prime)
   expect shop.put_back() fails Refusal.empty_hand
   expect shop.act(at(3, 0, 0)) == :lift
@@ -272,7 +266,7 @@ test "a shopper's orange can't be put back, and their hole is plugged with one t
 }
 
 test "an orange that's put back takes its old turn at being thrown out, too" {
-  var shop = shop_with([], 24)
+  var shop = shop_with(4, crated: 24)
   expect shop.act(at(3, 0, 0)) == :lift
   shop.put_back()
   shop.take_crate()

@@ -83,6 +83,18 @@ pub fn quiet_shop(stock: Stock) -> Shop {
   Shop.stocked(Plan { ..Day.monday.plan(), widths, reluctance: 1_000_000 }, stock, random.new(1))
 }
 
+// The one prime orange of `shop_with`, which is second along the bottom of the left face.
+pub fn prime_spot(width: Width) -> Spot { at(0, width - 1, 1) }
+
+// A quiet shop with one full pyramid, mold at these spots, and this many oranges in the crates.
+pub fn shop_with(width: Width, moldy: List<Spot> = [], crated: Int = 1) -> Shop {
+  prime = prime_spot(width)
+  var stock =
+    full_stock([width], spot => if moldy.has(spot) { 0 } else if spot == prime { 2000 } else { 900 })
+  for _ in 0..crated { _ = stock.deliver(1500) }
+  quiet_shop(stock)
+}
+
 // Brings a regular to the left of a display, whose hand has to end up over this spot.
 pub fn hover_over(edit shop: Shop, spot: Spot) {
   shop.admit(:regular, spot.display, :left, 0)
