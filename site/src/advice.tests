@@ -84,7 +84,7 @@ test "wherever a hollow is, the advice is to turn just when that would bring it 
   expect says_turn == (0 < turns < 4)
 }
 
-test "in a ragged pile too, the advice is to turn just when that would bring a hollow in reach" {
+test "in a ragged pile, the advice is to turn just when that would bring a hollow in reach" {
   var advised = 0
   for seed in 0..60 {
     var shop = quiet_shop(ragged_stock(seed))

@@ -1,16 +1,16 @@
 import test_tabs { BrowserTab, becomes_true, css, wait }
 import ./helpers {
-  add_display, build_pyramid, choose_day, expect_nothing_covered, ledger, open_page, open_shop,
-  open_week, pixel_of, press_place, shows_fruit, text_of, wedges, windows,
+  add_display, build_pyramid, expect_nothing_covered, ledger, open_page, open_shop, open_week,
+  picture_of, pixel_of, press_place, shows_fruit, text_of, wedges, windows,
 }
 import ./rules/books { week_widths }
 import ./rules/days { Day }
 import ./rules/helpers as rule_helpers
-import ./rules/place { Place, Width, places }
+import ./rules/place { Width }
 import ./rules/shop { Shop }
-import ./scene/camera { Point, position_of }
+import ./scene/camera { Point }
 import ./scene/label { Area }
-import ./scene/layout { lay_out }
+import ./scene/layout { Layout, lay_out }
 
 with test_tabs
 
@@ -71,28 +71,13 @@ test "muting lasts through a reload, and M undoes it" {
   expect tab.attribute("Mute", "aria-pressed") == "false"
 }
 
-test "on a phone, nothing sticks out, and no turn button covers the top of the next pile" {
-  tab = open_page(window: (390, 780))
-  expect not tab.overflows_horizontally(css("html"))
-  choose_day(tab, :saturday)
-  tab.click("Open the shop")
-  wait(400ms)
-  expect not tab.overflows_horizontally(css("html"))
-
-  canvas = tab.bounding_box(css("canvas"))
-  middle = lay_out(Point { x: canvas.width, y: canvas.height }, [4, 6, 5]).cameras[1]
-  top = middle.on_screen(middle.flatten(position_of(Place { layer: 5, row: 0, column: 0 }, 6)))
-  plate = tab.bounding_boxes(css(".turner"))[0]
-  expect plate.y + plate.height <= canvas.y + top.y - middle.scale
-    or plate.x + plate.width <= canvas.x + top.x - middle.scale
-}
-
-test "on a small phone, the middle display's plate doesn't cover the top of the last pile" {
-  tab = open_shop(day: :saturday, window: (375, 553))
-  canvas = tab.bounding_box(css("canvas"))
-  plate = tab.bounding_boxes(css(".turner"))[1]
-  expect plate.y + plate.height
-    <= canvas.y + pixel_of(tab, (4, 0, 0), widths: [4, 6, 5], display: 2).y - 7.0
+test "in any window, nothing on the first screen sticks out" {
+  set_time_limit(120s)
+  tab = open_page()
+  for (width, height) in windows {
+    tab.resize(width, height)
+    expect not tab.overflows_horizontally(css("html"))
+  }
 }
 
 test "mold that comes to light can be binned" {
@@ -140,6 +125,12 @@ test "a good orange is painted paler than a prime one" {
   expect tab.color_at(css("canvas"), good.x, good.y).g > green_of_prime + 15
 }
 
+// The page lays its picture out in whole pixels.
+fn layout_in(tab: BrowserTab, widths: [Width]) -> Layout {
+  size = picture_of(tab)
+  lay_out(Point { x: size.x.round(), y: size.y.round() }, widths)
+}
+
 fn expect_plates_clear(tab: BrowserTab, widths: [Width]) {
   for (width, height) in windows {
     tab.resize(width, height)
@@ -151,22 +142,21 @@ fn expect_plates_clear(tab: BrowserTab, widths: [Width]) {
       Area { center: Point { x: plate.x - canvas.x, y: plate.y - canvas.y } + size / 2.0, size }
     })
 
-    picture = Point { x: canvas.width.round(), y: canvas.height.round() }
-    expect_nothing_covered(lay_out(picture, widths), plates)
+    expect_nothing_covered(layout_in(tab, widths), plates)
     for arrow in tab.bounding_boxes(css(".turner button")) {
       expect arrow.width >= 40.0 and arrow.height >= 23.0
     }
   }
 }
 
-test "in any window, no plate covers an orange, a crate or another plate" {
+test "in any window, a single day's plates cover no orange, no crate and no other plate" {
   set_time_limit(120s)
   day = each(Day.all)
   tab = open_shop(day: day)
   expect_plates_clear(tab, day.plan().widths)
 }
 
-test "nor does one in a week, before the shop opens or after" {
+test "in any window, a week's plates cover no orange, crate or plate, before opening or after" {
   set_time_limit(120s)
   widths = week_widths[..each(1..=3)]
   tab = open_week()
@@ -177,15 +167,20 @@ test "nor does one in a week, before the shop opens or after" {
   expect_plates_clear(tab, widths)
 }
 
-test "the plates' room isn't taken from the fruit" {
+// The least radius, in pixels, of Saturday's oranges in some windows. These were measured, and
+// don't follow from a rule. They catch a layout that makes room for the plates by shrinking fruit.
+const least_radii = [
+  // The radius, rounded down, from before the plates were kept off the fruit.
+  (761, 280, 8.2), (844, 390, 12.6), (320, 450, 6.91), (360, 450, 8.09), (440, 450, 6.57),
+  (390, 700, 11.38), (1100, 720, 16.43),
+  // About nine tenths of the 8.26 and 9.57 that a sideways phone got by having one-line bars.
+  (640, 280, 7.5), (740, 304, 8.8),
+]
+
+test "making room for the plates doesn't shrink Saturday's fruit" {
   tab = open_shop(day: :saturday)
-  for (width, height, radius) in [
-    (640, 280, 7.5), (740, 304, 8.8), (761, 280, 8.2), (844, 390, 12.6), (320, 450, 6.91),
-    (360, 450, 8.09), (440, 450, 6.57), (390, 700, 11.38), (1100, 720, 16.43),
-  ] {
+  for (width, height, radius) in least_radii {
     tab.resize(width, height)
-    canvas = tab.bounding_box(css("canvas"))
-    picture = Point { x: canvas.width.round(), y: canvas.height.round() }
-    expect lay_out(picture, [4, 6, 5]).cameras[0].scale >= radius
+    expect layout_in(tab, Day.saturday.plan().widths).cameras[0].scale >= radius
   }
 }

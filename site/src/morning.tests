@@ -140,7 +140,7 @@ test "the keys alone can start a week, buy, add, clear, stack, stop deliveries a
   expect text_of(tab, "#deliveries") == "Stop deliveries"
 }
 
-test "touch alone can do the same on a small phone" {
+test "on a small phone, touch alone can start a week, buy, add, clear, stack, stop deliveries and open" {
   set_time_limit(120s)
   tab = open_page(window: (320, 568), has_touch: true)
   tab.tap("Keep the shop for a week")

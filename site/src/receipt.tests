@@ -1,8 +1,5 @@
 import test_tabs { BoundingBox, BrowserTab, becomes_true, css, role, wait }
-import ./helpers {
-  build_pyramid, carry_on_from, clear_display, idle_through_day, is_peel, ledger, open_page,
-  open_shop, picture_of, pixel_in, shows_fruit, text_of, windows,
-}
+import ./helpers { build_pyramid, carry_on_from, clear_display, idle_through_day, is_peel, ledger, open_page, open_shop, picture_of, pixel_in, shows_fruit, text_of, windows }
 import ./rules/helpers as rule_helpers { morning_of }
 import ./rules/shop { Avalanche, Shop }
 import ./scene/camera { Camera, Point, position_of }
@@ -156,7 +153,7 @@ test "in any window, a day's caption is whole, and off a picture that's large en
   expect_caption_clear(tab)
 }
 
-test "so is a week's, on a receipt with no avalanche and on the summary" {
+test "in any window, a week's caption is whole and off the picture, on a receipt and the summary" {
   set_time_limit(240s)
   tab = open_page()
   carry_on_from(tab, morning_of(:saturday, seed: 0))

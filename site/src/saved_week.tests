@@ -1,9 +1,6 @@
 import json
 import test_tabs { BrowserTab, css, open_blank_tab, wait }
-import ./helpers {
-  add_display, carry_on_from, clear_display, idle_through_day, ledger, open_page, open_week,
-  press_place, start_week, text_of, till, wedges, week_key, windows,
-}
+import ./helpers { add_display, carry_on_from, clear_display, idle_through_day, ledger, open_page, open_week, press_place, start_week, text_of, till, wedges, week_key, windows }
 import ./rules/helpers as rule_helpers { Damage, damaged, morning_of }
 import ./rules/morning { Morning }
 

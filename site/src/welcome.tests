@@ -28,7 +28,7 @@ test "the chosen day opens with its own displays, and not until it's asked to" {
   expect ledger(tab) == "36 {(16 + 9) + (36 + 25 + 16) + (25 + 16)} 0 0 0"
 }
 
-test "the week shows each day's best, and offers the first that has no star" {
+test "the first screen shows each day's best, and offers the first that has no star" {
   tab = open_with_records(`{"best":{"monday":1300,"tuesday":1425,"wednesday":999}}`)
   expect tab.texts(css(".week small"))[..4] == ["$13.00", "$14.25", "$9.99", "not played"]
   expect [3, 2, 1, 0].map(stars => tab.count(role(:img, "{stars} of 3 stars"))) == [1, 1, 0, 4]
@@ -61,7 +61,7 @@ test "a worse day leaves the record alone, and the next day follows on" {
   expect text_of(tab, ".clock") == "Tuesday 1:30"
 }
 
-test "a better day is a new record, which the week then shows" {
+test "a better day is a new record, which the first screen then shows" {
   set_time_limit(120s)
   tab = open_with_records(`{"best":{"monday":5}}`)
   idle_until_closing(tab)

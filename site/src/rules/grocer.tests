@@ -265,7 +265,7 @@ test "a shopper's orange can't be put back, and their hole is plugged with one t
   expect shop.act(prime) == :plug and shop.stock.id_at(prime) == 29
 }
 
-test "an orange that's put back takes its old turn at being thrown out, too" {
+test "an orange that's put back takes its old turn at being thrown out" {
   var shop = shop_with(4, crated: 24)
   expect shop.act(at(3, 0, 0)) == :lift
   shop.put_back()

@@ -89,8 +89,14 @@ pub fn prime_spot(width: Width) -> Spot { at(0, width - 1, 1) }
 // A quiet shop with one full pyramid, mold at these spots, and this many oranges in the crates.
 pub fn shop_with(width: Width, moldy: List<Spot> = [], crated: Int = 1) -> Shop {
   prime = prime_spot(width)
-  var stock =
-    full_stock([width], spot => if moldy.has(spot) { 0 } else if spot == prime { 2000 } else { 900 })
+  var stock = full_stock([width], spot => if moldy.has(spot) {
+    0
+  } else if spot == prime {
+    2000
+  } else {
+    900
+  })
+
   for _ in 0..crated { _ = stock.deliver(1500) }
   quiet_shop(stock)
 }
