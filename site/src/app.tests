@@ -1,7 +1,7 @@
 import test_tabs { BrowserTab, becomes_true, css, wait }
 import ./helpers {
   add_display, build_pyramid, expect_nothing_covered, ledger, open_page, open_shop, open_week,
-  picture_of, pixel_of, press_place, shows_fruit, text_of, wedges, windows,
+  picture_of, pixel_of, press_place, shows_fruit, text_of, till, wedges, windows,
 }
 import ./rules/books { week_widths }
 import ./rules/days { Day }
@@ -59,6 +59,27 @@ test "a wedge that's put under the hovering hand holds the pile up" {
   expect ledger(tab) == "10 54 0 1 0" and wedges(tab) == "2"
   press_place(tab, (0, 2, 4))
   expect ledger(tab) == "9 55 0 1 0" and wedges(tab) == "3"
+}
+
+test "in a week, a shopper's hand stops their display from turning until the hole is plugged" {
+  set_time_limit(120s)
+  tab = open_week()
+  tab.click("Open the shop")
+  expect becomes_true(15s, () => tab.is_visible("Plug the hole, or 1 orange will fall!"))
+  expect text_of(tab, "[role=timer]") == "1:04" and ledger(tab) == "24 40 1 0 0"
+  tab.click("Turn display 1 left")
+  expect text_of(tab, ".advice") == "It won't turn with a shopper's hand in it."
+  for key in ["s", "space"] { tab.press(key) }
+  expect ledger(tab) == "23 41 1 0 0"
+  wait(1s)
+  expect ledger(tab) == "23 41 0 1 0" and till(tab) == "$10.60"
+
+  // An orange that's stacked on the front corner can be picked up from where the turn has put it.
+  press_place(tab, (2, 2, 2))
+  tab.click("Turn display 1 left")
+  wait(600ms)
+  press_place(tab, (2, 2, 2), turns: 1.0)
+  expect ledger(tab) == "22 41 1 1 0"
 }
 
 test "muting lasts through a reload, and M undoes it" {

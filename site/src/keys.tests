@@ -109,6 +109,25 @@ test "B puts an orange back, once if it's held down, and says so when there's no
   expect text_of(tab, ".advice") == "You're not holding an orange."
 }
 
+test "a refusal stays for three seconds from when it was last given, or until a crate is bought" {
+  refusal = "You're not holding an orange."
+  tab = open_week()
+  for pause in [2s, 2500ms] {
+    tab.press("b")
+    expect text_of(tab, ".advice") == refusal
+    wait(pause)
+  }
+
+  expect text_of(tab, ".advice") == refusal
+  wait(1s)
+  expect text_of(tab, ".advice") == "Stack in the hollows marked +. Tall piles draw more shoppers."
+
+  tab.press("b")
+  expect text_of(tab, ".advice") == refusal
+  tab.click(css("#buy"))
+  expect text_of(tab, ".advice") == "Stack in the hollows marked +. Tall piles draw more shoppers."
+}
+
 test "with the crates full, B is refused, and no line says to put the orange there" {
   tab = open_week()
   tab.click(css("#buy"))

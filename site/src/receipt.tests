@@ -1,5 +1,8 @@
 import test_tabs { BoundingBox, BrowserTab, becomes_true, css, role, wait }
-import ./helpers { build_pyramid, carry_on_from, clear_display, idle_through_day, is_peel, ledger, open_page, open_shop, picture_of, pixel_in, shows_fruit, text_of, windows }
+import ./helpers {
+  build_pyramid, carry_on_from, clear_display, idle_through_day, is_peel, ledger, open_page,
+  open_shop, picture_of, pixel_in, press_place, shows_fruit, text_of, windows,
+}
 import ./rules/helpers as rule_helpers { morning_of }
 import ./rules/shop { Avalanche, Shop }
 import ./scene/camera { Camera, Point, position_of }
@@ -41,6 +44,28 @@ test "closing time adds up the day, replays its best avalanche, and lets it be p
 
   tab.click("Play again")
   expect ledger(tab) == "24 41 0 0 0" and text_of(tab, "[role=timer]") == "1:15"
+}
+
+test "the receipt counts an orange that's still in the grocer's hand" {
+  set_time_limit(120s)
+  tab = open_shop()
+  press_place(tab, (1, 1, 1))
+  expect becomes_true(80s, () => tab.is_visible("Monday, closing time"))
+  expect text_of(tab, "#sales div:last-child") == "Takings $3.20"
+  expect tab.texts(css("#stocktake div")) == [
+    "Sold 7", "Still stacked 23", "Still crated 36", "Still in your hand 1", "Fell on the floor 10",
+    "Binned for mold 0", "No room in the crates 24", "Oranges in all 101",
+  ]
+}
+
+test "Saturday's receipt counts those whom mold drove away, and offers no next day" {
+  set_time_limit(240s)
+  tab = open_shop(day: :saturday, seed: 3)
+  expect becomes_true(130s, () => tab.is_visible("Saturday, closing time"))
+  expect text_of(tab, "#sales div:last-child") == "Takings $8.65"
+  expect tab.is_visible("Mold drove away 5 shoppers.")
+  expect not tab.has_text(css("#stocktake"), "Still in your hand")
+  expect tab.texts(css("button")) == ["Play again", "The week"]
 }
 
 test "a day of plugging every hole has no avalanche to replay" {

@@ -1,6 +1,9 @@
 import json
 import test_tabs { BrowserTab, css, open_blank_tab, wait }
-import ./helpers { add_display, carry_on_from, clear_display, idle_through_day, ledger, open_page, open_week, press_place, start_week, text_of, till, wedges, week_key, windows }
+import ./helpers {
+  add_display, carry_on_from, clear_display, idle_through_day, ledger, open_page, open_week,
+  press_place, start_week, text_of, till, wedges, week_key, windows,
+}
 import ./rules/helpers as rule_helpers { Damage, damaged, morning_of }
 import ./rules/morning { Morning }
 
@@ -131,6 +134,23 @@ test "a save that's damaged while the page is open is still reported after a rel
   }
 }
 
+test "a save that another tab damages is no longer offered, and a new week replaces it unasked" {
+  tab = open_page()
+  carry_on_from(tab, morning_of(:tuesday))
+  tab.reload()
+  expect tab.is_visible("Carry on the week") and tab.count(css("[role=alert]")) == 0
+  text = tab.stored(:local, week_key) else panic("the week wasn't saved")
+  tab.store(:local, week_key, text[..500])
+  expect text_of(tab, "[role=alert]") == "Your saved week couldn't be read, so it's been dropped."
+  expect not tab.is_visible("Carry on the week")
+
+  start_week(tab)
+  expect not tab.is_visible("Replace your saved week?") and till(tab) == "$10.00"
+  tab.reload()
+  expect tab.count(css("[role=alert]")) == 0
+  expect text_of(tab, "#saved-week") == "It's Monday morning, with $10.00 in the till."
+}
+
 test "an orange that's put back isn't on the receipt, and is still crated after a reload" {
   set_time_limit(120s)
   tab = open_week()
@@ -144,6 +164,34 @@ test "an orange that's put back isn't on the receipt, and is still crated after 
   tab.reload()
   tab.click("Carry on the week")
   expect ledger(tab) == tuesday
+}
+
+test "a save with full crates and a held orange is read, but not with a 37th crated or a second held" {
+  set_time_limit(120s)
+  tab = open_week()
+  tab.click("Stop deliveries")
+  tab.click(css("#buy"))
+  press_place(tab, (1, 1, 1))
+  idle_through_day(tab)
+  expect ledger(tab) == "36 26 1 6 8"
+  text = tab.stored(:local, week_key) else panic("the week wasn't saved")
+  tab.reload()
+  expect text_of(tab, "#saved-week") == "It's Tuesday morning, with $7.40 in the till."
+
+  // The save's first ledger is the morning's. The best avalanche has a later one.
+  (crated, held) = (`"crated"`, `{"held":"grocer"}`)
+  for (from, to) in [(held, crated), (crated, held)] {
+    (before, some(after)) = text.cut_text(from) else panic("no orange is {from}")
+    edited = before + to + after
+    stock = json.decode<Morning>(edited).stock
+    expect (stock.count(:crated), stock.count(:held(:grocer)))
+      == if from == held { (37, 0) } else { (35, 2) }
+
+    tab.store(:local, week_key, edited)
+    tab.reload()
+    expect tab.has_text(css(".welcome"), "couldn't be read")
+    expect not tab.is_visible("Carry on the week")
+  }
 }
 
 // Leaves too little in the till for Monday's rent.

@@ -71,6 +71,16 @@ test "a better day is a new record, which the first screen then shows" {
   expect tab.texts(css(".week small"))[0] == cents
 }
 
+test "takings that only equal the record aren't a new one, and five cents more are" {
+  set_time_limit(120s)
+  (record, is_beaten) = each((315, true), (320, false))
+  tab = open_with_records("\{\"best\":\{\"monday\":{record}\}\}")
+  idle_until_closing(tab)
+  expect text_of(tab, "#sales div:last-child") == "Takings $3.20"
+  expect tab.has_text(css(".verdict"), "A new record!") == is_beaten
+  expect tab.stored(:local, key) == `{"best":{"monday":320}}`
+}
+
 test "the shopper in the first screen's replay isn't cut off at the picture's edge" {
   tab = open_page()
   wait(400ms)

@@ -1,5 +1,6 @@
+import ./fruit { spotted }
 import ./helpers { at, full_stock, quiet_shop, rob }
-import ./tally { Tally, tally }
+import ./tally { Tally, takings, tally }
 
 fn run(edit shop: Shop, ticks: Int) -> List<Event> {
   var events = List<Event>()
@@ -63,6 +64,14 @@ test "each shopper who's driven away by mold is counted" {
   var shop = Shop { ..Shop(:monday, 1), stock: full_stock([5], _ => 0) }
   disgusted = run(edit shop, 300).count(event => event is :disgust(_))
   expect disgusted >= 5 and shop.put_off == disgusted and shop.stock.count(:sold(:shopper)) == 0
+}
+
+test "spotted fruit puts no shopper off, and sells as tired" {
+  var shop = quiet_shop(full_stock([4], _ => spotted))
+  shop.admit(:commuter, 0, :left, 0)
+  while not shop.visits.is_empty() { _ = shop.advance() }
+  expect shop.put_off == 0 and shop.stock.count(:sold(:shopper)) == 1
+  expect takings(shop.stock.oranges) == 25
 }
 
 test "as the day goes on, fruit ages, and mold spreads from the heart of a pile" {
