@@ -39,6 +39,9 @@ pub fn start(monday: Morning) {
 
 pub fn keep(take morning: Morning) {
   @was_dropped = false
+
+  // A slot doesn't write the value that it already has, even over text that's since been damaged.
+  if @slot.is_unreadable and @slot.value == morning { @slot.set(none) }
   @slot.set(morning)
   if not @slot.has_failed { @own = morning }
 }

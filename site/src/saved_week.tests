@@ -4,6 +4,7 @@ import ./helpers {
   add_display, carry_on_from, clear_display, idle_through_day, ledger, open_page, open_week,
   press_place, start_week, text_of, till, wedges, week_key, windows,
 }
+import ./rules/days { Day }
 import ./rules/helpers as rule_helpers { Damage, damaged, morning_of }
 import ./rules/morning { Morning }
 
@@ -136,7 +137,9 @@ test "a save that's damaged while the page is open is still reported after a rel
 
 test "a save that another tab damages is no longer offered, and a new week replaces it unasked" {
   tab = open_page()
-  carry_on_from(tab, morning_of(:tuesday))
+
+  // The save of a Monday is the very one that the new week makes, since the seed is the same.
+  carry_on_from(tab, morning_of(each(Day.monday, Day.tuesday)))
   tab.reload()
   expect tab.is_visible("Carry on the week") and tab.count(css("[role=alert]")) == 0
   text = tab.stored(:local, week_key) else panic("the week wasn't saved")
