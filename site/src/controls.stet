@@ -87,7 +87,7 @@ pub fn press(event: PointerEvent) {
   @pointers.press(event)
   point_with(event)
   if aimed_at(targets()) is some(gap) and gap.kind is :hole | :wedged_hole | :hollow {
-    game.act_on(gap.spot)
+    game.ask(:act(gap.spot))
     @under_way[event.id] = :sweeping
   } else {
     @under_way[event.id] = :pressing(@layout.display_at(point_of(event)), click_of(event), 0.0)
@@ -109,7 +109,7 @@ pub fn move(event: PointerEvent) {
 fn sweep(point: Point) {
   target = aimed_at(targets()) else return
   if target.kind == :hollow and (target.at - point).length() < 0.55 * target.scale {
-    game.act_on(target.spot)
+    game.ask(:act(target.spot))
   }
 }
 
@@ -119,7 +119,7 @@ fn drag(display: Size, click: Click?, pixels: F64) -> Gesture {
     return :pressing(display, click, pixels)
   }
 
-  game.turn_display(display, if pixels < 0.0 { :left } else { :right })
+  game.ask(:turn(display, if pixels < 0.0 { :left } else { :right }))
   :pressing(display, none, 0.0)
 }
 
@@ -129,9 +129,9 @@ pub fn lift(event: PointerEvent) {
   if @under_way.swap_remove(event.id) is some(:pressing(_, some(click), _))
       and (is_tap or click_of(event) == click) {
     match click {
-      :spot(spot) => game.act_on(spot)
-      :crates => game.put_back()
-      :arrow(display, toward) => game.turn_display(display, toward)
+      :spot(spot) => game.ask(:act(spot))
+      :crates => game.ask(:put_back)
+      :arrow(display, toward) => game.ask(:turn(display, toward))
     }
   }
 
@@ -164,11 +164,11 @@ pub fn jump() {
 }
 
 pub fn act() {
-  if aimed_at(targets()) is some(target) { game.act_on(target.spot) } else { jump() }
+  if aimed_at(targets()) is some(target) { game.ask(:act(target.spot)) } else { jump() }
 }
 
 pub fn turn(toward: Side) {
   spot = @cursor else aimed_at(targets())?.spot
   display = spot?.display else @hovered_plate else @layout.display_at(@hover else @stage_size / 2.0)
-  game.turn_display(display, toward)
+  game.ask(:turn(display, toward))
 }

@@ -3,10 +3,9 @@ import router
 import ./records
 import ./rules/days { Day }
 import ./rules/fruit { ticks_a_second }
+import ./rules/grocer { Move }
 import ./rules/morning { Morning }
-import ./rules/shop { Event, Shop }
-import ./rules/sight { Side }
-import ./rules/stock { Spot }
+import ./rules/shop { Event, Request, Shop }
 import ./rules/tally { takings }
 import ./rules/week { Week }
 import ./saved_week
@@ -188,43 +187,24 @@ action complain(reason: Text) {
   @complaint = none
 }
 
-pub fn act_on(spot: Spot) {
-  if @phase != :playing { return }
-  move = match edit @play {
-    :single(_, stocked) => stocked.act(spot)
-    :week(kept) => kept.act(spot)
-  } catch refusal {
-    return complain(refusal.reason)
+fn grant(request: Request) -> Move? {
+  match edit @play {
+    :single(_, stocked) => stocked.grant(request)
+    :week(kept) => kept.grant(request)
   }
-
-  sound.of_move(move, spot.place.layer)
-  if move is :stack | :plug { @motion.landings[spot] = @motion.seconds }
-  @complaint = none
 }
 
-pub fn put_back() {
+// Does what the player asks, or tells them why not.
+pub fn ask(request: Request) {
   if @phase != :playing { return }
-  match edit @play {
-    :single(_, stocked) => stocked.put_back()
-    :week(kept) => kept.put_back()
-  } catch refusal {
-    return complain(refusal.reason)
-  }
-
-  sound.putting_back()
+  made = grant(request) catch refusal { return complain(refusal.reason) }
   @complaint = none
-}
 
-pub fn turn_display(display: Size, toward: Side) {
-  if @phase != :playing { return }
-  match edit @play {
-    :single(_, stocked) => stocked.turn(display, toward)
-    :week(kept) => kept.turn(display, toward)
-  } catch refusal {
-    return complain(refusal.reason)
+  if request == :put_back { sound.putting_back() }
+  if request is :act(spot) and made is some(move) {
+    sound.of_move(move, spot.place.layer)
+    if move is :stack | :plug { @motion.landings[spot] = @motion.seconds }
   }
-
-  @complaint = none
 }
 
 // The rest of these do nothing on a single day.

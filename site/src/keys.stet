@@ -59,7 +59,7 @@ pub fn press(event: KeyEvent) {
     // Holding any other key would only undo what it had just done.
     _ if event.repeat => {}
     :act => controls.act()
-    :put_back => game.put_back()
+    :put_back => game.ask(:put_back)
     :jump => controls.jump()
     :turn_left => controls.turn(:left)
     :turn_right => controls.turn(:right)

@@ -108,7 +108,7 @@ view Turner(display: Size) {
 view TurnButton(display: Size, toward: Side) {
   <button
     aria-label="Turn display {display + 1} {toward.name}"
-    on.click={game.turn_display(display, toward)}
+    on.click={game.ask(:turn(display, toward))}
   >
     <Icon name={if toward == :left { icons.undo_2 } else { icons.redo_2 }}/>
   </button>

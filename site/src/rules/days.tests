@@ -1,25 +1,16 @@
 // These tests play whole days, to keep each day's goals honest.
-import ./helpers { chores, is_round_the_back }
+import ./helpers { next_request }
 import ./shop { Shop }
 import ./tally { takings }
-
-fn make_a_move(edit shop: Shop) {
-  spots = chores(shop)
-  for spot in spots {
-    _ = shop.act(spot) catch _ { continue }
-    return
-  }
-
-  spot = shop.rng.choice(spots.filter(spot => is_round_the_back(shop, spot))) else return
-  shop.turn(spot.display, :left) catch _ { return }
-}
 
 // The takings of a player who makes one move in every `pace` ticks.
 fn play(day: Day, seed: Int, pace: Int) -> Int {
   var shop = Shop(day, seed)
   while not shop.is_over() {
     _ = shop.advance()
-    if shop.tick % pace == 0 { make_a_move(edit shop) }
+    if shop.tick % pace != 0 { continue }
+    request = next_request(copy shop, edit shop.rng) else continue
+    _ = shop.grant(request) catch _ { continue }
   }
 
   takings(shop.stock.oranges)

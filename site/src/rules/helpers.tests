@@ -1,12 +1,12 @@
 import json { Json }
 import random { Rng }
 import ./days { Day, Plan }
-import ./fruit { Freshness, spotted }
-import ./grocer { is_walled_in }
+import ./fruit { Freshness }
+import ./grocer { is_walled_in, move_at }
 import ./morning { Morning }
 import ./pile { Brace, SavedPile }
 import ./place { Place, Width, places }
-import ./shop { Event, Shop }
+import ./shop { Event, Request, Shop }
 import ./stock { Orange, Spot, Stock }
 import ./tally { census }
 import ./week { Week }
@@ -130,11 +130,11 @@ pub fn idle(edit week: Week) -> List<Event> {
 pub fn next_day(week: Week) -> Week { Week(week.tomorrow() else panic("the week is over")) }
 
 // What a sensible player would see to, most pressing first, whether or not it's in reach.
-pub fn chores(shop: Shop) -> List<Spot> {
+fn chores(shop: Shop) -> List<Spot> {
   var ranked = List<(Int, Spot)>()
   for display, pile in shop.stock.piles {
     for place, id in pile.fruit {
-      if shop.stock.oranges[id].freshness <= spotted { ranked.push((1, Spot { display, place })) }
+      if shop.stock.oranges[id].is_spoiled() { ranked.push((1, Spot { display, place })) }
     }
 
     for place in pile.hollows() {
@@ -152,21 +152,28 @@ pub fn chores(shop: Shop) -> List<Spot> {
   ranked.sorted_by(((rank, _)) => rank).map(((_, spot)) => spot)
 }
 
-pub fn is_round_the_back(shop: Shop, spot: Spot) -> Bool {
+fn is_round_the_back(shop: Shop, spot: Spot) -> Bool {
   not shop.can_reach(spot) and not is_walled_in(shop.stock.piles[spot.display], spot.place)
 }
 
-// Sees to the most pressing chore in reach, or else turns toward one. It's false if there's
-// neither.
-fn tend(edit week: Week, edit rng: Rng) -> Bool {
-  spots = chores(week.shop)
+// What the simple player asks for next: the most pressing chore that can be done, or else a turn
+// toward one that's round the back.
+pub fn next_request(shop: Shop, edit rng: Rng) -> Request? {
+  spots = chores(shop)
   for spot in spots {
-    _ = week.act(spot) catch _ { continue }
-    return true
+    if not shop.can_reach(spot) { continue }
+    _ = move_at(shop.stock, spot) catch _ { continue }
+    return :act(spot)
   }
 
-  spot = rng.choice(spots.filter(spot => is_round_the_back(week.shop, spot))) else return false
-  week.turn(spot.display, :left) catch _ { return false }
+  hidden = try rng.choice(spots.filter(spot => is_round_the_back(shop, spot)))
+  :turn(hidden.display, :left)
+}
+
+// This is false if there's nothing to do, or the turn is refused.
+fn tend(edit week: Week, edit rng: Rng) -> Bool {
+  request = next_request(week.shop, edit rng) else return false
+  _ = week.grant(request) catch _ { return false }
   true
 }
 

@@ -1,5 +1,5 @@
 import ../scene/replay { Replay }
-import ./grocer { Move, Refusal }
+import ./grocer { Refusal }
 import ./helpers { Damage, at, damaged, idle, keep_shop, morning_of, next_day }
 import ./stock { Spot }
 import ./week { Week }
@@ -45,15 +45,15 @@ test "whatever a grocer does at random, the save is read back, with the evening'
       pile = week.shop.stock.piles[display]
       place = rng.choice(if rng.chance(0.9) { pile.hollows() } else { pile.fruit.keys() })
       if place is some(it) and rng.chance(0.3) {
-        _ = week.act(at(it.layer, it.row, it.column, display: display)) catch _ { Move.stack }
+        _ = week.grant(:act(at(it.layer, it.row, it.column, display: display))) catch _ { none }
       }
 
       if puts_back and rng.chance(0.5) {
-        week.put_back() catch _ { continue }
+        _ = week.grant(:put_back) catch _ { continue }
       }
 
       if rng.chance(0.02) {
-        week.turn(display, :right) catch _ { continue }
+        _ = week.grant(:turn(display, :right)) catch _ { continue }
       }
 
       _ = week.advance()
@@ -71,8 +71,8 @@ test "an orange that's put back on Monday is Tuesday's first, and as fresh, relo
   id = week.shop.stock.id_at(at(1, 1, 1)) else panic("the place is empty")
   freshness = week.shop.stock.oranges[id].freshness
   week.toggle_deliveries()
-  expect week.act(at(1, 1, 1)) == :lift
-  week.put_back()
+  expect week.grant(:act(at(1, 1, 1))) == some(:lift)
+  _ = week.grant(:put_back)
   _ = idle(edit week)
   expect week.account().crates == 0
 
@@ -80,7 +80,7 @@ test "an orange that's put back on Monday is Tuesday's first, and as fresh, relo
   if each(false, true) { week = Week(reloaded(week.dawn)) }
   expect week.day() == :tuesday and week.shop.stock.count(:crated) == 25
   hollow = Spot { display: 0, place: week.shop.stock.piles[0].hollows()[0] }
-  expect week.act(hollow) == :stack and week.shop.stock.id_at(hollow) == id
+  expect week.grant(:act(hollow)) == some(:stack) and week.shop.stock.id_at(hollow) == id
   expect week.shop.stock.oranges[id].freshness == freshness
 }
 
@@ -88,8 +88,8 @@ test "trying to put an orange back in full crates doesn't spoil the evening's sa
   var week = Week(Morning.first(1))
   week.toggle_deliveries()
   week.buy_crate()
-  expect week.act(at(1, 1, 1)) == :lift
-  expect week.put_back() fails Refusal.crates_full
+  expect week.grant(:act(at(1, 1, 1))) == some(:lift)
+  expect week.grant(:put_back) fails Refusal.crates_full
   _ = idle(edit week)
   stock = reloaded(next_day(week).dawn).stock
   expect stock.count(:crated) == 36 and stock.count(:held(:grocer)) == 1
@@ -147,7 +147,7 @@ test "with any number in it made extreme, a save is either refused, or can be pl
 
     end = text.bytes.skip(start, ascii_set("0123456789"))
     var week = Week(read_morning(text[..start] + number + text[end..]) else continue)
-    week.turn(0, :left)
+    _ = week.grant(:turn(0, :left))
     _ = idle(edit week)
     var replay = Replay(week.dawn.best?.avalanche else panic("nothing fell"))
     for _ in 0..4 {

@@ -34,6 +34,9 @@ pub type Event =
   | collapse(Avalanche)
   | closing_bell
 
+// What the player may ask for, on a single day or in a week.
+pub type Request = act(Spot) | put_back | turn(display: Size, toward: Side)
+
 pub data Display { quarter_turns: Int = 0, interest: Int = 0 }
 
 pub type Shop {
@@ -166,6 +169,22 @@ pub fn Shop.turn(edit self, display: Size, toward: Side) {
   if @stock.piles[display].braces.any((_, brace) => brace == :fingers) { fail Refusal.hand_in_pile }
 
   @displays[display].quarter_turns += if toward == :left { 1 } else { -1 }
+}
+
+// Does what the player asks, or fails with a Refusal. Only acting on a spot has a move to return.
+pub fn Shop.grant(edit self, request: Request) -> Move? {
+  claim if fails { identical(self, old self) }
+  claim if succeeds and request is :act(spot) {
+    result is some(move) and is_done(move, old @stock, @stock, spot)
+  }
+
+  match request {
+    :act(spot) => return @act(spot)
+    :put_back => @put_back()
+    :turn(display, toward) => @turn(display, toward)
+  }
+
+  none
 }
 
 pub fn Shop.take_crate(edit self) { _ = deliver_crate(edit @stock, edit @rng) }

@@ -5,9 +5,8 @@ import ./days { Day, Plan }
 import ./grocer { Move, is_put_back }
 import ./morning { Highlight, Morning }
 import ./place { Width }
-import ./shop { Event, Shop }
-import ./sight { Side }
-import ./stock { Spot, is_cleared, keeps_the_past }
+import ./shop { Event, Request, Shop }
+import ./stock { is_cleared, keeps_the_past }
 import ./supply { crate_room, crate_size }
 import ./tally {
   income, income_is_kept, income_is_sales_and_juice, income_of_clearing, juice_offer, juice_takings,
@@ -99,27 +98,18 @@ pub fn Week.till(self) -> Int {
 
 pub fn Week.rent_due(self) -> Int { display_rent * @shop.displays.size }
 
-pub fn Week.act(edit self, spot: Spot) -> Move {
-  claim @cash() == old @cash()
-
-  move = @shop.act(spot)
-  proof income_is_kept(old @shop.stock.oranges, @shop.stock.oranges)
-  move
-}
-
-pub fn Week.put_back(edit self) {
+pub fn Week.grant(edit self, request: Request) -> Move? {
   claim @cash() == old @cash()
   claim if fails {
     identical(self, old self)
-  } else {
+  } else if request == :put_back {
     is_put_back(old @shop.stock.oranges, @shop.stock.oranges)
   }
 
-  @shop.put_back()
+  move = @shop.grant(request)
   proof income_is_kept(old @shop.stock.oranges, @shop.stock.oranges)
+  move
 }
-
-pub fn Week.turn(edit self, display: Size, toward: Side) { @shop.turn(display, toward) }
 
 pub fn Week.buy_crate(edit self) {
   spec crated = old @shop.stock.count(:crated)

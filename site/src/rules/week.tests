@@ -3,7 +3,7 @@ import ./books { stars_for_week }
 import ./fruit { Freshness, spotted }
 import ./helpers { at, full_stock, idle, keep_shop, next_day }
 import ./shop { Avalanche }
-import ./stock { Stock }
+import ./stock { Spot, Stock }
 import ./visit { Visit }
 import ./tally { juice_offer, tally }
 
@@ -18,7 +18,8 @@ fn counts(week: Week) -> [Int; 5] {
 // Stacks oranges on the first display, from the table up.
 fn stack(edit week: Week, count: Int) {
   for _ in 0..count {
-    expect week.act(Spot { display: 0, place: week.shop.stock.piles[0].hollows()[0] }) == :stack
+    expect week.grant(:act(Spot { display: 0, place: week.shop.stock.piles[0].hollows()[0] }))
+      == some(:stack)
   }
 }
 
@@ -48,7 +49,8 @@ test "once the shop is open, nothing can be bought, added or cleared" {
 
 test "clearing pays for what's stacked, gives back the wedge, and leaves the orange in hand" {
   var week = new_week()
-  expect week.act(at(0, 4, 4)) == :wedge and week.act(at(1, 1, 1)) == :lift
+  expect week.grant(:act(at(0, 4, 4))) == some(:wedge)
+    and week.grant(:act(at(1, 1, 1))) == some(:lift)
   expect juice_offer(week.shop.stock.oranges, 0) == 200
   week.clear(0)
   expect week.till() == 1200 and week.shop.stock.wedges_left() == 3
@@ -58,15 +60,15 @@ test "clearing pays for what's stacked, gives back the wedge, and leaves the ora
 test "oranges that are put back cost nothing, and are stacked in the order that they first came" {
   var week = new_week()
   (early, late) = (at(1, 3, 3), at(2, 0, 0))
-  expect week.act(late) == :stack
+  expect week.grant(:act(late)) == some(:stack)
   ids = [early, late].map(spot => week.shop.stock.id_at(spot))
   for spot in each([early, late], [late, early]) {
-    expect week.act(spot) == :lift
-    week.put_back()
+    expect week.grant(:act(spot)) == some(:lift)
+    _ = week.grant(:put_back)
   }
 
   expect counts(week) == [25, 40, 0, 0, 0] and week.till() == 1000
-  expect week.act(late) == :stack and week.act(early) == :stack
+  expect week.grant(:act(late)) == some(:stack) and week.grant(:act(early)) == some(:stack)
   expect [late, early].map(spot => week.shop.stock.id_at(spot)) == ids
 }
 
@@ -75,7 +77,7 @@ test "two displays can be added, for nothing but their rent" {
   for _ in 0..2 { week.add_display() }
   expect week.add_display() fails Denial.no_floor
   expect week.shop.plan.widths == [5, 4, 6] and week.till() == 1000 and week.rent_due() == 1200
-  expect week.act(at(0, 5, 5, display: 2)) == :stack
+  expect week.grant(:act(at(0, 5, 5, display: 2))) == some(:stack)
 }
 
 test "however long a morning lasts, nothing happens" {
@@ -86,10 +88,10 @@ test "however long a morning lasts, nothing happens" {
 
 test "a rent that empties the till is paid, and the week goes on with everything as it was" {
   var week = new_week()
-  expect week.act(at(1, 1, 1)) == :lift
+  expect week.grant(:act(at(1, 1, 1))) == some(:lift)
   week.clear(0)
   for _ in 0..2 { week.add_display() }
-  week.turn(2, :right)
+  _ = week.grant(:turn(2, :right))
   week.toggle_deliveries()
   expect idle(edit week).all(event => event is :closing_bell) and week.best() is none
   expect week.account() == Account { morning: 1000, sales: 0, juice: 200, crates: 0, rent: 1200 }
