@@ -8,8 +8,8 @@ import ./rules/days { Day }
 import ./rules/helpers as rule_helpers
 import ./rules/place { Width }
 import ./rules/shop { Shop }
+import ./scene/area { Area }
 import ./scene/camera { Point }
-import ./scene/label { Area }
 import ./scene/layout { Layout, lay_out }
 
 with test_tabs

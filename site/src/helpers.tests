@@ -3,9 +3,10 @@ import test_tabs { BrowserTab, becomes_true, css, open_blank_tab, wait }
 import ./rules/days { Day }
 import ./rules/morning { Morning }
 import ./rules/place { Place, Width, places }
+import ./scene/area { Area }
 import ./scene/camera { Camera, Point, position_of }
-import ./scene/label { Area }
-import ./scene/layout { Layout, crate_spacing, crates_corner, crates_scale, lay_out }
+import ./scene/crates { crate_spacing, crates_corner, crates_scale }
+import ./scene/layout { Layout, lay_out }
 
 // The smallest windows that README.md allows, those where the styles change, and some common ones.
 pub const windows = [

@@ -10,7 +10,8 @@ import ./receipt { ReplayCaption }
 import ./rules/grocer { move_at, orange_to_put_back }
 import ./rules/sight { Side }
 import ./scene/camera { Point }
-import ./scene/layout { crates_scale, plate_font_size }
+import ./scene/crates { crates_scale }
+import ./scene/layout { plate_font_size }
 
 // A hidden tab gets no frames, so a longer gap than this many milliseconds counts as this long.
 const longest_frame = 250.0

@@ -1,8 +1,9 @@
 // The marks that tell the player where to act, and how long they have.
 import browser
 import ../rules/pile { Pile }
+import ../scene/area { Area }
 import ../scene/camera { Camera, Point }
-import ../scene/label { Area, place_label }
+import ../scene/label { place_label }
 import ../scene/motion { Remark, Tone, remark_seconds }
 import ../scene/pose { Pose }
 import ../scene/targets { Target }

@@ -1,7 +1,8 @@
 // Where the displays stand, on a screen of any shape.
 import ../rules/place { Place, Width }
+import ./area { Area, slide_in }
 import ./camera { Camera, Point, position_of, table_height, table_radius, tilt, upright }
-import ./label { Area, slide_in }
+import ./crates { crates_height, crates_scale, crates_top, row_height }
 
 // The floor begins at `horizon`, and there's a width and a camera for each display.
 pub data Layout { size: Point, horizon: F64, widths: List<Width>, cameras: List<Camera> }
@@ -20,29 +21,8 @@ pub fn Layout.display_at(self, point: Point) -> Size {
   distances.find_where(distance => distances.all(other => distance <= other)) else 0
 }
 
-// The room, in pixels, that's kept for the awning and for the crates.
+// The room, in pixels, that's kept for the awning.
 pub fn awning_height(size: Point) -> F64 { (size.y * 0.075).clamp(16.0, 52.0) }
-pub fn crates_height(size: Point) -> F64 { (size.y * 0.12).clamp(36.0, 84.0) }
-
-// The radius of an orange in the crates, in pixels.
-pub fn crates_scale(size: Point) -> F64 { min(crates_height(size) / 7.0, size.x / 54.0) }
-
-// From one crate to the next, in orange radii.
-pub const crate_spacing = 14.5
-
-// The bottom left corner of the first crate.
-pub fn crates_corner(size: Point) -> Point {
-  Point { x: size.x / 2.0, y: size.y } - Point { x: 25.5, y: 0.8 } * crates_scale(size)
-}
-
-// The top of a full crate's fruit.
-fn crates_top(size: Point) -> F64 { crates_corner(size).y - 5.6 * crates_scale(size) }
-
-// Whether a point is on the row of crates.
-pub fn Layout.is_on_crates(self, point: Point) -> Bool {
-  across = (point.x - crates_corner(@size).x) / crates_scale(@size)
-  0.0 <= across + 0.75 <= 3.0 * crate_spacing and crates_top(@size) <= point.y <= @size.y
-}
 
 pub fn plate_font_size(scale: F64) -> F64 { (scale * 0.7).clamp(11.0, 17.0) }
 
@@ -107,6 +87,10 @@ const headroom = 9.6
 
 // How far across the picture each of three displays stands: two above one, or in a zigzag.
 const staggers = [[0.0, 1.0, 0.5], [0.0, 1.0, 0.0]]
+
+// A stagger is short of height, so its lowest plate may at first dip this far into the crates, in
+// the radii of their oranges. The plate is moved clear afterward.
+const crate_overlap = 0.2
 
 // For their plates to fit, a row of three needs about this many pixels across, and a column needs
 // oranges of about this radius.
@@ -219,7 +203,7 @@ fn stagger_at(size: Point, widths: [Width], stagger: [F64], scale: F64) -> List<
     origins.push(origin)
   }
 
-  spare = size.y - 6.2 * crates_scale(size) - (bottom - top) * scale
+  spare = size.y - (row_height - crate_overlap) * crates_scale(size) - (bottom - top) * scale
   if spare < 0.0 { return none }
   origins.map(origin => Camera {
     origin: origin * scale + Point { y: spare / 2.0 - top * scale },

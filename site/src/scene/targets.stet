@@ -5,6 +5,7 @@ import ../rules/shop { Shop }
 import ../rules/sight { Side }
 import ../rules/stock { Spot }
 import ./camera { Point, position_of }
+import ./crates { is_on_crates }
 import ./layout { Layout }
 import ./motion { Motion }
 
@@ -107,7 +108,7 @@ pub type Click = spot(Spot) | crates | arrow(display: Size, toward: Side)
 // only a tap that would otherwise be lost.
 pub fn click_at(targets: [Target], layout: Layout, point: Point, by_touch: Bool = false) -> Click? {
   if target_near(targets, point) is some(target) { return :spot(target.spot) }
-  if layout.is_on_crates(point) { return :crates }
+  if is_on_crates(layout.size, point) { return :crates }
   if by_touch { arrow_near(layout, point) } else { none }
 }
 

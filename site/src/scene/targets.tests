@@ -6,7 +6,8 @@ import ../rules/place { Place }
 import ../rules/sight { Side, face_toward, is_in_view, shows_middle }
 import ../rules/stock { Stock }
 import ./camera { Camera, Position }
-import ./layout { crate_spacing, crates_corner, crates_scale, lay_out }
+import ./crates { crate_spacing, crates_corner, crates_scale }
+import ./layout { lay_out }
 
 // The targets once every display has come to rest.
 fn targets_of(shop: Shop, size: Point = Point { x: 900.0, y: 500.0 }) -> List<Target> {
