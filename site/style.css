@@ -31,12 +31,13 @@ main {
 .stage { position: relative; display: flex; flex: 1; flex-direction: column; min-width: 0; min-height: 0; overflow: hidden; user-select: none }
 .stage canvas { flex: 1 0 0px; width: 100%; height: 0; touch-action: none; -webkit-tap-highlight-color: transparent }
 
+/* A plate's view sets its place, its size and the measures here, from src/scene/plates.stet. */
 .turner {
   position: absolute;
   display: flex;
   align-items: center;
   translate: -50% -50%;
-  border: 2px solid #d6a566;
+  border: var(--rim-width) solid #d6a566;
   border-radius: 2rem;
   background: var(--night);
   font-family: var(--font-heading);
@@ -44,15 +45,16 @@ main {
   white-space: nowrap;
 }
 .turner span { display: flex; flex: 1; justify-content: center; min-width: 0 }
-.turner button { width: 40px; height: 100%; min-height: 0; padding: 0; border: 0; border-radius: 2rem; font-size: inherit; background: none; box-shadow: none; color: var(--gold) }
+.turner button { width: var(--arrow-width); height: 100%; min-height: 0; padding: 0; border: 0; border-radius: 2rem; font-size: inherit; background: none; box-shadow: none; color: var(--gold) }
 .turner button:hover { background: var(--leaf) }
 .turner svg { width: 1.4em; height: 1.4em }
 
 /* A finger gets an arrow from the plate's rim too, and from the nearer end of its words. */
 @media (any-pointer: coarse) {
   .turner button { position: relative }
-  .turner button::before { content: ""; position: absolute; inset: -2px -15px -2px -2px }
-  .turner button:last-child::before { inset: -2px -2px -2px -15px }
+  .turner button::before { content: ""; position: absolute; inset: calc(-1 * var(--rim-width)) }
+  .turner button:first-child::before { right: calc(-1 * var(--fingertip-radius)) }
+  .turner button:last-child::before { left: calc(-1 * var(--fingertip-radius)) }
 }
 
 /* The bars above and below it */

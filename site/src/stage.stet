@@ -11,7 +11,7 @@ import ./rules/grocer { move_at, orange_to_put_back }
 import ./rules/sight { Side }
 import ./scene/camera { Point }
 import ./scene/crates { crates_scale }
-import ./scene/layout { plate_font_size }
+import ./scene/plates { arrow_width, fingertip_radius, plate_font_size, rim_width }
 
 // A hidden tab gets no frames, so a longer gap than this many milliseconds counts as this long.
 const longest_frame = 250.0
@@ -96,6 +96,9 @@ view Turner(display: Size) {
     style.width="{plate.size.x}px"
     style.height="{plate.size.y}px"
     style.font-size="{plate_font_size(controls.layout.cameras[display].scale)}px"
+    style.--arrow-width="{arrow_width}px"
+    style.--rim-width="{rim_width}px"
+    style.--fingertip-radius="{fingertip_radius}px"
     on.pointerenter={controls.enter_plate(display)}
     on.pointermove={controls.move_on_plate()}
     on.pointerleave={controls.leave_plate()}

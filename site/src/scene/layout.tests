@@ -2,7 +2,7 @@ import ../helpers { expect_nothing_covered }
 import ../rules/books { week_widths }
 import ../rules/days { Day }
 import ../rules/place { places }
-import ./camera { position_of }
+import ./camera { position_of, table_height }
 
 // The displays of each single day, and those that a week can have.
 fn every_shop() -> List<List<Width>> {

@@ -8,6 +8,7 @@ import ./camera { Point, position_of }
 import ./crates { is_on_crates }
 import ./layout { Layout }
 import ./motion { Motion }
+import ./plates { fingertip_radius }
 
 // The most pressing kinds come first. Each draws the pointer from as far off as its `pull`, in
 // orange radii, so that a hurried click near a hole plugs it.
@@ -23,9 +24,6 @@ pub table Kind | pull: F64 {
 // The size of a target's middle, in orange radii. That takes in the nearest pixel on a small phone,
 // and is less than the distance between any two places in the picture.
 const middle_radius = 0.15
-
-// How far a tap may miss a plate by, in pixels.
-const fingertip_radius = 15.0
 
 // `at` is in pixels, and `scale` is the size of an orange's radius there.
 pub data Target { spot: Spot, kind: Kind, at: Point, scale: F64 }
