@@ -6,8 +6,8 @@ import ./helpers {
 import ./rules/helpers as rule_helpers { morning_of }
 import ./rules/shop { Avalanche, Shop }
 import ./scene/camera { Camera, Point, position_of }
-import ./scene/layout { lay_out_replay }
 import ./scene/replay { Replay }
+import ./scene/replay_layout { lay_out_replay }
 
 with test_tabs
 

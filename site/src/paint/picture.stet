@@ -3,9 +3,10 @@ import browser
 import ../rules/shop { Shop }
 import ../rules/stock { Spot }
 import ../scene/camera { Point }
-import ../scene/layout { Layout, lay_out_replay }
+import ../scene/layout { Layout }
 import ../scene/motion { Motion }
 import ../scene/replay { Replay }
+import ../scene/replay_layout { lay_out_replay }
 import ../scene/targets { Target }
 import ./crates { paint_crates }
 import ./display { Tableau, paint_display }

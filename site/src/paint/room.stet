@@ -1,7 +1,8 @@
 // The shop itself: its wall, shelves, lamplight, floor and awning. Lengths are in pixels.
 import browser
 import ../scene/camera { Point }
-import ../scene/layout { Layout, awning_height }
+import ../scene/extent { awning_height }
+import ../scene/layout { Layout }
 import ./shapes { Pen, cream, disc, oval, placed, polygon, scatter, slab }
 
 const jar_colors: List<Text> = ["#6f8f5a", "#8f5f55", "#a3925a", "#4f8480", "#6f6a8a"]
@@ -14,7 +15,7 @@ pub fn paint_room(pen: Pen, layout: Layout) {
 }
 
 fn paint_wall(pen: Pen, layout: Layout) {
-  (width, horizon) = (layout.size.x, layout.horizon)
+  (width, horizon) = (layout.size.x, layout.horizon())
   unit = max(layout.size.y / 26.0, 12.0)
   slab(pen, 0.0, 0.0, width, horizon, "#1b4742")
   for board in 0..(width / unit / 2.0).ceil().to_int_clamped(0, 200) {
@@ -49,12 +50,13 @@ fn paint_shelf(pen: Pen, length: F64, shelf: Int) {
 
 // The tiles grow toward the front, and their edges run back to a point above the horizon.
 fn paint_floor(pen: Pen, layout: Layout) {
-  (middle, depth) = (layout.size.x / 2.0, layout.size.y - layout.horizon)
-  slab(pen, 0.0, layout.horizon, layout.size.x, depth, "#e9dcbc")
+  horizon = layout.horizon()
+  (middle, depth) = (layout.size.x / 2.0, layout.size.y - horizon)
+  slab(pen, 0.0, horizon, layout.size.x, depth, "#e9dcbc")
   tile = max(layout.size.y / 9.0, 40.0)
   columns = (middle / tile).ceil().to_int_clamped(0, 60)
 
-  var y = layout.horizon, spread = 1.0, row = 0
+  var y = horizon, spread = 1.0, row = 0
   while y < layout.size.y {
     (next_y, next_spread) = (y + tile * 0.4 * spread, spread * 1.06)
     for column in -columns..columns {
@@ -69,11 +71,11 @@ fn paint_floor(pen: Pen, layout: Layout) {
     row += 1
   }
 
-  shade = pen.create_linear_gradient(0, layout.horizon, 0, layout.horizon + tile * 1.6)
+  shade = pen.create_linear_gradient(0, horizon, 0, horizon + tile * 1.6)
   shade.add_color_stop(0, "rgb(18 48 45 / 0.45)")
   shade.add_color_stop(1, "rgb(18 48 45 / 0)")
   pen.fill_style = shade
-  pen.fill_rect(0, layout.horizon, layout.size.x, tile * 1.6)
+  pen.fill_rect(0, horizon, layout.size.x, tile * 1.6)
 }
 
 fn paint_lamplight(pen: Pen, over: Point, reach: F64) {

@@ -1,7 +1,11 @@
-// The room that a display takes in the picture, in orange radii from its origin. The allowances
-// have to fit what paint/ draws.
+// The room that the awning and a display take in the picture, which has to fit what paint/ draws.
 import ../rules/place { Place, Width }
 import ./camera { Camera, Point, position_of, table_height, table_radius, tilt, upright }
+
+// In pixels. It follows the picture's height, within limits.
+pub fn awning_height(size: Point) -> F64 { (size.y * 0.075).clamp(16.0, 52.0) }
+
+// The rest are in orange radii, from a display's origin.
 
 // How far the tallest shopper's eyes and hat are above the origin.
 pub const eye_height = 7.3

@@ -3,6 +3,7 @@ import ../rules/books { week_widths }
 import ../rules/days { Day }
 import ../rules/place { places }
 import ./camera { position_of, table_height }
+import ./crates { crates_scale }
 
 // The displays of each single day, and those that a week can have.
 fn every_shop() -> List<List<Width>> {

@@ -2,7 +2,7 @@ import ../rules/helpers { full_stock, quiet_shop }
 import ../rules/sight { Side }
 import ../rules/visit { Shopper }
 import ./camera { position_of }
-import ./layout { lay_out_replay }
+import ./replay_layout { lay_out_replay }
 
 test "a replay shows the pile before the theft, then with its hole, then as it was left" {
   var shop = quiet_shop(full_stock([5], _ => 2000))
