@@ -3,9 +3,9 @@ import router
 import ./records
 import ./rules/days { Day }
 import ./rules/fruit { ticks_a_second }
-import ./rules/grocer { Move }
 import ./rules/morning { Morning }
-import ./rules/shop { Event, Request, Shop }
+import ./rules/play { Play }
+import ./rules/shop { Request, Shop }
 import ./rules/tally { takings }
 import ./rules/week { Week }
 import ./saved_week
@@ -20,21 +20,12 @@ pub var phase = Phase.welcome
 pub live is_trading = @phase is :playing | :paused
 pub live is_closed = @phase is :closed | :summary
 
-type Play = single(Day, Shop) | week(Week)
-
 var play = Play.single(:monday, Shop(:monday, new_seed()))
 pub live week: Week? = if @play is :week(kept) { kept } else { none }
 pub live is_morning = @play is :week(kept) and kept.hour == :morning
 
-pub live day = match @play {
-  :single(chosen, _) => chosen
-  :week(kept) => kept.day()
-}
-
-pub live shop = match @play {
-  :single(_, stocked) => stocked
-  :week(kept) => kept.shop
-}
+pub live day = @play.day()
+pub live shop = @play.shop()
 
 pub var motion = Motion(@shop)
 pub var is_new_record = false
@@ -68,18 +59,21 @@ pub fn open_shop(chosen: Day) {
   sound.opening()
 }
 
-pub fn start_week() {
+// Every morning of a week begins here. This leaves the save alone.
+pub fn begin_morning(morning: Morning) { begin(:week(Week(morning))) }
+
+// Saves a new week's Monday, in place of any other week.
+pub fn save_and_begin_week() {
   monday = Morning.first(new_seed())
   saved_week.start(monday)
   begin_morning(monday)
 }
 
-pub fn carry_on(saved: Morning) {
+// Takes the save as this week's own, without writing to it.
+pub fn adopt_and_begin_week(saved: Morning) {
   saved_week.adopt(saved)
   begin_morning(saved)
 }
-
-pub fn begin_morning(morning: Morning) { begin(:week(Week(morning))) }
 
 pub fn start_over() {
   if @week is some(kept) { begin_morning(kept.dawn) } else { open_shop(@day) }
@@ -107,16 +101,16 @@ pub fn show_welcome() {
 }
 
 fn close_shop() {
-  @is_new_record = match @play {
-    :single(chosen, stocked) => records.enter(chosen, takings(stocked.stock.oranges))
-    :week(kept) => kept.score() is some(score) and records.enter_week(score)
-  }
-
-  if @week is some(kept) {
-    if kept.tomorrow() is some(morning) {
-      saved_week.keep(morning)
-    } else {
-      saved_week.remove_own()
+  match @play {
+    :single(chosen, stocked) =>
+      @is_new_record = records.enter(chosen, takings(stocked.stock.oranges))
+    :week(kept) => {
+      @is_new_record = kept.score() is some(score) and records.enter_week(score)
+      if kept.tomorrow() is some(morning) {
+        saved_week.save(morning)
+      } else {
+        saved_week.remove_own()
+      }
     }
   }
 
@@ -127,45 +121,43 @@ pub fn show_summary() { look_back(:summary) }
 
 fn look_back(screen: Phase) {
   @phase = screen
+  replay_best()
+}
+
+fn replay_best() {
   @replay = @best_avalanche.map(avalanche => Replay(avalanche))
+}
+
+fn replay_next_showpiece() {
+  @showpieces_shown += 1
+  @replay = Replay(showpiece(@showpieces_shown))
 }
 
 pub fn pass_time(seconds: F64) {
   match @phase {
-    :welcome => run_replay(seconds)
+    :welcome => if not run_replay(seconds) { replay_next_showpiece() }
     :playing if @is_morning => @motion.follow(@shop, seconds)
     :playing => trade(seconds)
     :paused => {}
     :closed | :summary => {
       @motion.follow(@shop, seconds)
-      run_replay(seconds)
+      if not run_replay(seconds) { replay_best() }
     }
   }
 }
 
-fn run_replay(seconds: F64) {
-  if edit @replay is some(replay) {
-    replay.advance(seconds)
-    if not replay.is_over() { return }
-  }
-
-  if @phase == :welcome { @showpieces_shown += 1 }
-  next = if @phase == :welcome { some(showpiece(@showpieces_shown)) } else { @best_avalanche }
-  @replay = next.map(avalanche => Replay(avalanche))
-}
-
-fn advance() -> List<Event> {
-  match edit @play {
-    :single(_, stocked) => stocked.advance()
-    :week(kept) => kept.advance()
-  }
+// Returns whether there's a replay that's still running.
+fn run_replay(seconds: F64) -> Bool {
+  edit running = @replay else return false
+  running.advance(seconds)
+  not running.is_over()
 }
 
 fn trade(seconds: F64) {
   @motion.part_tick += seconds * F64(ticks_a_second)
   while @motion.part_tick >= 1.0 {
     @motion.part_tick -= 1.0
-    for event in advance() {
+    for event in @play.advance() {
       @motion.show(event, @shop)
       sound.of_event(event)
       if event is :unpaid_delivery {
@@ -187,17 +179,10 @@ action complain(reason: Text) {
   @complaint = none
 }
 
-fn grant(request: Request) -> Move? {
-  match edit @play {
-    :single(_, stocked) => stocked.grant(request)
-    :week(kept) => kept.grant(request)
-  }
-}
-
 // Does what the player asks, or tells them why not.
 pub fn ask(request: Request) {
   if @phase != :playing { return }
-  made = grant(request) catch refusal { return complain(refusal.reason) }
+  made = @play.grant(request) catch refusal { return complain(refusal.reason) }
   @complaint = none
 
   if request == :put_back { sound.putting_back() }

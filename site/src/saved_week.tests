@@ -281,7 +281,7 @@ test "however a week ends, it removes the save of its own morning, and leaves an
 
 type FullSince = before_the_week | its_first_morning | another_tabs_save
 
-test "a week whose later saves didn't fit still removes its own, and no other" {
+test "a week that storage became too full to save still removes its own, and no other" {
   set_time_limit(240s)
   full_since = each(FullSince.all)
   other = json.encode(Morning.first(2))

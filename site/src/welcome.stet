@@ -38,9 +38,9 @@ pub view Welcome() {
 
 view WholeWeek() {
   <div class="whole-week">
-    if saved_week.latest is some(morning) {
+    if saved_week.offered is some(morning) {
       <div class="choices">
-        <button on.click={game.carry_on(morning)}>"Carry on the week"</button>
+        <button on.click={game.adopt_and_begin_week(morning)}>"Carry on the week"</button>
       </div>
       <p id="saved-week">
         "It's {morning.day().title} morning, with {dollars(morning.till)} in the till."
@@ -60,7 +60,7 @@ view WholeWeek() {
 action start_week() {
   skip if running
 
-  if saved_week.latest is some(morning) {
+  if saved_week.offered is some(morning) {
     detail = "That one has got to {morning.day().title} morning, and would be lost."
     title = "Replace your saved week?"
     if not await dialog.confirm(title, detail: detail, accept: "Replace it", is_destructive: true) {
@@ -68,5 +68,5 @@ action start_week() {
     }
   }
 
-  game.start_week()
+  game.save_and_begin_week()
 }
