@@ -32,7 +32,7 @@ main {
 .stage canvas { flex: 1 0 0px; width: 100%; height: 0; touch-action: none; -webkit-tap-highlight-color: transparent }
 
 /* A plate's view sets its place, its size and the measures here, from src/scene/plates.stet. */
-.turner {
+.plate {
   position: absolute;
   display: flex;
   align-items: center;
@@ -44,17 +44,17 @@ main {
   font-weight: 700;
   white-space: nowrap;
 }
-.turner span { display: flex; flex: 1; justify-content: center; min-width: 0 }
-.turner button { width: var(--arrow-width); height: 100%; min-height: 0; padding: 0; border: 0; border-radius: 2rem; font-size: inherit; background: none; box-shadow: none; color: var(--gold) }
-.turner button:hover { background: var(--leaf) }
-.turner svg { width: 1.4em; height: 1.4em }
+.plate span { display: flex; flex: 1; justify-content: center; min-width: 0 }
+.plate button { width: var(--arrow-width); height: 100%; min-height: 0; padding: 0; border: 0; border-radius: 2rem; font-size: inherit; background: none; box-shadow: none; color: var(--gold) }
+.plate button:hover { background: var(--leaf) }
+.plate svg { width: 1.4em; height: 1.4em }
 
 /* A finger gets an arrow from the plate's rim too, and from the nearer end of its words. */
 @media (any-pointer: coarse) {
-  .turner button { position: relative }
-  .turner button::before { content: ""; position: absolute; inset: calc(-1 * var(--rim-width)) }
-  .turner button:first-child::before { right: calc(-1 * var(--fingertip-radius)) }
-  .turner button:last-child::before { left: calc(-1 * var(--fingertip-radius)) }
+  .plate button { position: relative }
+  .plate button::before { content: ""; position: absolute; inset: calc(-1 * var(--rim-width)) }
+  .plate button:first-child::before { right: calc(-1 * var(--fingertip-radius)) }
+  .plate button:last-child::before { left: calc(-1 * var(--fingertip-radius)) }
 }
 
 /* The bars above and below it */
@@ -154,8 +154,8 @@ main.with-panel { flex-direction: row }
 .welcome h1 em { color: #d95a08 }
 .forecast { text-align: center; font-size: 0.92rem }
 
-.week { display: grid; grid-template-columns: repeat(3, 1fr); gap: 0.4rem }
-.week button {
+.day-chooser { display: grid; grid-template-columns: repeat(3, 1fr); gap: 0.4rem }
+.day-chooser button {
   display: grid;
   justify-content: center;
   gap: 0.1rem;
@@ -167,10 +167,10 @@ main.with-panel { flex-direction: row }
   background: none;
   line-height: 1.2;
 }
-.week button:hover { border-color: #1b4742 }
-.week button[aria-pressed="true"] { border-color: #1b4742; color: var(--cream); background: #1b4742 }
-.week b { font: 700 1rem var(--font-heading) }
-.week small { color: inherit; opacity: 0.8 }
+.day-chooser button:hover { border-color: #1b4742 }
+.day-chooser button[aria-pressed="true"] { border-color: #1b4742; color: var(--cream); background: #1b4742 }
+.day-chooser b { font: 700 1rem var(--font-heading) }
+.day-chooser small { color: inherit; opacity: 0.8 }
 
 .whole-week { display: grid; gap: 0.4rem; padding-block: 0.7rem; border-block: 2px dashed #cdbb97 }
 .whole-week p { display: flex; justify-content: center; align-items: center; gap: 0.5rem; margin: 0; text-align: center; font-size: 0.92rem }

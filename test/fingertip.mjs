@@ -58,7 +58,7 @@ async function aWideTapPutsAnOrangeBack(phone) {
 // Points of the picture that are within a fingertip of a plate or a button. This runs in the page.
 function findPointsNearControls() {
   const points = [];
-  for (const control of document.querySelectorAll(".turner, header button")) {
+  for (const control of document.querySelectorAll(".plate, header button")) {
     const { left, right, top, bottom, width } = control.getBoundingClientRect();
     for (const gap of [2, 12]) {
       for (const x of [left + 0.2 * width, right - 0.2 * width]) {
@@ -74,7 +74,7 @@ function findPointsNearControls() {
 
 // The middle of each arrow, and just past its four edges, with its label. This runs in the page.
 function findPointsOnArrows() {
-  return [...document.querySelectorAll(".turner button")].flatMap(arrow => {
+  return [...document.querySelectorAll(".plate button")].flatMap(arrow => {
     const { x, y, width, height } = arrow.getBoundingClientRect();
     const fractions = [[0.5, 0.5], [-0.02, 0.5], [1.02, 0.5], [0.5, -0.03], [0.5, 1.03]];
     return fractions.map(([across, down]) =>

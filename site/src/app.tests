@@ -36,7 +36,7 @@ test "a hole that's left alone brings down the eight above it, and no others" {
   expect tab.is_visible("It won't turn with a shopper's hand in it.")
   wait(3200ms)
   expect ledger(tab) == "10 46 0 1 8" and text_of(tab, "#takings") == "$0.60"
-  expect text_of(tab, ".turner") == "4 high"
+  expect text_of(tab, ".plate") == "4 high"
 }
 
 test "a hole that's plugged in time brings nothing down" {
@@ -46,7 +46,7 @@ test "a hole that's plugged in time brings nothing down" {
   expect becomes_true(8s, () => tab.has_text(css(".advice"), "Plug the hole"))
   press_place(tab, (0, 2, 4))
   wait(1s)
-  expect ledger(tab) == "9 55 0 1 0" and text_of(tab, ".turner") == "5 high"
+  expect ledger(tab) == "9 55 0 1 0" and text_of(tab, ".plate") == "5 high"
 }
 
 test "a wedge that's put under the hovering hand holds the pile up" {
@@ -158,13 +158,13 @@ fn expect_plates_clear(tab: BrowserTab, widths: [Width]) {
     wait(400ms)
     expect not tab.overflows_horizontally(css("html"))
     canvas = tab.bounding_box(css("canvas"))
-    plates = tab.bounding_boxes(css(".turner")).map(plate => {
+    plates = tab.bounding_boxes(css(".plate")).map(plate => {
       size = Point { x: plate.width, y: plate.height }
       Area { center: Point { x: plate.x - canvas.x, y: plate.y - canvas.y } + size / 2.0, size }
     })
 
     expect_nothing_covered(layout_in(tab, widths), plates)
-    for arrow in tab.bounding_boxes(css(".turner button")) {
+    for arrow in tab.bounding_boxes(css(".plate button")) {
       expect arrow.width >= 40.0 and arrow.height >= 23.0
     }
   }

@@ -9,9 +9,9 @@ with test_tabs
 
 test "a click on a hollow stacks an orange there, and the pile is a layer higher" {
   tab = open_shop()
-  expect text_of(tab, ".turner") == "2 high"
+  expect text_of(tab, ".plate") == "2 high"
   press_place(tab, (2, 2, 2))
-  expect ledger(tab) == "23 42 0 0 0" and text_of(tab, ".turner") == "3 high"
+  expect ledger(tab) == "23 42 0 0 0" and text_of(tab, ".plate") == "3 high"
 }
 
 test "a sweep stacks in each hollow that it crosses, until the button is let go" {
@@ -82,7 +82,7 @@ test "a click that slides a little still counts, but one that leaves its orange 
   }
 }
 
-type Turner = button | drag | key
+type WayToTurn = button | drag | key
 
 test "a button, a drag and a key each turn the second display, and leave the first alone" {
   set_time_limit(120s)
@@ -93,14 +93,14 @@ test "a button, a drag and a key each turn the second display, and leave the fir
   first = (2, 1, 1)
   second = (2, 2, 2)
   press_place(tab, second, widths: widths, display: 1)
-  expect text_of(tab, ".turner") == "2 high 3 high"
+  expect text_of(tab, ".plate") == "2 high 3 high"
   press_place(tab, first, widths: widths)
 
   on_the_left = pixel_of(tab, second, widths: widths, display: 1, turns: 1.0)
   expect not is_peel(tab, on_the_left)
   start = pixel_of(tab, (0, 4, 4), widths: widths, display: 1)
   point_to(tab, start)
-  match each(Turner.all) {
+  match each(WayToTurn.all) {
     :button => tab.click("Turn display 2 left")
     :key => tab.press("a")
     :drag => drag_left(tab, start, 5, 15.0)
@@ -110,10 +110,10 @@ test "a button, a drag and a key each turn the second display, and leave the fir
   wait(600ms)
   expect is_peel(tab, on_the_left)
   press_at(tab, on_the_left)
-  expect text_of(tab, ".turner") == "3 high 2 high"
+  expect text_of(tab, ".plate") == "3 high 2 high"
   press_at(tab, on_the_left)
   press_place(tab, first, widths: widths)
-  expect text_of(tab, ".turner") == "2 high 3 high"
+  expect text_of(tab, ".plate") == "2 high 3 high"
 }
 
 test "on a phone, dragging a pile by its top orange doesn't turn the display above it" {
@@ -122,14 +122,14 @@ test "on a phone, dragging a pile by its top orange doesn't turn the display abo
   widths = Day.saturday.plan().widths
   build_pyramid(tab, widths: widths, display: 1)
   press_place(tab, (2, 1, 1), widths: widths)
-  expect text_of(tab, ".turner") == "3 high 6 high 2 high"
+  expect text_of(tab, ".plate") == "3 high 6 high 2 high"
 
   drag_left(tab, pixel_of(tab, (5, 0, 0), widths: widths, display: 1), 4, 12.0)
 
   // The first display's one high orange can be picked up from where it was put.
   wait(600ms)
   press_place(tab, (2, 1, 1), widths: widths)
-  expect text_of(tab, ".turner") == "2 high 6 high 2 high"
+  expect text_of(tab, ".plate") == "2 high 6 high 2 high"
 }
 
 test "mold in plain view is marked and can be binned, and its hole can then be plugged" {
@@ -201,7 +201,7 @@ test "a drag along the crates turns the display, and puts nothing back" {
   wait(600ms)
   tab.press("b")
   press_place(tab, (2, 2, 2), turns: 1.0)
-  expect ledger(tab) == "24 40 1 0 0" and text_of(tab, ".turner") == "2 high"
+  expect ledger(tab) == "24 40 1 0 0" and text_of(tab, ".plate") == "2 high"
 }
 
 test "a click that slides counts only if it begins and ends on the crates" {

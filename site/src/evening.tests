@@ -55,7 +55,8 @@ test "deliveries drain the till, and a rent that can't be paid ends the week wit
   expect text_of(tab, "tbody td")
     == "Mon $0.00 $2.05 $5.40 $4.00 $2.65 Tue $0.00 $0.00 $1.80 $0.00 $0.85"
   tab.click("Back to the first screen")
-  expect tab.count(css("#best-week")) == 0 and tab.texts(css(".week small"))[0] == "not played"
+  expect tab.count(css("#best-week")) == 0
+    and tab.texts(css(".day-chooser small"))[0] == "not played"
   tab.reload()
   expect tab.is_visible("Keep the shop for a week") and not tab.is_visible("Carry on the week")
   expect tab.count(css("[role=alert]")) == 0
@@ -88,5 +89,5 @@ test "Saturday's till is the score, the summary replays an earlier day, and only
   tab.reload()
   expect text_of(tab, "#best-week") == "Your best week: {dollars(max(score, record))}"
   expect not tab.is_visible("Carry on the week")
-  expect tab.texts(css(".week small")).all(text => text == "not played")
+  expect tab.texts(css(".day-chooser small")).all(text => text == "not played")
 }

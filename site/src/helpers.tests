@@ -31,7 +31,7 @@ pub fn open_page(
   tab
 }
 
-pub fn choose_day(tab: BrowserTab, day: Day) { tab.click(css(".week b", text: day.title)) }
+pub fn choose_day(tab: BrowserTab, day: Day) { tab.click(css(".day-chooser b", text: day.title)) }
 
 // Opens a single day, and waits for its first frames.
 pub fn open_shop(

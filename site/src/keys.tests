@@ -18,7 +18,7 @@ test "the keys alone can finish the pyramid and plug a hole" {
     tab.press("space")
   }
 
-  expect ledger(tab) == "10 55 0 0 0" and text_of(tab, ".turner") == "5 high"
+  expect ledger(tab) == "10 55 0 0 0" and text_of(tab, ".plate") == "5 high"
   expect becomes_true(8s, () => tab.has_text(css(".advice"), "Plug the hole"))
   tab.press("s")
   tab.press("space")

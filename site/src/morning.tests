@@ -69,14 +69,14 @@ test "two displays can be added after seeing their rent, and stacked on and clea
   tab.click(css("#add"))
   expect tab.has_text(css("dialog"), "Its rent is $4.00 a day, which would make tonight's $8.00.")
   tab.click("Cancel")
-  expect tab.count(css(".turner")) == 1
+  expect tab.count(css(".plate")) == 1
   for _ in 0..2 { add_display(tab) }
   expect tab.texts(css(".displays h2")) == ["No. 1 5 wide", "No. 2 4 wide", "No. 3 6 wide"]
   expect tab.count(css("#add")) == 0 and till(tab) == "$10.00"
 
   wait(400ms)
   press_place(tab, (0, 5, 5), widths: [5, 4, 6], display: 2)
-  expect text_of(tab, ".turner") == "2 high 0 high 1 high"
+  expect text_of(tab, ".plate") == "2 high 0 high 1 high"
   clear_display(tab, 3)
   expect till(tab) == "$10.05" and ledger(tab) == "23 41 0 1 0"
 }
@@ -90,7 +90,7 @@ test "starting over undoes the morning, even with the keys aimed at a display th
   tab.press("p")
   tab.press_in("Start over", "enter")
   wait(400ms)
-  expect till(tab) == "$10.00" and tab.count(css(".turner")) == 1
+  expect till(tab) == "$10.00" and tab.count(css(".plate")) == 1
   for key in ["a", "s", "space"] { tab.press(key) }
   expect ledger(tab) == "23 42 0 0 0"
 }
@@ -134,7 +134,7 @@ test "the keys alone can start a week, buy, add, clear, stack, stop deliveries a
   for key in ["s", "space", "c"] { tab.press(key) }
   press_by_keys(tab, ".week-till .primary")
   wait(1100ms)
-  expect till(tab) == "$10.25" and ledger(tab) == "35 1 0 41 0" and tab.count(css(".turner")) == 2
+  expect till(tab) == "$10.25" and ledger(tab) == "35 1 0 41 0" and tab.count(css(".plate")) == 2
   expect text_of(tab, "[role=timer]") == "1:14" and text_of(tab, "#supplies dd") == "3 off"
   tab.press("c")
   expect text_of(tab, "#deliveries") == "Stop deliveries"

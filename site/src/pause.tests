@@ -34,7 +34,7 @@ test "starting over restocks the shop, and giving up records nothing" {
   expect ledger(tab) == "24 41 0 0 0" and not tab.is_visible("Carry on")
   tab.click("Pause")
   tab.click("Give up")
-  expect tab.texts(css(".week small"))[0] == "not played"
+  expect tab.texts(css(".day-chooser small"))[0] == "not played"
 }
 
 test "a sweep that's interrupted by a pause doesn't go on afterward" {

@@ -13,7 +13,7 @@ with test_tabs
 // The morning's figures, and a sample of the picture's pixels round the foot of the display.
 fn noted(tab: BrowserTab) -> (Text, List<(Int, Int, Int)>) {
   wait(400ms)
-  figures = text_of(tab, ".clock, #till, #ledger dd, #supplies dd, .turner, .displays dd")
+  figures = text_of(tab, ".clock, #till, #ledger dd, #supplies dd, .plate, .displays dd")
   middle = tab.bounding_box(css("canvas")).width / 2.0
   pixels = List.filled_by(60, index => {
     color = tab.color_at(
@@ -44,7 +44,7 @@ test "a reload brings back the morning as it began, and its day goes as it would
   tab.click("Open the shop")
   wait(20s)
   tab.reload()
-  expect tab.texts(css(".week small"))[0] == "not played"
+  expect tab.texts(css(".day-chooser small"))[0] == "not played"
   tab.click("Carry on the week")
   expect noted(tab) == tuesday
   idle_through_day(tab)
@@ -103,7 +103,7 @@ test "a damaged save is dropped with a notice, the records stay, and a new week 
   tab.visit("/")
   expect tab.is_visible("Carry on the week") == (damage == :nothing)
   expect tab.has_text(css(".welcome"), "couldn't be read") == (damage != :nothing)
-  expect tab.texts(css(".week small"))[0] == "$13.00"
+  expect tab.texts(css(".day-chooser small"))[0] == "$13.00"
   if damage == :nothing { return }
 
   expect tab.stored(:local, week_key) is none

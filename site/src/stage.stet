@@ -79,18 +79,18 @@ pub view Stage() {
       on.pointerleave={controls.leave()}
     ></canvas>
     if game.is_trading {
-      for display in 0..game.shop.displays.size { <Turner display={display}/> }
+      for display in 0..game.shop.displays.size { <Plate display={display}/> }
     }
   </div>
 }
 
 // The plate on a display's barrel, with the pile's height between the buttons that turn it.
-view Turner(display: Size) {
+view Plate(display: Size) {
   plate = controls.layout.plates()[display]
   pile = game.shop.stock.piles[display]
 
   <div
-    class="turner"
+    class="plate"
     style.left="{plate.center.x}px"
     style.top="{plate.center.y}px"
     style.width="{plate.size.x}px"

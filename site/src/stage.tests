@@ -19,7 +19,7 @@ fn finish_pile(tab: BrowserTab, day: Day, display: Size) -> Point {
 fn expect_whole_label(tab: BrowserTab, day: Day, aim: Point) {
   wait(200ms)
   canvas = tab.bounding_box(css("canvas"))
-  plates = tab.bounding_boxes(css(".turner"))
+  plates = tab.bounding_boxes(css(".plate"))
   ring = lay_out(picture_of(tab), day.plan().widths).cameras[0].scale + 4.0
   var letters = 0
   for down in -48..=48 by 3 {
@@ -157,7 +157,7 @@ test "A and D turn the display whose plate the mouse is on, until the keys aim e
   tab.hover("Turn display 1 left")
   tab.press("a")
   expect_turns(tab, [1, 0, 0])
-  tab.hover(css(".turner:nth-of-type(3) span", text: "2 high"))
+  tab.hover(css(".plate:nth-of-type(3) span", text: "2 high"))
   tab.press("d")
   expect_turns(tab, [1, 0, -1])
 
@@ -172,7 +172,7 @@ test "anywhere on any plate, the mouse or the keys choose the display, whichever
   display = each(0..3)
   tab = open_shop(day: :saturday, window: (width, height))
   wedge_corners(tab, false)
-  plate = css(".turner:nth-of-type({display + 1})")
+  plate = css(".plate:nth-of-type({display + 1})")
   box = tab.bounding_box(plate)
   for (across, down) in [(0.1, 0.5), (0.5, 0.5), (0.9, 0.5), (0.5, 0.04)] {
     var turns = [0, 0, 0]

@@ -18,7 +18,7 @@ pub view Welcome() {
     if saved_week.is_lost {
       <p role="alert">"Your saved week couldn't be read, so it's been dropped."</p>
     }
-    <div class="week" role="group" aria-label="Day">
+    <div class="day-chooser" role="group" aria-label="Day">
       for day in Day.all {
         <button aria-pressed={day == @chosen} on.click={@chosen = day}>
           <b>{day.title}</b>

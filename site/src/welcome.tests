@@ -23,21 +23,20 @@ test "the chosen day opens with its own displays, and not until it's asked to" {
   choose_day(tab, :saturday)
   expect text_of(tab, ".forecast") == "Market day. Three displays, and the whole town."
   tab.click("Open the shop")
-  expect text_of(tab, "[role=timer]") == "2:00"
-    and text_of(tab, ".turner") == "2 high 3 high 2 high"
+  expect text_of(tab, "[role=timer]") == "2:00" and text_of(tab, ".plate") == "2 high 3 high 2 high"
   expect ledger(tab) == "36 {(16 + 9) + (36 + 25 + 16) + (25 + 16)} 0 0 0"
 }
 
 test "the first screen shows each day's best, and offers the first that has no star" {
   tab = open_with_records(`{"best":{"monday":1300,"tuesday":1425,"wednesday":999}}`)
-  expect tab.texts(css(".week small"))[..4] == ["$13.00", "$14.25", "$9.99", "not played"]
+  expect tab.texts(css(".day-chooser small"))[..4] == ["$13.00", "$14.25", "$9.99", "not played"]
   expect [3, 2, 1, 0].map(stars => tab.count(role(:img, "{stars} of 3 stars"))) == [1, 1, 0, 4]
   expect text_of(tab, "[aria-pressed=true] b") == "Wednesday"
 }
 
 test "records that can't be read are as good as none" {
   tab = open_with_records(`{"best":{"monday":-5`)
-  expect tab.texts(css(".week small")).all(text => text == "not played")
+  expect tab.texts(css(".day-chooser small")).all(text => text == "not played")
 }
 
 test "a reload loses the day in progress, and keeps the records" {
@@ -46,7 +45,7 @@ test "a reload loses the day in progress, and keeps the records" {
   for pressed in ["s", "space"] { tab.press(pressed) }
   expect ledger(tab) == "23 42 0 0 0"
   tab.reload()
-  expect tab.texts(css(".week small"))[0] == "$5.99"
+  expect tab.texts(css(".day-chooser small"))[0] == "$5.99"
   tab.click("Open the shop")
   expect ledger(tab) == "24 41 0 0 0"
 }
@@ -68,7 +67,7 @@ test "a better day is a new record, which the first screen then shows" {
   expect tab.has_text(css(".verdict"), "A new record!")
   cents = tab.texts(css("#sales dd"))[3]
   tab.click("The week")
-  expect tab.texts(css(".week small"))[0] == cents
+  expect tab.texts(css(".day-chooser small"))[0] == cents
 }
 
 test "takings that only equal the record aren't a new one, and five cents more are" {
