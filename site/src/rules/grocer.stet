@@ -74,7 +74,7 @@ pub fn move_at(stock: Stock, spot: Spot) -> Move {
   }
 
   is_free = pile.load_on(spot.place) == 0
-  if orange.freshness <= spotted {
+  if orange.is_spoiled() {
     if is_free or brace is not none or has_wedge { return :bin }
     fail Refusal.no_wedges
   }

@@ -6,7 +6,7 @@ import ./grocer { is_walled_in, move_at }
 import ./morning { Morning }
 import ./pile { Brace, SavedPile }
 import ./place { Place, Width, places }
-import ./shop { Event, Request, Shop }
+import ./shop { Event, Request, Shop, without_head_start }
 import ./stock { Orange, Spot, Stock }
 import ./tally { census }
 import ./week { Week }
@@ -80,7 +80,11 @@ pub fn comes_in_reach(take shop: Shop, spot: Spot) -> Bool {
 // A Monday with this stock, on which the only shoppers are those that the test admits.
 pub fn quiet_shop(stock: Stock) -> Shop {
   widths = stock.piles.map(pile => pile.width)
-  Shop.stocked(Plan { ..Day.monday.plan(), widths, reluctance: 1_000_000 }, stock, random.new(1))
+  without_head_start(
+    Plan { ..Day.monday.plan(), widths, reluctance: 1_000_000 },
+    stock,
+    random.new(1),
+  )
 }
 
 // The one prime orange of `shop_with`, which is second along the bottom of the left face.

@@ -4,10 +4,11 @@ import random
 import ./books { Account, display_rent, starting_till, week_widths }
 import ./days { Day }
 import ./fruit { ticks_a_second }
+import ./income { income, income_is_sales_and_juice }
 import ./shop { Avalanche }
 import ./stock { Stock }
 import ./supply { crate_room, crate_size, opening_stock }
-import ./tally { income, income_is_sales_and_juice, juice_takings, takings }
+import ./tally { juice_takings, takings }
 
 pub type Turn = Int where 0 <= it < 4
 

@@ -1,7 +1,7 @@
 // One display's fruit, and the rule that keeps it standing.
 import ./place { Place, Width, places }
 
-// An orange's number in the day's ledger.
+// An orange's number in the ledger, which it keeps for a single day or for a whole week.
 pub type OrangeId = Size
 
 // A brace does an orange's job in its place. A wedge stays until it's taken out, and fingers only

@@ -80,11 +80,11 @@ pub fn Shop.new(day: Day, seed: Int) -> Shop {
   plan = day.plan()
   var rng = random.new(seed)
   stock = opening_stock(plan, edit rng)
-  Shop.noticed(plan, stock, List.filled(stock.piles.size, 0), rng)
+  Shop.at_opening(plan, stock, List.filled(stock.piles.size, 0), rng)
 }
 
-// A shop that's about to open, with its displays turned like this.
-pub fn Shop.noticed(
+// A shop that's about to open, with its displays turned like this, and shoppers on their way.
+pub fn Shop.at_opening(
   take plan: Plan,
   take stock: Stock,
   quarter_turns: [Int],
@@ -102,14 +102,6 @@ pub fn Shop.noticed(
 
 // Somebody is already on their way to each display, one a little behind another.
 fn head_start(plan: Plan, display: Size) -> Int { plan.reluctance - 240 - 150 * display }
-
-// A shop that nobody has noticed yet.
-pub fn Shop.stocked(take plan: Plan, take stock: Stock, take rng: Rng) -> Shop {
-  proved require stock.is_untouched()
-
-  displays = List.filled(stock.piles.size, Display {})
-  Shop { plan, stock, displays, rng }
-}
 
 pub fn Shop.closing_tick(self) -> Int { @plan.seconds * ticks_a_second }
 pub fn Shop.is_open(self) -> Bool { @tick < @closing_tick() }

@@ -2,6 +2,13 @@ import ./fruit { spotted }
 import ./helpers { at, full_stock, quiet_shop, rob }
 import ./tally { Tally, takings, tally }
 
+// Unlike a real opening, this has no shopper on their way, so each display's interest starts at 0.
+pub fn without_head_start(take plan: Plan, take stock: Stock, take rng: Rng) -> Shop {
+  expect stock.is_at_rest()
+  displays = List.filled(stock.piles.size, Display {})
+  Shop { plan, stock, displays, rng }
+}
+
 fn run(edit shop: Shop, ticks: Int) -> List<Event> {
   var events = List<Event>()
   for _ in 0..ticks { events.append(shop.advance()) }
@@ -147,7 +154,7 @@ test "a turn brings the back of just that display within reach" {
 }
 
 test "each display draws its own shoppers, by its own height" {
-  var shop = Shop.stocked(Day.tuesday.plan(), full_stock([1, 5, 3], _ => 2000), random.new(1))
+  var shop = without_head_start(Day.tuesday.plan(), full_stock([1, 5, 3], _ => 2000), random.new(1))
   var first_visit = Map<Size, Int>()
   while first_visit.size < 3 {
     _ = shop.advance()
@@ -193,7 +200,7 @@ fn outbreaks_on(day: Day) -> Size {
   stock = full_stock([2], spot => if spot == at(0, 0, 0) { 0 } else { 2000 })
   var outbreaks = 0
   for seed in 0..400 {
-    var shop = Shop.stocked(day.plan(), stock, random.new(seed))
+    var shop = without_head_start(day.plan(), stock, random.new(seed))
     _ = run(edit shop, 50)
     if shop.stock.oranges.count(orange => orange.freshness < 1950) > 1 { outbreaks += 1 }
   }

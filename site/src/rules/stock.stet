@@ -18,8 +18,10 @@ pub data Orange { freshness: Freshness, whereabouts: Whereabouts }
 
 pub fn Orange.grade(self) -> Grade { grade_of(@freshness) }
 pub fn Orange.is_moldy(self) -> Bool { @freshness == 0 }
-pub fn Orange.is_spoiled(self) -> Bool { @freshness <= spotted }
 pub fn Orange.is_loose(self) -> Bool { @whereabouts is :crated | :held(_) }
+
+// Whether an orange is spotted or moldy, so that it can be binned, and the juicer won't have it.
+pub fn Orange.is_spoiled(self) -> Bool { @freshness <= spotted }
 
 // Whether two oranges lie against each other on the same display.
 pub spec fn are_touching(one: Orange, other: Orange) -> Bool {

@@ -3,15 +3,13 @@ import random
 import ./books { Account, crate_price, display_rent, week_widths }
 import ./days { Day, Plan }
 import ./grocer { Move, is_put_back }
+import ./income { income, income_is_kept, income_is_sales_and_juice, income_of_clearing }
 import ./morning { Highlight, Morning }
 import ./place { Width }
 import ./shop { Event, Request, Shop }
 import ./stock { is_cleared, keeps_the_past }
 import ./supply { crate_room, crate_size }
-import ./tally {
-  income, income_is_kept, income_is_sales_and_juice, income_of_clearing, juice_offer, juice_takings,
-  takings,
-}
+import ./tally { juice_offer, juice_takings, takings }
 
 pub type Hour = morning | trading | evening
 
@@ -62,7 +60,7 @@ pub fn Week.new(take dawn: Morning) -> Week {
 
   plan = Plan { ..dawn.day().plan(), widths: dawn.stock.piles.map(pile => pile.width) }
   rng = random.stream(dawn.seed, dawn.days.size + 1)
-  shop = Shop.noticed(plan, dawn.stock, dawn.quarter_turns.map(turns => Int(turns)), rng)
+  shop = Shop.at_opening(plan, dawn.stock, dawn.quarter_turns.map(turns => Int(turns)), rng)
   Week { takes_deliveries: dawn.takes_deliveries, is_aging: dawn.is_aging, dawn, shop }
 }
 

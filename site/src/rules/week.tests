@@ -2,7 +2,7 @@ import json
 import ./books { stars_for_week }
 import ./fruit { Freshness, spotted }
 import ./helpers { at, full_stock, idle, keep_shop, next_day }
-import ./shop { Avalanche }
+import ./shop { Avalanche, without_head_start }
 import ./stock { Spot, Stock }
 import ./visit { Visit }
 import ./tally { juice_offer, tally }
@@ -124,7 +124,7 @@ fn quiet_week(stock: Stock, till: Int) -> Week {
 
 fn quiet(week: Week) -> Week {
   plan = Plan { ..week.shop.plan, reluctance: 1_000_000 }
-  Week { ..week, shop: Shop.stocked(plan, week.shop.stock, week.shop.rng) }
+  Week { ..week, shop: without_head_start(plan, week.shop.stock, week.shop.rng) }
 }
 
 test "a delivery takes the till's last $1.80, and one that was stopped isn't made up for" {

@@ -1,5 +1,4 @@
 // The spots that the player can reach, and which of them a pointer is aiming at.
-import ../rules/fruit { spotted }
 import ../rules/place { places }
 import ../rules/shop { Shop }
 import ../rules/sight { Side }
@@ -48,7 +47,7 @@ fn kind_of(shop: Shop, spot: Spot) -> Kind {
     return if pile.braces.get(spot.place) == some(:wedge) { :wedged_hole } else { :hollow }
   }
 
-  if orange.freshness <= spotted { return :mold }
+  if orange.is_spoiled() { return :mold }
 
   // A hovering hand is nothing pressing if its orange is wedged, or holds up nothing.
   is_wanted = shop.visits.any(visit => visit.stage is :hovering(pick) and visit.spot(pick) == spot)

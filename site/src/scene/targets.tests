@@ -1,5 +1,6 @@
 import ../rules/books { week_widths }
 import ../rules/days { Day }
+import ../rules/fruit { spotted }
 import ../rules/helpers { at, await_theft, full_stock, hover_over, quiet_shop, ragged_stock, rob }
 import ../rules/pile { Pile }
 import ../rules/place { Place }
