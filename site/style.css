@@ -26,6 +26,48 @@ main {
   outline: none;
 }
 
+/* Each window gets one of three layouts, which set the variables below and nothing else.
+
+   Layout     Window, in pixels                        Bars                       Panel
+   Wide       over 760 wide                            one line each              beside the picture
+   Sideways   640 to 760 wide, and at most 480 high    folded only in a morning   beside the picture
+   Upright    any other                                folded                     under the picture
+
+   A folded bar gives the till, or the advice, a line of its own. Whatever the layout, some type and
+   spacing is smaller in a narrow or low window. Those sizes are in their own sections below. */
+
+/* Wide */
+main {
+  --bar-wrap: nowrap;
+  --bar-gap: 2rem;
+  --till-order: 0;
+  --advice-order: 0;
+  --panel-direction: row;
+  --panel-flex: 0 0 25rem;
+  --stage-flex: 1;
+  --picture-basis: 0px;
+}
+
+/* Sideways, where the picture needs all the height. A morning scrolls, so its bars can fold. */
+@media (640px <= width <= 760px) and (height <= 480px) {
+  main { --bar-gap: 1rem; --panel-flex: 0 0 21rem }
+  main.at-dawn { --bar-wrap: wrap; --bar-gap: 0.5rem; --till-order: 1; --advice-order: -1 }
+}
+
+/* Upright */
+@media (width < 640px), (width <= 760px) and (height > 480px) {
+  main {
+    --bar-wrap: wrap;
+    --bar-gap: 0.5rem;
+    --till-order: 1;
+    --advice-order: -1;
+    --panel-direction: column-reverse;
+    --panel-flex: 1;
+    --stage-flex: none;
+    --picture-basis: 36dvh;
+  }
+}
+
 /* The picture */
 
 .stage { position: relative; display: flex; flex: 1; flex-direction: column; min-width: 0; min-height: 0; overflow: hidden; user-select: none }
@@ -61,12 +103,15 @@ main {
 
 .bar {
   display: flex;
+  flex-wrap: var(--bar-wrap);
   align-items: center;
   justify-content: space-between;
-  gap: 0.25rem 2rem;
+  gap: 0.2rem var(--bar-gap);
   margin: 0;
   padding: 0.5rem 1.25rem;
   font-variant-numeric: tabular-nums;
+  @media (width <= 760px) { padding: 0.4rem 0.7rem }
+  @media (height <= 480px) { padding-block: 0.15rem }
 }
 
 .clock { display: flex; align-items: baseline; gap: 0.75rem }
@@ -74,7 +119,7 @@ main {
 .clock span { font-size: 1.35rem; font-weight: 700; color: var(--faint) }
 .clock.late span { color: #ff8f75 }
 
-.till { display: flex; flex: 0 1 30rem; align-items: center; gap: 1rem }
+.till { display: flex; flex: 0 1 30rem; order: var(--till-order); align-items: center; gap: 1rem }
 .till strong { min-width: 3.3em; text-align: right; font-size: 1.5rem; color: var(--gold) }
 .goals { position: relative; flex: 1; height: 0.5rem; margin: 0 0.75rem 0.75rem 0; border-radius: 1rem; background: var(--leaf) }
 .progress { height: 100%; border-radius: inherit; background: var(--peel); transition: width 0.3s }
@@ -91,7 +136,22 @@ main {
 .figures dt { font-size: 0.72rem; font-weight: 400; color: var(--faint) }
 .figures dd { margin: 0; font-size: 1.1rem; font-weight: 700; line-height: 1.2 }
 
-.advice { flex: 1; margin: 0; text-align: center; font: italic 1.1rem/1.2 var(--font-heading) }
+.advice {
+  flex: 1;
+  order: var(--advice-order);
+  margin: 0;
+  text-align: center;
+  font: italic 1.1rem/1.2 var(--font-heading);
+  @media (width <= 760px) { display: grid; flex-basis: 100%; place-items: center; height: 2.4em; font-size: 1rem }
+  @media (height <= 480px) { font-size: 0.95rem }
+}
+
+@media (width <= 760px) {
+  .till { flex-basis: 100% }
+  .till strong { text-align: left }
+  .figures { gap: 0.6rem }
+  .figures dt { font-size: 0.66rem }
+}
 
 /* A week's till, and its mornings. A small screen scrolls, so that the fruit stays large. */
 
@@ -123,13 +183,30 @@ main.at-dawn { height: auto; min-height: 100dvh }
 .displays dd { font-weight: 700 }
 .displays button { height: 2rem; min-height: 0; padding: 0 0.4rem }
 
-/* The paper panel beside the picture, before opening and after closing */
+@media (width <= 760px) {
+  .morning { padding: 0.5rem 0.7rem }
+}
+@media (width <= 440px) {
+  .at-dawn #deliveries { line-height: 1 }
+  .at-dawn .noun { display: block; font-size: 0.68rem }
+}
+@media (width <= 380px) {
+  .week-till { gap: 0.3rem }
+  .week-till strong { font-size: 1.1rem }
+  .week-till button { gap: 0.25rem; padding: 0 0.4rem }
+  .displays { gap: 0.2rem }
+  .displays li { font-size: 0.68rem }
+}
 
-main.with-panel { flex-direction: row }
+/* The paper panel that goes with the picture, before opening and after closing */
+
+main.with-panel { flex-direction: var(--panel-direction) }
+.with-panel .stage { flex: var(--stage-flex) }
+.with-panel canvas { flex-basis: var(--picture-basis) }
 
 .panel {
   display: flex;
-  flex: 0 0 25rem;
+  flex: var(--panel-flex);
   flex-direction: column;
   justify-content: safe center;
   gap: 0.8rem;
@@ -138,6 +215,7 @@ main.with-panel { flex-direction: row }
   overflow-y: auto;
   color: #2b1d16;
   background: var(--cream);
+  @media (width <= 760px) { gap: 0.6rem; padding: 1rem 1.25rem }
 }
 .panel > * { flex: none; margin: 0 }
 .panel h1 { outline: none }
@@ -207,65 +285,20 @@ main.with-panel { flex-direction: row }
 .caption { display: grid; margin: 0; padding: 0.5rem 1.5rem; text-align: center }
 .caption strong { font: 700 1.35rem var(--font-heading); color: var(--gold) }
 
+@media (width <= 760px) {
+  .welcome h1 { font-size: 1.9rem }
+  .receipt > .stars { font-size: 1.9rem }
+  .lines { line-height: 1.3 }
+}
+@media (width <= 760px), (height <= 480px) {
+  .caption { padding: 0.2rem 0.5rem; font-size: 0.8rem }
+  .caption strong { font-size: 1rem }
+}
+
 /* The pause dialog */
 
 .paused { width: min(36rem, 94vw); color: #2b1d16; background: var(--cream) }
 .paused h2 { font: 700 1.6rem var(--font-heading) }
 .paused .shortcuts { display: grid; grid-template-columns: 1fr 1fr; gap: 0 1.5rem; margin-block: 1rem; font-size: 0.85rem }
 .paused .choices { margin-top: 1rem }
-@media (hover: none) and (pointer: coarse), (max-width: 520px) { .paused .shortcuts { display: none } }
-
-/* Narrow and low screens */
-
-@media (max-width: 760px) {
-  .bar { flex-wrap: wrap; gap: 0.2rem 0.5rem; padding: 0.4rem 0.7rem }
-  .till { order: 1; flex-basis: 100% }
-  .till strong { text-align: left }
-  .figures { gap: 0.6rem }
-  .figures dt { font-size: 0.66rem }
-  .advice { display: grid; order: -1; flex-basis: 100%; place-items: center; height: 2.4em; font-size: 1rem }
-
-  .morning { padding: 0.5rem 0.7rem }
-
-  main.with-panel { flex-direction: column-reverse }
-  .with-panel .stage { flex: none }
-  .with-panel canvas { flex-basis: 36dvh }
-  .panel { flex: 1; gap: 0.6rem; padding: 1rem 1.25rem }
-  .welcome h1 { font-size: 1.9rem }
-  .receipt > .stars { font-size: 1.9rem }
-  .lines { line-height: 1.3 }
-}
-
-@media (max-width: 760px), (max-height: 480px) {
-  .caption { padding: 0.2rem 0.5rem; font-size: 0.8rem }
-  .caption strong { font-size: 1rem }
-}
-
-@media (max-width: 440px) {
-  .at-dawn #deliveries { line-height: 1 }
-  .at-dawn .noun { display: block; font-size: 0.68rem }
-}
-
-@media (max-width: 380px) {
-  .week-till { gap: 0.3rem }
-  .week-till strong { font-size: 1.1rem }
-  .week-till button { gap: 0.25rem; padding: 0 0.4rem }
-  .displays { gap: 0.2rem }
-  .displays li { font-size: 0.68rem }
-}
-
-@media (max-height: 480px) {
-  .bar { padding-block: 0.15rem }
-  .advice { font-size: 0.95rem }
-}
-
-/* On a phone held sideways, the picture needs the height. So the day's bars take one line each, and
-   a panel goes beside it. */
-@media (min-width: 640px) and (max-width: 760px) and (max-height: 480px) {
-  main:not(.at-dawn) .bar { flex-wrap: nowrap; column-gap: 1rem }
-  main:not(.at-dawn) :is(.till, .advice) { order: 0 }
-
-  main.with-panel { flex-direction: row }
-  .with-panel .stage { flex: 1 }
-  .panel { flex: 0 0 21rem }
-}
+@media (hover: none) and (pointer: coarse), (width <= 520px) { .paused .shortcuts { display: none } }
