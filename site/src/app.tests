@@ -24,6 +24,23 @@ test "the day opens with its stock counted, and the clock runs down" {
   expect tab.attribute(css("canvas"), "width") == "900"
 }
 
+test "README.md's first day goes as it says, for a quick player or a slow one" {
+  set_time_limit(120s)
+  (hesitation, reaction) = each((0s, 0s), (2s, 600ms), (4600ms, 1200ms))
+  tab = open_shop()
+  expect ledger(tab) == "24 41 0 0 0"
+  wait(hesitation)
+  for key in ["s", "space"] { tab.press(key) }
+  expect ledger(tab) == "23 42 0 0 0"
+  expect becomes_true(12s, () => tab.has_text(css(".advice"), "Plug the hole"))
+  expect ledger(tab) == "23 41 1 0 0"
+  wait(reaction)
+  for key in ["s", "space"] { tab.press(key) }
+  expect ledger(tab) == "22 42 1 0 0"
+  wait(1s)
+  expect ledger(tab) == "22 42 0 1 0" and text_of(tab, "#takings") == "$0.60"
+}
+
 test "a hole that's left alone brings down the eight above it, and no others" {
   set_time_limit(120s)
   tab = open_shop()
